@@ -1,0 +1,121 @@
+// One-bit pictures: the label, and the part of it that still needs ink.
+
+// A position in 16.16 fixed point stops short of 32,768 dots, and the head needs room to overhang.
+pub const max_side = 32_000
+
+pub type Side = Int where 1 <= it <= max_side
+pub type Extent = Int where 0 <= it <= max_side
+
+// A square of the label's grid, which may be off the label. (0, 0) is the top left one.
+pub data Dot { x: Int, y: Int }
+
+// A rectangle of dots, which may be empty.
+pub data Area { left: Extent, top: Extent, width: Extent, height: Extent }
+
+pub fn Area.right(self) -> Int { @left + @width }
+pub fn Area.bottom(self) -> Int { @top + @height }
+
+pub fn Area.contains(self, dot: Dot) -> Bool {
+  @left <= dot.x < @right() and @top <= dot.y < @bottom()
+}
+
+// The rows follow each other with no padding, and each word's lowest bit comes first.
+pub type Bitmap { pub readonly width: Side, pub readonly height: Side, words: List<u32> }
+  where words.size == (width * height + 31) / 32
+
+// The rows that were given don't have the number of bytes that the width and height call for.
+pub data WrongSize { expected: Int, found: Int }
+
+WrongSize is Shown {
+  fn text(self) -> Text {
+    "the label's rows should take {@expected} bytes, but take {@found}"
+  }
+}
+
+pub fn Bitmap.blank(width: Side, height: Side) -> Bitmap {
+  Bitmap { width, height, words: List.filled((width * height + 31) / 32, u32(0)) }
+}
+
+// Reads rows that are packed as in a binary PBM file. Each row starts on a new byte, the highest
+// bit is the leftmost dot, and 1 is ink. The spare bits at the end of a row are ignored.
+pub fn Bitmap.from_rows(width: Side, height: Side, rows: [u8]) -> Bitmap fails WrongSize {
+  row_size = (width + 7) / 8
+  expected = row_size * height
+  if rows.size != expected { fail WrongSize { expected, found: rows.size } }
+
+  var words = List.filled((width * height + 31) / 32, u32(0))
+  for y in 0..height {
+    for column in 0..row_size {
+      x = column * 8
+      bits = u32(rows[y * row_size + column].reverse_bits()) & low_bits(min(width - x, 8))
+      at = y * width + x
+      spread = u64(bits) <<% (at % 32)
+      words[at / 32] |= u32.wrap(spread)
+      if at / 32 + 1 < words.size { words[at / 32 + 1] |= u32(spread >> 32) }
+    }
+  }
+
+  Bitmap { width, height, words }
+}
+
+pub fn Bitmap.bounds(self) -> Area { Area { left: 0, top: 0, width: @width, height: @height } }
+
+// Whether the whole area is on the bitmap.
+pub fn Bitmap.covers(self, area: Area) -> Bool {
+  area.right() <= @width and area.bottom() <= @height
+}
+
+// Whether a dot is set. One that is off the bitmap never is.
+pub fn Bitmap.has(self, dot: Dot) -> Bool {
+  if not @bounds().contains(dot) { return false }
+  at = dot.y * @width + dot.x
+  (@words[at >> 5] >> (at & 31)) & 1 == 1
+}
+
+pub fn Bitmap.add(edit self, dot: Dot) {
+  require @bounds().contains(dot)
+
+  at = dot.y * @width + dot.x
+  @words[at >> 5] |= u32(1) << (at & 31)
+}
+
+// Clears a dot, and returns true if it was set.
+pub fn Bitmap.remove(edit self, dot: Dot) -> Bool {
+  if not @has(dot) { return false }
+  at = dot.y * @width + dot.x
+  @words[at >> 5] &= ~(u32(1) << (at & 31))
+  true
+}
+
+// Counts the dots that are set in an area.
+pub fn Bitmap.count_in(self, area: Area) -> Int {
+  require @covers(area)
+
+  var count = 0
+  for y in area.top..area.bottom() {
+    count += count_bits(@words, y * @width + area.left, y * @width + area.right())
+  }
+
+  count
+}
+
+// Counts the bits that are set in `from..to`, a word at a time.
+fn count_bits(words: [u32], from: Size, to: Size) -> Int {
+  require from <= to <= words.size * 32
+
+  var count = 0, at = from
+  while at < to {
+    size = min(32 - at % 32, to - at)
+    count += ((words[at / 32] >> (at % 32)) & low_bits(size)).count_ones()
+    at += size
+  }
+
+  count
+}
+
+// Returns a word with its lowest `count` bits set.
+fn low_bits(count: Int) -> u32 {
+  require 0 <= count <= 32
+
+  u32((u64(1) << count) - 1)
+}
