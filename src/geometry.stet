@@ -1,0 +1,74 @@
+// Works out where each nozzle is, in fixed point. x grows to the right, and y grows downward.
+import arrays
+import math { tau }
+import ./bitmap { Dot }
+
+// Lengths are in 16.16 fixed point, so this is the width of one of the label's dots.
+pub const one_dot = 1 << 16
+
+pub const full_turn = 1 << 16
+pub const max_nozzles = 1024
+pub const max_pitch = 8 * one_dot
+
+// A distance from the label's left or top edge. Every i32 is one.
+pub type Coordinate = Int where -(1 << 31) <= it < 1 << 31
+
+// At 0 the nozzles are numbered from left to right, and at a quarter turn from top to bottom.
+pub type Angle = Int where 0 <= it < full_turn
+
+pub type NozzleCount = Int where 1 <= it <= max_nozzles
+pub type Nozzle = Int where 0 <= it < max_nozzles
+
+// The distance between neighboring nozzles.
+pub type Pitch = Int where 1 <= it <= max_pitch
+
+// Where the middle of the nozzle row is, and which way the row runs.
+pub data Pose { x: Coordinate, y: Coordinate, angle: Angle }
+
+// A nozzle can be further out than the middle of its row.
+type Reach = Int where -(1 << 32) <= it <= 1 << 32
+type Step = Int where -max_pitch <= it <= max_pitch
+
+// The first nozzle's position, and the step from each nozzle to the next.
+pub data Row { x: Reach, y: Reach, step_x: Step, step_y: Step }
+
+pub fn Row.at(pose: Pose, nozzles: NozzleCount, pitch: Pitch) -> Row {
+  step_x = scaled(pitch, sine((pose.angle + full_turn / 4) % full_turn))
+  step_y = scaled(pitch, sine(pose.angle))
+  x = pose.x - step_x * (nozzles - 1) / 2
+  y = pose.y - step_y * (nozzles - 1) / 2
+  Row { x, y, step_x, step_y }
+}
+
+pub fn Row.x_of(self, nozzle: Nozzle) -> Int { @x + nozzle * @step_x }
+pub fn Row.y_of(self, nozzle: Nozzle) -> Int { @y + nozzle * @step_y }
+
+pub fn Row.dot_under(self, nozzle: Nozzle) -> Dot { dot_at(@x_of(nozzle), @y_of(nozzle)) }
+
+// The shifts round down, so a point just left of the label isn't taken for one in its first column.
+pub fn dot_at(x: Int, y: Int) -> Dot { Dot { x: x >> 16, y: y >> 16 } }
+
+// Sines have 24 bits after the point, so that they're still accurate at the end of a long row.
+const unit = 1 << 24
+
+type Sine = Int where -unit <= it <= unit
+
+// The table has an entry for every 64th angle, and one more for a full turn. Floats are only used
+// to fill it, when the program is built.
+const angles_per_entry = 64
+const sines: [Sine; full_turn / angles_per_entry + 1] = arrays.filled_by(table_entry)
+
+fn table_entry(index: Int) -> Sine {
+  radians = tau * F64(index) * F64(angles_per_entry) / F64(full_turn)
+  (radians.sin() * F64(unit)).round().to_int(-unit, unit) else panic("a sine is from -1 to 1")
+}
+
+fn sine(angle: Angle) -> Sine {
+  below = sines[angle / angles_per_entry]
+  above = sines[angle / angles_per_entry + 1]
+  part = angle % angles_per_entry
+  (below * (angles_per_entry - part) + above * part) / angles_per_entry
+}
+
+// Multiplies a pitch by a sine, and rounds to the nearest step.
+fn scaled(pitch: Pitch, factor: Sine) -> Step { (pitch * factor + unit / 2) >> 24 }
