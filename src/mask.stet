@@ -1,0 +1,25 @@
+// The set of nozzles that fire in one tick.
+import ./geometry { Nozzle, max_nozzles }
+
+pub const mask_words = max_nozzles / 32
+
+// Nozzle n is bit n % 32 of words[n / 32], counting from the lowest bit.
+pub data Mask { words: [u32; mask_words] = [0; mask_words] }
+
+pub fn Mask.has(self, nozzle: Nozzle) -> Bool { (@words[nozzle >> 5] >> (nozzle & 31)) & 1 == 1 }
+
+pub fn Mask.add(edit self, nozzle: Nozzle) { @words[nozzle >> 5] |= u32(1) << (nozzle & 31) }
+
+pub fn Mask.count(self) -> Int { @words.sum(word => word.count_ones()) }
+
+pub fn Mask.is_empty(self) -> Bool { @words.all(word => word == 0) }
+
+// Lists the nozzles in order. A driver that can't allocate reads `words` instead.
+pub fn Mask.nozzles(self) -> List<Nozzle> {
+  var nozzles = List<Nozzle>()
+  for nozzle in 0..max_nozzles {
+    if @has(nozzle) { nozzles.push(nozzle) }
+  }
+
+  nozzles
+}
