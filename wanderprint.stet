@@ -7,7 +7,7 @@ must not panic
 
 import ./src/bitmap
 import ./src/geometry { Row }
-import ./src/head
+import ./src/head { is_slow_enough, trusted_row }
 import ./src/mask
 import ./src/progress { Progress }
 
@@ -23,7 +23,10 @@ pub type Pose = geometry.Pose
 pub type Nozzle = geometry.Nozzle
 pub type NozzleCount = geometry.NozzleCount
 pub type Pitch = geometry.Pitch
+pub type Distance = head.Distance
 pub type Head = head.Head
+pub type Reading = head.Reading
+pub type Hold = head.Hold
 pub type Mask = mask.Mask
 
 pub const max_side = bitmap.max_side
@@ -32,16 +35,33 @@ pub const full_turn = geometry.full_turn
 pub const max_nozzles = geometry.max_nozzles
 pub const max_pitch = geometry.max_pitch
 
+// What to do in one tick. If `hold` gives a reason, the mask is empty.
+pub data Firing { mask: Mask = Mask {}, hold: Hold? = none }
+
 // The printing of one label. It can't be copied, since a copy would fire the same dots again.
-pub unique type Job { pub readonly head: Head, progress: Progress }
+pub unique type Job {
+  pub readonly head: Head,
+  progress: Progress,
+
+  // Where the row was in the latest tick, if that tick had a trusted reading.
+  last_row: Row? = none,
+}
 
 pub fn Job.new(take label: Bitmap, head: Head) -> Job {
   Job { head, progress: Progress.new(label) }
 }
 
-// Returns the nozzles to fire now. Their dots count as printed from here on.
-pub fn Job.tick(edit self, pose: Pose) -> Mask {
-  @progress.print_row(Row.at(pose, @head.nozzles, @head.pitch), @head.nozzles)
+// Returns the nozzles to fire now, whose dots count as printed from here on.
+//
+// Speed is measured from one call to the next, so call this at a steady rate. If the sensors have
+// nothing new, pass none, since an old reading would look like a head at rest.
+pub fn Job.tick(edit self, reading: Reading?) -> Firing {
+  previous = replace(edit @last_row, trusted_row(@head, reading))
+  if reading is none { return Firing { hold: :no_reading } }
+  row = @last_row else return Firing { hold: :uncertain }
+  before = previous else return Firing { hold: :speed_unknown }
+  if not is_slow_enough(@head, before, row) { return Firing { hold: :too_fast } }
+  Firing { mask: @progress.print_row(row, @head.nozzles) }
 }
 
 // The number of dots in the label that take ink.

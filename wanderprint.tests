@@ -1,33 +1,101 @@
 import ./src/samples { drawn, solid }
 
-// The middle of the row is over the middle of a dot.
-fn over(x: Int, y: Int, angle: Angle = 0) -> Pose {
-  Pose { x: x * one_dot + one_dot / 2, y: y * one_dot + one_dot / 2, angle }
+fn head_of(nozzles: NozzleCount) -> Head {
+  Head { nozzles, max_travel: 5 * one_dot, max_uncertainty: one_dot / 2 }
+}
+
+// An exact reading, with the middle of the row over the middle of a dot.
+fn over(x: Int, y: Int, angle: Angle = 0) -> Reading {
+  pose = Pose { x: x * one_dot + one_dot / 2, y: y * one_dot + one_dot / 2, angle }
+  Reading { pose, uncertainty: 0 }
+}
+
+// Lifts the head, sets it down at rest, and returns what fires there.
+fn Job.rest(edit self, reading: Reading) -> Mask {
+  expect @tick(none) == Firing { hold: :no_reading }
+  expect @tick(reading) == Firing { hold: :speed_unknown }
+  firing = @tick(reading)
+  expect firing.hold is none
+  firing.mask
 }
 
 test "only the nozzles that are over ink fire, and only once" {
-  var job = Job.new(drawn(["#.#", ".#."]), Head { nozzles: 3 })
-  expect job.tick(over(1, 0)).nozzles() == [0, 2]
-  expect job.tick(over(1, 0)).is_empty()
+  var job = Job.new(drawn(["#.#", ".#."]), head_of(3))
+  expect job.rest(over(1, 0)).nozzles() == [0, 2]
+  expect job.rest(over(1, 0)).is_empty()
   expect (job.total(), job.printed(), job.remaining()) == (3, 2, 1)
   expect job.unprinted() == drawn(["...", ".#."])
 }
 
 test "a sweep in another direction skips what's printed" {
-  var job = Job.new(solid(3, 3), Head { nozzles: 3 })
-  expect job.tick(over(1, 0)).count() == 3
-  expect job.tick(over(1, 1, full_turn / 4)).nozzles() == [1, 2]
+  var job = Job.new(solid(3, 3), head_of(3))
+  expect job.rest(over(1, 0)).count() == 3
+  expect job.rest(over(1, 1, full_turn / 4)).nozzles() == [1, 2]
   expect job.unprinted() == drawn(["...", "#.#", "#.#"])
 }
 
 test "of several nozzles over one dot, only the first fires" {
-  var job = Job.new(solid(2, 1), Head { nozzles: 5, pitch: one_dot / 3 })
-  expect job.tick(over(0, 0)).nozzles() == [1, 4]
+  var job = Job.new(solid(2, 1), Head { ..head_of(5), pitch: one_dot / 3 })
+  expect job.rest(over(0, 0)).nozzles() == [1, 4]
   expect job.printed() == 2
 }
 
 test "nozzles that overhang the label don't fire" {
-  var job = Job.new(solid(2, 3), Head { nozzles: 7 })
-  expect job.tick(over(0, 1)).nozzles() == [3, 4]
+  var job = Job.new(solid(2, 3), head_of(7))
+  expect job.rest(over(0, 1)).nozzles() == [3, 4]
   expect job.unprinted() == drawn(["##", "..", "##"])
+}
+
+test "the first reading doesn't fire, since it gives no speed" {
+  var job = Job.new(solid(9, 9), head_of(3))
+  expect job.tick(over(1, 0)) == Firing { hold: :speed_unknown }
+  expect job.tick(over(1, 1)).mask.count() == 3
+}
+
+test "the speed limit is a straight-line distance, and the head may be just at it" {
+  (across, down) = each((3, 4), (-4, 3), (0, -5), (5, 0))
+  var job = Job.new(solid(20, 20), head_of(3))
+  _ = job.tick(over(10, 10))
+  expect job.tick(over(10 + across, 10 + down)).mask.count() == 3
+
+  var strict = Job.new(solid(20, 20), Head { ..head_of(3), max_travel: 5 * one_dot - 1 })
+  _ = strict.tick(over(10, 10))
+  expect strict.tick(over(10 + across, 10 + down)) == Firing { hold: :too_fast }
+  expect strict.printed() == 0
+}
+
+test "firing resumes as soon as the head slows down" {
+  var job = Job.new(solid(30, 30), head_of(3))
+  _ = job.tick(over(1, 0))
+  expect job.tick(over(1, 20)) == Firing { hold: :too_fast }
+  expect job.tick(over(1, 21)).mask.count() == 3
+}
+
+test "a twist is too fast if either end of the row is" {
+  // The row swings about one of its ends. Its middle moves 4.5 dots, and its other end 8.9.
+  var job = Job.new(solid(30, 30), head_of(11))
+  _ = job.tick(over(15, 15))
+  angle = 9672  // This is the slope of a 3-4-5 triangle.
+  expect job.tick(each(over(13, 19, angle), over(17, 11, angle))) == Firing { hold: :too_fast }
+}
+
+test "an uncertain reading doesn't fire, and isn't used to measure the speed" {
+  var job = Job.new(solid(9, 9), head_of(3))
+  _ = job.tick(over(1, 0))
+  expect job.tick(Reading { ..over(1, 1), uncertainty: one_dot / 2 }).mask.count() == 3
+  expect job.tick(Reading { ..over(1, 2), uncertainty: one_dot / 2 + 1 })
+    == Firing { hold: :uncertain }
+  expect job.tick(over(1, 3)) == Firing { hold: :speed_unknown }
+  expect job.tick(over(1, 4)).mask.count() == 3
+  expect job.printed() == 6
+}
+
+test "a jump between the furthest corners is too fast for any head" {
+  far = (1 << 31) - 1
+  widest = Head { nozzles: max_nozzles, pitch: max_pitch, max_travel: far, max_uncertainty: far }
+  var job = Job.new(solid(9, 9), widest)
+  _ = job.tick(Reading { pose: Pose { x: -far - 1, y: -far - 1, angle: 0 }, uncertainty: far })
+  jump = Reading { pose: Pose { x: far, y: far, angle: full_turn / 2 }, uncertainty: far }
+  expect job.tick(jump) == Firing { hold: :too_fast }
+  expect job.tick(jump) == Firing {}
 }

@@ -1,4 +1,47 @@
-// Describes the print head.
-import ./geometry { NozzleCount, Pitch, one_dot }
+// Describes the print head, and decides whether it's steady enough to fire.
+import ./geometry { Nozzle, NozzleCount, Pitch, Pose, Row, one_dot }
 
-pub data Head { nozzles: NozzleCount, pitch: Pitch = one_dot }
+// A length in the same fixed point as a Coordinate.
+pub type Distance = Int where 0 <= it < 1 << 31
+
+pub data Head {
+  nozzles: NozzleCount,
+  pitch: Pitch = one_dot,
+
+  // The furthest that any nozzle may have moved since the tick before, for the head to fire.
+  max_travel: Distance,
+
+  // The largest uncertainty that a reading may have, for the head to fire.
+  max_uncertainty: Distance,
+}
+
+// What the position sensors report for one tick. The uncertainty is how far any nozzle may be from
+// where the pose puts it, so it has to allow for an error in the angle too.
+pub data Reading { pose: Pose, uncertainty: Distance }
+
+// Why the head may not fire in a tick.
+pub type Hold =
+  | no_reading     // The sensors had nothing new, as when the head is lifted.
+  | uncertain      // The reading's uncertainty is over the limit.
+  | speed_unknown  // The tick before had no trusted reading to measure from.
+  | too_fast       // Part of the row has moved too far, by sliding or by twisting.
+
+// Returns where the row is, if there's a reading that can be trusted.
+pub fn trusted_row(head: Head, reading: Reading?) -> Row? {
+  Reading { pose, uncertainty } = try reading
+  if uncertainty <= head.max_uncertainty { Row.at(pose, head.nozzles, head.pitch) } else { none }
+}
+
+// The row is straight, so no nozzle moves further than the faster of its two ends.
+pub fn is_slow_enough(head: Head, before: Row, now: Row) -> Bool {
+  stays_within(before, now, 0, head.max_travel)
+    and stays_within(before, now, head.nozzles - 1, head.max_travel)
+}
+
+fn stays_within(before: Row, now: Row, nozzle: Nozzle, limit: Distance) -> Bool {
+  across = (now.x_of(nozzle) - before.x_of(nozzle)).abs()
+  down = (now.y_of(nozzle) - before.y_of(nozzle)).abs()
+
+  // The first two tests keep the squares from overflowing after a long jump.
+  across <= limit and down <= limit and across * across + down * down <= limit * limit
+}
