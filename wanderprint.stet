@@ -41,14 +41,26 @@ pub data Firing { mask: Mask = Mask {}, hold: Hold? = none }
 // The printing of one label. It can't be copied, since a copy would fire the same dots again.
 pub unique type Job {
   pub readonly head: Head,
+  pub readonly allowed_missing: Size,
   progress: Progress,
 
   // Where the row was in the latest tick, if that tick had a trusted reading.
   last_row: Row? = none,
 }
 
-pub fn Job.new(take label: Bitmap, head: Head) -> Job {
-  Job { head, progress: Progress.new(label) }
+// Such a barcode could never be printed whole, so the area is refused and not trimmed.
+pub data BarcodeOffLabel {}
+
+BarcodeOffLabel is Shown {
+  fn text(self) -> Text { "the barcode area runs off the label" }
+}
+
+// Starts a label. It can be complete with up to `allowed_missing` dots unprinted, as long as none
+// of them is in the barcode area. For a label with no barcode, pass an area of width 0.
+pub fn Job.new(take label: Bitmap, barcode: Area, head: Head, allowed_missing: Size = 0) -> Job
+    fails BarcodeOffLabel {
+  if not label.covers(barcode) { fail BarcodeOffLabel {} }
+  Job { head, allowed_missing, progress: Progress.new(label, barcode) }
 }
 
 // Returns the nozzles to fire now, whose dots count as printed from here on.
@@ -64,11 +76,18 @@ pub fn Job.tick(edit self, reading: Reading?) -> Firing {
   Firing { mask: @progress.print_row(row, @head.nozzles) }
 }
 
+// Whether the worker can stop. If they carry on, any dots that are left still print.
+pub fn Job.is_complete(self) -> Bool {
+  @progress.barcode_remaining == 0 and @progress.remaining <= @allowed_missing
+}
+
 // The number of dots in the label that take ink.
 pub fn Job.total(self) -> Int { @progress.total }
 
 pub fn Job.printed(self) -> Int { @progress.printed }
 pub fn Job.remaining(self) -> Int { @progress.remaining }
+pub fn Job.barcode_remaining(self) -> Int { @progress.barcode_remaining }
+pub fn Job.barcode(self) -> Area { @progress.barcode }
 
 // The dots that still need ink.
 pub fn Job.unprinted(self) -> read Bitmap { @progress.unprinted }

@@ -1,5 +1,7 @@
 import ./src/samples { drawn, solid }
 
+const no_barcode = Area { left: 0, top: 0, width: 0, height: 0 }
+
 fn head_of(nozzles: NozzleCount) -> Head {
   Head { nozzles, max_travel: 5 * one_dot, max_uncertainty: one_dot / 2 }
 }
@@ -20,7 +22,7 @@ fn Job.rest(edit self, reading: Reading) -> Mask {
 }
 
 test "only the nozzles that are over ink fire, and only once" {
-  var job = Job.new(drawn(["#.#", ".#."]), head_of(3))
+  var job = Job.new(drawn(["#.#", ".#."]), no_barcode, head_of(3))
   expect job.rest(over(1, 0)).nozzles() == [0, 2]
   expect job.rest(over(1, 0)).is_empty()
   expect (job.total(), job.printed(), job.remaining()) == (3, 2, 1)
@@ -28,44 +30,45 @@ test "only the nozzles that are over ink fire, and only once" {
 }
 
 test "a sweep in another direction skips what's printed" {
-  var job = Job.new(solid(3, 3), head_of(3))
+  var job = Job.new(solid(3, 3), no_barcode, head_of(3))
   expect job.rest(over(1, 0)).count() == 3
   expect job.rest(over(1, 1, full_turn / 4)).nozzles() == [1, 2]
   expect job.unprinted() == drawn(["...", "#.#", "#.#"])
 }
 
 test "of several nozzles over one dot, only the first fires" {
-  var job = Job.new(solid(2, 1), Head { ..head_of(5), pitch: one_dot / 3 })
+  var job = Job.new(solid(2, 1), no_barcode, Head { ..head_of(5), pitch: one_dot / 3 })
   expect job.rest(over(0, 0)).nozzles() == [1, 4]
   expect job.printed() == 2
 }
 
 test "nozzles that overhang the label don't fire" {
-  var job = Job.new(solid(2, 3), head_of(7))
+  var job = Job.new(solid(2, 3), no_barcode, head_of(7))
   expect job.rest(over(0, 1)).nozzles() == [3, 4]
   expect job.unprinted() == drawn(["##", "..", "##"])
 }
 
 test "the first reading doesn't fire, since it gives no speed" {
-  var job = Job.new(solid(9, 9), head_of(3))
+  var job = Job.new(solid(9, 9), no_barcode, head_of(3))
   expect job.tick(over(1, 0)) == Firing { hold: :speed_unknown }
   expect job.tick(over(1, 1)).mask.count() == 3
 }
 
 test "the speed limit is a straight-line distance, and the head may be just at it" {
   (across, down) = each((3, 4), (-4, 3), (0, -5), (5, 0))
-  var job = Job.new(solid(20, 20), head_of(3))
+  var job = Job.new(solid(20, 20), no_barcode, head_of(3))
   _ = job.tick(over(10, 10))
   expect job.tick(over(10 + across, 10 + down)).mask.count() == 3
 
-  var strict = Job.new(solid(20, 20), Head { ..head_of(3), max_travel: 5 * one_dot - 1 })
+  var strict =
+    Job.new(solid(20, 20), no_barcode, Head { ..head_of(3), max_travel: 5 * one_dot - 1 })
   _ = strict.tick(over(10, 10))
   expect strict.tick(over(10 + across, 10 + down)) == Firing { hold: :too_fast }
   expect strict.printed() == 0
 }
 
 test "firing resumes as soon as the head slows down" {
-  var job = Job.new(solid(30, 30), head_of(3))
+  var job = Job.new(solid(30, 30), no_barcode, head_of(3))
   _ = job.tick(over(1, 0))
   expect job.tick(over(1, 20)) == Firing { hold: :too_fast }
   expect job.tick(over(1, 21)).mask.count() == 3
@@ -73,14 +76,14 @@ test "firing resumes as soon as the head slows down" {
 
 test "a twist is too fast if either end of the row is" {
   // The row swings about one of its ends. Its middle moves 4.5 dots, and its other end 8.9.
-  var job = Job.new(solid(30, 30), head_of(11))
+  var job = Job.new(solid(30, 30), no_barcode, head_of(11))
   _ = job.tick(over(15, 15))
   angle = 9672  // This is the slope of a 3-4-5 triangle.
   expect job.tick(each(over(13, 19, angle), over(17, 11, angle))) == Firing { hold: :too_fast }
 }
 
 test "an uncertain reading doesn't fire, and isn't used to measure the speed" {
-  var job = Job.new(solid(9, 9), head_of(3))
+  var job = Job.new(solid(9, 9), no_barcode, head_of(3))
   _ = job.tick(over(1, 0))
   expect job.tick(Reading { ..over(1, 1), uncertainty: one_dot / 2 }).mask.count() == 3
   expect job.tick(Reading { ..over(1, 2), uncertainty: one_dot / 2 + 1 })
@@ -93,9 +96,49 @@ test "an uncertain reading doesn't fire, and isn't used to measure the speed" {
 test "a jump between the furthest corners is too fast for any head" {
   far = (1 << 31) - 1
   widest = Head { nozzles: max_nozzles, pitch: max_pitch, max_travel: far, max_uncertainty: far }
-  var job = Job.new(solid(9, 9), widest)
+  var job = Job.new(solid(9, 9), no_barcode, widest)
   _ = job.tick(Reading { pose: Pose { x: -far - 1, y: -far - 1, angle: 0 }, uncertainty: far })
   jump = Reading { pose: Pose { x: far, y: far, angle: full_turn / 2 }, uncertainty: far }
   expect job.tick(jump) == Firing { hold: :too_fast }
   expect job.tick(jump) == Firing {}
+}
+
+test "one missing barcode dot keeps a label from being complete, whatever is allowed" {
+  barcode = Area { left: 1, top: 1, width: 3, height: 2 }
+  missed = each(Dot { x: 1, y: 1 }, Dot { x: 3, y: 1 }, Dot { x: 1, y: 2 }, Dot { x: 3, y: 2 })
+  var job = Job.new(solid(5, 4), barcode, head_of(1), allowed_missing: 1000)
+  for y in 0..4 {
+    for x in 0..5 {
+      if (Dot { x, y }) != missed { _ = job.rest(over(x, y)) }
+    }
+  }
+
+  expect job.barcode_remaining() == 1 and not job.is_complete()
+  _ = job.rest(over(missed.x, missed.y))
+  expect job.is_complete()
+}
+
+test "outside the barcode, only as many dots as allowed may be missing" {
+  barcode = Area { left: 0, top: 0, width: 1, height: 1 }
+  var job = Job.new(solid(4, 1), barcode, head_of(1), allowed_missing: 2)
+  _ = job.rest(over(0, 0))
+  expect job.barcode_remaining() == 0 and not job.is_complete()
+  _ = job.rest(over(1, 0))
+  expect job.is_complete()
+
+  // The rest can still be printed.
+  expect job.rest(over(2, 0)).count() == 1 and job.is_complete()
+}
+
+test "by default, every dot is needed" {
+  expect not Job.new(solid(1, 1), no_barcode, head_of(1)).is_complete()
+  expect Job.new(Bitmap.blank(1, 1), no_barcode, head_of(1)).is_complete()
+}
+
+test "a barcode area has to be on the label" {
+  fitting = Area { left: 1, top: 2, width: 4, height: 2 }
+  expect Job.new(solid(5, 4), fitting, head_of(1)).barcode() == fitting
+  too_large = each(Area { ..fitting, width: 5 }, Area { ..fitting, height: 3 })
+  expect Job.new(solid(5, 4), too_large, head_of(1)) fails BarcodeOffLabel {}
+  expect "{BarcodeOffLabel {}}" == "the barcode area runs off the label"
 }

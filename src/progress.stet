@@ -1,18 +1,23 @@
 // Keeps track of which dots still need ink.
-import ./bitmap { Bitmap, Dot }
+import ./bitmap { Area, Bitmap, Dot }
 import ./geometry { NozzleCount, Row }
 import ./mask { Mask }
 
 pub type Progress {
   pub readonly unprinted: Bitmap,
+  pub readonly barcode: Area,
   pub readonly total: Int,
   pub readonly printed: Int,
   pub readonly remaining: Int,
+  pub readonly barcode_remaining: Int,
 }
 
-pub fn Progress.new(take label: Bitmap) -> Progress {
+pub fn Progress.new(take label: Bitmap, barcode: Area) -> Progress {
+  require label.covers(barcode)
+
   total = label.count_in(label.bounds())
-  Progress { unprinted: label, total, printed: 0, remaining: total }
+  barcode_remaining = label.count_in(barcode)
+  Progress { unprinted: label, barcode, total, printed: 0, remaining: total, barcode_remaining }
 }
 
 // Marks the unprinted dots under a row as printed, and returns the nozzles that have to print them.
@@ -31,5 +36,6 @@ fn Progress.print_dot(edit self, dot: Dot) -> Bool {
   if not @unprinted.remove(dot) { return false }
   @printed += 1
   @remaining -= 1
+  @barcode_remaining -= Int(@barcode.contains(dot))
   true
 }
