@@ -6,7 +6,8 @@ pub module
 must not panic
 
 import ./src/bitmap
-import ./src/geometry { Row }
+import ./src/geometry { Row, dot_at }
+import ./src/guide
 import ./src/head { is_slow_enough, trusted_row }
 import ./src/mask
 import ./src/progress { Progress }
@@ -28,6 +29,7 @@ pub type Head = head.Head
 pub type Reading = head.Reading
 pub type Hold = head.Hold
 pub type Mask = mask.Mask
+pub type Hint = guide.Hint
 
 pub const max_side = bitmap.max_side
 pub const one_dot = geometry.one_dot
@@ -79,6 +81,19 @@ pub fn Job.tick(edit self, reading: Reading?) -> Firing {
 // Whether the worker can stop. If they carry on, any dots that are left still print.
 pub fn Job.is_complete(self) -> Bool {
   @progress.barcode_remaining == 0 and @progress.remaining <= @allowed_missing
+}
+
+// Points from the middle of the head to the nearest dot that needs ink. The barcode's dots come
+// before all others. Returns none once the label is complete.
+//
+// This may read the whole bitmap, so call it when the display is drawn, and not in every tick.
+pub fn Job.hint(self, pose: Pose) -> Hint? {
+  if @is_complete() { return none }
+  from = dot_at(pose.x, pose.y)
+  is_barcode = @barcode_remaining() > 0
+  area = if is_barcode { @barcode() } else { @unprinted().bounds() }
+  target = try guide.nearest_dot(@unprinted(), area, from)
+  Hint { target, right: target.x - from.x, down: target.y - from.y, is_barcode }
 }
 
 // The number of dots in the label that take ink.

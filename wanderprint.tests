@@ -1,4 +1,4 @@
-import ./src/samples { drawn, solid }
+import ./src/samples { dots_of, drawn, random_area, solid, speckled }
 
 const no_barcode = Area { left: 0, top: 0, width: 0, height: 0 }
 
@@ -141,4 +141,34 @@ test "a barcode area has to be on the label" {
   too_large = each(Area { ..fitting, width: 5 }, Area { ..fitting, height: 3 })
   expect Job.new(solid(5, 4), too_large, head_of(1)) fails BarcodeOffLabel {}
   expect "{BarcodeOffLabel {}}" == "the barcode area runs off the label"
+}
+
+test "hints lead to the barcode first, and stop when the label is complete" {
+  barcode = Area { left: 4, top: 1, width: 2, height: 1 }
+  var job = Job.new(drawn(["#....#", "....#."]), barcode, head_of(1), allowed_missing: 1)
+  pose = over(1, 0).pose
+  expect job.hint(pose) == Hint { target: Dot { x: 4, y: 1 }, right: 3, down: 1, is_barcode: true }
+  _ = job.rest(over(4, 1))
+  expect job.hint(pose)
+    == Hint { target: Dot { x: 0, y: 0 }, right: -1, down: 0, is_barcode: false }
+  _ = job.rest(over(0, 0))
+  expect job.remaining() == 1 and job.hint(pose) is none
+}
+
+test "a worker who follows the hints finishes the label" (
+  start: Pose,
+  nozzles: NozzleCount,
+  seed: u64,
+) {
+  label = speckled(20, 12, 2, seed)
+  var job = Job.new(label, random_area(label, seed), head_of(nozzles)), pose = start
+  while job.hint(pose) is some(hint) {
+    expect job.unprinted().has(hint.target)
+    aim = over(hint.target.x, hint.target.y, start.angle)
+    _ = job.rest(aim)
+    pose = aim.pose
+    expect not job.unprinted().has(hint.target)
+  }
+
+  expect job.is_complete() and job.printed() == dots_of(label).size
 }

@@ -99,6 +99,38 @@ pub fn Bitmap.count_in(self, area: Area) -> Int {
   count
 }
 
+// Returns the x of the leftmost dot that is set in part of a row.
+pub fn first_in_row(bitmap: Bitmap, y: Int, left: Int, right: Int) -> Int? {
+  require 0 <= y < bitmap.height, 0 <= left <= right <= bitmap.width
+
+  start = y * bitmap.width
+  var x = left
+  while x < right {
+    size = min(32 - (start + x) % 32, right - x)
+    bits = bits_at(bitmap.words, start + x, size)
+    if bits != 0 { return x + bits.trailing_zeros() }
+    x += size
+  }
+
+  none
+}
+
+// Returns the x of the rightmost dot that is set in part of a row.
+pub fn last_in_row(bitmap: Bitmap, y: Int, left: Int, right: Int) -> Int? {
+  require 0 <= y < bitmap.height, 0 <= left <= right <= bitmap.width
+
+  start = y * bitmap.width
+  var x = right
+  while x > left {
+    size = min((start + x - 1) % 32 + 1, x - left)
+    x -= size
+    bits = bits_at(bitmap.words, start + x, size)
+    if bits != 0 { return x + 31 - bits.leading_zeros() }
+  }
+
+  none
+}
+
 // Counts the bits that are set in `from..to`, a word at a time.
 fn count_bits(words: [u32], from: Size, to: Size) -> Int {
   require from <= to <= words.size * 32
@@ -106,11 +138,18 @@ fn count_bits(words: [u32], from: Size, to: Size) -> Int {
   var count = 0, at = from
   while at < to {
     size = min(32 - at % 32, to - at)
-    count += ((words[at / 32] >> (at % 32)) & low_bits(size)).count_ones()
+    count += bits_at(words, at, size).count_ones()
     at += size
   }
 
   count
+}
+
+// Returns a run of bits that lies within one word.
+fn bits_at(words: [u32], at: Size, size: Size) -> u32 {
+  require at < words.size * 32, at % 32 + size <= 32
+
+  (words[at / 32] >> (at % 32)) & low_bits(size)
 }
 
 // Returns a word with its lowest `count` bits set.
