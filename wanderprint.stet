@@ -30,6 +30,7 @@ pub type Reading = head.Reading
 pub type Hold = head.Hold
 pub type Mask = mask.Mask
 pub type Hint = guide.Hint
+pub type Patch = guide.Patch
 
 pub const max_side = bitmap.max_side
 pub const one_dot = geometry.one_dot
@@ -94,6 +95,12 @@ pub fn Job.hint(self, pose: Pose) -> Hint? {
   area = if is_barcode { @barcode() } else { @unprinted().bounds() }
   target = try guide.nearest_dot(@unprinted(), area, from)
   Hint { target, right: target.x - from.x, down: target.y - from.y, is_barcode }
+}
+
+// Cuts the label into squares of `side` dots, and lists those that still need ink, for a map.
+// Those that lack the most barcode dots come first, and then those that lack the most dots.
+pub fn Job.missed_patches(self, side: Side = 32) -> List<Patch> {
+  guide.patches(@unprinted(), @barcode(), side)
 }
 
 // The number of dots in the label that take ink.

@@ -172,3 +172,14 @@ test "a worker who follows the hints finishes the label" (
 
   expect job.is_complete() and job.printed() == dots_of(label).size
 }
+
+test "missed patches are listed with the barcode's first, and then the fullest" {
+  barcode = Area { left: 4, top: 2, width: 1, height: 1 }
+  var job = Job.new(drawn(["#.##.", "..#..", "#...#"]), barcode, head_of(1))
+  _ = job.rest(over(0, 2))
+  expect job.missed_patches(2) == [
+    Patch { area: barcode, dots: 1, barcode_dots: 1 },
+    Patch { area: Area { left: 2, top: 0, width: 2, height: 2 }, dots: 3, barcode_dots: 0 },
+    Patch { area: Area { left: 0, top: 0, width: 2, height: 2 }, dots: 1, barcode_dots: 0 },
+  ]
+}

@@ -1,9 +1,12 @@
 // Finds the places that the worker has missed.
-import ./bitmap { Area, Bitmap, Dot, first_in_row, last_in_row }
+import ./bitmap { Area, Bitmap, Dot, Side, first_in_row, last_in_row }
 
 // Where to move the head next. `right` and `down` are in whole dots along the label's axes, and
 // are negative for left and up.
 pub data Hint { target: Dot, right: Int, down: Int, is_barcode: Bool }
+
+// A square of the label that still needs ink. `dots` includes the `barcode_dots`.
+pub data Patch { area: Area, dots: Int, barcode_dots: Int }
 
 // The dot under any Pose has coordinates that are no larger than this.
 const furthest = 1 << 15
@@ -35,4 +38,30 @@ pub fn nearest_dot(bitmap: Bitmap, area: Area, from: Dot) -> Dot? {
   }
 
   best
+}
+
+// Cuts a bitmap into squares, and lists those that have a dot, with the worst first.
+pub fn patches(bitmap: Bitmap, barcode: Area, side: Side) -> List<Patch> {
+  var found = List<Patch>()
+  for top in 0..bitmap.height by side {
+    for left in 0..bitmap.width by side {
+      width = min(side, bitmap.width - left)
+      area = Area { left, top, width, height: min(side, bitmap.height - top) }
+      dots = bitmap.count_in(area)
+      if dots == 0 { continue }
+      barcode_dots = if overlap(area, barcode) is some(both) { bitmap.count_in(both) } else { 0 }
+      found.push(Patch { area, dots, barcode_dots })
+    }
+  }
+
+  found.sort_with((a, b) => (a.barcode_dots, a.dots) > (b.barcode_dots, b.dots))
+  found
+}
+
+fn overlap(a: Area, b: Area) -> Area? {
+  left = max(a.left, b.left)
+  top = max(a.top, b.top)
+  width = min(a.right(), b.right()) - left
+  height = min(a.bottom(), b.bottom()) - top
+  if width > 0 and height > 0 { Area { left, top, width, height } } else { none }
 }
