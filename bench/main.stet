@@ -1,0 +1,82 @@
+// Rubs on whole labels, up to the largest that the package takes, and prints how long that took.
+// It exits with 1 if a label doesn't get exactly one drop for each of its dots.
+import random
+import wanderprint {
+  Area, Bitmap, Head, Job, Pose, Reading, Side, full_turn, max_nozzles, max_side, one_dot,
+}
+
+// The head is 10 degrees off upright, and moves 0.6 of a dot in each tick.
+const angle = full_turn * 80 / 360
+const speed = one_dot * 6 / 10
+
+data Rubbing { ticks: Int = 0, drops: Int = 0 }
+
+// Sweeps back and forth over the label, in bands that overlap a little.
+fn rub(edit job: Job) -> Rubbing {
+  label = job.unprinted().bounds()
+  band = job.head.nozzles * 95 / 100
+  overhang = job.head.nozzles / 8
+  steps = (label.width + 2 * overhang) * one_dot / speed
+  var rubbing = Rubbing {}
+  for sweep in 0..label.height.ceil_div(band) {
+    y = (sweep * band + band / 2) * one_dot
+    for step in 0..steps {
+      x = (if sweep % 2 == 0 { step } else { steps - step }) * speed - overhang * one_dot
+      firing = job.tick(Reading { pose: Pose { x, y, angle }, uncertainty: 0 })
+      rubbing.drops += firing.mask.count()
+      rubbing.ticks += 1
+    }
+  }
+
+  rubbing
+}
+
+fn timed<T>(title: Str, work: fn() -> T) -> T {
+  start = Clock.monotonic()
+  answer = work()
+  Console.print("  {title}: {Clock.monotonic() - start}")
+  answer
+}
+
+// Rubs the label once, and returns the number of drops.
+fn timed_rub(title: Str, edit job: Job) -> Int {
+  start = Clock.monotonic()
+  Rubbing { ticks, drops } = rub(edit job)
+  each_tick = (Clock.monotonic() - start).micros() * 1000 / ticks
+  Console.print("  {title}: {ticks} ticks of {each_tick} ns, {drops} drops")
+  drops
+}
+
+// Prints a label in which about `percent` of the bytes are ink, and says whether it came out right.
+fn prints_correctly(width: Side, height: Side, nozzles: Int, percent: Int) -> Bool {
+  require width % 8 == 0
+
+  Console.print("{width} by {height} dots, {percent}% ink, {nozzles} nozzles")
+  var rng = random.new(1)
+  rows =
+    List.filled_by(width / 8 * height, _ => if rng.below(100) < percent { u8(0xff) } else { 0 })
+  dots = 8 * rows.count(byte => byte != 0)
+  barcode = Area { left: width / 8, top: height / 2, width: width * 3 / 4, height: height / 4 }
+  head = Head { nozzles, max_travel: one_dot, max_uncertainty: 0 }
+
+  start = Clock.monotonic()
+  var job = Job.new(Bitmap.from_rows(width, height, rows), barcode, head)
+  Console.print("  loading: {Clock.monotonic() - start}")
+
+  // The barcode is as far as can be from here, so the search has the most rows to read.
+  corner = Pose { x: -(1 << 31), y: -(1 << 31), angle }
+  has_hint = timed("a hint from afar", () => job.hint(corner) is not none)
+  mapped = timed("the map of patches", () => job.missed_patches().sum(patch => patch.dots))
+  first_drops = timed_rub("first rub", edit job)
+  later_drops = timed_rub("second rub", edit job)
+  has_hint and mapped == dots and first_drops == dots and later_drops == 0 and job.is_complete()
+}
+
+fn main() -> u8 {
+  // The first two are shipping labels of 4 by 6 inches, at 300 dots to the inch.
+  is_correct = prints_correctly(1200, 1800, 320, 25)
+    and prints_correctly(1200, 1800, 320, 100)
+    and prints_correctly(max_side, max_side, max_nozzles, 25)
+
+  if is_correct { 0 } else { 1 }
+}
