@@ -20,8 +20,11 @@ pub fn Area.contains(self, dot: Dot) -> Bool {
 }
 
 // The rows follow each other with no padding, and each word's lowest bit comes first.
-pub type Bitmap { pub readonly width: Side, pub readonly height: Side, words: List<u32> }
-  where words.size == (width * height + 31) / 32
+pub type Bitmap {
+  pub readonly width: Side,
+  pub readonly height: Side,
+  pub readonly words: List<u32>,
+} where words.size == (width * height + 31) / 32
 
 // The rows that were given don't have the number of bytes that the width and height call for.
 pub data WrongSize { expected: Int, found: Int }

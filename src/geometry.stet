@@ -27,7 +27,7 @@ pub data Pose { x: Coordinate, y: Coordinate, angle: Angle }
 
 // A nozzle can be further out than the middle of its row.
 type Reach = Int where -(1 << 32) <= it <= 1 << 32
-type Step = Int where -max_pitch <= it <= max_pitch
+pub type Step = Int where -max_pitch <= it <= max_pitch
 
 // The first nozzle's position, and the step from each nozzle to the next.
 pub data Row { x: Reach, y: Reach, step_x: Step, step_y: Step }

@@ -2,6 +2,7 @@
 import ./bitmap { Area, Bitmap, Dot }
 import ./geometry { NozzleCount, Row }
 import ./mask { Mask }
+import ./scan
 
 pub type Progress {
   pub readonly unprinted: Bitmap,
@@ -23,9 +24,16 @@ pub fn Progress.new(take label: Bitmap, barcode: Area) -> Progress {
 // Marks the unprinted dots under a row as printed, and returns the nozzles that have to print them.
 // Where several nozzles are over one dot, the first of them gets it.
 pub fn Progress.print_row(edit self, row: Row, nozzles: NozzleCount) -> Mask {
+  // The scan only proposes nozzles. Each fires only if its dot is still there to be removed.
+  proposed = scan.nozzles_over_dots(@unprinted, row, nozzles)
   var mask = Mask {}
-  for nozzle in 0..nozzles {
-    if @print_dot(row.dot_under(nozzle)) { mask.add(nozzle) }
+  for block in 0..(nozzles + 31) / 32 {
+    var waiting = proposed.words[block]
+    while waiting != 0 {
+      nozzle = block * 32 + waiting.trailing_zeros()
+      waiting &= waiting - 1
+      if @print_dot(row.dot_under(nozzle)) { mask.add(nozzle) }
+    }
   }
 
   mask

@@ -1,0 +1,54 @@
+// Looks under 32 nozzles at a time, with vector instructions. It only reads the bitmap, so the
+// nozzles don't have to wait for each other.
+import masks
+import cpu/simd
+import ./bitmap { Bitmap, Side, max_side }
+import ./geometry { NozzleCount, Row, Step, max_pitch, one_dot }
+import ./mask { Mask }
+
+// Each nozzle in a block of 32 is less than this far from the block's first, along either axis.
+const block_span = 32 * max_pitch
+
+// Where a block that touches the label can start. From there, its nozzles' positions fit in an i32.
+type BlockStart = Int where -block_span <= it < max_side * one_dot + block_span
+
+// Returns the nozzles that are over a dot that is set. Several may be over the same one.
+pub simd fn nozzles_over_dots(bitmap: Bitmap, row: Row, nozzles: NozzleCount) -> Mask {
+  simd.enable_gathers()
+  var found = Mask {}
+  for block in 0..(nozzles + 31) / 32 {
+    x = row.x_of(block * 32)
+    y = row.y_of(block * 32)
+    if is_near(x, bitmap.width) and is_near(y, bitmap.height) {
+      in_head = u32.max_value() >> max(block * 32 + 32 - nozzles, 0)
+      found.words[block] = scan_block(bitmap, x, y, row.step_x, row.step_y) & in_head
+    }
+  }
+
+  found
+}
+
+inline fn is_near(start: Int, side: Side) -> Bool {
+  -block_span <= start < side * one_dot + block_span
+}
+
+inline fn scan_block(
+  bitmap: Bitmap,
+  x: BlockStart,
+  y: BlockStart,
+  step_x: Step,
+  step_y: Step,
+) -> u32 {
+  (width, height) = (i32(bitmap.width), i32(bitmap.height))
+  last_word = u32(bitmap.words.size - 1)
+  masks.bitmask_x32(lane => {
+    column = (i32(x) + i32(lane) * i32(step_x)) >> 16
+    line = (i32(y) + i32(lane) * i32(step_y)) >> 16
+    is_on_label = (column >= 0) & (column < width) & (line >= 0) & (line < height)
+
+    // Every lane has to load something. One that is off the label loads any word, and ignores it.
+    at = u32.wrap(line * width + column)
+    word = bitmap.words[min(at >> 5, last_word)]
+    is_on_label & ((word >> Int(at & 31)) & 1 == 1)
+  })
+}
