@@ -1,7 +1,10 @@
 // One-bit pictures: the label, and the part of it that still needs ink.
 
+part proofs/bitmap
+
 // A position in 16.16 fixed point stops short of 32,768 dots, and the head needs room to overhang.
 pub const max_side = 32_000
+pub const max_dots = max_side * max_side
 
 pub type Side = Int where 1 <= it <= max_side
 pub type Extent = Int where 0 <= it <= max_side
@@ -70,6 +73,8 @@ pub fn Bitmap.covers(self, area: Area) -> Bool {
 
 // Whether a dot is set. One that is off the bitmap never is.
 pub fn Bitmap.has(self, dot: Dot) -> Bool {
+  claim result == @is_set(dot.x, dot.y)
+
   if not @bounds().contains(dot) { return false }
   at = dot.y * @width + dot.x
   (@words[at >> 5] >> (at & 31)) & 1 == 1
@@ -84,18 +89,29 @@ pub fn Bitmap.add(edit self, dot: Dot) {
 
 // Clears a dot, and returns true if it was set.
 pub fn Bitmap.remove(edit self, dot: Dot) -> Bool {
+  claim result == (old self).is_set(dot.x, dot.y)
+  claim is_without(self, old self, dot)
+  claim result or identical(self, old self)
+
   if not @has(dot) { return false }
   at = dot.y * @width + dot.x
-  @words[at >> 5] &= ~(u32(1) << (at & 31))
+  clear_bit(edit @words, at)
+  proof positions_differ(@width, dot)
   true
 }
 
 // Counts the dots that are set in an area.
 pub fn Bitmap.count_in(self, area: Area) -> Int {
   require @covers(area)
+  claim result == @dots_in(area)
+  claim 0 <= result <= max_dots
 
   var count = 0
   for y in area.top..area.bottom() {
+    invariant count == @dots_in_rows(area.top, y, area.left, area.right())
+    invariant 0 <= count <= y * max_side
+
+    proof row_is_run(self, y, area.left, area.right())
     count += count_bits(@words, y * @width + area.left, y * @width + area.right())
   }
 
@@ -105,6 +121,7 @@ pub fn Bitmap.count_in(self, area: Area) -> Int {
 // Returns the x of the leftmost dot that is set in part of a row.
 pub fn first_in_row(bitmap: Bitmap, y: Int, left: Int, right: Int) -> Int? {
   require 0 <= y < bitmap.height, 0 <= left <= right <= bitmap.width
+  claim if result is some(x) { left <= x < right }
 
   start = y * bitmap.width
   var x = left
@@ -121,6 +138,7 @@ pub fn first_in_row(bitmap: Bitmap, y: Int, left: Int, right: Int) -> Int? {
 // Returns the x of the rightmost dot that is set in part of a row.
 pub fn last_in_row(bitmap: Bitmap, y: Int, left: Int, right: Int) -> Int? {
   require 0 <= y < bitmap.height, 0 <= left <= right <= bitmap.width
+  claim if result is some(x) { left <= x < right }
 
   start = y * bitmap.width
   var x = right
@@ -137,15 +155,27 @@ pub fn last_in_row(bitmap: Bitmap, y: Int, left: Int, right: Int) -> Int? {
 // Counts the bits that are set in `from..to`, a word at a time.
 fn count_bits(words: [u32], from: Size, to: Size) -> Int {
   require from <= to <= words.size * 32
+  claim result == bits_in(words, from, to)
+  claim 0 <= result <= to - from
 
   var count = 0, at = from
   while at < to {
+    invariant from <= at <= to and count == bits_in(words, from, at) and 0 <= count <= at - from
+
     size = min(32 - at % 32, to - at)
+    proof run_is_counted(words, from, at, size)
     count += bits_at(words, at, size).count_ones()
     at += size
   }
 
   count
+}
+
+fn clear_bit(edit words: [u32], at: Size) {
+  require at < words.size * 32
+  claim every i in 0..words.size * 32 { bit(words, i) == (bit(old words, i) and i != at) }
+
+  words[at >> 5] &= ~(u32(1) << (at & 31))
 }
 
 // Returns a run of bits that lies within one word.
@@ -160,4 +190,54 @@ fn low_bits(count: Int) -> u32 {
   require 0 <= count <= 32
 
   u32((u64(1) << count) - 1)
+}
+
+// The claims here and in the other modules are written in these terms, which are never compiled.
+
+spec fn bit(words: [u32], at: Int) -> Bool {
+  0 <= at < words.size * 32 and has_bit32(words[at / 32], at % 32)
+}
+
+spec fn bits_in(words: [u32], from: Int, to: Int) -> Int {
+  decreases to - from
+  claim 0 <= result <= max(to - from, 0)
+
+  if to <= from { 0 } else { bits_in(words, from, to - 1) + Int(bit(words, to - 1)) }
+}
+
+pub spec fn Bitmap.is_set(self, x: Int, y: Int) -> Bool {
+  0 <= x < @width and 0 <= y < @height and bit(@words, y * @width + x)
+}
+
+// Whether `after` has exactly the dots of `before`, apart from one that it doesn't have.
+pub spec fn is_without(after: Bitmap, before: Bitmap, dot: Dot) -> Bool {
+  after.width == before.width and after.height == before.height and every y in 0..before.height {
+    every x in 0..before.width {
+      after.is_set(x, y) == (before.is_set(x, y) and not (x == dot.x and y == dot.y))
+    }
+  }
+}
+
+// The number of dots that are set in an area, counted one at a time.
+pub spec fn Bitmap.dots_in(self, area: Area) -> Int {
+  @dots_in_rows(area.top, area.top + area.height, area.left, area.left + area.width)
+}
+
+spec fn Bitmap.dots_in_rows(self, top: Int, bottom: Int, left: Int, right: Int) -> Int {
+  decreases bottom - top
+  claim result >= 0
+
+  if bottom <= top { return 0 }
+  @dots_in_rows(top, bottom - 1, left, right) + @dots_in_row(bottom - 1, left, right)
+}
+
+spec fn Bitmap.dots_in_row(self, y: Int, left: Int, right: Int) -> Int {
+  decreases right - left
+  claim result >= 0
+
+  if right <= left {
+    0
+  } else {
+    @dots_in_row(y, left, right - 1) + Int(@is_set(right - 1, y))
+  }
 }

@@ -56,11 +56,13 @@ type Sine = Int where -unit <= it <= unit
 // The table has an entry for every 64th angle, and one more for a full turn. Floats are only used
 // to fill it, when the program is built.
 const angles_per_entry = 64
-const sines: [Sine; full_turn / angles_per_entry + 1] = arrays.filled_by(table_entry)
 
-fn table_entry(index: Int) -> Sine {
+const sines: [Sine; full_turn / angles_per_entry + 1] =
+  arrays.filled_by(index => table_entry(index) else panic("a sine is from -1 to 1"))
+
+fn table_entry(index: Int) -> Sine? {
   radians = tau * F64(index) * F64(angles_per_entry) / F64(full_turn)
-  (radians.sin() * F64(unit)).round().to_int(-unit, unit) else panic("a sine is from -1 to 1")
+  Sine.of(try (radians.sin() * F64(unit)).round().to_int())
 }
 
 fn sine(angle: Angle) -> Sine {
