@@ -8,7 +8,12 @@ pub data Mask { words: [u32; mask_words] = [0; mask_words] }
 
 pub fn Mask.has(self, nozzle: Nozzle) -> Bool { (@words[nozzle >> 5] >> (nozzle & 31)) & 1 == 1 }
 
-pub fn Mask.add(edit self, nozzle: Nozzle) { @words[nozzle >> 5] |= u32(1) << (nozzle & 31) }
+pub fn Mask.add(edit self, nozzle: Nozzle) {
+  claim every other in 0..max_nozzles { @has(other) == ((old self).has(other) or other == nozzle) }
+  claim @count() == (old self).count() + Int(not (old self).has(nozzle))
+
+  @words[nozzle >> 5] |= u32(1) << (nozzle & 31)
+}
 
 pub fn Mask.count(self) -> Int { @words.sum(word => word.count_ones()) }
 

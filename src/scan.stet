@@ -3,8 +3,8 @@
 import masks
 import cpu/simd
 import ./bitmap { Bitmap, Side, max_side }
-import ./geometry { NozzleCount, Row, Step, max_pitch, one_dot }
-import ./mask { Mask }
+import ./geometry { NozzleCount, Nozzle, Row, Step, max_nozzles, max_pitch, one_dot }
+import ./mask { Mask, mask_words }
 
 // Each nozzle in a block of 32 is less than this far from the block's first, along either axis.
 const block_span = 32 * max_pitch
@@ -14,14 +14,34 @@ type BlockStart = Int where -block_span <= it < max_side * one_dot + block_span
 
 // Returns the nozzles that are over a dot that is set. Several may be over the same one.
 pub simd fn nozzles_over_dots(bitmap: Bitmap, row: Row, nozzles: NozzleCount) -> Mask {
+  claim every n in 0..max_nozzles {
+    result.has(n) == (n < nozzles and is_over_dot(bitmap, row, n))
+  }
+
   simd.enable_gathers()
   var found = Mask {}
   for block in 0..(nozzles + 31) / 32 {
+    invariant every later in block..mask_words { found.words[later] == 0 }
+    invariant every n in 0..block * 32 {
+      found.has(n) == (n < nozzles and is_over_dot(bitmap, row, n))
+    }
+
     x = row.x_of(block * 32)
     y = row.y_of(block * 32)
     if is_near(x, bitmap.width) and is_near(y, bitmap.height) {
       in_head = u32.max_value() >> max(block * 32 + 32 - nozzles, 0)
+      prove every k in 0..32 { has_bit32(in_head, k) == (block * 32 + k < nozzles) }
       found.words[block] = scan_block(bitmap, x, y, row.step_x, row.step_y) & in_head
+    }
+
+    prove every k in 0..32 {
+      row.x_of(block * 32 + k) == x + k * row.step_x
+        and row.y_of(block * 32 + k) == y + k * row.step_y
+    }
+
+    prove every k in 0..32 {
+      has_bit32(found.words[block], k)
+        == (block * 32 + k < nozzles and is_over_dot(bitmap, row, block * 32 + k))
     }
   }
 
@@ -39,6 +59,10 @@ inline fn scan_block(
   step_x: Step,
   step_y: Step,
 ) -> u32 {
+  claim every k in 0..32 {
+    has_bit32(result, k) == bitmap.is_set((x + k * step_x) >> 16, (y + k * step_y) >> 16)
+  }
+
   (width, height) = (i32(bitmap.width), i32(bitmap.height))
   last_word = u32(bitmap.words.size - 1)
   masks.bitmask_x32(lane => {
@@ -51,4 +75,8 @@ inline fn scan_block(
     word = bitmap.words[min(at >> 5, last_word)]
     is_on_label & ((word >> Int(at & 31)) & 1 == 1)
   })
+}
+
+pub spec fn is_over_dot(bitmap: Bitmap, row: Row, nozzle: Nozzle) -> Bool {
+  bitmap.is_set(row.dot_under(nozzle).x, row.dot_under(nozzle).y)
 }

@@ -1,6 +1,6 @@
 import random
 import ./bitmap { Dot }
-import ./geometry { Pitch, Pose, full_turn, max_nozzles }
+import ./geometry { Pitch, Pose, full_turn }
 import ./samples { SmallSide, solid, speckled }
 
 fn plain_scan(label: Bitmap, row: Row, nozzles: NozzleCount) -> Mask {
