@@ -1,8 +1,8 @@
 // Keeps track of which dots still need ink.
-import ./bitmap { Area, Bitmap, Dot }
-import ./geometry { NozzleCount, Row }
+import ./bitmap { Area, Bitmap, Dot, is_without, max_dots, removal_is_counted }
+import ./geometry { NozzleCount, Row, max_nozzles }
 import ./mask { Mask }
-import ./scan
+import ./scan { is_over_dot }
 
 pub type Progress {
   pub readonly unprinted: Bitmap,
@@ -12,9 +12,14 @@ pub type Progress {
   pub readonly remaining: Int,
   pub readonly barcode_remaining: Int,
 }
+  claim @printed + @remaining == @total and 0 <= @printed and @total <= max_dots
+  claim @remaining == @unprinted.dots_in(@unprinted.bounds())
+  claim @barcode_remaining == @unprinted.dots_in(@barcode) and @barcode_remaining <= max_dots
+  claim @unprinted.covers(@barcode)
 
 pub fn Progress.new(take label: Bitmap, barcode: Area) -> Progress {
   require label.covers(barcode)
+  claim identical(result.unprinted, old label) and result.barcode == barcode and result.printed == 0
 
   total = label.count_in(label.bounds())
   barcode_remaining = label.count_in(barcode)
@@ -24,12 +29,36 @@ pub fn Progress.new(take label: Bitmap, barcode: Area) -> Progress {
 // Marks the unprinted dots under a row as printed, and returns the nozzles that have to print them.
 // Where several nozzles are over one dot, the first of them gets it.
 pub fn Progress.print_row(edit self, row: Row, nozzles: NozzleCount) -> Mask {
-  // The scan only proposes nozzles. Each fires only if its dot is still there to be removed.
+  claim fires_once_each(result, row, nozzles, old @unprinted, @unprinted)
+  claim every n in 0..nozzles { not is_over_dot(@unprinted, row, n) }
+  claim @printed == old @printed + result.count()
+  claim @total == old @total and @barcode == old @barcode
+
+  // Several of these nozzles may be over one dot, so each fires only if it's the one to remove it.
   proposed = scan.nozzles_over_dots(@unprinted, row, nozzles)
   var mask = Mask {}
   for block in 0..(nozzles + 31) / 32 {
+    invariant fires_once_each(mask, row, nozzles, old @unprinted, @unprinted)
+    invariant every n in 0..min(block * 32, nozzles) { not is_over_dot(@unprinted, row, n) }
+    invariant @printed == old @printed + mask.count()
+    invariant @total == old @total and @barcode == old @barcode
+
     var waiting = proposed.words[block]
     while waiting != 0 {
+      invariant fires_once_each(mask, row, nozzles, old @unprinted, @unprinted)
+      invariant every n in 0..min(block * 32, nozzles) { not is_over_dot(@unprinted, row, n) }
+      invariant every k in 0..32 {
+        if has_bit32(waiting, k) {
+          block * 32 + k < nozzles
+        } else if block * 32 + k < nozzles {
+          not is_over_dot(@unprinted, row, block * 32 + k)
+        }
+      }
+
+      invariant @printed == old @printed + mask.count()
+      invariant @total == old @total and @barcode == old @barcode
+      decreases waiting
+
       nozzle = block * 32 + waiting.trailing_zeros()
       waiting &= waiting - 1
       if @print_dot(row.dot_under(nozzle)) { mask.add(nozzle) }
@@ -41,9 +70,54 @@ pub fn Progress.print_row(edit self, row: Row, nozzles: NozzleCount) -> Mask {
 
 // Marks a dot as printed, and returns false if it didn't need ink.
 fn Progress.print_dot(edit self, dot: Dot) -> Bool {
+  claim result == (old @unprinted).is_set(dot.x, dot.y)
+  claim is_without(@unprinted, old @unprinted, dot)
+  claim @printed == old @printed + Int(result)
+  claim @total == old @total and @barcode == old @barcode
+
   if not @unprinted.remove(dot) { return false }
+  proof removal_is_counted(@unprinted, old @unprinted, dot, @unprinted.bounds())
+  proof removal_is_counted(@unprinted, old @unprinted, dot, @barcode)
   @printed += 1
   @remaining -= 1
   @barcode_remaining -= Int(@barcode.contains(dot))
   true
+}
+
+// Whether firing a mask along a row is what took the unprinted dots from `before` to `after`.
+pub spec fn fires_once_each(
+  mask: Mask,
+  row: Row,
+  nozzles: Int,
+  before: Bitmap,
+  after: Bitmap,
+) -> Bool {
+  after.width == before.width
+    and after.height == before.height
+    // A nozzle that fires is on the head, and is over a dot that needed ink and now doesn't.
+    and (every n in 0..max_nozzles {
+      if mask.has(n) {
+        n < nozzles and is_over_dot(before, row, n) and not is_over_dot(after, row, n)
+      }
+    })
+    // No two of them are over the same dot.
+    and (every n in 0..max_nozzles {
+      every other in 0..max_nozzles {
+        if mask.has(n) and mask.has(other) and n != other {
+          row.dot_under(n) != row.dot_under(other)
+        }
+      }
+    })
+    // A dot never comes back, and only goes if one of them is over it.
+    and (every y in 0..before.height {
+      every x in 0..before.width {
+        if after.is_set(x, y) {
+          before.is_set(x, y)
+        } else if before.is_set(x, y) {
+          any n in 0..max_nozzles {
+            mask.has(n) and row.dot_under(n).x == x and row.dot_under(n).y == y
+          }
+        }
+      }
+    })
 }
