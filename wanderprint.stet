@@ -5,12 +5,13 @@ pub module
 
 must not panic
 
-import ./src/bitmap
+import ./src/bitmap { zero_means_blank }
 import ./src/geometry { Row, dot_at }
 import ./src/guide
-import ./src/head { is_slow_enough, trusted_row }
+import ./src/head { is_slow_enough, keeps_to_limit, trusted_row }
 import ./src/mask
-import ./src/progress { Progress }
+import ./src/progress { Progress, fires_once_each }
+import ./src/scan { is_over_dot }
 
 pub type Side = bitmap.Side
 pub type Extent = bitmap.Extent
@@ -62,6 +63,18 @@ BarcodeOffLabel is Shown {
 // of them is in the barcode area. For a label with no barcode, pass an area of width 0.
 pub fn Job.new(take label: Bitmap, barcode: Area, head: Head, allowed_missing: Size = 0) -> Job
     fails BarcodeOffLabel {
+  claim fails
+    == (barcode.left + barcode.width > (old label).width
+      or barcode.top + barcode.height > (old label).height)
+  claim if succeeds {
+    identical(result.unprinted(), old label)
+      and result.total() == (old label).dots_in((old label).bounds())
+      and result.barcode() == barcode
+      and result.head == head
+      and result.allowed_missing == allowed_missing
+      and result.last_row is none
+  }
+
   if not label.covers(barcode) { fail BarcodeOffLabel {} }
   Job { head, allowed_missing, progress: Progress.new(label, barcode) }
 }
@@ -71,6 +84,32 @@ pub fn Job.new(take label: Bitmap, barcode: Area, head: Head, allowed_missing: S
 // Speed is measured from one call to the next, so call this at a steady rate. If the sensors have
 // nothing new, pass none, since an old reading would look like a head at rest.
 pub fn Job.tick(edit self, reading: Reading?) -> Firing {
+  // It fires exactly when this reading and the last are trusted, and no nozzle is too fast.
+  claim @last_row
+    == if reading is some(now) and now.uncertainty <= @head.max_uncertainty {
+      some(Row.at(now.pose, @head.nozzles, @head.pitch))
+    } else {
+      none
+    }
+
+  claim (result.hold is none)
+    == (old @last_row is some(from) and @last_row is some(to) and keeps_to_limit(@head, from, to))
+  claim if result.hold is not none {
+    result.mask == Mask {} and identical(@progress, old @progress)
+  }
+
+  // Then each unprinted dot under the row gets one drop, and no other dot gets any.
+  claim if result.hold is none and @last_row is some(to) {
+    fires_once_each(result.mask, to, @head.nozzles, (old self).unprinted(), @unprinted())
+      and every n in 0..@head.nozzles { not is_over_dot(@unprinted(), to, n) }
+  }
+
+  claim @printed() == (old self).printed() + result.mask.count()
+  claim @total() == (old self).total() and @barcode() == (old self).barcode()
+  claim @head == old @head and @allowed_missing == old @allowed_missing
+  claim terminates
+  claim never allocates
+
   previous = replace(edit @last_row, trusted_row(@head, reading))
   if reading is none { return Firing { hold: :no_reading } }
   row = @last_row else return Firing { hold: :uncertain }
@@ -81,6 +120,12 @@ pub fn Job.tick(edit self, reading: Reading?) -> Firing {
 
 // Whether the worker can stop. If they carry on, any dots that are left still print.
 pub fn Job.is_complete(self) -> Bool {
+  claim result
+    == (@remaining() <= @allowed_missing and every y in @barcode().top..@barcode().bottom() {
+      every x in @barcode().left..@barcode().right() { not @unprinted().is_set(x, y) }
+    })
+
+  proof zero_means_blank(@unprinted(), @barcode())
   @progress.barcode_remaining == 0 and @progress.remaining <= @allowed_missing
 }
 

@@ -34,14 +34,64 @@ pub fn trusted_row(head: Head, reading: Reading?) -> Row? {
 
 // The row is straight, so no nozzle moves further than the faster of its two ends.
 pub fn is_slow_enough(head: Head, before: Row, now: Row) -> Bool {
+  claim result == keeps_to_limit(head, before, now)
+
+  proof ends_are_fastest(head, before, now)
   stays_within(before, now, 0, head.max_travel)
     and stays_within(before, now, head.nozzles - 1, head.max_travel)
 }
 
 fn stays_within(before: Row, now: Row, nozzle: Nozzle, limit: Distance) -> Bool {
+  claim result == (travel_squared(before, now, nozzle) <= limit * limit)
+
   across = (now.x_of(nozzle) - before.x_of(nozzle)).abs()
   down = (now.y_of(nozzle) - before.y_of(nozzle)).abs()
 
   // The first two tests keep the squares from overflowing after a long jump.
   across <= limit and down <= limit and across * across + down * down <= limit * limit
+}
+
+// Whether every nozzle has moved no further than the limit, in a straight line.
+pub spec fn keeps_to_limit(head: Head, before: Row, now: Row) -> Bool {
+  every n in 0..head.nozzles {
+    travel_squared(before, now, n) <= head.max_travel * head.max_travel
+  }
+}
+
+spec fn travel_squared(before: Row, now: Row, nozzle: Int) -> Int {
+  across = now.x - before.x + nozzle * (now.step_x - before.step_x)
+  down = now.y - before.y + nozzle * (now.step_y - before.step_y)
+  across * across + down * down
+}
+
+proof fn ends_are_fastest(head: Head, before: Row, now: Row) {
+  claim every n in 0..head.nozzles {
+    travel_squared(before, now, n)
+      <= max(travel_squared(before, now, 0), travel_squared(before, now, head.nozzles - 1))
+  } by {
+    is_convex(before, now, n, head.nozzles - 1)
+  }
+}
+
+// The squared travel is a parabola in the nozzle's number, and it opens upward.
+proof fn is_convex(before: Row, now: Row, n: Int, last: Int) {
+  require 0 <= n <= last
+  claim travel_squared(before, now, n)
+    <= max(travel_squared(before, now, 0), travel_squared(before, now, last))
+
+  spec turn_x = now.step_x - before.step_x
+  spec turn_y = now.step_y - before.step_y
+  spec bend = turn_x * turn_x + turn_y * turn_y
+  spec slope = 2 * ((now.x - before.x) * turn_x + (now.y - before.y) * turn_y)
+  prove travel_squared(before, now, n) == travel_squared(before, now, 0) + n * (slope + n * bend)
+  prove travel_squared(before, now, last)
+    == travel_squared(before, now, 0) + last * (slope + last * bend)
+  parabola_peaks_at_an_end(slope, bend, n, last)
+}
+
+proof fn parabola_peaks_at_an_end(slope: Int, bend: Int, n: Int, last: Int) {
+  require 0 <= n <= last, bend >= 0
+  claim n * (slope + n * bend) <= max(0, last * (slope + last * bend))
+
+  prove n * bend <= last * bend
 }
