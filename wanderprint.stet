@@ -134,10 +134,19 @@ pub fn Job.is_complete(self) -> Bool {
 //
 // This may read the whole bitmap, so call it when the display is drawn, and not in every tick.
 pub fn Job.hint(self, pose: Pose) -> Hint? {
+  claim (result is none) == @is_complete()
+  claim if result is some(hint) {
+    @unprinted().has(hint.target)
+      and hint.is_barcode == @barcode().contains(hint.target)
+      and hint.is_barcode == (@barcode_remaining() > 0)
+  }
+
   if @is_complete() { return none }
   from = dot_at(pose.x, pose.y)
   is_barcode = @barcode_remaining() > 0
   area = if is_barcode { @barcode() } else { @unprinted().bounds() }
+  proof zero_means_blank(@unprinted(), area)
+  proof zero_means_blank(@unprinted(), @barcode())
   target = try guide.nearest_dot(@unprinted(), area, from)
   Hint { target, right: target.x - from.x, down: target.y - from.y, is_barcode }
 }

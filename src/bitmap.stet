@@ -121,13 +121,20 @@ pub fn Bitmap.count_in(self, area: Area) -> Int {
 // Returns the x of the leftmost dot that is set in part of a row.
 pub fn first_in_row(bitmap: Bitmap, y: Int, left: Int, right: Int) -> Int? {
   require 0 <= y < bitmap.height, 0 <= left <= right <= bitmap.width
-  claim if result is some(x) { left <= x < right }
+  claim if result is some(x) {
+    left <= x < right and bitmap.is_set(x, y)
+  } else {
+    every x in left..right { not bitmap.is_set(x, y) }
+  }
 
   start = y * bitmap.width
   var x = left
   while x < right {
+    invariant left <= x <= right and every passed in left..x { not bitmap.is_set(passed, y) }
+
     size = min(32 - (start + x) % 32, right - x)
     bits = bits_at(bitmap.words, start + x, size)
+    prove every other in x..x + size { bitmap.is_set(other, y) == has_bit32(bits, other - x) }
     if bits != 0 { return x + bits.trailing_zeros() }
     x += size
   }
@@ -138,14 +145,21 @@ pub fn first_in_row(bitmap: Bitmap, y: Int, left: Int, right: Int) -> Int? {
 // Returns the x of the rightmost dot that is set in part of a row.
 pub fn last_in_row(bitmap: Bitmap, y: Int, left: Int, right: Int) -> Int? {
   require 0 <= y < bitmap.height, 0 <= left <= right <= bitmap.width
-  claim if result is some(x) { left <= x < right }
+  claim if result is some(x) {
+    left <= x < right and bitmap.is_set(x, y)
+  } else {
+    every x in left..right { not bitmap.is_set(x, y) }
+  }
 
   start = y * bitmap.width
   var x = right
   while x > left {
+    invariant left <= x <= right and every passed in x..right { not bitmap.is_set(passed, y) }
+
     size = min((start + x - 1) % 32 + 1, x - left)
     x -= size
     bits = bits_at(bitmap.words, start + x, size)
+    prove every other in x..x + size { bitmap.is_set(other, y) == has_bit32(bits, other - x) }
     if bits != 0 { return x + 31 - bits.leading_zeros() }
   }
 
@@ -181,6 +195,7 @@ fn clear_bit(edit words: [u32], at: Size) {
 // Returns a run of bits that lies within one word.
 fn bits_at(words: [u32], at: Size, size: Size) -> u32 {
   require at < words.size * 32, at % 32 + size <= 32
+  claim every k in 0..32 { has_bit32(result, k) == (k < size and bit(words, at + k)) }
 
   (words[at / 32] >> (at % 32)) & low_bits(size)
 }
