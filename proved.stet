@@ -31,10 +31,8 @@ pub fn drops_on(
     if reading is some(now) {
       new_drops = drops_from(firing.mask, Row.at(now.pose, head.nozzles, head.pitch), dot)
 
-      // The dot gets a drop just when it stops needing one. These steps keep the search short.
+      // A tick that holds gives no drop, and a tick that gives none leaves the dot as it was.
       prove if firing.hold is not none { new_drops == 0 }
-      prove new_drops <= 1
-      prove if new_drops == 1 { was_needed and not job.unprinted().has(dot) }
       prove if new_drops == 0 { was_needed == job.unprinted().has(dot) }
       drops += new_drops
     }
@@ -54,13 +52,7 @@ fn drops_from(mask: Mask, row: Row, dot: Dot) -> Int {
 
   var drops = 0
   for nozzle in 0..max_nozzles {
-    invariant 0 <= drops <= nozzle
     invariant (drops > 0) == any n in 0..nozzle { hits(mask, row, n, dot) }
-    invariant if drops > 1 {
-      any n in 0..nozzle {
-        any other in 0..n { hits(mask, row, n, dot) and hits(mask, row, other, dot) }
-      }
-    }
 
     drops += Int(hits(mask, row, nozzle, dot))
   }

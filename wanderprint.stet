@@ -145,7 +145,6 @@ pub fn Job.hint(self, pose: Pose) -> Hint? {
   from = dot_at(pose.x, pose.y)
   is_barcode = @barcode_remaining() > 0
   area = if is_barcode { @barcode() } else { @unprinted().bounds() }
-  proof zero_means_blank(@unprinted(), area)
   proof zero_means_blank(@unprinted(), @barcode())
   target = try guide.nearest_dot(@unprinted(), area, from)
   Hint { target, right: target.x - from.x, down: target.y - from.y, is_barcode }

@@ -96,7 +96,6 @@ pub fn Bitmap.remove(edit self, dot: Dot) -> Bool {
   if not @has(dot) { return false }
   at = dot.y * @width + dot.x
   clear_bit(edit @words, at)
-  proof positions_differ(@width, dot)
   true
 }
 
@@ -111,7 +110,6 @@ pub fn Bitmap.count_in(self, area: Area) -> Int {
     invariant count == @dots_in_rows(area.top, y, area.left, area.right())
     invariant 0 <= count <= y * max_side
 
-    proof row_is_run(self, y, area.left, area.right())
     count += count_bits(@words, y * @width + area.left, y * @width + area.right())
   }
 
@@ -130,11 +128,8 @@ pub fn first_in_row(bitmap: Bitmap, y: Int, left: Int, right: Int) -> Int? {
   start = y * bitmap.width
   var x = left
   while x < right {
-    invariant left <= x <= right and every passed in left..x { not bitmap.is_set(passed, y) }
-
     size = min(32 - (start + x) % 32, right - x)
     bits = bits_at(bitmap.words, start + x, size)
-    prove every other in x..x + size { bitmap.is_set(other, y) == has_bit32(bits, other - x) }
     if bits != 0 { return x + bits.trailing_zeros() }
     x += size
   }

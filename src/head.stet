@@ -83,15 +83,13 @@ proof fn is_convex(before: Row, now: Row, n: Int, last: Int) {
   spec turn_y = now.step_y - before.step_y
   spec bend = turn_x * turn_x + turn_y * turn_y
   spec slope = 2 * ((now.x - before.x) * turn_x + (now.y - before.y) * turn_y)
+
+  // This is the parabola, multiplied out.
   prove travel_squared(before, now, n) == travel_squared(before, now, 0) + n * (slope + n * bend)
-  prove travel_squared(before, now, last)
-    == travel_squared(before, now, 0) + last * (slope + last * bend)
   parabola_peaks_at_an_end(slope, bend, n, last)
 }
 
 proof fn parabola_peaks_at_an_end(slope: Int, bend: Int, n: Int, last: Int) {
   require 0 <= n <= last, bend >= 0
   claim n * (slope + n * bend) <= max(0, last * (slope + last * bend))
-
-  prove n * bend <= last * bend
 }

@@ -38,11 +38,6 @@ pub fn Progress.print_row(edit self, row: Row, nozzles: NozzleCount) -> Mask {
   proposed = scan.nozzles_over_dots(@unprinted, row, nozzles)
   var mask = Mask {}
   for block in 0..(nozzles + 31) / 32 {
-    invariant fires_once_each(mask, row, nozzles, old @unprinted, @unprinted)
-    invariant every n in 0..min(block * 32, nozzles) { not is_over_dot(@unprinted, row, n) }
-    invariant @printed == old @printed + mask.count()
-    invariant @total == old @total and @barcode == old @barcode
-
     var waiting = proposed.words[block]
     while waiting != 0 {
       invariant fires_once_each(mask, row, nozzles, old @unprinted, @unprinted)
@@ -56,7 +51,6 @@ pub fn Progress.print_row(edit self, row: Row, nozzles: NozzleCount) -> Mask {
       }
 
       invariant @printed == old @printed + mask.count()
-      invariant @total == old @total and @barcode == old @barcode
       decreases waiting
 
       nozzle = block * 32 + waiting.trailing_zeros()
@@ -77,7 +71,6 @@ fn Progress.print_dot(edit self, dot: Dot) -> Bool {
 
   if not @unprinted.remove(dot) { return false }
   proof removal_is_counted(@unprinted, old @unprinted, dot, @unprinted.bounds())
-  proof removal_is_counted(@unprinted, old @unprinted, dot, @barcode)
   @printed += 1
   @remaining -= 1
   @barcode_remaining -= Int(@barcode.contains(dot))

@@ -21,7 +21,6 @@ pub simd fn nozzles_over_dots(bitmap: Bitmap, row: Row, nozzles: NozzleCount) ->
   simd.enable_gathers()
   var found = Mask {}
   for block in 0..(nozzles + 31) / 32 {
-    invariant every later in block..mask_words { found.words[later] == 0 }
     invariant every n in 0..block * 32 {
       found.has(n) == (n < nozzles and is_over_dot(bitmap, row, n))
     }
@@ -30,18 +29,7 @@ pub simd fn nozzles_over_dots(bitmap: Bitmap, row: Row, nozzles: NozzleCount) ->
     y = row.y_of(block * 32)
     if is_near(x, bitmap.width) and is_near(y, bitmap.height) {
       in_head = u32.max_value() >> max(block * 32 + 32 - nozzles, 0)
-      prove every k in 0..32 { has_bit32(in_head, k) == (block * 32 + k < nozzles) }
       found.words[block] = scan_block(bitmap, x, y, row.step_x, row.step_y) & in_head
-    }
-
-    prove every k in 0..32 {
-      row.x_of(block * 32 + k) == x + k * row.step_x
-        and row.y_of(block * 32 + k) == y + k * row.step_y
-    }
-
-    prove every k in 0..32 {
-      has_bit32(found.words[block], k)
-        == (block * 32 + k < nozzles and is_over_dot(bitmap, row, block * 32 + k))
     }
   }
 

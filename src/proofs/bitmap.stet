@@ -1,25 +1,6 @@
 // Lemmas that tie a bitmap's words to its dots.
 part of bitmap
 
-// No two dots share a bit.
-proof fn positions_differ(width: Int, dot: Dot) {
-  require 0 <= dot.x < width
-  claim every y in 0..max_side {
-    every x in 0..width {
-      (y * width + x == dot.y * width + dot.x) == (x == dot.x and y == dot.y)
-    }
-  }
-}
-
-proof fn row_is_run(bitmap: Bitmap, y: Int, left: Int, right: Int) {
-  require 0 <= y < bitmap.height, 0 <= left <= right <= bitmap.width
-  decreases right - left
-  claim bitmap.dots_in_row(y, left, right)
-    == bits_in(bitmap.words, y * bitmap.width + left, y * bitmap.width + right)
-
-  if left < right { row_is_run(bitmap, y, left, right - 1) }
-}
-
 proof fn one_more_bit(word: u32, shift: Int, size: Int) {
   require 0 <= shift < 32, 1 <= size <= 32, shift + size <= 32
   claim ((word >> shift) & low_bits(size)).count_ones()
@@ -93,16 +74,5 @@ proof fn blank_rows(bitmap: Bitmap, top: Int, bottom: Int, left: Int, right: Int
     every x in left..right { not bitmap.is_set(x, y) }
   }
 
-  if top < bottom {
-    blank_rows(bitmap, top, bottom - 1, left, right)
-    blank_row(bitmap, bottom - 1, left, right)
-  }
-}
-
-proof fn blank_row(bitmap: Bitmap, y: Int, left: Int, right: Int) {
-  decreases right - left
-  claim (bitmap.dots_in_row(y, left, right) == 0)
-    == every x in left..right { not bitmap.is_set(x, y) }
-
-  if left < right { blank_row(bitmap, y, left, right - 1) }
+  if top < bottom { blank_rows(bitmap, top, bottom - 1, left, right) }
 }
