@@ -2,7 +2,7 @@
 // It exits with 1 if a label doesn't get exactly one drop for each of its dots.
 import random
 import wanderprint {
-  Area, Bitmap, Head, Job, Pose, Reading, Side, full_turn, max_nozzles, max_side, one_dot,
+  Area, Bitmap, Dot, Head, Job, Pose, Reading, Side, full_turn, max_nozzles, max_side, one_dot,
 }
 
 // The head is 10 degrees off upright, and moves 0.6 of a dot in each tick.
@@ -63,9 +63,13 @@ fn prints_correctly(width: Side, height: Side, nozzles: Int, percent: Int) -> Bo
   var job = Job.new(Bitmap.from_rows(width, height, rows), barcode, head)
   Console.print("  loading: {Clock.monotonic() - start}")
 
-  // The barcode is as far as can be from here, so the search has the most rows to read.
-  corner = Pose { x: -(1 << 31), y: -(1 << 31), angle }
-  has_hint = timed("a hint from afar", () => job.hint(corner) is not none)
+  // A search for one last dot in the far corner has to read the whole bitmap.
+  var last_dot = Bitmap.blank(width, height)
+  last_dot.add(Dot { x: width - 1, y: height - 1 })
+  nearly_done = Job.new(last_dot, barcode, head)
+  corner = Pose { x: 0, y: 0, angle }
+  has_hint = timed("the slowest hint", () => nearly_done.hint(corner) is not none)
+
   mapped = timed("the map of patches", () => job.missed_patches().sum(patch => patch.dots))
   first_drops = timed_rub("first rub", edit job)
   later_drops = timed_rub("second rub", edit job)
