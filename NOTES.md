@@ -19,3 +19,16 @@ SPEC.md is a short brief. These are the readings that were chosen, for the owner
 5. A label is never called complete while a dot in its barcode area is missing.
 6. A slow, well-tracked head prints every unprinted dot that is under a nozzle.
 7. Until the label is complete, the worker is pointed to a dot that still needs ink.
+
+## Other rules
+- A nozzle is over the dot whose square holds it. A square includes its top and left edges.
+- Of several nozzles that are over one dot, the one with the lowest number fires.
+- The speed limit applies to every nozzle, so a quick twist holds fire even if the middle is still.
+- The first trusted reading never fires, at the start or after a missing or uncertain one. A reading
+  that is too fast is still trusted, so firing resumes in the first slow tick.
+- A reading that is both uncertain and too fast is reported as uncertain.
+- Dots that the head skips between two ticks aren't filled in. They stay in the remaining bitmap.
+- A label has one barcode area, which may be empty. One that runs off the label is refused.
+- A complete label's leftover dots still print if the head passes over them, but get no hints.
+- A blank label is complete from the start.
+- Of equally near dots, a hint picks the first in reading order. Equal patches are listed that way.
