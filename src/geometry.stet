@@ -1,5 +1,4 @@
 // Works out where each nozzle is, in fixed point. x grows to the right, and y grows downward.
-import arrays
 import math { tau }
 import ./bitmap { Dot }
 
@@ -57,8 +56,9 @@ type Sine = Int where -unit <= it <= unit
 // to fill it, when the program is built.
 const angles_per_entry = 64
 
-const sines: [Sine; full_turn / angles_per_entry + 1] =
-  arrays.filled_by(index => table_entry(index) else panic("a sine is from -1 to 1"))
+const sines: List<Sine> = List.filled_by(full_turn / angles_per_entry + 1, index => {
+  table_entry(index) else panic("a sine is from -1 to 1")
+})
 
 fn table_entry(index: Int) -> Sine? {
   radians = tau * F64(index) * F64(angles_per_entry) / F64(full_turn)
