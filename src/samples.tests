@@ -5,6 +5,9 @@ import ./bitmap { Area, Bitmap, Dot, Side }
 // Wide enough for a row to span three words, and small enough to check a dot at a time.
 pub type SmallSide = Int where 1 <= it <= 70
 
+// Large enough to have blank stretches that are longer than a block of nozzles.
+pub type MediumSide = Int where 1 <= it <= 260
+
 // Draws a bitmap from rows of text, in which # is ink.
 pub fn drawn(rows: [Str]) -> Bitmap {
   var label = Bitmap.blank(rows[0].size, rows.size)
@@ -32,6 +35,23 @@ pub fn speckled(width: Side, height: Side, one_in: Int, seed: u64) -> Bitmap {
     }
   }
 
+  label
+}
+
+// Returns a bitmap that is blank, apart from a few blots and a few lone dots.
+pub fn blotchy(width: Side, height: Side, seed: u64) -> Bitmap {
+  var label = Bitmap.blank(width, height), rng = random.new(seed)
+  for _ in 0..rng.below(5) {
+    (left, top, one_in) = (rng.below(width), rng.below(height), 1 + rng.below(4))
+    (right, bottom) = (min(left + rng.below(50), width), min(top + rng.below(50), height))
+    for y in top..bottom {
+      for x in left..right {
+        if rng.below(one_in) == 0 { label.add(Dot { x, y }) }
+      }
+    }
+  }
+
+  for _ in 0..rng.below(12) { label.add(Dot { x: rng.below(width), y: rng.below(height) }) }
   label
 }
 
