@@ -10,6 +10,7 @@ import ./src/geometry { Row, dot_at }
 import ./src/guide
 import ./src/head { is_slow_enough, keeps_to_limit, trusted_row }
 import ./src/mask
+import ./src/patches
 import ./src/progress { Progress, fires_once_each }
 import ./src/scan { is_over_dot }
 
@@ -31,7 +32,7 @@ pub type Reading = head.Reading
 pub type Hold = head.Hold
 pub type Mask = mask.Mask
 pub type Hint = guide.Hint
-pub type Patch = guide.Patch
+pub type Patch = patches.Patch
 
 pub const max_side = bitmap.max_side
 pub const one_dot = geometry.one_dot
@@ -153,7 +154,7 @@ pub fn Job.hint(self, pose: Pose) -> Hint? {
 // Cuts the label into squares of `side` dots, and lists those that still need ink, for a map.
 // Those that lack the most barcode dots come first, and then those that lack the most dots.
 pub fn Job.missed_patches(self, side: Side = 32) -> List<Patch> {
-  guide.patches(@unprinted(), @barcode(), side)
+  patches.list(@progress.unprinted, @barcode(), side)
 }
 
 // The number of dots in the label that take ink.
@@ -165,4 +166,4 @@ pub fn Job.barcode_remaining(self) -> Int { @progress.barcode_remaining }
 pub fn Job.barcode(self) -> Area { @progress.barcode }
 
 // The dots that still need ink.
-pub fn Job.unprinted(self) -> read Bitmap { @progress.unprinted }
+pub fn Job.unprinted(self) -> read Bitmap { @progress.unprinted.bitmap }

@@ -22,6 +22,15 @@ pub fn Area.contains(self, dot: Dot) -> Bool {
   @left <= dot.x < @right() and @top <= dot.y < @bottom()
 }
 
+// Returns the dots that two areas share, if there are any.
+pub fn Area.overlap(self, other: Area) -> Area? {
+  left = max(@left, other.left)
+  top = max(@top, other.top)
+  width = min(@right(), other.right()) - left
+  height = min(@bottom(), other.bottom()) - top
+  if width > 0 and height > 0 { Area { left, top, width, height } } else { none }
+}
+
 // The rows follow each other with no padding, and each word's lowest bit comes first.
 pub type Bitmap {
   pub readonly width: Side,
@@ -116,6 +125,38 @@ pub fn Bitmap.count_in(self, area: Area) -> Int {
   count
 }
 
+// Returns a bit for each of up to 32 dots in a row, with the leftmost in the lowest bit.
+internal inline fn Bitmap.run(self, left: Int, y: Int, size: Int) -> u32 {
+  require 0 <= y < @height, 0 <= left, 1 <= size <= 32, left + size <= @width
+
+  at = y * @width + left
+  both = u64(@words[at >> 5]) | (u64(@words[(at + size - 1) >> 5]) << 32)
+  u32.wrap(both >> (at & 31)) & low_bits(size)
+}
+
+// Returns the 512 bits that start at a dot. They run on into the next rows, and end with zeros.
+internal inline fn Bitmap.long_run(self, left: Int, y: Int) -> [u32; 16] {
+  require 0 <= y < @height, 0 <= left < @width
+
+  at = y * @width + left
+  words = @words[at >> 5..]
+  var low = [u32(0); 16], high = [u32(0); 16]
+  if words.size > 16 {
+    for lane in 0..16 { (low[lane], high[lane]) = (words[lane], words[lane + 1]) }
+  } else {
+    for lane in 0..16 {
+      (low[lane], high[lane]) = (words.get(lane) else 0, words.get(lane + 1) else 0)
+    }
+  }
+
+  shift = at & 31
+  for lane in 0..16 {
+    low[lane] = (low[lane] >> shift) | ((high[lane] <<% 1) <<% (31 - shift))
+  }
+
+  low
+}
+
 // Returns the x of the leftmost dot that is set in part of a row.
 pub fn first_in_row(bitmap: Bitmap, y: Int, left: Int, right: Int) -> Int? {
   require 0 <= y < bitmap.height, 0 <= left <= right <= bitmap.width
@@ -196,7 +237,7 @@ fn bits_at(words: [u32], at: Size, size: Size) -> u32 {
 }
 
 // Returns a word with its lowest `count` bits set.
-fn low_bits(count: Int) -> u32 {
+pub fn low_bits(count: Int) -> u32 {
   require 0 <= count <= 32
 
   u32((u64(1) << count) - 1)

@@ -1,12 +1,9 @@
-// Finds the places that the worker has missed.
-import ./bitmap { Area, Bitmap, Dot, Side, first_in_row, last_in_row }
+// Finds the nearest dot that the worker has missed.
+import ./bitmap { Area, Bitmap, Dot, first_in_row, last_in_row }
 
 // Where to move the head next. `right` and `down` are in whole dots along the label's axes, and
 // are negative for left and up.
 pub data Hint { target: Dot, right: Int, down: Int, is_barcode: Bool }
-
-// A square of the label that still needs ink. `dots` includes the `barcode_dots`.
-pub data Patch { area: Area, dots: Int, barcode_dots: Int }
 
 // Returns the dot in an area that is set and nearest to `from`. Of equally near ones, it returns
 // the first in reading order.
@@ -74,30 +71,4 @@ fn is_within_reach(dot: Dot) -> Bool { -32_768 <= dot.x < 32_768 and -32_768 <= 
 
 spec fn is_blank_row(bitmap: Bitmap, area: Area, y: Int) -> Bool {
   every x in area.left..area.right() { not bitmap.is_set(x, y) }
-}
-
-// Cuts a bitmap into squares, and lists those that have a dot, with the worst first.
-pub fn patches(bitmap: Bitmap, barcode: Area, side: Side) -> List<Patch> {
-  var found = List<Patch>()
-  for top in 0..bitmap.height by side {
-    for left in 0..bitmap.width by side {
-      width = min(side, bitmap.width - left)
-      area = Area { left, top, width, height: min(side, bitmap.height - top) }
-      dots = bitmap.count_in(area)
-      if dots == 0 { continue }
-      barcode_dots = if overlap(area, barcode) is some(both) { bitmap.count_in(both) } else { 0 }
-      found.push(Patch { area, dots, barcode_dots })
-    }
-  }
-
-  found.sort_with((a, b) => (a.barcode_dots, a.dots) > (b.barcode_dots, b.dots))
-  found
-}
-
-fn overlap(a: Area, b: Area) -> Area? {
-  left = max(a.left, b.left)
-  top = max(a.top, b.top)
-  width = min(a.right(), b.right()) - left
-  height = min(a.bottom(), b.bottom()) - top
-  if width > 0 and height > 0 { Area { left, top, width, height } } else { none }
 }

@@ -26,16 +26,3 @@ test "of equally near dots, the first in reading order is chosen" {
   tee = drawn(["...", "#.#", ".#."])
   expect nearest_dot(tee, tee.bounds(), middle) == Dot { x: 0, y: 1 }
 }
-
-test "every dot is in one patch" (width: SmallSide, height: SmallSide, side: SmallSide, seed: u64) {
-  label = speckled(width, height, 30, seed)
-  barcode = random_area(label, seed)
-  dots = dots_of(label)
-  found = patches(label, barcode, side)
-  expect dots.all(dot => found.count(patch => is_inside(dot, patch.area)) == 1)
-  for patch in found {
-    inside = dots.filter(dot => is_inside(dot, patch.area))
-    expect patch.dots == inside.size and patch.dots > 0
-    expect patch.barcode_dots == inside.count(dot => is_inside(dot, barcode))
-  }
-}

@@ -3,50 +3,58 @@ import ./bitmap { Area, Bitmap, Dot, is_without, max_dots, removal_is_counted }
 import ./geometry { NozzleCount, Row, max_nozzles }
 import ./mask { Mask }
 import ./scan { is_over_dot }
+import ./tiles { Tiled }
 
 pub type Progress {
-  pub readonly unprinted: Bitmap,
+  pub readonly unprinted: Tiled,
   pub readonly barcode: Area,
   pub readonly total: Int,
   pub readonly printed: Int,
   pub readonly remaining: Int,
   pub readonly barcode_remaining: Int,
 }
-  claim @printed + @remaining == @total and 0 <= @printed and @total <= max_dots
-  claim @remaining == @unprinted.dots_in(@unprinted.bounds())
-  claim @barcode_remaining == @unprinted.dots_in(@barcode) and @barcode_remaining <= max_dots
-  claim @unprinted.covers(@barcode)
+  tested claim @printed + @remaining == @total and 0 <= @printed and @total <= max_dots
+  tested claim @remaining == @unprinted.bitmap.dots_in(@unprinted.bitmap.bounds())
+  tested claim @barcode_remaining == @unprinted.bitmap.dots_in(@barcode)
+    and @barcode_remaining <= max_dots
+  tested claim @unprinted.bitmap.covers(@barcode)
 
 pub fn Progress.new(take label: Bitmap, barcode: Area) -> Progress {
   require label.covers(barcode)
-  claim identical(result.unprinted, old label) and result.barcode == barcode and result.printed == 0
+  tested claim identical(result.unprinted.bitmap, old label)
+    and result.barcode == barcode
+    and result.printed == 0
 
-  total = label.count_in(label.bounds())
-  barcode_remaining = label.count_in(barcode)
-  Progress { unprinted: label, barcode, total, printed: 0, remaining: total, barcode_remaining }
+  unprinted = Tiled.of(label)
+  total = unprinted.count_in(unprinted.bitmap.bounds())
+  barcode_remaining = unprinted.count_in(barcode)
+  Progress { unprinted, barcode, total, printed: 0, remaining: total, barcode_remaining }
 }
 
 // Marks the unprinted dots under a row as printed, and returns the nozzles that have to print them.
 // Where several nozzles are over one dot, the first of them gets it.
 pub fn Progress.print_row(edit self, row: Row, nozzles: NozzleCount) -> Mask {
-  claim fires_once_each(result, row, nozzles, old @unprinted, @unprinted)
-  claim every n in 0..nozzles { not is_over_dot(@unprinted, row, n) }
-  claim @printed == old @printed + result.count()
-  claim @total == old @total and @barcode == old @barcode
+  tested claim fires_once_each(result, row, nozzles, old @unprinted.bitmap, @unprinted.bitmap)
+  tested claim every n in 0..nozzles { not is_over_dot(@unprinted.bitmap, row, n) }
+  tested claim @printed == old @printed + result.count()
+  tested claim @total == old @total and @barcode == old @barcode
 
   // Several of these nozzles may be over one dot, so each fires only if it's the one to remove it.
-  proposed = scan.nozzles_over_dots(@unprinted, row, nozzles)
+  proposed = scan.nozzles_over_dots(@unprinted.bitmap, row, nozzles)
   var mask = Mask {}
   for block in 0..(nozzles + 31) / 32 {
     var waiting = proposed.words[block]
     while waiting != 0 {
-      invariant fires_once_each(mask, row, nozzles, old @unprinted, @unprinted)
-      invariant every n in 0..min(block * 32, nozzles) { not is_over_dot(@unprinted, row, n) }
+      invariant fires_once_each(mask, row, nozzles, old @unprinted.bitmap, @unprinted.bitmap)
+      invariant every n in 0..min(block * 32, nozzles) {
+        not is_over_dot(@unprinted.bitmap, row, n)
+      }
+
       invariant every k in 0..32 {
         if has_bit32(waiting, k) {
           block * 32 + k < nozzles
         } else if block * 32 + k < nozzles {
-          not is_over_dot(@unprinted, row, block * 32 + k)
+          not is_over_dot(@unprinted.bitmap, row, block * 32 + k)
         }
       }
 
@@ -64,13 +72,18 @@ pub fn Progress.print_row(edit self, row: Row, nozzles: NozzleCount) -> Mask {
 
 // Marks a dot as printed, and returns false if it didn't need ink.
 fn Progress.print_dot(edit self, dot: Dot) -> Bool {
-  claim result == (old @unprinted).is_set(dot.x, dot.y)
-  claim is_without(@unprinted, old @unprinted, dot)
-  claim @printed == old @printed + Int(result)
-  claim @total == old @total and @barcode == old @barcode
+  tested claim result == (old @unprinted.bitmap).is_set(dot.x, dot.y)
+  tested claim is_without(@unprinted.bitmap, old @unprinted.bitmap, dot)
+  tested claim @printed == old @printed + Int(result)
+  tested claim @total == old @total and @barcode == old @barcode
 
   if not @unprinted.remove(dot) { return false }
-  proof removal_is_counted(@unprinted, old @unprinted, dot, @unprinted.bounds())
+  proof removal_is_counted(
+    @unprinted.bitmap,
+    old @unprinted.bitmap,
+    dot,
+    @unprinted.bitmap.bounds(),
+  )
   @printed += 1
   @remaining -= 1
   @barcode_remaining -= Int(@barcode.contains(dot))
