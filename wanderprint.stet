@@ -133,7 +133,7 @@ pub fn Job.is_complete(self) -> Bool {
 // Points from the middle of the head to the nearest dot that needs ink. The barcode's dots come
 // before all others. Returns none once the label is complete.
 //
-// This may read the whole bitmap, so call it when the display is drawn, and not in every tick.
+// This may search the whole label, so call it when the display is drawn, and not in every tick.
 pub fn Job.hint(self, pose: Pose) -> Hint? {
   claim (result is none) == @is_complete()
   claim if result is some(hint) {
@@ -147,7 +147,7 @@ pub fn Job.hint(self, pose: Pose) -> Hint? {
   is_barcode = @barcode_remaining() > 0
   area = if is_barcode { @barcode() } else { @unprinted().bounds() }
   proof zero_means_blank(@unprinted(), @barcode())
-  target = try guide.nearest_dot(@unprinted(), area, from)
+  target = try guide.nearest_dot(@progress.unprinted, area, from)
   Hint { target, right: target.x - from.x, down: target.y - from.y, is_barcode }
 }
 

@@ -157,51 +157,6 @@ internal inline fn Bitmap.long_run(self, left: Int, y: Int) -> [u32; 16] {
   low
 }
 
-// Returns the x of the leftmost dot that is set in part of a row.
-pub fn first_in_row(bitmap: Bitmap, y: Int, left: Int, right: Int) -> Int? {
-  require 0 <= y < bitmap.height, 0 <= left <= right <= bitmap.width
-  claim if result is some(x) {
-    left <= x < right and bitmap.is_set(x, y)
-  } else {
-    every x in left..right { not bitmap.is_set(x, y) }
-  }
-
-  start = y * bitmap.width
-  var x = left
-  while x < right {
-    size = min(32 - (start + x) % 32, right - x)
-    bits = bits_at(bitmap.words, start + x, size)
-    if bits != 0 { return x + bits.trailing_zeros() }
-    x += size
-  }
-
-  none
-}
-
-// Returns the x of the rightmost dot that is set in part of a row.
-pub fn last_in_row(bitmap: Bitmap, y: Int, left: Int, right: Int) -> Int? {
-  require 0 <= y < bitmap.height, 0 <= left <= right <= bitmap.width
-  claim if result is some(x) {
-    left <= x < right and bitmap.is_set(x, y)
-  } else {
-    every x in left..right { not bitmap.is_set(x, y) }
-  }
-
-  start = y * bitmap.width
-  var x = right
-  while x > left {
-    invariant left <= x <= right and every passed in x..right { not bitmap.is_set(passed, y) }
-
-    size = min((start + x - 1) % 32 + 1, x - left)
-    x -= size
-    bits = bits_at(bitmap.words, start + x, size)
-    prove every other in x..x + size { bitmap.is_set(other, y) == has_bit32(bits, other - x) }
-    if bits != 0 { return x + 31 - bits.leading_zeros() }
-  }
-
-  none
-}
-
 // Counts the bits that are set in `from..to`, a word at a time.
 fn count_bits(words: [u32], from: Size, to: Size) -> Int {
   require from <= to <= words.size * 32

@@ -1,74 +1,100 @@
 // Finds the nearest dot that the worker has missed.
-import ./bitmap { Area, Bitmap, Dot, first_in_row, last_in_row }
+import ./bitmap { Area, Dot, Extent, low_bits }
+import ./tiles { Tiled, tile_side, tiles_in }
 
 // Where to move the head next. `right` and `down` are in whole dots along the label's axes, and
 // are negative for left and up.
 pub data Hint { target: Dot, right: Int, down: Int, is_barcode: Bool }
 
+// A dot's rank has its squared distance in the high bits, and then 15 bits each of y and x. So the
+// lowest rank is the nearest dot's, and of equally near ones, that of the first in reading order.
+const distance_shift = 30
+const no_dot = Int.max_value()
+
 // Returns the dot in an area that is set and nearest to `from`. Of equally near ones, it returns
 // the first in reading order.
-pub fn nearest_dot(bitmap: Bitmap, area: Area, from: Dot) -> Dot? {
-  require bitmap.covers(area), is_within_reach(from)
-  claim if result is some(dot) {
-    area.contains(dot) and bitmap.is_set(dot.x, dot.y)
+pub simd fn nearest_dot(tiled: Tiled, area: Area, from: Dot) -> Dot? {
+  require tiled.bitmap.covers(area), is_within_reach(from)
+  tested claim if result is some(dot) {
+    area.contains(dot) and tiled.bitmap.is_set(dot.x, dot.y)
   } else {
-    every y in area.top..area.bottom() { is_blank_row(bitmap, area, y) }
+    every y in area.top..area.bottom() {
+      every x in area.left..area.right() { not tiled.bitmap.is_set(x, y) }
+    }
   }
 
-  // The rows are searched outward, until they are further away than the best dot so far.
-  var best: Dot? = none
-  for gap in 0..max(from.y - area.top + 1, area.bottom() - from.y) {
-    invariant if best is some(dot) {
-      area.contains(dot) and bitmap.is_set(dot.x, dot.y)
-    } else {
-      every y in area.top..area.bottom() {
-        (y - from.y).abs() >= gap or is_blank_row(bitmap, area, y)
-      }
-    }
+  // The rows of tiles are searched outward, until they are further away than the best dot so far.
+  (top, bottom) = (area.top / tile_side, tiles_in(area.bottom()))
+  middle = (from.y >> 5).clamp(top, bottom)
+  var best = no_dot
+  for step in 0..max(bottom - middle, middle - top) {
+    (above, below) = (middle - 1 - step, middle + step)
+    may_be_above = above >= top and not is_beyond(0, gap_to(above, from.y), best)
+    may_be_below = below < bottom and not is_beyond(0, gap_to(below, from.y), best)
+    if not (may_be_above or may_be_below) { break }
+    if may_be_below { best = search_row(tiled, area, from, below, best) }
+    if may_be_above { best = search_row(tiled, area, from, above, best) }
+  }
 
-    if best is some(dot) and gap * gap > distance_squared(dot, from) { break }
-    best = nearer(nearest_in_row(bitmap, area, from.y - gap, from), best, from)
-    best = nearer(best, nearest_in_row(bitmap, area, from.y + gap, from), from)
+  if best == no_dot { none } else { Dot { x: best & 0x7fff, y: (best >> 15) & 0x7fff } }
+}
+
+// Searches a row of tiles outward in the same way, and returns the new best rank.
+inline fn search_row(tiled: Tiled, area: Area, from: Dot, row: Int, best_so_far: Int) -> Int {
+  (left, right) = (area.left / tile_side, tiles_in(area.right()))
+  middle = (from.x >> 5).clamp(left, right)
+  down = gap_to(row, from.y)
+  var best = best_so_far, start = middle, end = middle
+  while tiled.first_inked(row, start, right) is some(column) {
+    if is_beyond(gap_to(column, from.x), down, best) { break }
+    best = min(best, search_tile(tiled, area, from, column, row))
+    start = column + 1
+  }
+
+  while tiled.last_inked(row, left, end) is some(column) {
+    if is_beyond(gap_to(column, from.x), down, best) { break }
+    best = min(best, search_tile(tiled, area, from, column, row))
+    end = column
   }
 
   best
 }
 
-fn nearest_in_row(bitmap: Bitmap, area: Area, y: Int, from: Dot) -> Dot? {
-  require bitmap.covers(area), is_within_reach(from)
-  claim if result is some(dot) {
-    area.contains(dot) and bitmap.is_set(dot.x, dot.y)
-  } else {
-    not (area.top <= y < area.bottom()) or is_blank_row(bitmap, area, y)
+// Returns the lowest rank among the dots of one tile that are in an area.
+fn search_tile(tiled: Tiled, area: Area, from: Dot, column: Int, row: Int) -> Int {
+  part = tiled.area_of(column, row).overlap(area) else return no_dot
+  to_left = low_bits((from.x - part.left).clamp(0, tile_side))
+  var best = no_dot
+  for y in part.top..part.bottom() {
+    dots = tiled.bitmap.run(part.left, y, part.width)
+    if dots & to_left != 0 {
+      best = min(best, rank_of(part.left + 31 - (dots & to_left).leading_zeros(), y, from))
+    }
+
+    if dots & ~to_left != 0 {
+      best = min(best, rank_of(part.left + (dots & ~to_left).trailing_zeros(), y, from))
+    }
   }
 
-  if not (area.top <= y < area.bottom()) { return none }
-  middle = from.x.clamp(area.left, area.right())
-  to_left = last_in_row(bitmap, y, area.left, middle).map(x => Dot { x, y })
-  to_right = first_in_row(bitmap, y, middle, area.right()).map(x => Dot { x, y })
-  nearer(to_left, to_right, from)
+  best
 }
 
-// Returns the nearer of two dots, or the first if they're equally near.
-fn nearer(first: Dot?, second: Dot?, from: Dot) -> Dot? {
+fn rank_of(x: Extent, y: Extent, from: Dot) -> Int {
   require is_within_reach(from)
-  require if first is some(dot) { is_within_reach(dot) }
-  require if second is some(dot) { is_within_reach(dot) }
 
-  a = first else return second
-  b = second else return first
-  if distance_squared(b, from) < distance_squared(a, from) { b } else { a }
+  distance_squared = (x - from.x) * (x - from.x) + (y - from.y) * (y - from.y)
+  (distance_squared << distance_shift) + (y << 15) + x
 }
 
-fn distance_squared(a: Dot, b: Dot) -> Int {
-  require is_within_reach(a), is_within_reach(b)
+// How far a position is from the nearest dot of a row or a column of tiles.
+fn gap_to(tile: Int, position: Int) -> Int {
+  max(0, max(tile * tile_side - position, position - (tile * tile_side + tile_side - 1)))
+}
 
-  (a.x - b.x) * (a.x - b.x) + (a.y - b.y) * (a.y - b.y)
+// Whether a place that is this far across and down is further away than the best dot.
+fn is_beyond(across: Int, down: Int, best: Int) -> Bool {
+  across * across + down * down > best >> distance_shift
 }
 
 // This holds for the dot under any Pose, and for every dot of a label.
 fn is_within_reach(dot: Dot) -> Bool { -32_768 <= dot.x < 32_768 and -32_768 <= dot.y < 32_768 }
-
-spec fn is_blank_row(bitmap: Bitmap, area: Area, y: Int) -> Bool {
-  every x in area.left..area.right() { not bitmap.is_set(x, y) }
-}

@@ -73,6 +73,29 @@ pub inline fn Tiled.inked(self, column: Int, row: Int, size: Int) -> u32 {
   masks.bitmask_x32(lane => counts[lane] != 0) & low_bits(size)
 }
 
+// Returns the first column in `start..end` whose tile in a row has a dot.
+pub inline fn Tiled.first_inked(self, row: Int, start: Int, end: Int) -> Int? {
+  for column in start..end by 32 {
+    inked = @inked(column, row, min(end - column, 32))
+    if inked != 0 { return column + inked.trailing_zeros() }
+  }
+
+  none
+}
+
+// Returns the last column in `start..end` whose tile in a row has a dot.
+pub inline fn Tiled.last_inked(self, row: Int, start: Int, end: Int) -> Int? {
+  var column = end
+  while column > start {
+    size = min(column - start, 32)
+    column -= size
+    inked = @inked(column, row, size)
+    if inked != 0 { return column + 31 - inked.leading_zeros() }
+  }
+
+  none
+}
+
 // Counts the dots that are set in an area.
 pub fn Tiled.count_in(self, area: Area) -> Int {
   require @bitmap.covers(area)
