@@ -59,18 +59,53 @@ pub fn Bitmap.from_rows(width: Side, height: Side, rows: [u8]) -> Bitmap fails W
   if rows.size != expected { fail WrongSize { expected, found: rows.size } }
 
   var words = List.filled((width * height + 31) / 32, u32(0))
-  for y in 0..height {
-    for column in 0..row_size {
-      x = column * 8
-      bits = u32(rows[y * row_size + column].reverse_bits()) & low_bits(min(width - x, 8))
-      at = y * width + x
-      spread = u64(bits) <<% (at % 32)
-      words[at / 32] |= u32.wrap(spread)
-      if at / 32 + 1 < words.size { words[at / 32 + 1] |= u32(spread >> 32) }
+  if width % 8 == 0 {
+    // With no spare bits, the rows are like a single long one.
+    unpack(rows, width * height, edit words, 0)
+  } else {
+    for y in 0..height {
+      unpack(rows[y * row_size..(y + 1) * row_size], width, edit words, y * width)
     }
   }
 
   Bitmap { width, height, words }
+}
+
+// Copies a packed row of `size` dots to the bits that start at `at`, which have to be clear.
+simd fn unpack(row: [u8], size: Size, edit words: [u32], at: Size) {
+  require row.size == (size + 7) / 8, at + size <= words.size * 32
+
+  (first, shift) = (at / 32, at % 32)
+  whole = size / 32
+  if shift == 0 {
+    for i in 0..whole { words[first + i] = word_at(row, i * 4) }
+  } else if whole > 0 {
+    words[first] |= word_at(row, 0) <<% shift
+    for i in 1..whole {
+      words[first + i] = (word_at(row, i * 4) <<% shift) | (word_at(row, i * 4 - 4) >> (32 - shift))
+    }
+
+    words[first + whole] = word_at(row, whole * 4 - 4) >> (32 - shift)
+  }
+
+  if size % 32 == 0 { return }
+  rest = mirror_bytes(u32.wrap(row[whole * 4..].load_le64_padded())) & low_bits(size % 32)
+  words[first + whole] |= rest <<% shift
+  if shift + size % 32 > 32 { words[first + whole + 1] = rest >> (32 - shift) }
+}
+
+// Returns 32 dots of a packed row, with the leftmost in the lowest bit.
+inline fn word_at(row: [u8], at: Size) -> u32 {
+  require at + 4 <= row.size
+
+  mirror_bytes(row.load_le32(at))
+}
+
+// Reverses the bits within each byte.
+inline fn mirror_bytes(word: u32) -> u32 {
+  halves = ((word >> 4) & 0x0f0f_0f0f) | ((word & 0x0f0f_0f0f) <<% 4)
+  pairs = ((halves >> 2) & 0x3333_3333) | ((halves & 0x3333_3333) <<% 2)
+  ((pairs >> 1) & 0x5555_5555) | ((pairs & 0x5555_5555) <<% 1)
 }
 
 pub fn Bitmap.bounds(self) -> Area { Area { left: 0, top: 0, width: @width, height: @height } }

@@ -1,5 +1,5 @@
 import random
-import ./samples { SmallSide, dots_of, drawn, is_inside, random_area, solid, speckled }
+import ./samples { MediumSide, SmallSide, dots_of, drawn, is_inside, random_area, solid, speckled }
 
 test "packed rows have their leftmost dot in the highest bit, and ignore their spare bits" {
   label = Bitmap.from_rows(10, 2, [0b1000_0001, 0b0111_1111, 0b0100_0000, 0b1011_1111])
@@ -13,11 +13,7 @@ test "rows of the wrong size are refused" {
   expect message == "the label's rows should take 4 bytes, but take 3"
 }
 
-test "packed rows read as they do a dot at a time" (
-  width: SmallSide,
-  height: SmallSide,
-  seed: u64,
-) {
+fn loads_as_it_does_by_dots(width: Side, height: Side, seed: u64) -> Bool {
   var rng = random.new(seed), expected = Bitmap.blank(width, height)
   row_size = width.ceil_div(8)
   rows = List.filled_by(row_size * height, _ => u8(rng.below(256)))
@@ -27,7 +23,19 @@ test "packed rows read as they do a dot at a time" (
     }
   }
 
-  expect Bitmap.from_rows(width, height, rows) == expected
+  Bitmap.from_rows(width, height, rows) == expected
+}
+
+test "packed rows read as they do a dot at a time" (
+  width: MediumSide,
+  height: SmallSide,
+  seed: u64,
+) {
+  expect loads_as_it_does_by_dots(width, height, seed)
+}
+
+test "long rows read that way too, wherever in a word they start" {
+  expect loads_as_it_does_by_dots(each(1199, 1200, 1201, 1216), 33, 1)
 }
 
 test "a dot off the edge isn't taken for one in the next row" {
