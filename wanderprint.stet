@@ -77,7 +77,7 @@ pub fn Job.new(take label: Bitmap, barcode: Area, head: Head, allowed_missing: S
   }
 
   if not label.covers(barcode) { fail BarcodeOffLabel {} }
-  Job { head, allowed_missing, progress: Progress.new(label, barcode) }
+  Job { head, allowed_missing, progress: Progress.new(label, barcode, head.nozzles) }
 }
 
 // Returns the nozzles to fire now, whose dots count as printed from here on.
@@ -116,7 +116,7 @@ pub fn Job.tick(edit self, reading: Reading?) -> Firing {
   row = @last_row else return Firing { hold: :uncertain }
   before = previous else return Firing { hold: :speed_unknown }
   if not is_slow_enough(@head, before, row) { return Firing { hold: :too_fast } }
-  Firing { mask: @progress.print_row(row, @head.nozzles) }
+  Firing { mask: @progress.print_row(row) }
 }
 
 // Whether the worker can stop. If they carry on, any dots that are left still print.

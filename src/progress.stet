@@ -1,6 +1,7 @@
 // Keeps track of which dots still need ink.
 import ./bitmap { Area, Bitmap, Dot, is_without, max_dots, removal_is_counted }
 import ./geometry { NozzleCount, Row, max_nozzles }
+import ./lookout { Lookout }
 import ./mask { Mask }
 import ./scan { is_over_dot }
 import ./tiles { Tiled }
@@ -12,6 +13,8 @@ pub type Progress {
   pub readonly printed: Int,
   pub readonly remaining: Int,
   pub readonly barcode_remaining: Int,
+  pub readonly nozzles: NozzleCount,
+  lookout: Lookout,
 }
   tested claim @printed + @remaining == @total and 0 <= @printed and @total <= max_dots
   tested claim @remaining == @unprinted.bitmap.dots_in(@unprinted.bitmap.bounds())
@@ -19,7 +22,7 @@ pub type Progress {
     and @barcode_remaining <= max_dots
   tested claim @unprinted.bitmap.covers(@barcode)
 
-pub fn Progress.new(take label: Bitmap, barcode: Area) -> Progress {
+pub fn Progress.new(take label: Bitmap, barcode: Area, nozzles: NozzleCount) -> Progress {
   require label.covers(barcode)
   tested claim identical(result.unprinted.bitmap, old label)
     and result.barcode == barcode
@@ -28,21 +31,35 @@ pub fn Progress.new(take label: Bitmap, barcode: Area) -> Progress {
   unprinted = Tiled.of(label)
   total = unprinted.count_in(unprinted.bitmap.bounds())
   barcode_remaining = unprinted.count_in(barcode)
-  Progress { unprinted, barcode, total, printed: 0, remaining: total, barcode_remaining }
+  Progress {
+    unprinted,
+    barcode,
+    total,
+    printed: 0,
+    remaining: total,
+    barcode_remaining,
+    nozzles,
+    lookout: Lookout.new(nozzles),
+  }
 }
 
 // Marks the unprinted dots under a row as printed, and returns the nozzles that have to print them.
 // Where several nozzles are over one dot, the first of them gets it.
-pub fn Progress.print_row(edit self, row: Row, nozzles: NozzleCount) -> Mask {
+pub fn Progress.print_row(edit self, row: Row) -> Mask {
+  spec nozzles = old @nozzles
+
   tested claim fires_once_each(result, row, nozzles, old @unprinted.bitmap, @unprinted.bitmap)
   tested claim every n in 0..nozzles { not is_over_dot(@unprinted.bitmap, row, n) }
   tested claim @printed == old @printed + result.count()
   tested claim @total == old @total and @barcode == old @barcode
 
+  blocks = @lookout.blocks_near_ink(@unprinted, row, @nozzles)
+  if blocks == 0 { return Mask {} }
+
   // Several of these nozzles may be over one dot, so each fires only if it's the one to remove it.
-  proposed = scan.nozzles_over_dots(@unprinted.bitmap, row, nozzles)
+  proposed = scan.nozzles_over_dots(@unprinted.bitmap, row, @nozzles, blocks)
   var mask = Mask {}
-  for block in 0..(nozzles + 31) / 32 {
+  for block in 0..(@nozzles + 31) / 32 {
     var waiting = proposed.words[block]
     while waiting != 0 {
       invariant fires_once_each(mask, row, nozzles, old @unprinted.bitmap, @unprinted.bitmap)

@@ -2,7 +2,7 @@
 // nozzles don't have to wait for each other.
 import masks
 import cpu/simd
-import ./bitmap { Bitmap, Side, max_side }
+import ./bitmap { Bitmap, Side, low_bits, max_side }
 import ./geometry { NozzleCount, Nozzle, Row, Step, max_nozzles, max_pitch, one_dot }
 import ./mask { Mask, mask_words }
 
@@ -12,19 +12,18 @@ const block_span = 32 * max_pitch
 // Where a block that touches the label can start. From there, its nozzles' positions fit in an i32.
 type BlockStart = Int where -block_span <= it < max_side * one_dot + block_span
 
-// Returns the nozzles that are over a dot that is set. Several may be over the same one.
-pub simd fn nozzles_over_dots(bitmap: Bitmap, row: Row, nozzles: NozzleCount) -> Mask {
-  claim every n in 0..max_nozzles {
-    result.has(n) == (n < nozzles and is_over_dot(bitmap, row, n))
+// Returns the nozzles in some blocks that are over a dot that is set. Several may share a dot.
+pub simd fn nozzles_over_dots(bitmap: Bitmap, row: Row, nozzles: NozzleCount, blocks: u32) -> Mask {
+  tested claim every n in 0..max_nozzles {
+    result.has(n) == (n < nozzles and has_bit32(blocks, n / 32) and is_over_dot(bitmap, row, n))
   }
 
   simd.enable_gathers()
   var found = Mask {}
-  for block in 0..(nozzles + 31) / 32 {
-    invariant every n in 0..block * 32 {
-      found.has(n) == (n < nozzles and is_over_dot(bitmap, row, n))
-    }
-
+  var waiting = blocks & low_bits((nozzles + 31) / 32)
+  while waiting != 0 {
+    block = waiting.trailing_zeros()
+    waiting &= waiting - 1
     x = row.x_of(block * 32)
     y = row.y_of(block * 32)
     if is_near(x, bitmap.width) and is_near(y, bitmap.height) {

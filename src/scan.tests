@@ -29,12 +29,14 @@ test "rows that cross the label" (
     }
 
     row = Row.at(pose, nozzles, pitch)
-    expect nozzles_over_dots(label, row, nozzles) == plain_scan(label, row, nozzles)
+    expect nozzles_over_dots(label, row, nozzles, u32.max_value())
+      == plain_scan(label, row, nozzles)
   }
 }
 
 test "rows anywhere" (row: Row, nozzles: NozzleCount) {
-  expect nozzles_over_dots(solid(40, 40), row, nozzles) == plain_scan(solid(40, 40), row, nozzles)
+  expect nozzles_over_dots(solid(40, 40), row, nozzles, u32.max_value())
+    == plain_scan(solid(40, 40), row, nozzles)
 }
 
 test "a block that only just reaches the label isn't skipped" {
@@ -42,7 +44,7 @@ test "a block that only just reaches the label isn't skipped" {
   (across, down) = each((1, 0), (-1, 0), (0, 1), (0, -1))
   (step_x, step_y) = (across * max_pitch, down * max_pitch)
   row = Row { x: -31 * step_x, y: -31 * step_y, step_x, step_y }
-  expect nozzles_over_dots(label, row, 32).nozzles() == [31]
+  expect nozzles_over_dots(label, row, 32, u32.max_value()).nozzles() == [31]
 }
 
 test "the far end of the longest label" {
@@ -51,7 +53,7 @@ test "the far end of the longest label" {
   for angle in 0..full_turn by full_turn / 16 {
     pose = Pose { x: width * one_dot - 1, y: height * one_dot - 1, angle }
     row = Row.at(pose, max_nozzles - 1, max_pitch)
-    found = nozzles_over_dots(label, row, max_nozzles - 1)
+    found = nozzles_over_dots(label, row, max_nozzles - 1, u32.max_value())
     expect found == plain_scan(label, row, max_nozzles - 1) and found.has(511)
   }
 }

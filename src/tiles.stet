@@ -96,6 +96,19 @@ pub inline fn Tiled.last_inked(self, row: Int, start: Int, end: Int) -> Int? {
   none
 }
 
+// Whether there's a dot in any tile that a box touches, if it's no more than 2 by 2 of them. The
+// box includes all four of its edges, and may be off the bitmap.
+pub inline fn Tiled.has_inked_corner(self, left: Int, top: Int, right: Int, bottom: Int) -> Bool {
+  (first_column, last_column) = (max(left >> 5, 0), min(right >> 5, @columns() - 1))
+  (first_row, last_row) = (max(top >> 5, 0), min(bottom >> 5, @rows() - 1))
+  if first_column > last_column or first_row > last_row { return false }
+  @count(first_column, first_row)
+      | @count(last_column, first_row)
+      | @count(first_column, last_row)
+      | @count(last_column, last_row)
+    != 0
+}
+
 // Counts the dots that are set in an area.
 pub fn Tiled.count_in(self, area: Area) -> Int {
   require @bitmap.covers(area)
