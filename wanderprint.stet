@@ -12,7 +12,7 @@ import ./src/head { is_slow_enough, keeps_to_limit, trusted_row }
 import ./src/mask
 import ./src/patches
 import ./src/progress { Progress, fires_once_each }
-import ./src/scan { is_over_dot }
+import ./src/tiles { is_over_dot }
 
 pub type Side = bitmap.Side
 pub type Extent = bitmap.Extent

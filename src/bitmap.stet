@@ -143,6 +143,11 @@ pub fn Bitmap.remove(edit self, dot: Dot) -> Bool {
   true
 }
 
+// Clears the dots whose places in reading order are given.
+internal inline fn Bitmap.clear_bits(edit self, bits: [u32]) {
+  for at in bits { clear_bit(edit @words, at) }
+}
+
 // Counts the dots that are set in an area.
 pub fn Bitmap.count_in(self, area: Area) -> Int {
   require @covers(area)

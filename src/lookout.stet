@@ -1,8 +1,7 @@
 // Remembers which blocks of 32 nozzles have any ink near them. A head only moves a little in each
 // tick, and dots never come back, so one look at the tiles lasts for many ticks.
-import ./bitmap { low_bits }
 import ./geometry { NozzleCount, Row, one_dot }
-import ./tiles { Tiled, tile_side }
+import ./tiles { Tiled, all_blocks, tile_side }
 
 // How far each nozzle may stray along either axis before the tiles are looked at again. A wider
 // margin makes for fewer looks, but more blocks to scan in each tick.
@@ -26,9 +25,7 @@ fn Ends.of(row: Row, nozzles: NozzleCount) -> Ends {
 // At first it has them all, so that any ends will do.
 pub type Lookout { ends: Ends = Ends { first_x: 0, first_y: 0, last_x: 0, last_y: 0 }, blocks: u32 }
 
-pub fn Lookout.new(nozzles: NozzleCount) -> Lookout {
-  Lookout { blocks: low_bits((nozzles + 31) / 32) }
-}
+pub fn Lookout.new(nozzles: NozzleCount) -> Lookout { Lookout { blocks: all_blocks(nozzles) } }
 
 // Returns a bit for each block, which is set if any of its nozzles may be over a dot. Between
 // calls, the head has to stay the same, and no dot may be added.

@@ -1,10 +1,9 @@
 // Keeps track of which dots still need ink.
-import ./bitmap { Area, Bitmap, Dot, is_without, max_dots, removal_is_counted }
+import ./bitmap { Area, Bitmap, max_dots }
 import ./geometry { NozzleCount, Row, max_nozzles }
 import ./lookout { Lookout }
 import ./mask { Mask }
-import ./scan { is_over_dot }
-import ./tiles { Tiled }
+import ./tiles { Tiled, is_over_dot, scratch_size }
 
 pub type Progress {
   pub readonly unprinted: Tiled,
@@ -15,6 +14,10 @@ pub type Progress {
   pub readonly barcode_remaining: Int,
   pub readonly nozzles: NozzleCount,
   lookout: Lookout,
+
+  // A tick would have to zero a local array, and mustn't allocate, so its list of dots is kept
+  // here.
+  scratch: List<u32>,
 }
   tested claim @printed + @remaining == @total and 0 <= @printed and @total <= max_dots
   tested claim @remaining == @unprinted.bitmap.dots_in(@unprinted.bitmap.bounds())
@@ -40,6 +43,7 @@ pub fn Progress.new(take label: Bitmap, barcode: Area, nozzles: NozzleCount) -> 
     barcode_remaining,
     nozzles,
     lookout: Lookout.new(nozzles),
+    scratch: List.filled(scratch_size(nozzles), u32(0)),
   }
 }
 
@@ -54,57 +58,16 @@ pub fn Progress.print_row(edit self, row: Row) -> Mask {
   tested claim @total == old @total and @barcode == old @barcode
 
   blocks = @lookout.blocks_near_ink(@unprinted, row, @nozzles)
-  if blocks == 0 { return Mask {} }
-
-  // Several of these nozzles may be over one dot, so each fires only if it's the one to remove it.
-  proposed = scan.nozzles_over_dots(@unprinted.bitmap, row, @nozzles, blocks)
-  var mask = Mask {}
-  for block in 0..(@nozzles + 31) / 32 {
-    var waiting = proposed.words[block]
-    while waiting != 0 {
-      invariant fires_once_each(mask, row, nozzles, old @unprinted.bitmap, @unprinted.bitmap)
-      invariant every n in 0..min(block * 32, nozzles) {
-        not is_over_dot(@unprinted.bitmap, row, n)
-      }
-
-      invariant every k in 0..32 {
-        if has_bit32(waiting, k) {
-          block * 32 + k < nozzles
-        } else if block * 32 + k < nozzles {
-          not is_over_dot(@unprinted.bitmap, row, block * 32 + k)
-        }
-      }
-
-      invariant @printed == old @printed + mask.count()
-      decreases waiting
-
-      nozzle = block * 32 + waiting.trailing_zeros()
-      waiting &= waiting - 1
-      if @print_dot(row.dot_under(nozzle)) { mask.add(nozzle) }
-    }
-  }
-
-  mask
+  if blocks == 0 { Mask {} } else { @print_blocks(row, blocks) }
 }
 
-// Marks a dot as printed, and returns false if it didn't need ink.
-fn Progress.print_dot(edit self, dot: Dot) -> Bool {
-  tested claim result == (old @unprinted.bitmap).is_set(dot.x, dot.y)
-  tested claim is_without(@unprinted.bitmap, old @unprinted.bitmap, dot)
-  tested claim @printed == old @printed + Int(result)
-  tested claim @total == old @total and @barcode == old @barcode
-
-  if not @unprinted.remove(dot) { return false }
-  proof removal_is_counted(
-    @unprinted.bitmap,
-    old @unprinted.bitmap,
-    dot,
-    @unprinted.bitmap.bounds(),
-  )
-  @printed += 1
-  @remaining -= 1
-  @barcode_remaining -= Int(@barcode.contains(dot))
-  true
+simd fn Progress.print_blocks(edit self, row: Row, blocks: u32) -> Mask {
+  var mask = Mask {}
+  removed = @unprinted.remove_under(row, @nozzles, blocks, @barcode, edit mask, edit @scratch)
+  @printed += removed.dots
+  @remaining -= removed.dots
+  @barcode_remaining -= removed.in_barcode
+  mask
 }
 
 // Whether firing a mask along a row is what took the unprinted dots from `before` to `after`.
@@ -125,9 +88,9 @@ pub spec fn fires_once_each(
     })
     // No two of them are over the same dot.
     and (every n in 0..max_nozzles {
-      every other in 0..max_nozzles {
-        if mask.has(n) and mask.has(other) and n != other {
-          row.dot_under(n) != row.dot_under(other)
+      if mask.has(n) {
+        every other in 0..n {
+          not mask.has(other) or row.dot_under(n) != row.dot_under(other)
         }
       }
     })

@@ -1,66 +1,158 @@
-// Looks under 32 nozzles at a time, with vector instructions. It only reads the bitmap, so the
-// nozzles don't have to wait for each other.
-import masks
-import cpu/simd
-import ./bitmap { Bitmap, Side, low_bits, max_side }
-import ./geometry { NozzleCount, Nozzle, Row, Step, max_nozzles, max_pitch, one_dot }
-import ./mask { Mask, mask_words }
+// Removes the dots under a row of nozzles, 32 nozzles at a time, with vector instructions.
+//
+// Most blocks of nozzles are over no dot, so a first pass only asks that, as cheaply as it can. A
+// second pass does the rest of the work, for the few blocks that the first one found.
+part of tiles
 
-// Each nozzle in a block of 32 is less than this far from the block's first, along either axis.
-const block_span = 32 * max_pitch
+// How many dots were removed, and how many of those were in the barcode area.
+pub data Removed { dots: Int = 0, in_barcode: Int = 0 }
 
-// Where a block that touches the label can start. From there, its nozzles' positions fit in an i32.
-type BlockStart = Int where -block_span <= it < max_side * one_dot + block_span
+// Removes each dot that is under a nozzle in `blocks`, and puts the first nozzle over it in the
+// mask, which has to be empty. `blocks` has to have each of the head's blocks that is over a dot,
+// and none that the head lacks. `scratch` has to be of the head's `scratch_size`.
+pub inline fn Tiled.remove_under(
+  edit self,
+  row: Row,
+  nozzles: NozzleCount,
+  blocks: u32,
+  barcode: Area,
+  edit mask: Mask,
+  edit scratch: [u32],
+) -> Removed {
+  if not is_near_label(row) { return Removed {} }
+  var waiting = propose(@bitmap, row, blocks, edit mask)
+  if waiting == 0 { return Removed {} }
+  mask.words[(nozzles - 1) / 32] &= u32.max_value() >> (-nozzles & 31)
 
-// Returns the nozzles in some blocks that are over a dot that is set. Several may share a dot.
-pub simd fn nozzles_over_dots(bitmap: Bitmap, row: Row, nozzles: NozzleCount, blocks: u32) -> Mask {
-  tested claim every n in 0..max_nozzles {
-    result.has(n) == (n < nozzles and has_bit32(blocks, n / 32) and is_over_dot(bitmap, row, n))
+  first = Block.first(row)
+  var removed = Removed {}
+  while waiting != 0 {
+    number = waiting.trailing_zeros()
+    waiting &= waiting - 1
+    block = first.moved_on(row, number)
+    is_first_over_dot = block.past_last_dot(row) | u32(number == 0)
+    fired = mask.words[number] & block.inside(@bitmap.bounds()) & is_first_over_dot
+    mask.words[number] = fired
+    removed.in_barcode += (fired & block.inside(barcode)).count_ones()
+    removed.dots = append_bits(block, fired, @bitmap.width, edit scratch, removed.dots)
+    uncount(block, fired, tiles_in(@bitmap.width), edit @counts)
   }
 
+  // One loop clears them all, since each loop whose length varies costs a mispredicted branch.
+  @bitmap.clear_bits(scratch[..removed.dots])
+  removed
+}
+
+// There's room for a dot under each nozzle, and for a whole vector to be stored after the last.
+pub fn scratch_size(nozzles: NozzleCount) -> Size { nozzles + 16 }
+
+// A bit for each block of 32 nozzles that a head has.
+pub fn all_blocks(nozzles: NozzleCount) -> u32 { low_bits((nozzles + 31) / 32) }
+
+// Puts each nozzle that is over a dot in the mask, along with some that are off the label or off
+// the end of the head. Returns the blocks that have any.
+inline fn propose(bitmap: Bitmap, row: Row, blocks: u32, edit mask: Mask) -> u32 {
   simd.enable_gathers()
-  var found = Mask {}
-  var waiting = blocks & low_bits((nozzles + 31) / 32)
+  simd512.enable()
+  last_word = u32(bitmap.words.size - 1)
+  first = Block.first(row)
+  var waiting = blocks, found: u32 = 0
   while waiting != 0 {
-    block = waiting.trailing_zeros()
+    number = waiting.trailing_zeros()
     waiting &= waiting - 1
-    x = row.x_of(block * 32)
-    y = row.y_of(block * 32)
-    if is_near(x, bitmap.width) and is_near(y, bitmap.height) {
-      in_head = u32.max_value() >> max(block * 32 + 32 - nozzles, 0)
-      found.words[block] = scan_block(bitmap, x, y, row.step_x, row.step_y) & in_head
+    block = first.moved_on(row, number)
+
+    // Each nozzle's dot is shifted to the sign. One that is off the label may load any word.
+    var under = [i32(0); 32]
+    for lane in 0..32 {
+      at = block.bit_of(lane, bitmap.width)
+      under[lane] = i32.wrap(bitmap.words[min(at >> 5, last_word)] <<% Int(~at & 31))
     }
+
+    over_dots = masks.bitmask_x32(lane => under[lane] < 0)
+    mask.words[number] = over_dots
+    found |= u32(over_dots != 0) << number
   }
 
   found
 }
 
-inline fn is_near(start: Int, side: Side) -> Bool {
-  -block_span <= start < side * one_dot + block_span
-}
-
-inline fn scan_block(
-  bitmap: Bitmap,
-  x: BlockStart,
-  y: BlockStart,
-  step_x: Step,
-  step_y: Step,
-) -> u32 {
-  claim every k in 0..32 {
-    has_bit32(result, k) == bitmap.is_set((x + k * step_x) >> 16, (y + k * step_y) >> 16)
+// Stores where each fired dot is in the bitmap, from `end` on, and returns the new end.
+inline fn append_bits(block: Block, fired: u32, width: Side, edit bits: [u32], end: Int) -> Int {
+  var new_end = end
+  for half in 0..2 {
+    var ats = [u32(0); 16]
+    for lane in 0..16 { ats[lane] = block.bit_of(half * 16 + lane, width) }
+    new_end = filters.append_selected_u32(ats, u16.wrap(fired >> (half * 16)), edit bits, new_end)
   }
 
-  (width, height) = (i32(bitmap.width), i32(bitmap.height))
-  last_word = u32(bitmap.words.size - 1)
-  masks.bitmask_x32(lane => {
-    column = (i32(x) + i32(lane) * i32(step_x)) >> 16
-    line = (i32(y) + i32(lane) * i32(step_y)) >> 16
-    is_on_label = (column >= 0) & (column < width) & (line >= 0) & (line < height)
+  new_end
+}
 
-    // Every lane has to load something. One that is off the label loads any word, and ignores it.
-    at = u32.wrap(line * width + column)
-    word = bitmap.words[min(at >> 5, last_word)]
-    is_on_label & ((word >> Int(at & 31)) & 1 == 1)
+// Takes the fired dots off their tiles' counts, a tile at a time.
+inline fn uncount(block: Block, fired: u32, columns: Int, edit counts: [u16]) {
+  var tiles = [u32(0); 32]
+  for lane in 0..32 {
+    tiles[lane] = (block.ys[lane] >> 21) * u32(columns) + (block.xs[lane] >> 21)
+  }
+
+  var waiting = fired
+  while waiting != 0 {
+    tile = tiles[waiting.trailing_zeros()]
+    in_tile = waiting & masks.bitmask_x32(lane => tiles[lane] == tile)
+    counts[tile] -= u16(in_tile.count_ones())
+    waiting ^= in_tile
+  }
+}
+
+// Where 32 nozzles are, modulo 2^32. A nozzle that is left of the label or above it seems to be far
+// out on the other side, so one comparison tests both edges.
+data Block { xs: [u32; 32], ys: [u32; 32] }
+
+// A row is under 8,192 dots long. So if it starts outside these limits it can't reach the label,
+// and if it starts inside them, none of its nozzles is far enough out to wrap around onto it.
+inline fn is_near_label(row: Row) -> Bool {
+  -16_384 * one_dot <= row.x < 49_152 * one_dot and -16_384 * one_dot <= row.y < 49_152 * one_dot
+}
+
+inline fn Block.first(row: Row) -> Block {
+  var xs = [u32(0); 32], ys = [u32(0); 32]
+  for lane in 0..32 {
+    xs[lane] = u32.wrap(row.x) +% u32(lane) *% u32.wrap(row.step_x)
+    ys[lane] = u32.wrap(row.y) +% u32(lane) *% u32.wrap(row.step_y)
+  }
+
+  Block { xs, ys }
+}
+
+inline fn Block.moved_on(self, row: Row, blocks: Lane32) -> Block {
+  (across, down) = (u32.wrap(blocks * (32 * row.step_x)), u32.wrap(blocks * (32 * row.step_y)))
+  var xs = [u32(0); 32], ys = [u32(0); 32]
+  for lane in 0..32 {
+    (xs[lane], ys[lane]) = (@xs[lane] +% across, @ys[lane] +% down)
+  }
+
+  Block { xs, ys }
+}
+
+// Which of a bitmap's bits is under a nozzle, if it's on the bitmap.
+inline fn Block.bit_of(self, lane: Lane32, width: Side) -> u32 {
+  (@ys[lane] >> 16) * u32(width) + (@xs[lane] >> 16)
+}
+
+inline fn Block.inside(self, area: Area) -> u32 {
+  masks.bitmask_x32(lane => {
+    ((@xs[lane] >> 16) -% u32(area.left) < u32(area.width))
+      & ((@ys[lane] >> 16) -% u32(area.top) < u32(area.height))
+  })
+}
+
+// Returns the nozzles that aren't over the same dot as the one before. The row is straight, so
+// nozzles that share a dot are always next to each other.
+inline fn Block.past_last_dot(self, row: Row) -> u32 {
+  (step_x, step_y) = (u32.wrap(row.step_x), u32.wrap(row.step_y))
+  masks.bitmask_x32(lane => {
+    (@xs[lane] ^ (@xs[lane] -% step_x)) | (@ys[lane] ^ (@ys[lane] -% step_y)) >= one_dot
   })
 }
 

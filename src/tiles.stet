@@ -1,7 +1,15 @@
 // A bitmap with a count of the dots in each tile of 32 by 32, so that a search can skip the blank
 // parts, and a large area can be counted without reading it.
-import masks
-import ./bitmap { Area, Bitmap, Dot, Extent, low_bits }
+
+part scan
+
+import masks { Lane32 }
+import cpu/filters
+import cpu/simd
+import cpu/simd512
+import ./bitmap { Area, Bitmap, Extent, Side, low_bits }
+import ./geometry { Nozzle, NozzleCount, Row, one_dot }
+import ./mask { Mask }
 
 pub const tile_side = 32
 
@@ -134,12 +142,4 @@ pub fn Tiled.count_in_tile(self, column: Int, row: Int, area: Area) -> Int {
   var count = 0
   for y in part.top..part.bottom() { count += @bitmap.run(part.left, y, part.width).count_ones() }
   count
-}
-
-// Clears a dot, and returns true if it was set.
-pub fn Tiled.remove(edit self, dot: Dot) -> Bool {
-  columns = @columns()
-  if not @bitmap.remove(dot) { return false }
-  @counts[(dot.y >> 5) * columns + (dot.x >> 5)] -= 1
-  true
 }

@@ -1,6 +1,5 @@
-import ./samples {
-  MediumSide, SmallSide, blotchy, dots_of, is_inside, random_area, solid, speckled,
-}
+import ./bitmap { Dot }
+import ./samples { MediumSide, SmallSide, blotchy, dots_of, is_inside, random_area, speckled }
 
 test "a tile's count is of the dots inside it" (width: MediumSide, height: SmallSide, seed: u64) {
   tiled = Tiled.of(speckled(width, height, 2, seed))
@@ -17,8 +16,11 @@ test "an area's count is of the dots inside it" (width: MediumSide, height: Medi
   expect Tiled.of(label).count_in(area) == dots_of(label).count(dot => is_inside(dot, area))
 }
 
-test "a tile is inked until its last dot is removed" {
-  var tiled = Tiled.of(solid(65, 2))
-  expect tiled.remove(Dot { x: 64, y: 0 }) and tiled.inked(0, 0, 3) == 0b111
-  expect tiled.remove(Dot { x: 64, y: 1 }) and tiled.inked(0, 0, 3) == 0b011
+test "the tiles of a row are searched from either end" {
+  var label = Bitmap.blank(70 * tile_side, 33)
+  for column in [1, 34, 68] { label.add(Dot { x: column * tile_side, y: 32 }) }
+  tiled = Tiled.of(label)
+  expect tiled.first_inked(0, 0, 70) is none and tiled.last_inked(0, 0, 70) is none
+  expect tiled.first_inked(1, 2, 70) == 34 and tiled.first_inked(1, 2, 34) is none
+  expect tiled.last_inked(1, 0, 68) == 34 and tiled.last_inked(1, 35, 68) is none
 }
