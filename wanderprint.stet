@@ -6,9 +6,9 @@ pub module
 must not panic
 
 import ./src/bitmap { zero_means_blank }
-import ./src/geometry { Row, dot_at }
+import ./src/geometry { Swing, dot_at }
 import ./src/guide
-import ./src/head { is_slow_enough, keeps_to_limit, trusted_row }
+import ./src/head { is_clearly_slow, is_slow_enough, keeps_to_limit, row_at, trusted_pose }
 import ./src/mask
 import ./src/patches
 import ./src/progress { Progress, fires_once_each }
@@ -48,10 +48,12 @@ pub unique type Job {
   pub readonly head: Head,
   pub readonly allowed_missing: Size,
   progress: Progress,
+  swing: Swing,
 
-  // Where the row was in the latest tick, if that tick had a trusted reading.
-  last_row: Row? = none,
+  // Where the head was in the latest tick, if that tick had a trusted reading.
+  last_pose: Pose? = none,
 }
+  claim @swing == Swing.of(@head.nozzles, @head.pitch) and @progress.head == @head
 
 // Such a barcode could never be printed whole, so the area is refused and not trimmed.
 pub data BarcodeOffLabel {}
@@ -73,11 +75,12 @@ pub fn Job.new(take label: Bitmap, barcode: Area, head: Head, allowed_missing: S
       and result.barcode() == barcode
       and result.head == head
       and result.allowed_missing == allowed_missing
-      and result.last_row is none
+      and result.last_pose is none
   }
 
   if not label.covers(barcode) { fail BarcodeOffLabel {} }
-  Job { head, allowed_missing, progress: Progress.new(label, barcode, head.nozzles) }
+  swing = Swing.of(head.nozzles, head.pitch)
+  Job { head, allowed_missing, progress: Progress.new(label, barcode, head), swing }
 }
 
 // Returns the nozzles to fire now, whose dots count as printed from here on.
@@ -86,23 +89,30 @@ pub fn Job.new(take label: Bitmap, barcode: Area, head: Head, allowed_missing: S
 // nothing new, pass none, since an old reading would look like a head at rest.
 pub fn Job.tick(edit self, reading: Reading?) -> Firing {
   // It fires exactly when this reading and the last are trusted, and no nozzle is too fast.
-  claim @last_row
+  claim @last_pose
     == if reading is some(now) and now.uncertainty <= @head.max_uncertainty {
-      some(Row.at(now.pose, @head.nozzles, @head.pitch))
+      some(now.pose)
     } else {
       none
     }
 
   claim (result.hold is none)
-    == (old @last_row is some(from) and @last_row is some(to) and keeps_to_limit(@head, from, to))
+    == (old @last_pose is some(from)
+      and @last_pose is some(to)
+      and keeps_to_limit(@head, row_at(@head, from), row_at(@head, to)))
   claim if result.hold is not none {
     result.mask == Mask {} and identical(@progress, old @progress)
   }
 
   // Then each unprinted dot under the row gets one drop, and no other dot gets any.
-  claim if result.hold is none and @last_row is some(to) {
-    fires_once_each(result.mask, to, @head.nozzles, (old self).unprinted(), @unprinted())
-      and every n in 0..@head.nozzles { not is_over_dot(@unprinted(), to, n) }
+  claim if result.hold is none and @last_pose is some(to) {
+    fires_once_each(
+      result.mask,
+      row_at(@head, to),
+      @head.nozzles,
+      (old self).unprinted(),
+      @unprinted(),
+    ) and every n in 0..@head.nozzles { not is_over_dot(@unprinted(), row_at(@head, to), n) }
   }
 
   claim @printed() == (old self).printed() + result.mask.count()
@@ -111,12 +121,14 @@ pub fn Job.tick(edit self, reading: Reading?) -> Firing {
   claim terminates
   claim never allocates
 
-  previous = replace(edit @last_row, trusted_row(@head, reading))
+  previous = replace(edit @last_pose, trusted_pose(@head, reading))
   if reading is none { return Firing { hold: :no_reading } }
-  row = @last_row else return Firing { hold: :uncertain }
+  pose = @last_pose else return Firing { hold: :uncertain }
   before = previous else return Firing { hold: :speed_unknown }
-  if not is_slow_enough(@head, before, row) { return Firing { hold: :too_fast } }
-  Firing { mask: @progress.print_row(row) }
+  is_slow = is_clearly_slow(@head, @swing, before, pose)
+    or is_slow_enough(@head, row_at(@head, before), row_at(@head, pose))
+  if not is_slow { return Firing { hold: :too_fast } }
+  Firing { mask: @progress.print_row(pose) }
 }
 
 // Whether the worker can stop. If they carry on, any dots that are left still print.

@@ -47,6 +47,20 @@ pub fn Row.dot_under(self, nozzle: Nozzle) -> Dot { dot_at(@x_of(nozzle), @y_of(
 // The shifts round down, so a point just left of the label isn't taken for one in its first column.
 pub fn dot_at(x: Int, y: Int) -> Dot { Dot { x: x >> 16, y: y >> 16 } }
 
+// A limit on how far a head's nozzles move when it turns, which takes no sines to work out.
+pub type Swing { per_angle: Int where 0 <= it < 1 << 15, rounding: Int where 0 <= it < 1 << 11 }
+
+pub fn Swing.of(nozzles: NozzleCount, pitch: Pitch) -> Swing {
+  // An end of the row goes pi times the row's length in a full turn, and 22/7 is just over pi.
+  // Rounding changes a step by under 1.6, which adds up over the nozzles from the middle to an end.
+  Swing { per_angle: ((nozzles - 1) * pitch * 22).ceil_div(7 * full_turn), rounding: nozzles + 2 }
+}
+
+// From one pose to another, a nozzle's move differs from that of the row's middle by at most this.
+pub fn Swing.between(self, from: Angle, to: Angle) -> Int {
+  Int(i16.wrap(to - from)).abs() * @per_angle + @rounding
+}
+
 // Sines have 24 bits after the point, so that they're still accurate at the end of a long row.
 const unit = 1 << 24
 

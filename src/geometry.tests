@@ -40,3 +40,33 @@ test "at every angle, the ends of the longest row are within 1/32 of a dot" {
 test "every nozzle is within 1/32 of a dot" (pose: Pose, nozzles: NozzleCount, pitch: Pitch) {
   for nozzle in 0..nozzles { expect error_of(pose, nozzles, pitch, nozzle) < 1.0 / 32.0 }
 }
+
+// Whether both ends of the row keep within the swing, as it turns about its middle.
+fn is_within_swing(nozzles: NozzleCount, pitch: Pitch, from: Angle, to: Angle) -> Bool {
+  (before, after) = (Row.at(turned(from), nozzles, pitch), Row.at(turned(to), nozzles, pitch))
+  limit = Swing.of(nozzles, pitch).between(from, to)
+  [0, nozzles - 1].all(n => {
+    (after.x_of(n) - before.x_of(n)).pow(2) + (after.y_of(n) - before.y_of(n)).pow(2)
+      <= limit.pow(2)
+  })
+}
+
+test "from every angle, a small turn keeps within the swing" {
+  (nozzles, pitch) = each((max_nozzles, max_pitch), (max_nozzles, 3), (320, one_dot), (2, 10_427))
+  turn = each(1, 70)
+  for angle in 0..full_turn {
+    expect is_within_swing(nozzles, pitch, angle, (angle + turn) % full_turn)
+  }
+}
+
+test "any turn keeps within the swing" (
+  nozzles: NozzleCount,
+  pitch: Pitch,
+  from: Angle,
+  to: Angle,
+) {
+  expect is_within_swing(nozzles, pitch, from, to)
+  for turn in -100..100 {
+    expect is_within_swing(nozzles, pitch, from, (from + turn).floor_mod(full_turn))
+  }
+}

@@ -1,5 +1,5 @@
 // Describes the print head, and decides whether it's steady enough to fire.
-import ./geometry { Nozzle, NozzleCount, Pitch, Pose, Row, one_dot }
+import ./geometry { Nozzle, NozzleCount, Pitch, Pose, Row, Swing, one_dot }
 
 // A length in the same fixed point as a Coordinate.
 pub type Distance = Int where 0 <= it < 1 << 31
@@ -26,10 +26,24 @@ pub type Hold =
   | speed_unknown  // The tick before had no trusted reading to measure from.
   | too_fast       // Part of the row has moved too far, by sliding or by twisting.
 
-// Returns where the row is, if there's a reading that can be trusted.
-pub fn trusted_row(head: Head, reading: Reading?) -> Row? {
+// Returns the pose, if there's a reading that can be trusted.
+pub fn trusted_pose(head: Head, reading: Reading?) -> Pose? {
   Reading { pose, uncertainty } = try reading
-  if uncertainty <= head.max_uncertainty { Row.at(pose, head.nozzles, head.pitch) } else { none }
+  if uncertainty <= head.max_uncertainty { pose } else { none }
+}
+
+pub fn row_at(head: Head, pose: Pose) -> Row { Row.at(pose, head.nozzles, head.pitch) }
+
+// Whether the middle of the row has moved so little that there's room to spare for its turn. That
+// settles most ticks without working out where the nozzles are.
+pub inline fn is_clearly_slow(head: Head, swing: Swing, before: Pose, now: Pose) -> Bool {
+  tested claim if result and swing == Swing.of(head.nozzles, head.pitch) {
+    keeps_to_limit(head, row_at(head, before), row_at(head, now))
+  }
+
+  limit = head.max_travel - swing.between(before.angle, now.angle)
+  (across, down) = ((now.x - before.x).abs(), (now.y - before.y).abs())
+  across <= limit and down <= limit and across * across + down * down <= limit * limit
 }
 
 // The row is straight, so no nozzle moves further than the faster of its two ends.

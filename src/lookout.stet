@@ -1,6 +1,6 @@
 // Remembers which blocks of 32 nozzles have any ink near them. A head only moves a little in each
 // tick, and dots never come back, so one look at the tiles lasts for many ticks.
-import ./geometry { NozzleCount, Row, one_dot }
+import ./geometry { NozzleCount, Pitch, Pose, Row, Swing, one_dot }
 import ./tiles { Tiled, all_blocks, tile_side }
 
 // How far each nozzle may stray along either axis before the tiles are looked at again. A wider
@@ -13,51 +13,40 @@ const max_lead = margin - one_dot
 // Nozzles that are no further apart than this, with their margins, touch at most 2 by 2 tiles.
 const group_span = tile_side * one_dot - 2 * margin
 
-// Where the first and the last nozzle are.
-data Ends { first_x: Int, first_y: Int, last_x: Int, last_y: Int }
-
-fn Ends.of(row: Row, nozzles: NozzleCount) -> Ends {
-  last = nozzles - 1
-  Ends { first_x: row.x, first_y: row.y, last_x: row.x_of(last), last_y: row.y_of(last) }
+// A block that isn't in `blocks` has no dot within the margin of where its nozzles would be, if the
+// head were at `from` and then moved on by the lead. At first it has them all.
+pub type Lookout {
+  pub readonly nozzles: NozzleCount,
+  pub readonly pitch: Pitch,
+  swing: Swing,
+  blocks: u32,
+  from: Pose = Pose { x: 0, y: 0, angle: 0 },
+  lead_x: Lead = 0,
+  lead_y: Lead = 0,
 }
 
-// A block that isn't in `blocks` has no dot within the margin of where `ends` puts its nozzles.
-// At first it has them all, so that any ends will do.
-pub type Lookout { ends: Ends = Ends { first_x: 0, first_y: 0, last_x: 0, last_y: 0 }, blocks: u32 }
+type Lead = Int where -max_lead <= it <= max_lead
 
-pub fn Lookout.new(nozzles: NozzleCount) -> Lookout { Lookout { blocks: all_blocks(nozzles) } }
+pub fn Lookout.new(nozzles: NozzleCount, pitch: Pitch) -> Lookout {
+  Lookout { nozzles, pitch, swing: Swing.of(nozzles, pitch), blocks: all_blocks(nozzles) }
+}
 
-// Returns a bit for each block, which is set if any of its nozzles may be over a dot. Between
-// calls, the head has to stay the same, and no dot may be added.
-pub inline fn Lookout.blocks_near_ink(
-  edit self,
-  tiled: Tiled,
-  row: Row,
-  nozzles: NozzleCount,
-) -> u32 {
-  if not @covers(Ends.of(row, nozzles)) { @look(tiled, row, nozzles) }
+// Returns a bit for each block, which is set if any of its nozzles may be over a dot. No dot may be
+// added between calls.
+pub inline fn Lookout.blocks_near_ink(edit self, tiled: Tiled, pose: Pose) -> u32 {
+  slid = max((pose.x - @from.x - @lead_x).abs(), (pose.y - @from.y - @lead_y).abs())
+  if slid + @swing.between(@from.angle, pose.angle) > margin { @look(tiled, pose) }
   @blocks
 }
 
-// The row is straight, so no nozzle has strayed further than both of its ends.
-inline fn Lookout.covers(self, now: Ends) -> Bool {
-  // The margin is a power of two, so this tests that all four are from 0 to twice the margin.
-  strayed = (now.first_x - @ends.first_x + margin)
-    | (now.first_y - @ends.first_y + margin)
-    | (now.last_x - @ends.last_x + margin)
-    | (now.last_y - @ends.last_y + margin)
-  0 <= strayed < 2 * margin
-}
-
-fn Lookout.look(edit self, tiled: Tiled, row: Row, nozzles: NozzleCount) {
-  now = Ends.of(row, nozzles)
-  lead_x =
-    ((now.first_x + now.last_x - @ends.first_x - @ends.last_x) / 2).clamp(-max_lead, max_lead)
-  lead_y =
-    ((now.first_y + now.last_y - @ends.first_y - @ends.last_y) / 2).clamp(-max_lead, max_lead)
-  ahead = Row { ..row, x: row.x + lead_x, y: row.y + lead_y }
-  @ends = Ends.of(ahead, nozzles)
-  @blocks = blocks_within_margin(tiled, ahead, nozzles)
+simd fn Lookout.look(edit self, tiled: Tiled, pose: Pose) {
+  // The head is expected to go as far again as it has since the last look.
+  @lead_x = ((pose.x - @from.x) / 2).clamp(-max_lead, max_lead)
+  @lead_y = ((pose.y - @from.y) / 2).clamp(-max_lead, max_lead)
+  @from = pose
+  row = Row.at(pose, @nozzles, @pitch)
+  @blocks =
+    blocks_within_margin(tiled, Row { ..row, x: row.x + @lead_x, y: row.y + @lead_y }, @nozzles)
 }
 
 fn blocks_within_margin(tiled: Tiled, row: Row, nozzles: NozzleCount) -> u32 {

@@ -1,6 +1,6 @@
 import random
 import ./bitmap { Bitmap, Dot }
-import ./geometry { Pitch, Pose, full_turn, max_pitch }
+import ./geometry { full_turn, max_pitch }
 import ./samples { MediumSide, blotchy }
 
 fn blocks_over_dots(label: Bitmap, row: Row, nozzles: NozzleCount) -> u32 {
@@ -19,16 +19,15 @@ test "no block that is over a dot is left out" (
   pitch: Pitch,
   seed: u64,
 ) {
-  var rng = random.new(seed), lookout = Lookout.new(nozzles)
+  var rng = random.new(seed), lookout = Lookout.new(nozzles, pitch)
   tiled = Tiled.of(blotchy(width, height, seed))
   var pose = Pose { x: width * one_dot / 2, y: height * one_dot / 2, angle: rng.below(full_turn) }
   for _ in 0..40 {
     pose.x += rng.between(-6 * one_dot, 6 * one_dot)
     pose.y += rng.between(-6 * one_dot, 6 * one_dot)
     pose.angle = (pose.angle + rng.between(-100, 100)).floor_mod(full_turn)
-    row = Row.at(pose, nozzles, pitch)
-    blocks = lookout.blocks_near_ink(tiled, row, nozzles)
-    expect blocks_over_dots(tiled.bitmap, row, nozzles) & ~blocks == 0
+    blocks = lookout.blocks_near_ink(tiled, pose)
+    expect blocks_over_dots(tiled.bitmap, Row.at(pose, nozzles, pitch), nozzles) & ~blocks == 0
   }
 }
 
@@ -37,19 +36,18 @@ test "a lone dot is seen from any side, wherever the last look was taken" {
   dot = each(Dot { x: 32, y: 32 }, Dot { x: 63, y: 63 }, Dot { x: 0, y: 0 }, Dot { x: 99, y: 99 })
   label.add(dot)
   tiled = Tiled.of(label)
-  (across, down) = each((1, 0), (-1, 0), (0, 1), (0, -1))
-  for step in [-max_pitch, -group_span / 15 - 1, -group_span / 15, one_dot, group_span / 31] {
+  angle = each(0..4) * full_turn / 4
+  for pitch in [max_pitch, group_span / 15 + 1, group_span / 15, one_dot, group_span / 31] {
+    about_origin = Row.at(Pose { x: 0, y: 0, angle }, 32, pitch)
     for nozzle in [0, 15, 16, 31] {
       for inside in [0, one_dot - 1] {
-        (step_x, step_y) = (step * across, step * down)
-        x = dot.x * one_dot + inside - nozzle * step_x
-        y = dot.y * one_dot + inside - nozzle * step_y
-        for away in [0, margin - 1, margin, margin + 1, margin + max_lead, 2 * margin] {
+        x = dot.x * one_dot + inside - about_origin.x_of(nozzle)
+        y = dot.y * one_dot + inside - about_origin.y_of(nozzle)
+        for away in [0, margin - 40, margin, margin + 1, margin + max_lead - 40, 2 * margin] {
           for (away_x, away_y) in [(away, 0), (-away, 0), (0, away), (0, -away)] {
-            var lookout = Lookout.new(32)
-            before = Row { x: x + away_x, y: y + away_y, step_x, step_y }
-            lookout.look(tiled, before, 32)
-            expect lookout.blocks_near_ink(tiled, Row { x, y, step_x, step_y }, 32) == 1
+            var lookout = Lookout.new(32, pitch)
+            lookout.look(tiled, Pose { x: x + away_x, y: y + away_y, angle })
+            expect lookout.blocks_near_ink(tiled, Pose { x, y, angle }) == 1
           }
         }
       }
@@ -57,11 +55,22 @@ test "a lone dot is seen from any side, wherever the last look was taken" {
   }
 }
 
+test "a head that only turns still sees the dot that its end comes to" {
+  var label = Bitmap.blank(320, 320), lookout = Lookout.new(320, one_dot)
+  label.add(Dot { x: 319, y: 160 })
+  tiled = Tiled.of(label)
+  for angle in full_turn * 7 / 8..=full_turn by 16 {
+    pose = Pose { x: 160 * one_dot, y: 160 * one_dot, angle: angle % full_turn }
+    blocks = lookout.blocks_near_ink(tiled, pose)
+    expect blocks_over_dots(label, Row.at(pose, 320, one_dot), 320) & ~blocks == 0
+  }
+}
+
 test "blocks that are far from any ink are left out" {
-  var label = Bitmap.blank(320, 320), lookout = Lookout.new(320)
+  var label = Bitmap.blank(320, 320), lookout = Lookout.new(320, one_dot)
   label.add(Dot { x: 144, y: 144 })
   tiled = Tiled.of(label)
-  across_the_dot = Row { x: 0, y: 144 * one_dot, step_x: one_dot, step_y: 0 }
-  expect lookout.blocks_near_ink(tiled, across_the_dot, 320) == 0b11_1000
-  expect lookout.blocks_near_ink(tiled, Row { ..across_the_dot, y: 200 * one_dot }, 320) == 0
+  across_the_dot = Pose { x: 160 * one_dot, y: 144 * one_dot, angle: 0 }
+  expect lookout.blocks_near_ink(tiled, across_the_dot) == 0b11_1000
+  expect lookout.blocks_near_ink(tiled, Pose { ..across_the_dot, y: 200 * one_dot }) == 0
 }

@@ -1,6 +1,7 @@
 // Keeps track of which dots still need ink.
 import ./bitmap { Area, Bitmap, max_dots }
-import ./geometry { NozzleCount, Row, max_nozzles }
+import ./geometry { Pose, Row, max_nozzles }
+import ./head { Head, row_at }
 import ./lookout { Lookout }
 import ./mask { Mask }
 import ./tiles { Tiled, is_over_dot, scratch_size }
@@ -12,7 +13,7 @@ pub type Progress {
   pub readonly printed: Int,
   pub readonly remaining: Int,
   pub readonly barcode_remaining: Int,
-  pub readonly nozzles: NozzleCount,
+  pub readonly head: Head,
   lookout: Lookout,
 
   // A tick would have to zero a local array, and mustn't allocate, so its list of dots is kept
@@ -25,7 +26,7 @@ pub type Progress {
     and @barcode_remaining <= max_dots
   tested claim @unprinted.bitmap.covers(@barcode)
 
-pub fn Progress.new(take label: Bitmap, barcode: Area, nozzles: NozzleCount) -> Progress {
+pub fn Progress.new(take label: Bitmap, barcode: Area, head: Head) -> Progress {
   require label.covers(barcode)
   tested claim identical(result.unprinted.bitmap, old label)
     and result.barcode == barcode
@@ -41,29 +42,31 @@ pub fn Progress.new(take label: Bitmap, barcode: Area, nozzles: NozzleCount) -> 
     printed: 0,
     remaining: total,
     barcode_remaining,
-    nozzles,
-    lookout: Lookout.new(nozzles),
-    scratch: List.filled(scratch_size(nozzles), u32(0)),
+    head,
+    lookout: Lookout.new(head.nozzles, head.pitch),
+    scratch: List.filled(scratch_size(head.nozzles), u32(0)),
   }
 }
 
 // Marks the unprinted dots under a row as printed, and returns the nozzles that have to print them.
 // Where several nozzles are over one dot, the first of them gets it.
-pub fn Progress.print_row(edit self, row: Row) -> Mask {
-  spec nozzles = old @nozzles
+pub fn Progress.print_row(edit self, pose: Pose) -> Mask {
+  spec nozzles = old @head.nozzles
+  spec row = row_at(old @head, pose)
 
   tested claim fires_once_each(result, row, nozzles, old @unprinted.bitmap, @unprinted.bitmap)
   tested claim every n in 0..nozzles { not is_over_dot(@unprinted.bitmap, row, n) }
   tested claim @printed == old @printed + result.count()
-  tested claim @total == old @total and @barcode == old @barcode
+  tested claim @total == old @total and @barcode == old @barcode and @head == old @head
 
-  blocks = @lookout.blocks_near_ink(@unprinted, row, @nozzles)
-  if blocks == 0 { Mask {} } else { @print_blocks(row, blocks) }
+  blocks = @lookout.blocks_near_ink(@unprinted, pose)
+  if blocks == 0 { Mask {} } else { @print_blocks(pose, blocks) }
 }
 
-simd fn Progress.print_blocks(edit self, row: Row, blocks: u32) -> Mask {
+simd fn Progress.print_blocks(edit self, pose: Pose, blocks: u32) -> Mask {
+  row = row_at(@head, pose)
   var mask = Mask {}
-  removed = @unprinted.remove_under(row, @nozzles, blocks, @barcode, edit mask, edit @scratch)
+  removed = @unprinted.remove_under(row, @head.nozzles, blocks, @barcode, edit mask, edit @scratch)
   @printed += removed.dots
   @remaining -= removed.dots
   @barcode_remaining -= removed.in_barcode

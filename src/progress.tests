@@ -1,5 +1,5 @@
 import random
-import ./geometry { Pitch, Pose, full_turn, one_dot }
+import ./geometry { Pitch, full_turn, one_dot }
 import ./samples { random_area, speckled }
 
 type Small = Int where 1 <= it <= 40
@@ -14,11 +14,12 @@ test "rows are printed once each" (
 ) {
   var rng = random.new(seed)
   label = speckled(width, height, 2, seed)
-  var progress = Progress.new(label, random_area(label, seed), nozzles)
+  head = Head { nozzles, pitch, max_travel: 0, max_uncertainty: 0 }
+  var progress = Progress.new(label, random_area(label, seed), head)
   for _ in 0..4 {
     (x, y) = (rng.below(width * one_dot), rng.below(height * one_dot))
-    row = Row.at(Pose { x, y, angle: rng.below(full_turn) }, nozzles, pitch)
-    _ = progress.print_row(row)
-    expect progress.print_row(row).is_empty()
+    pose = Pose { x, y, angle: rng.below(full_turn) }
+    _ = progress.print_row(pose)
+    expect progress.print_row(pose).is_empty()
   }
 }
