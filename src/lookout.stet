@@ -1,11 +1,11 @@
 // Remembers which blocks of 32 nozzles have any ink near them. A head only moves a little in each
 // tick, and dots never come back, so one look at the tiles lasts for many ticks.
-import ./geometry { NozzleCount, Pitch, Pose, Row, Swing, one_dot }
+import ./geometry { NozzleCount, Pitch, Pose, Row, Step, Swing, one_dot }
 import ./tiles { Tiled, all_blocks, tile_side }
 
 // How far each nozzle may stray along either axis before the tiles are looked at again. A wider
 // margin makes for fewer looks, but more blocks to scan in each tick.
-const margin = 8 * one_dot
+const margin = 6 * one_dot
 
 // The look is taken ahead of the head, so that it lasts for nearly twice the margin.
 const max_lead = margin - one_dot
@@ -49,21 +49,39 @@ simd fn Lookout.look(edit self, tiled: Tiled, pose: Pose) {
     blocks_within_margin(tiled, Row { ..row, x: row.x + @lead_x, y: row.y + @lead_y }, @nozzles)
 }
 
-fn blocks_within_margin(tiled: Tiled, row: Row, nozzles: NozzleCount) -> u32 {
+// Each lane takes a block, and looks at the four corners of the box around each of its groups.
+inline fn blocks_within_margin(tiled: Tiled, row: Row, nozzles: NozzleCount) -> u32 {
   var group = 32
   while (group - 1) * max(row.step_x.abs(), row.step_y.abs()) > group_span { group /= 2 }
 
-  // These are the edges of the box around a group, which moves along the row.
   (across, down) = ((group - 1) * row.step_x, (group - 1) * row.step_y)
-  var left = row.x + min(across, 0) - margin, right = row.x + max(across, 0) + margin
-  var top = row.y + min(down, 0) - margin, bottom = row.y + max(down, 0) + margin
   var blocks: u32 = 0
-  for nozzle in 0..nozzles by group {
-    is_inked = tiled.has_inked_corner(left >> 16, top >> 16, right >> 16, bottom >> 16)
-    blocks |= u32(is_inked) << (nozzle / 32)
-    (left, right) = (left + group * row.step_x, right + group * row.step_x)
-    (top, bottom) = (top + group * row.step_y, bottom + group * row.step_y)
+  for first in 0..nozzles by 16 * 32 {
+    for nozzle in first..first + min(nozzles, 32) by group {
+      (x, y) = (row.x + nozzle * row.step_x, row.y + nozzle * row.step_y)
+      lefts = tiles_along(x + min(across, 0) - margin, row.step_x)
+      rights = tiles_along(x + max(across, 0) + margin, row.step_x)
+      tops = tiles_along(y + min(down, 0) - margin, row.step_y)
+      bottoms = tiles_along(y + max(down, 0) + margin, row.step_y)
+      inked = tiled.inked_at(lefts, tops)
+        | tiled.inked_at(rights, tops)
+        | tiled.inked_at(lefts, bottoms)
+        | tiled.inked_at(rights, bottoms)
+      blocks |= u32(inked) << (first / 32)
+    }
   }
 
-  blocks
+  blocks & all_blocks(nozzles)
+}
+
+// The column or row of tiles that a position is in, and those of 15 more that are a block apart.
+// They wrap around, so that one before the label seems to be far past it. One that wraps all the
+// way onto the label can only add a block to scan.
+inline fn tiles_along(start: Int, step: Step) -> [u32; 16] {
+  var tiles = [u32(0); 16]
+  for lane in 0..16 {
+    tiles[lane] = (u32.wrap(start) +% u32(lane) *% u32.wrap(32 * step)) >> 21
+  }
+
+  tiles
 }

@@ -90,7 +90,7 @@ inline fn append_bits(block: Block, fired: u32, width: Side, edit bits: [u32], e
 }
 
 // Takes the fired dots off their tiles' counts, a tile at a time.
-inline fn uncount(block: Block, fired: u32, columns: Int, edit counts: [u16]) {
+inline fn uncount(block: Block, fired: u32, columns: Int, edit counts: [u32]) {
   var tiles = [u32(0); 32]
   for lane in 0..32 {
     tiles[lane] = (block.ys[lane] >> 21) * u32(columns) + (block.xs[lane] >> 21)
@@ -100,7 +100,7 @@ inline fn uncount(block: Block, fired: u32, columns: Int, edit counts: [u16]) {
   while waiting != 0 {
     tile = tiles[waiting.trailing_zeros()]
     in_tile = waiting & masks.bitmask_x32(lane => tiles[lane] == tile)
-    counts[tile] -= u16(in_tile.count_ones())
+    counts[tile] -= u32(in_tile.count_ones())
     waiting ^= in_tile
   }
 }

@@ -14,7 +14,8 @@ import ./mask { Mask }
 pub const tile_side = 32
 
 // The counts are in reading order, and end with 31 spare ones, so that any 32 can be read at once.
-pub type Tiled { pub readonly bitmap: Bitmap, counts: List<u16> }
+// They would fit in 16 bits, but vectors can't gather those.
+pub type Tiled { pub readonly bitmap: Bitmap, counts: List<u32> }
   where counts.size == tiles_in(bitmap.width) * tiles_in(bitmap.height) + 31
   tested claim every row in 0..@rows() {
     every column in 0..@columns() {
@@ -31,15 +32,15 @@ pub fn Tiled.of(take bitmap: Bitmap) -> Tiled {
 }
 
 // Counts 16 tiles side by side, one in each lane.
-simd fn count_tiles(bitmap: Bitmap) -> List<u16> {
+simd fn count_tiles(bitmap: Bitmap) -> List<u32> {
   columns = tiles_in(bitmap.width)
-  var counts = List.filled(columns * tiles_in(bitmap.height) + 31, u16(0))
+  var counts = List.filled(columns * tiles_in(bitmap.height) + 31, u32(0))
   for row in 0..tiles_in(bitmap.height) {
     for first in 0..columns by 16 {
       sums = count_16_tiles(bitmap, first * tile_side, row * tile_side)
 
       // Lanes that are off the bitmap spill zeros into the next row, which is counted later.
-      for lane in 0..16 { counts[row * columns + first + lane] = u16(sums[lane]) }
+      for lane in 0..16 { counts[row * columns + first + lane] = sums[lane] }
     }
   }
 
@@ -104,17 +105,18 @@ pub inline fn Tiled.last_inked(self, row: Int, start: Int, end: Int) -> Int? {
   none
 }
 
-// Whether there's a dot in any tile that a box touches, if it's no more than 2 by 2 of them. The
-// box includes all four of its edges, and may be off the bitmap.
-pub inline fn Tiled.has_inked_corner(self, left: Int, top: Int, right: Int, bottom: Int) -> Bool {
-  (first_column, last_column) = (max(left >> 5, 0), min(right >> 5, @columns() - 1))
-  (first_row, last_row) = (max(top >> 5, 0), min(bottom >> 5, @rows() - 1))
-  if first_column > last_column or first_row > last_row { return false }
-  @count(first_column, first_row)
-      | @count(last_column, first_row)
-      | @count(first_column, last_row)
-      | @count(last_column, last_row)
-    != 0
+// Returns a bit for each of 16 tiles, which is set if it's on the bitmap and has a dot.
+pub inline fn Tiled.inked_at(self, columns: [u32; 16], rows: [u32; 16]) -> u16 {
+  simd.enable_gathers()
+  (across, down, last) = (u32(@columns()), u32(@rows()), u32(@counts.size - 1))
+
+  // A lane that is off the bitmap loads any count, and ignores it.
+  var counts = [u32(0); 16]
+  for lane in 0..16 {
+    counts[lane] = @counts[min(rows[lane] * across + columns[lane], last)]
+  }
+
+  masks.bitmask_x16(lane => (counts[lane] != 0) & (columns[lane] < across) & (rows[lane] < down))
 }
 
 // Counts the dots that are set in an area.
