@@ -33,6 +33,7 @@ pub inline fn Tiled.remove_under(
     is_first_over_dot = block.past_last_dot(row) | u32(number == 0)
     fired = mask.words[number] & block.inside(@bitmap.bounds()) & is_first_over_dot
     mask.words[number] = fired
+    if fired == 0 { continue }
     removed.in_barcode += (fired & block.inside(barcode)).count_ones()
     removed.dots = append_bits(block, fired, @bitmap.width, edit scratch, removed.dots)
     uncount(block, fired, tiles_in(@bitmap.width), edit @counts)
@@ -89,20 +90,27 @@ inline fn append_bits(block: Block, fired: u32, width: Side, edit bits: [u32], e
   new_end
 }
 
-// Takes the fired dots off their tiles' counts, a tile at a time.
+// Takes the fired dots, of which there has to be one, off their tiles' counts.
 inline fn uncount(block: Block, fired: u32, columns: Int, edit counts: [u32]) {
   var tiles = [u32(0); 32]
   for lane in 0..32 {
     tiles[lane] = (block.ys[lane] >> 21) * u32(columns) + (block.xs[lane] >> 21)
   }
 
-  var waiting = fired
+  // The tiles of the first dot and the last are usually all there are, and they take no branch.
+  var waiting = uncount_tile(tiles, fired.trailing_zeros(), fired, edit counts)
+  waiting = uncount_tile(tiles, 31 - fired.leading_zeros(), waiting, edit counts)
   while waiting != 0 {
-    tile = tiles[waiting.trailing_zeros()]
-    in_tile = waiting & masks.bitmask_x32(lane => tiles[lane] == tile)
-    counts[tile] -= u32(in_tile.count_ones())
-    waiting ^= in_tile
+    waiting = uncount_tile(tiles, waiting.trailing_zeros(), waiting, edit counts)
   }
+}
+
+// Takes the waiting dots that are in one lane's tile off its count, and returns the rest.
+inline fn uncount_tile(tiles: [u32; 32], lane: Lane32, waiting: u32, edit counts: [u32]) -> u32 {
+  tile = tiles[lane]
+  in_tile = waiting & masks.bitmask_x32(other => tiles[other] == tile)
+  counts[tile] -= u32(in_tile.count_ones())
+  waiting ^ in_tile
 }
 
 // Where 32 nozzles are, modulo 2^32. A nozzle that is left of the label or above it seems to be far
