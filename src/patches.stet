@@ -7,57 +7,96 @@ import ./tiles { Tiled, tile_side }
 pub data Patch { area: Area, dots: Int, barcode_dots: Int }
 
 // Cuts a bitmap into squares, and lists those that have a dot, with the worst first.
-pub fn list(tiled: Tiled, barcode: Area, side: Side) -> List<Patch> {
+pub simd fn list(tiled: Tiled, barcode: Area, side: Side) -> List<Patch> {
   require tiled.bitmap.covers(barcode)
 
-  if side == tile_side { list_tiles(tiled, barcode) } else { list_squares(tiled, barcode, side) }
-}
-
-fn list_squares(tiled: Tiled, barcode: Area, side: Side) -> List<Patch> {
-  var found = List<Patch>()
-  for top in 0..tiled.bitmap.height by side {
-    for left in 0..tiled.bitmap.width by side {
-      width = min(side, tiled.bitmap.width - left)
-      area = Area { left, top, width, height: min(side, tiled.bitmap.height - top) }
-      dots = tiled.count_in(area)
-      if dots == 0 { continue }
-      barcode_dots = if area.overlap(barcode) is some(both) { tiled.count_in(both) } else { 0 }
-      found.push(Patch { area, dots, barcode_dots })
-    }
+  grid = Grid.new(tiled.bitmap.width, tiled.bitmap.height, side)
+  var keys = if side == tile_side {
+    tile_keys(tiled, barcode, grid)
+  } else {
+    square_keys(tiled, barcode, grid)
   }
 
-  found.sort_by_int(patch => -(patch.barcode_dots * (side * side + 1) + patch.dots))
-  found
+  numbers.sort_u64s(edit keys)
+  keys.map(key => grid.patch_of(key))
 }
 
-// The squares are the tiles, so their counts are already known.
-simd fn list_tiles(tiled: Tiled, barcode: Area) -> List<Patch> {
+// When the squares are the tiles, their counts are already known.
+inline fn tile_keys(tiled: Tiled, barcode: Area, grid: Grid) -> List<u64> {
   var keys = List<u64>()
   for row in 0..tiled.rows() {
+    has_barcode = row * tile_side < barcode.bottom() and (row + 1) * tile_side > barcode.top
     for first in 0..tiled.columns() by 32 {
       var inked = tiled.inked(first, row, min(tiled.columns() - first, 32))
       while inked != 0 {
         column = first + inked.trailing_zeros()
         inked &= inked - 1
-        barcode_dots = tiled.count_in_tile(column, row, barcode)
-        keys.push(key_of(barcode_dots, tiled.count(column, row), row, column))
+        barcode_dots = if has_barcode { tiled.count_in_tile(column, row, barcode) } else { 0 }
+        keys.push(grid.key_of(column, row, tiled.count(column, row), barcode_dots))
       }
     }
   }
 
-  numbers.sort_u64s(edit keys)
-  keys.map(key => patch_of(tiled, key))
+  keys
 }
 
-// Packs a tile's patch into four 16-bit fields, so that the worst patch has the lowest key.
-fn key_of(barcode_dots: Int, dots: Int, row: Int, column: Int) -> u64 {
-  (u64(~u16(barcode_dots)) << 48) | (u64(~u16(dots)) << 32) | (u64(row) << 16) | u64(column)
+fn square_keys(tiled: Tiled, barcode: Area, grid: Grid) -> List<u64> {
+  var keys = List<u64>()
+  for row in 0..grid.height.ceil_div(grid.side) {
+    for column in 0..grid.width.ceil_div(grid.side) {
+      area = grid.area_of(column, row)
+      dots = tiled.count_in(area)
+      if dots == 0 { continue }
+      barcode_dots = match area.overlap(barcode) {
+        some(both) => if both == area { dots } else { tiled.count_in(both) }
+        none => 0
+      }
+
+      keys.push(grid.key_of(column, row, dots, barcode_dots))
+    }
+  }
+
+  keys
 }
 
-fn patch_of(tiled: Tiled, key: u64) -> Patch {
-  Patch {
-    area: tiled.area_of(u16.wrap(key), u16.wrap(key >> 16)),
-    dots: ~u16.wrap(key >> 32),
-    barcode_dots: ~u16.wrap(key >> 48),
+// A label that is cut into squares. Numbers sort much faster than records, so each patch is packed
+// into a key, in which the worst is the lowest. From the top, a key has the barcode dots and then
+// all the dots, each with its bits flipped, and then the row and the column. Larger squares need
+// more bits for their counts and fewer for their places, and it never comes to more than 64.
+data Grid { width: Side, height: Side, side: Side, count_bits: Bits, place_bits: Bits }
+
+type Bits = Int where 0 <= it <= 30
+
+fn Grid.new(width: Side, height: Side, side: Side) -> Grid {
+  last_place = (max(width, height) - 1) / side
+  Grid {
+    width,
+    height,
+    side,
+    count_bits: (side * side).bit_width(),
+    place_bits: last_place.bit_width(),
   }
 }
+
+inline fn Grid.area_of(self, column: Int, row: Int) -> Area {
+  (left, top) = (column * @side, row * @side)
+  Area { left, top, width: min(@side, @width - left), height: min(@side, @height - top) }
+}
+
+inline fn Grid.key_of(self, column: Int, row: Int, dots: Int, barcode_dots: Int) -> u64 {
+  flip = ones(@count_bits)
+  counts = ((u64(barcode_dots) ^ flip) << @count_bits) | (u64(dots) ^ flip)
+  (((counts << @place_bits) | u64(row)) << @place_bits) | u64(column)
+}
+
+inline fn Grid.patch_of(self, key: u64) -> Patch {
+  (column, row) = (key & ones(@place_bits), (key >> @place_bits) & ones(@place_bits))
+  counts = ~(key >> (2 * @place_bits))
+  Patch {
+    area: @area_of(Int(column), Int(row)),
+    dots: Int(counts & ones(@count_bits)),
+    barcode_dots: Int((counts >> @count_bits) & ones(@count_bits)),
+  }
+}
+
+inline fn ones(count: Bits) -> u64 { (u64(1) << count) - 1 }
