@@ -1,5 +1,5 @@
 // Finds the nearest dot that the worker has missed.
-import ./bitmap { Area, Dot, Extent, low_bits }
+import ./bitmap { Area, Bitmap, Dot, Extent, low_bits }
 import ./tiles { Tiled, tile_side, tiles_in }
 
 // Where to move the head next. `right` and `down` are in whole dots along the label's axes, and
@@ -47,36 +47,55 @@ inline fn search_row(tiled: Tiled, area: Area, from: Dot, row: Int, best_so_far:
   var best = best_so_far, start = middle, end = middle
   while tiled.first_inked(row, start, right) is some(column) {
     if is_beyond(gap_to(column, from.x), down, best) { break }
-    best = min(best, search_tile(tiled, area, from, column, row))
+    best = search_tile(tiled, area, from, column, row, best)
     start = column + 1
   }
 
   while tiled.last_inked(row, left, end) is some(column) {
     if is_beyond(gap_to(column, from.x), down, best) { break }
-    best = min(best, search_tile(tiled, area, from, column, row))
+    best = search_tile(tiled, area, from, column, row, best)
     end = column
   }
 
   best
 }
 
-// Returns the lowest rank among the dots of one tile that are in an area.
-fn search_tile(tiled: Tiled, area: Area, from: Dot, column: Int, row: Int) -> Int {
-  part = tiled.area_of(column, row).overlap(area) else return no_dot
-  to_left = low_bits((from.x - part.left).clamp(0, tile_side))
-  var best = no_dot
-  for y in part.top..part.bottom() {
-    dots = tiled.bitmap.run(part.left, y, part.width)
-    if dots & to_left != 0 {
-      best = min(best, rank_of(part.left + 31 - (dots & to_left).leading_zeros(), y, from))
-    }
+// Searches the part of a tile that is in an area, outward again, and returns the new best rank.
+fn search_tile(
+  tiled: Tiled,
+  area: Area,
+  from: Dot,
+  column: Int,
+  row: Int,
+  best_so_far: Int,
+) -> Int {
+  part = tiled.area_of(column, row).overlap(area) else return best_so_far
+  across = gap_to(column, from.x)
+  middle = from.y.clamp(part.top, part.bottom())
+  var best = best_so_far
+  for y in middle..part.bottom() {
+    if is_beyond(across, y - from.y, best) { break }
+    best = min(best, search_line(tiled.bitmap, part, y, from))
+  }
 
-    if dots & ~to_left != 0 {
-      best = min(best, rank_of(part.left + (dots & ~to_left).trailing_zeros(), y, from))
-    }
+  for y in reverse part.top..middle {
+    if is_beyond(across, from.y - y, best) { break }
+    best = min(best, search_line(tiled.bitmap, part, y, from))
   }
 
   best
+}
+
+// Returns the lowest rank among the dots in one line of a part of a tile.
+inline fn search_line(bitmap: Bitmap, part: Area, y: Extent, from: Dot) -> Int {
+  dots = bitmap.run(part.left, y, part.width)
+  if dots == 0 { return no_dot }
+  to_left = dots & low_bits((from.x - part.left).clamp(0, tile_side))
+  to_right = dots ^ to_left
+  min(
+    if to_left == 0 { no_dot } else { rank_of(part.left + 31 - to_left.leading_zeros(), y, from) },
+    if to_right == 0 { no_dot } else { rank_of(part.left + to_right.trailing_zeros(), y, from) },
+  )
 }
 
 fn rank_of(x: Extent, y: Extent, from: Dot) -> Int {

@@ -1,5 +1,5 @@
 import random
-import ./bitmap { Bitmap, max_side }
+import ./bitmap { max_side }
 import ./samples { SmallSide, blotchy, dots_of, drawn, is_inside, random_area, speckled }
 
 fn plain_nearest(dots: [Dot], from: Dot) -> Dot? {
