@@ -1,4 +1,5 @@
 // The set of nozzles that fire in one tick.
+import masks
 import ./geometry { Nozzle, max_nozzles }
 
 pub const mask_words = max_nozzles / 32
@@ -15,15 +16,22 @@ pub fn Mask.add(edit self, nozzle: Nozzle) {
   @words[nozzle >> 5] |= u32(1) << (nozzle & 31)
 }
 
-pub fn Mask.count(self) -> Int { @words.sum(word => word.count_ones()) }
+pub simd fn Mask.count(self) -> Int { @words.sum(word => word.count_ones()) }
 
 pub fn Mask.is_empty(self) -> Bool { @words.all(word => word == 0) }
 
 // Lists the nozzles in order. A driver that can't allocate reads `words` instead.
-pub fn Mask.nozzles(self) -> List<Nozzle> {
-  var nozzles = List<Nozzle>()
-  for nozzle in 0..max_nozzles {
-    if @has(nozzle) { nozzles.push(nozzle) }
+pub simd fn Mask.nozzles(self) -> List<Nozzle> {
+  var nozzles = List<Nozzle>(), waiting = masks.bitmask_x32(word => @words[word] != 0)
+  if waiting != 0 { nozzles.reserve(@count()) }
+  while waiting != 0 {
+    word = waiting.trailing_zeros()
+    waiting &= waiting - 1
+    var bits = @words[word]
+    while bits != 0 {
+      nozzles.push(word * 32 + bits.trailing_zeros())
+      bits &= bits - 1
+    }
   }
 
   nozzles

@@ -6,3 +6,9 @@ test "a mask is laid out with the first nozzle in the lowest bit" {
   expect mask.nozzles() == [0, 31, 33, 1023]
   expect mask.count() == 4 and not mask.is_empty()
 }
+
+test "a mask lists and counts the nozzles that it has" (mask: Mask) {
+  expected =
+    List.filled_by(max_nozzles, nozzle => Nozzle(nozzle)).filter(nozzle => mask.has(nozzle))
+  expect mask.nozzles() == expected and mask.count() == expected.size
+}
