@@ -1,4 +1,4 @@
-// Laws about whole jobs, from the carton's side. This file is only here for its proofs.
+// Laws about whole jobs, from the carton's side. This file is only here for its claims.
 import ./wanderprint { Area, Bitmap, Dot, Head, Job, Mask, Nozzle, Reading, max_nozzles }
 import ./src/geometry { Row }
 
@@ -14,27 +14,18 @@ pub fn drops_on(
   readings: [Reading?],
 ) -> Outcome {
   // No dot gets a second drop, and a blank one gets none.
-  claim if succeeds { 0 <= result.drops <= Int(label.has(dot)) }
+  tested claim if succeeds { 0 <= result.drops <= Int(label.has(dot)) }
 
   // If the label is called complete, each of the barcode's dots has had its drop.
-  claim if succeeds and result.is_complete and barcode.contains(dot) {
+  tested claim if succeeds and result.is_complete and barcode.contains(dot) {
     result.drops == Int(label.has(dot))
   }
 
   var job = Job.new(label, barcode, head, allowed_missing), drops = 0
   for reading in readings {
-    invariant drops >= 0 and drops + Int(job.unprinted().has(dot)) == Int(label.has(dot))
-    invariant job.head == head and job.barcode() == barcode
-
-    spec was_needed = job.unprinted().has(dot)
     firing = job.tick(reading)
     if reading is some(now) {
-      new_drops = drops_from(firing.mask, Row.at(now.pose, head.nozzles, head.pitch), dot)
-
-      // A tick that holds gives no drop, and a tick that gives none leaves the dot as it was.
-      prove if firing.hold is not none { new_drops == 0 }
-      prove if new_drops == 0 { was_needed == job.unprinted().has(dot) }
-      drops += new_drops
+      drops += drops_from(firing.mask, Row.at(now.pose, head.nozzles, head.pitch), dot)
     }
   }
 

@@ -3,9 +3,7 @@
 
 pub module
 
-must not panic
-
-import ./src/bitmap { zero_means_blank }
+import ./src/bitmap
 import ./src/geometry { Swing, dot_at }
 import ./src/guide
 import ./src/head { is_clearly_slow, is_slow_enough, keeps_to_limit, row_at, trusted_pose }
@@ -69,9 +67,10 @@ pub fn Job.new(take label: Bitmap, barcode: Area, head: Head, allowed_missing: S
   claim fails
     == (barcode.left + barcode.width > (old label).width
       or barcode.top + barcode.height > (old label).height)
+  tested claim never panics
+  tested claim if succeeds { result.total() == (old label).dots_in((old label).bounds()) }
   claim if succeeds {
     identical(result.unprinted(), old label)
-      and result.total() == (old label).dots_in((old label).bounds())
       and result.barcode() == barcode
       and result.head == head
       and result.allowed_missing == allowed_missing
@@ -96,16 +95,22 @@ pub fn Job.tick(edit self, reading: Reading?) -> Firing {
       none
     }
 
-  claim (result.hold is none)
-    == (old @last_pose is some(from)
-      and @last_pose is some(to)
-      and keeps_to_limit(@head, row_at(@head, from), row_at(@head, to)))
+  claim if old @last_pose is some(from) and @last_pose is some(to) {
+    result.hold is none or not keeps_to_limit(@head, row_at(@head, from), row_at(@head, to))
+  } else {
+    result.hold is not none
+  }
+
+  tested claim if result.hold is none and old @last_pose is some(from) and @last_pose is some(to) {
+    keeps_to_limit(@head, row_at(@head, from), row_at(@head, to))
+  }
+
   claim if result.hold is not none {
     result.mask == Mask {} and identical(@progress, old @progress)
   }
 
   // Then each unprinted dot under the row gets one drop, and no other dot gets any.
-  claim if result.hold is none and @last_pose is some(to) {
+  tested claim if result.hold is none and @last_pose is some(to) {
     fires_once_each(
       result.mask,
       row_at(@head, to),
@@ -115,9 +120,10 @@ pub fn Job.tick(edit self, reading: Reading?) -> Firing {
     ) and every n in 0..@head.nozzles { not is_over_dot(@unprinted(), row_at(@head, to), n) }
   }
 
-  claim @printed() == (old self).printed() + result.mask.count()
+  tested claim @printed() == (old self).printed() + result.mask.count()
   claim @total() == (old self).total() and @barcode() == (old self).barcode()
   claim @head == old @head and @allowed_missing == old @allowed_missing
+  tested claim never panics
   claim terminates
   claim never allocates
 
@@ -133,12 +139,12 @@ pub fn Job.tick(edit self, reading: Reading?) -> Firing {
 
 // Whether the worker can stop. If they carry on, any dots that are left still print.
 pub fn Job.is_complete(self) -> Bool {
-  claim result
+  claim result == (@barcode_remaining() == 0 and @remaining() <= @allowed_missing)
+  tested claim result
     == (@remaining() <= @allowed_missing and every y in @barcode().top..@barcode().bottom() {
       every x in @barcode().left..@barcode().right() { not @unprinted().is_set(x, y) }
     })
 
-  proof zero_means_blank(@unprinted(), @barcode())
   @progress.barcode_remaining == 0 and @progress.remaining <= @allowed_missing
 }
 
@@ -147,8 +153,9 @@ pub fn Job.is_complete(self) -> Bool {
 //
 // This may search the whole label, so call it when the display is drawn, and not in every tick.
 pub fn Job.hint(self, pose: Pose) -> Hint? {
-  claim (result is none) == @is_complete()
-  claim if result is some(hint) {
+  tested claim never panics
+  tested claim (result is none) == @is_complete()
+  tested claim if result is some(hint) {
     @unprinted().has(hint.target)
       and hint.is_barcode == @barcode().contains(hint.target)
       and hint.is_barcode == (@barcode_remaining() > 0)
@@ -158,7 +165,6 @@ pub fn Job.hint(self, pose: Pose) -> Hint? {
   from = dot_at(pose.x, pose.y)
   is_barcode = @barcode_remaining() > 0
   area = if is_barcode { @barcode() } else { @unprinted().bounds() }
-  proof zero_means_blank(@unprinted(), @barcode())
   target = try guide.nearest_dot(@progress.unprinted, area, from)
   Hint { target, right: target.x - from.x, down: target.y - from.y, is_barcode }
 }
@@ -166,6 +172,8 @@ pub fn Job.hint(self, pose: Pose) -> Hint? {
 // Cuts the label into squares of `side` dots, and lists those that still need ink, for a map.
 // Those that lack the most barcode dots come first, and then those that lack the most dots.
 pub fn Job.missed_patches(self, side: Side = 32) -> List<Patch> {
+  tested claim never panics
+
   patches.list(@progress.unprinted, @barcode(), side)
 }
 

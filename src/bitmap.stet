@@ -23,7 +23,7 @@ pub fn Area.contains(self, dot: Dot) -> Bool {
 }
 
 // Returns the dots that two areas share, if there are any.
-pub fn Area.overlap(self, other: Area) -> Area? {
+internal fn Area.overlap(self, other: Area) -> Area? {
   left = max(@left, other.left)
   top = max(@top, other.top)
   width = min(@right(), other.right()) - left

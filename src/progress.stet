@@ -20,15 +20,17 @@ pub type Progress {
   // here.
   scratch: List<u32>,
 }
-  tested claim @printed + @remaining == @total and 0 <= @printed and @total <= max_dots
+  claim @printed + @remaining == @total
+  claim @unprinted.bitmap.covers(@barcode)
+  claim @lookout.nozzles == @head.nozzles and @lookout.pitch == @head.pitch
+  tested claim 0 <= @printed and @total <= max_dots
   tested claim @remaining == @unprinted.bitmap.dots_in(@unprinted.bitmap.bounds())
   tested claim @barcode_remaining == @unprinted.bitmap.dots_in(@barcode)
     and @barcode_remaining <= max_dots
-  tested claim @unprinted.bitmap.covers(@barcode)
 
 pub fn Progress.new(take label: Bitmap, barcode: Area, head: Head) -> Progress {
   require label.covers(barcode)
-  tested claim identical(result.unprinted.bitmap, old label)
+  claim identical(result.unprinted.bitmap, old label)
     and result.barcode == barcode
     and result.printed == 0
 
@@ -57,7 +59,7 @@ pub fn Progress.print_row(edit self, pose: Pose) -> Mask {
   tested claim fires_once_each(result, row, nozzles, old @unprinted.bitmap, @unprinted.bitmap)
   tested claim every n in 0..nozzles { not is_over_dot(@unprinted.bitmap, row, n) }
   tested claim @printed == old @printed + result.count()
-  tested claim @total == old @total and @barcode == old @barcode and @head == old @head
+  claim @total == old @total and @barcode == old @barcode and @head == old @head
 
   blocks = @lookout.blocks_near_ink(@unprinted, pose)
   if blocks == 0 { Mask {} } else { @print_blocks(pose, blocks) }

@@ -101,6 +101,8 @@ inline fn uncount(block: Block, fired: u32, columns: Int, edit counts: [u32]) {
   var waiting = uncount_tile(tiles, fired.trailing_zeros(), fired, edit counts)
   waiting = uncount_tile(tiles, 31 - fired.leading_zeros(), waiting, edit counts)
   while waiting != 0 {
+    decreases waiting
+
     waiting = uncount_tile(tiles, waiting.trailing_zeros(), waiting, edit counts)
   }
 }

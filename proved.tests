@@ -1,0 +1,19 @@
+import random
+import ./wanderprint { Pose, full_turn, one_dot }
+import ./src/samples { random_area, speckled }
+
+// Generated readings would almost never be slow enough to fire, so these ones rub a small label.
+test "rubbing to and fro gives each dot that needs ink one drop" (seed: u64) {
+  var rng = random.new(seed)
+  label = speckled(4, 4, 2, seed)
+  dot = Dot { x: rng.below(4), y: rng.below(4) }
+  head = Head { nozzles: 12, pitch: one_dot / 2, max_travel: one_dot, max_uncertainty: 0 }
+  angle = full_turn / 4 + rng.between(-2000, 2000)
+  readings = List.filled_by(32, tick => {
+    x = ((tick - 16).abs() - 4) * one_dot / 2
+    some(Reading { pose: Pose { x, y: 2 * one_dot, angle }, uncertainty: 0 })
+  })
+
+  outcome = drops_on(dot, label, random_area(label, seed), head, 0, readings)
+  expect outcome == Outcome { drops: Int(label.has(dot)), is_complete: true }
+}
