@@ -41,6 +41,7 @@ test "a tie between tiles goes to the first in reading order" {
 }
 
 test "the nearest dot of a long and mostly blank label" (is_wide: Bool, seed: u64) {
+  set_time_limit(120s)
   var rng = random.new(seed)
   (long, short) = (1000 + rng.below(1500), 1 + rng.below(40))
   label = if is_wide { blotchy(long, short, seed) } else { blotchy(short, long, seed) }

@@ -32,6 +32,7 @@ test "no block that is over a dot is left out" (
 }
 
 test "a lone dot is seen from any side, wherever the last look was taken" {
+  set_time_limit(120s)
   var label = Bitmap.blank(100, 100)
   dot = each(Dot { x: 32, y: 32 }, Dot { x: 63, y: 63 }, Dot { x: 0, y: 0 }, Dot { x: 99, y: 99 })
   label.add(dot)

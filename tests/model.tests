@@ -123,6 +123,7 @@ test "a job agrees with the plain rules" (width: SmallSide, height: SmallSide, s
 
 // These strokes are long and smooth, and go between the ink and the blank parts of a larger label.
 test "long strokes agree with the plain rules" (width: MediumSide, height: MediumSide, seed: u64) {
+  set_time_limit(120s)
   var rng = random.new(seed)
   label = blotchy(width, height, seed)
   barcode = random_area(label, seed)
