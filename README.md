@@ -63,43 +63,66 @@ go 2 right and 0 down
   A number outside its type's range panics in your code, so check one from a sensor with
   `Coordinate.of(n)`, `Angle.of(n)` or `Distance.of(n)`, and pass `none` if it doesn't fit.
 
-## The demo and the benchmark
+## The demo and the benchmarks
 In the demo, a worker rushes a small label, and then follows the hints. It draws the label before
 and after.
 
     stet build demo/main.stet -o tmp/demo && tmp/demo
+    stet build bench/depot/main.stet -o tmp/depot && time tmp/depot
     stet build bench/main.stet -o tmp/bench && tmp/bench
+    stet build bench/unusual.stet -o tmp/unusual && tmp/unusual
 
-These are the benchmark's average times on a Xeon server. Parts of a tick use vector instructions,
-so time it on your own processor.
+The depot's run prints 400 shipping labels, of about 60,000 ticks each, with hints and lists of
+patches. On a shared Xeon server it takes 2.6 to 3.7 s, and peaks at under 1 MB. Without AVX-512 it
+takes about a third longer, so time it on your own processor. These are bench/main.stet's averages.
 
-| Label | Nozzles | A tick on the first rub | A tick over finished dots | The slowest hint |
+| Label | Nozzles | A tick on the first rub | A tick over finished dots | A hint to the far corner |
 |-|-|-|-|-|
-| 1,200 by 1,800, a quarter ink | 320 | 0.8 µs | 0.3 µs | 0.4 ms |
-| 1,200 by 1,800, solid | 320 | 1.8 µs | 0.3 µs | 0.4 ms |
-| 32,000 by 32,000, a quarter ink | 1,024 | 3 µs | 1.2 µs | 160 ms |
+| 1,200 by 1,800, a quarter ink | 320 | 0.45 µs | 0.03 µs | 5 µs |
+| 1,200 by 1,800, solid | 320 | 0.55 µs | 0.03 µs | 3 µs |
+| 32,000 by 32,000, a quarter ink | 1,024 | 1.6 µs | 0.03 µs | 0.4 ms |
+
+A job keeps a count of the dots in each tile of 32 by 32, which adds 3% to its bitmap's memory.
+Hints and patches read those counts, and a tick only looks under the nozzles that are near a tile
+with ink. So a tick's time depends on how much ink is left near the head. Patches are quickest at
+the default `side` of 32.
 
 ## What's proved
-These hold for every label, head and stream of readings. They're about where the readings put the
-nozzles, since the package can't know where the ink really lands.
+These hold for every label, head and stream of readings, in any call that doesn't panic.
 
-- No dot is fired twice, and no blank dot is fired at all.
-- Printed plus remaining dots equal the label's total. Printed is the number of drops in all the
-  masks so far, and remaining is the number of dots in the bitmap.
-- Nothing fires unless this tick's reading and the last are both certain enough, and every nozzle
-  has kept to the speed limit between them. When that's so, each unprinted dot under a nozzle fires.
-- A label is complete exactly when every dot in its barcode area has been fired, and no more than
-  the allowed number of others are missing.
-- There's a hint exactly when the label isn't complete. Its target needs ink, and is in the barcode
-  area while any dot there does.
-- No call panics if it meets its `require` lines, and a tick always ends and never allocates.
+- The counts of printed and remaining dots add up to the total, which never changes.
+- Nothing fires unless this tick's reading and the last are both certain enough. A tick that holds
+  has an empty mask, and changes no dot and no count.
+- If both readings are certain enough, and every nozzle has kept to the speed limit between them,
+  the tick doesn't hold.
+- A label is complete exactly when the count of its barcode's remaining dots is 0, and the count of
+  all remaining dots is within what's allowed.
+- A barcode area is refused exactly when it runs off the label.
+- A tick always ends, and never allocates.
 
 ## What's only tested
-- Turning a pose into the row's position, which the proofs take as given. Each nozzle is within 1/32
+These were proved before the package was tuned. They're now `tested claim`s, and still have to be
+proved of the faster code. They're about where the readings put the nozzles, since the package can't
+know where the ink really lands.
+
+- No dot is fired twice, and no blank dot is fired at all.
+- Nothing fires if any nozzle has broken the speed limit.
+- In a tick that doesn't hold, each unprinted dot under a nozzle fires.
+- The counts are right: printed is the number of drops in all the masks so far, and the others are
+  numbers of dots in the bitmap. So a complete label has every dot in its barcode area.
+- There's a hint exactly when the label isn't complete. Its target needs ink, and is in the barcode
+  area while any dot there does.
+- No call panics if it meets its `require` lines. Until that's proved again, a program that says
+  `must not panic` can't expect to prove it of its calls to this package.
+
+These have never been proved.
+
+- Turning a pose into the row's position, which the claims take as given. Each nozzle is within 1/32
   of a dot of where floating point puts it, and the longest row is tried at every angle.
 - Making a label from packed rows or single dots, and the order of the bits in a mask.
 - Which reason a hold gives, that a hint's target is the nearest and its offsets lead there, and the
   list of patches.
 - How long a tick takes, which is only measured.
 
-tests/model.tests also compares whole jobs with a plain version of the rules, on random rubbing.
+tests/model.tests compares whole jobs with a plain version of the rules, on random rubbing and on
+long strokes. test/depot.sh checks that the depot's run gets the answers that it did before tuning.

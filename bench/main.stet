@@ -63,12 +63,12 @@ fn prints_correctly(width: Side, height: Side, nozzles: Int, percent: Int) -> Bo
   var job = Job.new(Bitmap.from_rows(width, height, rows), barcode, head)
   Console.print("  loading: {Clock.monotonic() - start}")
 
-  // A search for one last dot in the far corner has to read the whole bitmap.
+  // A search for one last dot in the far corner has to cross the whole label.
   var last_dot = Bitmap.blank(width, height)
   last_dot.add(Dot { x: width - 1, y: height - 1 })
   nearly_done = Job.new(last_dot, barcode, head)
   corner = Pose { x: 0, y: 0, angle }
-  has_hint = timed("the slowest hint", () => nearly_done.hint(corner) is not none)
+  has_hint = timed("a hint to the far corner", () => nearly_done.hint(corner) is not none)
 
   mapped = timed("the map of patches", () => job.missed_patches().sum(patch => patch.dots))
   first_drops = timed_rub("first rub", edit job)
