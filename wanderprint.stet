@@ -95,14 +95,19 @@ pub fn Job.tick(edit self, reading: Reading?) -> Firing {
       none
     }
 
-  claim if old @last_pose is some(from) and @last_pose is some(to) {
-    result.hold is none or not keeps_to_limit(@head, row_at(@head, from), row_at(@head, to))
-  } else {
-    result.hold is not none
-  }
+  claim (result.hold is none)
+    == (old @last_pose is some(from)
+      and @last_pose is some(to)
+      and keeps_to_limit(@head, row_at(@head, from), row_at(@head, to)))
 
-  tested claim if result.hold is none and old @last_pose is some(from) and @last_pose is some(to) {
-    keeps_to_limit(@head, row_at(@head, from), row_at(@head, to))
+  // A hold gives the first of these reasons that applies.
+  claim if result.hold is some(reason) {
+    match reason {
+      :no_reading => reading is none
+      :uncertain => reading is some(now) and now.uncertainty > @head.max_uncertainty
+      :speed_unknown => @last_pose is not none and old @last_pose is none
+      :too_fast => @last_pose is not none and old @last_pose is not none
+    }
   }
 
   claim if result.hold is not none {

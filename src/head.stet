@@ -1,5 +1,6 @@
 // Describes the print head, and decides whether it's steady enough to fire.
-import ./geometry { Nozzle, NozzleCount, Pitch, Pose, Row, Swing, one_dot }
+import ./geometry { Nozzle, NozzleCount, Pitch, Pose, Row, Swing, one_dot, swing_is_enough }
+import ./proofs/lengths { is_within, moves_add }
 
 // A length in the same fixed point as a Coordinate.
 pub type Distance = Int where 0 <= it < 1 << 31
@@ -37,8 +38,10 @@ pub fn row_at(head: Head, pose: Pose) -> Row { Row.at(pose, head.nozzles, head.p
 // Whether the middle of the row has moved so little that there's room to spare for its turn. That
 // settles most ticks without working out where the nozzles are.
 pub inline fn is_clearly_slow(head: Head, swing: Swing, before: Pose, now: Pose) -> Bool {
-  tested claim if result and swing == Swing.of(head.nozzles, head.pitch) {
+  claim if result and swing == Swing.of(head.nozzles, head.pitch) {
     keeps_to_limit(head, row_at(head, before), row_at(head, now))
+  } by {
+    room_for_swing_is_enough(head, before, now)
   }
 
   limit = head.max_travel - swing.between(before.angle, now.angle)
@@ -76,6 +79,23 @@ spec fn travel_squared(before: Row, now: Row, nozzle: Int) -> Int {
   across = now.x - before.x + nozzle * (now.step_x - before.step_x)
   down = now.y - before.y + nozzle * (now.step_y - before.step_y)
   across * across + down * down
+}
+
+proof fn room_for_swing_is_enough(head: Head, before: Pose, now: Pose) {
+  spec swing = Swing.of(head.nozzles, head.pitch).between(before.angle, now.angle)
+  spec (from, to) = (row_at(head, before), row_at(head, now))
+  spec (across, down) = (now.x - before.x, now.y - before.y)
+
+  require is_within(across, down, head.max_travel - swing)
+
+  claim every n in 0..head.nozzles {
+    travel_squared(from, to, n) <= head.max_travel * head.max_travel
+  } by {
+    spec (moved_x, moved_y) = (to.x_of(n) - from.x_of(n), to.y_of(n) - from.y_of(n))
+    swing_is_enough(before, now, head.nozzles, head.pitch, n)
+    moves_add(across, down, head.max_travel - swing, moved_x - across, moved_y - down, swing)
+    unfold is_within(moved_x, moved_y, head.max_travel)
+  }
 }
 
 proof fn ends_are_fastest(head: Head, before: Row, now: Row) {
