@@ -38,7 +38,7 @@ pub type Step = Int where -max_pitch <= it <= max_pitch
 pub data Row { x: Reach, y: Reach, step_x: Step, step_y: Step }
 
 pub fn Row.at(pose: Pose, nozzles: NozzleCount, pitch: Pitch) -> Row {
-  step_x = scaled(pitch, sine((pose.angle + full_turn / 4) % full_turn))
+  step_x = scaled(pitch, cosine(pose.angle))
   step_y = scaled(pitch, sine(pose.angle))
   x = pose.x - step_x * (nozzles - 1) / 2
   y = pose.y - step_y * (nozzles - 1) / 2
@@ -92,5 +92,38 @@ fn sine(angle: Angle) -> Sine {
   (below * (angles_per_entry - part) + above * part) / angles_per_entry
 }
 
+fn cosine(angle: Angle) -> Sine { sine((angle + full_turn / 4) % full_turn) }
+
 // Multiplies a pitch by a sine, and rounds to the nearest step.
 fn scaled(pitch: Pitch, factor: Sine) -> Step { (pitch * factor + unit / 2) >> 24 }
+
+// Along each axis, every nozzle is within 1/32 of a dot of its true place. That is on a line
+// through the pose at its angle, with the nozzles a pitch apart and the pose in their middle.
+pub proof fn nozzles_are_in_place(pose: Pose, nozzles: NozzleCount, pitch: Pitch, nozzle: Nozzle) {
+  spec row = Row.at(pose, nozzles, pitch)
+  spec half_pitches = 2 * nozzle - (nozzles - 1)
+
+  require nozzle < nozzles
+
+  claim is_in_place(row.x_of(nozzle) - pose.x, half_pitches * pitch, true_cosine(pose.angle))
+  claim is_in_place(row.y_of(nozzle) - pose.y, half_pitches * pitch, true_sine(pose.angle))
+
+  sines_are_accurate(pose.angle)
+  offset_is_in_place(nozzles, pitch, nozzle, cosine(pose.angle), true_cosine(pose.angle))
+  offset_is_in_place(nozzles, pitch, nozzle, sine(pose.angle), true_sine(pose.angle))
+}
+
+// Whether an offset is within 1/32 of a dot of half a length times a true sine or cosine.
+spec fn is_in_place(offset: Int, length: Int, factor: Int) -> Bool {
+  (offset * 2 * true_unit - length * factor).abs() <= one_dot / 32 * 2 * true_unit
+}
+
+// These are floating point's answers, with 40 bits after the point. No tick calls them.
+const true_unit = 1 << 40
+
+fn true_sine(angle: Angle) -> Int { to_true_units((tau * F64(angle) / 65_536.0).sin()) }
+fn true_cosine(angle: Angle) -> Int { to_true_units((tau * F64(angle) / 65_536.0).cos()) }
+
+fn to_true_units(value: F64) -> Int {
+  (value * F64(true_unit)).round().to_int_clamped(-true_unit, true_unit)
+}

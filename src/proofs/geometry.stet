@@ -1,4 +1,5 @@
-// Lemmas that limit how far a nozzle moves when the row turns.
+// Lemmas that limit how far a nozzle moves when the row turns, and how far it is from its true
+// place.
 part of geometry
 
 // The most that the point (cosine, sine) moves from one entry of the table to the next. It's 22/7
@@ -6,35 +7,13 @@ part of geometry
 const max_chord = 2 * unit * 22 / (7 * entries)
 const entries = full_turn / angles_per_entry
 
-// The build works this out, and the proofs rest on its answer.
-const has_short_chords: Bool = check_chords()
+// The prover tries each entry.
+proof fn chord_is_short(entry: Int) {
+  spec ahead = (entry + entries / 4) % entries
 
-fn check_chords() -> Bool {
-  claim if result {
-    every entry in 0..entries { is_short_chord(entry) }
-  }
-
-  for entry in 0..entries {
-    if not is_short_chord(entry) { return false }
-  }
-
-  true
-}
-
-fn is_short_chord(entry: Int) -> Bool {
   require 0 <= entry < entries
 
-  ahead = (entry + entries / 4) % entries
-  (across, down) = (sines[ahead + 1] - sines[ahead], sines[entry + 1] - sines[entry])
-  across * across + down * down <= max_chord * max_chord
-}
-
-proof fn chord_is_short(entry: Int, ahead: Int) {
-  require 0 <= entry < entries, ahead == (entry + entries / 4) % entries
   claim is_within(sines[ahead + 1] - sines[ahead], sines[entry + 1] - sines[entry], max_chord)
-
-  prove has_short_chords
-  prove is_short_chord(entry)
 }
 
 spec fn entry_of(angle: Int) -> Int { angle.floor_mod(full_turn) / angles_per_entry }
@@ -75,7 +54,8 @@ proof fn turn_is_short(from: Int, turn: Int) {
     turn_is_short(from, turn - 1)
     sine_steps(last)
     sine_steps(last + full_turn / 4)
-    chord_is_short(entry_of(last), entry_of(last + full_turn / 4))
+    chord_is_short(entry_of(last))
+    prove entry_of(last + full_turn / 4) == (entry_of(last) + entries / 4) % entries
     moves_add(
       fine_cosine(last) - fine_cosine(from),
       fine_sine(last) - fine_sine(from),
@@ -242,4 +222,63 @@ pub proof fn swing_is_enough(
     row_turns(to, from, nozzles, pitch, nozzle, -turn)
     move_scales(-across, -down, limit, -1, 1)
   }
+}
+
+// A proof can't follow `sin`, so the build tries every angle, and the proof reads its verdict.
+const sine_check = SineCheck.run()
+
+type SineCheck { has_passed: Bool }
+  claim if @has_passed {
+    every angle in 0..full_turn { is_accurate_at(angle) }
+  }
+
+fn SineCheck.run() -> SineCheck {
+  for angle in 0..full_turn {
+    invariant every earlier in 0..angle { is_accurate_at(earlier) }
+
+    if not is_accurate_at(angle) { return SineCheck { has_passed: false } }
+  }
+
+  SineCheck { has_passed: true }
+}
+
+fn is_accurate_at(angle: Angle) -> Bool {
+  is_accurate(sine(angle), true_sine(angle)) and is_accurate(cosine(angle), true_cosine(angle))
+}
+
+// A straight line between two entries misses the curve by up to 79 units.
+const max_sine_error = 82 * (true_unit / unit)
+
+fn is_accurate(found: Sine, exact: Int) -> Bool {
+  found * (true_unit / unit) - max_sine_error
+    <= exact
+    <= found * (true_unit / unit) + max_sine_error
+}
+
+proof fn sines_are_accurate(angle: Angle) {
+  claim is_accurate_at(angle)
+
+  prove sine_check.has_passed
+}
+
+proof fn offset_is_in_place(
+  nozzles: NozzleCount,
+  pitch: Pitch,
+  nozzle: Nozzle,
+  found: Sine,
+  exact: Int,
+) {
+  spec halves = 2 * nozzle - (nozzles - 1)
+  spec step = scaled(pitch, found)
+
+  require nozzle < nozzles, is_accurate(found, exact)
+
+  claim is_in_place(offset(step, nozzles, nozzle), halves * pitch, exact)
+
+  spec sine_error = found * (true_unit / unit) - exact
+  spec step_error = step * true_unit - pitch * exact
+  spec max_step_error = max_pitch * max_sine_error + true_unit / 2
+  prove (pitch * sine_error).abs() <= max_pitch * max_sine_error
+  prove step_error.abs() <= max_step_error
+  prove (halves * step_error).abs() <= max_nozzles * max_step_error
 }
