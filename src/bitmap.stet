@@ -168,6 +168,7 @@ pub fn Bitmap.count_in(self, area: Area) -> Int {
 // Returns a bit for each of up to 32 dots in a row, with the leftmost in the lowest bit.
 internal inline fn Bitmap.run(self, left: Int, y: Int, size: Int) -> u32 {
   require 0 <= y < @height, 0 <= left, 1 <= size <= 32, left + size <= @width
+  claim every k in 0..32 { has_bit32(result, k) == (k < size and @is_set(left + k, y)) }
 
   at = y * @width + left
   both = u64(@words[at >> 5]) | (u64(@words[(at + size - 1) >> 5]) << 32)
@@ -177,6 +178,11 @@ internal inline fn Bitmap.run(self, left: Int, y: Int, size: Int) -> u32 {
 // Returns the 512 bits that start at a dot. They run on into the next rows, and end with zeros.
 internal inline fn Bitmap.long_run(self, left: Int, y: Int) -> [u32; 16] {
   require 0 <= y < @height, 0 <= left < @width
+  claim every lane in 0..16 {
+    every k in 0..32 {
+      has_bit32(result[lane], k) == bit(@words, y * @width + left + lane * 32 + k)
+    }
+  }
 
   at = y * @width + left
   words = @words[at >> 5..]
@@ -234,13 +240,14 @@ fn bits_at(words: [u32], at: Size, size: Size) -> u32 {
 // Returns a word with its lowest `count` bits set.
 pub fn low_bits(count: Int) -> u32 {
   require 0 <= count <= 32
+  claim every k in 0..32 { has_bit32(result, k) == (k < count) }
 
   u32((u64(1) << count) - 1)
 }
 
 // The claims here and in the other modules are written in these terms, which are never compiled.
 
-spec fn bit(words: [u32], at: Int) -> Bool {
+internal spec fn bit(words: [u32], at: Int) -> Bool {
   0 <= at < words.size * 32 and has_bit32(words[at / 32], at % 32)
 }
 
@@ -269,7 +276,7 @@ pub spec fn Bitmap.dots_in(self, area: Area) -> Int {
   @dots_in_rows(area.top, area.top + area.height, area.left, area.left + area.width)
 }
 
-spec fn Bitmap.dots_in_rows(self, top: Int, bottom: Int, left: Int, right: Int) -> Int {
+internal spec fn Bitmap.dots_in_rows(self, top: Int, bottom: Int, left: Int, right: Int) -> Int {
   decreases bottom - top
   claim result >= 0
 
@@ -277,9 +284,9 @@ spec fn Bitmap.dots_in_rows(self, top: Int, bottom: Int, left: Int, right: Int) 
   @dots_in_rows(top, bottom - 1, left, right) + @dots_in_row(bottom - 1, left, right)
 }
 
-spec fn Bitmap.dots_in_row(self, y: Int, left: Int, right: Int) -> Int {
+internal spec fn Bitmap.dots_in_row(self, y: Int, left: Int, right: Int) -> Int {
   decreases right - left
-  claim result >= 0
+  claim 0 <= result <= max(right - left, 0)
 
   if right <= left {
     0

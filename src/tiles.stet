@@ -1,13 +1,16 @@
 // A bitmap with a count of the dots in each tile of 32 by 32, so that a search can skip the blank
 // parts, and a large area can be counted without reading it.
 
-part scan
+part scan, proofs/tiles
 
 import masks { Lane32 }
 import cpu/filters
 import cpu/simd
 import cpu/simd512
-import ./bitmap { Area, Bitmap, Extent, Side, low_bits }
+import ./bitmap {
+  Area, Bitmap, Extent, Side, low_bits, max_dots, word_is_counted, split_across, split_down,
+  count_fits, blank_rows, bit, part_has_fewer,
+}
 import ./geometry { Nozzle, NozzleCount, Row, one_dot }
 import ./mask { Mask }
 
@@ -17,30 +20,37 @@ pub const tile_side = 32
 // They would fit in 16 bits, but vectors can't gather those.
 pub type Tiled { pub readonly bitmap: Bitmap, counts: List<u32> }
   where counts.size == tiles_in(bitmap.width) * tiles_in(bitmap.height) + 31
-  tested claim every row in 0..@rows() {
-    every column in 0..@columns() {
-      @count(column, row) == @bitmap.dots_in(@area_of(column, row))
-    }
-  }
+  claim are_tile_counts(@counts, @bitmap)
 
 // The number of tiles that it takes to cover a length.
 pub fn tiles_in(dots: Extent) -> Int { (dots + tile_side - 1) / tile_side }
 
 pub fn Tiled.of(take bitmap: Bitmap) -> Tiled {
+  claim identical(result.bitmap, old bitmap)
+
   counts = count_tiles(bitmap)
   Tiled { bitmap, counts }
 }
 
 // Counts 16 tiles side by side, one in each lane.
 simd fn count_tiles(bitmap: Bitmap) -> List<u32> {
+  claim result.size == tiles_in(bitmap.width) * tiles_in(bitmap.height) + 31
+  claim are_tile_counts(result, bitmap)
+
   columns = tiles_in(bitmap.width)
   var counts = List.filled(columns * tiles_in(bitmap.height) + 31, u32(0))
   for row in 0..tiles_in(bitmap.height) {
+    invariant are_counted(counts, bitmap, row * columns)
+
     for first in 0..columns by 16 {
+      invariant are_counted(counts, bitmap, row * columns + min(first, columns))
+
       sums = count_16_tiles(bitmap, first * tile_side, row * tile_side)
 
       // Lanes that are off the bitmap spill zeros into the next row, which is counted later.
+      spec before = counts
       for lane in 0..16 { counts[row * columns + first + lane] = sums[lane] }
+      proof more_are_counted(before, counts, bitmap, first, row)
     }
   }
 
@@ -48,13 +58,32 @@ simd fn count_tiles(bitmap: Bitmap) -> List<u32> {
 }
 
 inline fn count_16_tiles(bitmap: Bitmap, left: Extent, top: Extent) -> [u32; 16] {
+  proved require left < bitmap.width, top < bitmap.height
+  claim every lane in 0..16 {
+    result[lane]
+      == dots_in_columns(bitmap, left + lane * tile_side, top, min(top + tile_side, bitmap.height))
+  }
+
   var on_bitmap = [u32(0); 16], sums = [u32(0); 16]
   for lane in 0..16 {
     on_bitmap[lane] = low_bits((bitmap.width - left - lane * tile_side).clamp(0, tile_side))
   }
 
   for y in top..min(top + tile_side, bitmap.height) {
+    invariant every lane in 0..16 { sums[lane] <= (y - top) * tile_side }
+    invariant every lane in 0..16 {
+      sums[lane] == dots_in_columns(bitmap, left + lane * tile_side, top, y)
+    }
+
     dots = bitmap.long_run(left, y)
+    prove every lane in 0..16 {
+      dots_in_columns(bitmap, left + lane * tile_side, top, y + 1)
+        == dots_in_columns(bitmap, left + lane * tile_side, top, y)
+          + (dots[lane] & on_bitmap[lane]).count_ones()
+    } by {
+      line_is_counted(bitmap, dots[lane], left + lane * tile_side, top, y)
+    }
+
     for lane in 0..16 {
       sums[lane] += u32((dots[lane] & on_bitmap[lane]).count_ones())
     }
@@ -68,12 +97,20 @@ pub fn Tiled.rows(self) -> Int { tiles_in(@bitmap.height) }
 
 // The part of the bitmap that a tile covers. Those at the right and the bottom may be cut short.
 pub fn Tiled.area_of(self, column: Int, row: Int) -> Area {
+  require 0 <= column < @columns(), 0 <= row < @rows()
+
   (left, top) = (column * tile_side, row * tile_side)
   (width, height) = (min(tile_side, @bitmap.width - left), min(tile_side, @bitmap.height - top))
   Area { left, top, width, height }
 }
 
-pub fn Tiled.count(self, column: Int, row: Int) -> Int { @counts[row * @columns() + column] }
+pub fn Tiled.count(self, column: Int, row: Int) -> Int {
+  require 0 <= column < @columns(), 0 <= row < @rows()
+  claim result == @bitmap.dots_in(@area_of(column, row))
+
+  proof tile_is_counted(self, column, row)
+  @counts[row * @columns() + column]
+}
 
 // Returns a bit for each of up to 32 tiles in a row, which is set if the tile has a dot.
 pub inline fn Tiled.inked(self, column: Int, row: Int, size: Int) -> u32 {
@@ -122,13 +159,30 @@ pub inline fn Tiled.inked_at(self, columns: [u32; 16], rows: [u32; 16]) -> u16 {
 // Counts the dots that are set in an area.
 pub fn Tiled.count_in(self, area: Area) -> Int {
   require @bitmap.covers(area)
-  tested claim result == @bitmap.dots_in(area)
+  claim result == @bitmap.dots_in(area)
 
   var count = 0
   for row in area.top >> 5..tiles_in(area.bottom()) {
+    invariant count == @bitmap.dots_in_rows(area.top, cut_down(area, row), area.left, area.right())
+
+    spec (above, top, bottom) = (count, cut_down(area, row), cut_down(area, row + 1))
+    proof blank_rows(@bitmap, top, bottom, area.left, area.left)
     for column in area.left >> 5..tiles_in(area.right()) {
+      invariant count
+        == above + @bitmap.dots_in_rows(top, bottom, area.left, cut_across(area, column))
+
+      proof split_across(
+        @bitmap,
+        top,
+        bottom,
+        area.left,
+        cut_across(area, column),
+        cut_across(area, column + 1),
+      )
       count += @count_in_tile(column, row, area)
     }
+
+    proof split_down(@bitmap, area.top, top, bottom, area.left, area.right())
   }
 
   count
@@ -136,12 +190,82 @@ pub fn Tiled.count_in(self, area: Area) -> Int {
 
 // Counts the dots of one tile that are in an area.
 pub fn Tiled.count_in_tile(self, column: Int, row: Int, area: Area) -> Int {
+  require 0 <= column < @columns(), 0 <= row < @rows()
+  proved require @bitmap.covers(area)
+  claim result == @bitmap.dots_in_rows(
+    cut_down(area, row),
+    cut_down(area, row + 1),
+    cut_across(area, column),
+    cut_across(area, column + 1),
+  )
+  claim 0 <= result <= tile_side * tile_side
+
+  proof {
+    count_fits(
+      @bitmap,
+      cut_down(area, row),
+      cut_down(area, row + 1),
+      cut_across(area, column),
+      cut_across(area, column + 1),
+    )
+    blank_rows(
+      @bitmap,
+      cut_down(area, row),
+      cut_down(area, row + 1),
+      cut_across(area, column),
+      cut_across(area, column + 1),
+    )
+    if @area_of(column, row).overlap(area) is some(shared) {
+      part_has_fewer(@bitmap, shared, @area_of(column, row))
+    }
+  }
+
   dots = @count(column, row)
   if dots == 0 { return 0 }
   tile = @area_of(column, row)
   part = tile.overlap(area) else return 0
   if part == tile { return dots }
   var count = 0
-  for y in part.top..part.bottom() { count += @bitmap.run(part.left, y, part.width).count_ones() }
+  for y in part.top..part.bottom() {
+    invariant count == @bitmap.dots_in_rows(part.top, y, part.left, part.right())
+    invariant count <= (y - part.top) * tile_side
+
+    proof word_is_counted(@bitmap, @bitmap.run(part.left, y, part.width), y, part.left, part.width)
+    count += @bitmap.run(part.left, y, part.width).count_ones()
+  }
+
   count
+}
+
+// Whether each tile has the right count.
+spec fn are_tile_counts(counts: [u32], bitmap: Bitmap) -> Bool {
+  are_counted(counts, bitmap, tiles_in(bitmap.width) * tiles_in(bitmap.height))
+}
+
+// Whether the first tiles do.
+spec fn are_counted(counts: [u32], bitmap: Bitmap, end: Int) -> Bool {
+  end <= counts.size and every tile in 0..end { counts[tile] == dots_in_tile(bitmap, tile) }
+}
+
+// The number of dots in the tile that has a given place in reading order.
+spec fn dots_in_tile(bitmap: Bitmap, tile: Int) -> Int {
+  opaque
+
+  (left, top) =
+    (tile % tiles_in(bitmap.width) * tile_side, tile / tiles_in(bitmap.width) * tile_side)
+  dots_in_columns(bitmap, left, top, min(top + tile_side, bitmap.height))
+}
+
+// The number of dots in a strip that is as wide as a tile, or is cut short by the bitmap's edge.
+spec fn dots_in_columns(bitmap: Bitmap, left: Int, top: Int, bottom: Int) -> Int {
+  bitmap.dots_in_rows(top, bottom, left, min(left + tile_side, bitmap.width))
+}
+
+// Where a row of tiles starts within an area, or the nearest edge if it starts outside.
+pub spec fn cut_down(area: Area, row: Int) -> Int {
+  min(max(row * tile_side, area.top), area.bottom())
+}
+
+pub spec fn cut_across(area: Area, column: Int) -> Int {
+  min(max(column * tile_side, area.left), area.right())
 }

@@ -68,11 +68,97 @@ pub proof fn zero_means_blank(bitmap: Bitmap, area: Area) {
   blank_rows(bitmap, area.top, area.bottom(), area.left, area.right())
 }
 
-proof fn blank_rows(bitmap: Bitmap, top: Int, bottom: Int, left: Int, right: Int) {
+internal proof fn blank_rows(bitmap: Bitmap, top: Int, bottom: Int, left: Int, right: Int) {
   decreases bottom - top
   claim (bitmap.dots_in_rows(top, bottom, left, right) == 0) == every y in top..bottom {
     every x in left..right { not bitmap.is_set(x, y) }
   }
 
   if top < bottom { blank_rows(bitmap, top, bottom - 1, left, right) }
+}
+
+internal proof fn one_more_low_bit(word: u32, size: Int) {
+  require 1 <= size <= 32
+  claim (word & low_bits(size)).count_ones()
+    == (word & low_bits(size - 1)).count_ones() + Int(has_bit32(word, size - 1)) by bits
+}
+
+// If a word has a bit for each of some dots in a row, its ones are their count.
+internal proof fn word_is_counted(bitmap: Bitmap, word: u32, y: Int, left: Int, size: Int) {
+  require 0 <= size <= 32
+  require every k in 0..size { has_bit32(word, k) == bitmap.is_set(left + k, y) }
+  decreases size
+  claim (word & low_bits(size)).count_ones() == bitmap.dots_in_row(y, left, left + size)
+
+  if size > 0 {
+    word_is_counted(bitmap, word, y, left, size - 1)
+    one_more_low_bit(word, size)
+  }
+}
+
+// An area's count is the sum of those of its left and right parts.
+internal proof fn split_across(
+  bitmap: Bitmap,
+  top: Int,
+  bottom: Int,
+  left: Int,
+  cut: Int,
+  right: Int,
+) {
+  require left <= cut <= right
+  decreases bottom - top
+  claim bitmap.dots_in_rows(top, bottom, left, right)
+    == bitmap.dots_in_rows(top, bottom, left, cut) + bitmap.dots_in_rows(top, bottom, cut, right)
+
+  if top < bottom {
+    split_across(bitmap, top, bottom - 1, left, cut, right)
+    split_row(bitmap, bottom - 1, left, cut, right)
+  }
+}
+
+proof fn split_row(bitmap: Bitmap, y: Int, left: Int, cut: Int, right: Int) {
+  require left <= cut <= right
+  decreases right - cut
+  claim bitmap.dots_in_row(y, left, right)
+    == bitmap.dots_in_row(y, left, cut) + bitmap.dots_in_row(y, cut, right)
+
+  if cut < right { split_row(bitmap, y, left, cut, right - 1) }
+}
+
+// It's also the sum of those of its upper and lower parts.
+internal proof fn split_down(
+  bitmap: Bitmap,
+  top: Int,
+  cut: Int,
+  bottom: Int,
+  left: Int,
+  right: Int,
+) {
+  require top <= cut <= bottom
+  decreases bottom - cut
+  claim bitmap.dots_in_rows(top, bottom, left, right)
+    == bitmap.dots_in_rows(top, cut, left, right) + bitmap.dots_in_rows(cut, bottom, left, right)
+
+  if cut < bottom { split_down(bitmap, top, cut, bottom - 1, left, right) }
+}
+
+// A part of an area has no more dots than the whole.
+internal proof fn part_has_fewer(bitmap: Bitmap, part: Area, whole: Area) {
+  require whole.left <= part.left, part.right() <= whole.right()
+  require whole.top <= part.top, part.bottom() <= whole.bottom()
+  claim bitmap.dots_in(part) <= bitmap.dots_in(whole)
+
+  split_down(bitmap, whole.top, part.top, whole.bottom(), whole.left, whole.right())
+  split_down(bitmap, part.top, part.bottom(), whole.bottom(), whole.left, whole.right())
+  split_across(bitmap, part.top, part.bottom(), whole.left, part.left, whole.right())
+  split_across(bitmap, part.top, part.bottom(), part.left, part.right(), whole.right())
+}
+
+// An area has no more dots than it has room for.
+internal proof fn count_fits(bitmap: Bitmap, top: Int, bottom: Int, left: Int, right: Int) {
+  require top <= bottom, left <= right
+  decreases bottom - top
+  claim bitmap.dots_in_rows(top, bottom, left, right) <= (bottom - top) * (right - left)
+
+  if top < bottom { count_fits(bitmap, top, bottom - 1, left, right) }
 }

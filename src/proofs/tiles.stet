@@ -1,0 +1,74 @@
+// Lemmas that tie the tiles' counts to the bitmap.
+part of tiles
+
+// A tile's place in reading order gives back its column and row.
+proof fn tile_at(bitmap: Bitmap, column: Int, row: Int) {
+  spec columns = tiles_in(bitmap.width)
+  spec (left, top) = (column * tile_side, row * tile_side)
+
+  require 0 <= column < columns, 0 <= row < tiles_in(bitmap.height)
+
+  claim 0 <= row * columns + column < columns * tiles_in(bitmap.height)
+  claim dots_in_tile(bitmap, row * columns + column)
+    == dots_in_columns(bitmap, left, top, min(top + tile_side, bitmap.height))
+
+  index_splits(row, column, columns)
+  scaling_keeps_order(row, tiles_in(bitmap.height), columns)
+  unfold dots_in_tile(bitmap, row * columns + column)
+}
+
+proof fn tile_is_counted(tiled: Tiled, column: Int, row: Int) {
+  spec tile = row * tiled.columns() + column
+
+  require 0 <= column < tiled.columns(), 0 <= row < tiled.rows()
+
+  claim 0 <= tile < tiled.counts.size - 31
+    and tiled.counts[tile] == tiled.bitmap.dots_in(tiled.area_of(column, row))
+
+  tile_at(tiled.bitmap, column, row)
+}
+
+// The bits of a word that are on the bitmap are the next line of a strip.
+proof fn line_is_counted(bitmap: Bitmap, word: u32, left: Int, top: Int, y: Int) {
+  spec size = min(max(bitmap.width - left, 0), tile_side)
+
+  require 0 <= left, 0 <= top <= y < bitmap.height
+  require every k in 0..32 {
+    has_bit32(word, k) == bit(bitmap.words, y * bitmap.width + left + k)
+  }
+
+  claim dots_in_columns(bitmap, left, top, y + 1)
+    == dots_in_columns(bitmap, left, top, y) + (word & low_bits(size)).count_ones()
+
+  word_is_counted(bitmap, word, y, left, size)
+}
+
+// Storing the counts of 16 more tiles leaves the earlier ones alone.
+proof fn more_are_counted(before: [u32], after: [u32], bitmap: Bitmap, first: Int, row: Int) {
+  spec columns = tiles_in(bitmap.width)
+  spec (start, top) = (row * columns + first, row * tile_side)
+
+  require 0 <= first < columns,
+    0 <= row < tiles_in(bitmap.height),
+    0 <= start,
+    start + 16 <= after.size
+  require are_counted(before, bitmap, start), every tile in 0..start { after[tile] == before[tile] }
+  require every lane in 0..16 {
+    after[start + lane] == dots_in_columns(
+      bitmap,
+      (first + lane) * tile_side,
+      top,
+      min(top + tile_side, bitmap.height),
+    )
+  }
+
+  claim are_counted(after, bitmap, row * columns + min(first + 16, columns))
+
+  prove every tile in start..row * columns + min(first + 16, columns) {
+    after[tile] == dots_in_tile(bitmap, tile)
+  } by {
+    spec lane = tile - start
+    tile_at(bitmap, first + lane, row)
+    prove after[start + lane] == dots_in_tile(bitmap, tile)
+  }
+}
