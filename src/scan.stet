@@ -30,8 +30,8 @@ pub inline fn Tiled.remove_under(
     number = waiting.trailing_zeros()
     waiting &= waiting - 1
     block = first.moved_on(row, number)
-    is_first_over_dot = block.past_last_dot(row) | u32(number == 0)
-    fired = mask.words[number] & block.inside(@bitmap.bounds()) & is_first_over_dot
+    is_first = block.past_last_dot(row) | u32(number == 0)
+    fired = mask.words[number] & block.inside(@bitmap.bounds()) & is_first
     mask.words[number] = fired
     if fired == 0 { continue }
     removed.in_barcode += (fired & block.inside(barcode)).count_ones()
@@ -126,6 +126,8 @@ inline fn is_near_label(row: Row) -> Bool {
 }
 
 inline fn Block.first(row: Row) -> Block {
+  claim result.is_at(row, 0)
+
   var xs = [u32(0); 32], ys = [u32(0); 32]
   for lane in 0..32 {
     xs[lane] = u32.wrap(row.x) +% u32(lane) *% u32.wrap(row.step_x)
@@ -136,6 +138,9 @@ inline fn Block.first(row: Row) -> Block {
 }
 
 inline fn Block.moved_on(self, row: Row, blocks: Lane32) -> Block {
+  proved require @is_at(row, 0)
+  claim result.is_at(row, blocks)
+
   (across, down) = (u32.wrap(blocks * (32 * row.step_x)), u32.wrap(blocks * (32 * row.step_y)))
   var xs = [u32(0); 32], ys = [u32(0); 32]
   for lane in 0..32 {
@@ -168,4 +173,10 @@ inline fn Block.past_last_dot(self, row: Row) -> u32 {
 
 pub spec fn is_over_dot(bitmap: Bitmap, row: Row, nozzle: Nozzle) -> Bool {
   bitmap.is_set(row.dot_under(nozzle).x, row.dot_under(nozzle).y)
+}
+
+// Whether a nozzle is over a dot, and no nozzle with a lower number is over the same one.
+pub spec fn is_first_over_dot(bitmap: Bitmap, row: Row, nozzle: Nozzle) -> Bool {
+  is_over_dot(bitmap, row, nozzle)
+    and every other in 0..nozzle { row.dot_under(other) != row.dot_under(nozzle) }
 }

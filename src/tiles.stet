@@ -1,17 +1,17 @@
 // A bitmap with a count of the dots in each tile of 32 by 32, so that a search can skip the blank
 // parts, and a large area can be counted without reading it.
 
-part scan, proofs/tiles
+part scan, proofs/blocks, proofs/scan, proofs/tiles
 
 import masks { Lane32 }
 import cpu/filters
 import cpu/simd
 import cpu/simd512
 import ./bitmap {
-  Area, Bitmap, Extent, Side, low_bits, max_dots, word_is_counted, split_across, split_down,
-  count_fits, blank_rows, bit, part_has_fewer,
+  Area, Bitmap, Extent, Side, low_bits, max_side, word_is_counted, split_across, split_down,
+  count_fits, blank_rows, bit, one_more_low_bit, part_has_fewer,
 }
-import ./geometry { Nozzle, NozzleCount, Row, one_dot }
+import ./geometry { Nozzle, NozzleCount, Row, Step, max_nozzles, one_dot }
 import ./mask { Mask }
 
 pub const tile_side = 32
