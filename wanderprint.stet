@@ -4,13 +4,13 @@
 pub module
 
 import ./src/bitmap
+import ./src/firing { fires_once_each, is_over_dot }
 import ./src/geometry { Swing, dot_at }
 import ./src/guide
 import ./src/head { is_clearly_slow, is_slow_enough, keeps_to_limit, row_at, trusted_pose }
 import ./src/mask
 import ./src/patches
-import ./src/progress { Progress, fires_once_each }
-import ./src/tiles { is_over_dot }
+import ./src/progress { Progress }
 
 pub type Side = bitmap.Side
 pub type Extent = bitmap.Extent

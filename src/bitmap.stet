@@ -145,7 +145,15 @@ pub fn Bitmap.remove(edit self, dot: Dot) -> Bool {
 
 // Clears the dots whose places in reading order are given.
 internal inline fn Bitmap.clear_bits(edit self, bits: [u32]) {
-  for at in bits { clear_bit(edit @words, at) }
+  proved require every at in bits { at < @words.size * 32 }
+  claim @width == old @width and @height == old @height
+  claim is_cleared(@words, old @words, bits)
+
+  for done, at in bits {
+    invariant is_cleared(@words, old @words, bits[..done])
+
+    clear_bit(edit @words, at)
+  }
 }
 
 // Counts the dots that are set in an area.
@@ -249,6 +257,13 @@ pub fn low_bits(count: Int) -> u32 {
 
 internal spec fn bit(words: [u32], at: Int) -> Bool {
   0 <= at < words.size * 32 and has_bit32(words[at / 32], at % 32)
+}
+
+// Whether `after` has exactly the bits of `before`, apart from some that it doesn't have.
+pub spec fn is_cleared(after: [u32], before: [u32], bits: [u32]) -> Bool {
+  after.size == before.size and every at in 0..before.size * 32 {
+    bit(after, at) == (bit(before, at) and every i in 0..bits.size { bits[i] != at })
+  }
 }
 
 spec fn bits_in(words: [u32], from: Int, to: Int) -> Int {

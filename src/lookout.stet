@@ -1,7 +1,15 @@
 // Remembers which blocks of 32 nozzles have any ink near them. A head only moves a little in each
 // tick, and dots never come back, so one look at the tiles lasts for many ticks.
-import ./geometry { NozzleCount, Pitch, Pose, Row, Step, Swing, one_dot }
-import ./tiles { Tiled, all_blocks, tile_side }
+
+part proofs/lookout
+
+import ./bitmap { Bitmap, max_side }
+import ./firing { has_no_new_dots, is_over_dot }
+import ./geometry { Nozzle, NozzleCount, Pitch, Pose, Row, Step, Swing, one_dot, swing_is_enough }
+import ./proofs/lengths { within_each_axis }
+import ./tiles {
+  Tiled, all_blocks, are_blocks_over_dots, blank_tile_has_no_dot, is_blank_tile, tile_side,
+}
 
 // How far each nozzle may stray along either axis before the tiles are looked at again. A wider
 // margin makes for fewer looks, but more blocks to scan in each tick.
@@ -13,8 +21,7 @@ const max_lead = margin - one_dot
 // Nozzles that are no further apart than this, with their margins, touch at most 2 by 2 tiles.
 const group_span = tile_side * one_dot - 2 * margin
 
-// A block that isn't in `blocks` has no dot within the margin of where its nozzles would be, if the
-// head were at `from` and then moved on by the lead. At first it has them all.
+// At first `blocks` has all of the head's.
 pub type Lookout {
   pub readonly nozzles: NozzleCount,
   pub readonly pitch: Pitch,
@@ -24,60 +31,149 @@ pub type Lookout {
   lead_x: Lead = 0,
   lead_y: Lead = 0,
 }
+  claim @swing == Swing.of(@nozzles, @pitch)
+  claim every number in 0..32 {
+    if has_bit32(@blocks, number) { number * 32 < @nozzles }
+  }
+
+// A block that isn't in `blocks` has no dot within the margin of where its nozzles would be, if the
+// head were at `from` and then moved on by the lead.
+pub spec fn Lookout.is_right_for(self, bitmap: Bitmap) -> Bool {
+  opaque
+
+  row = Row.at(@from, @nozzles, @pitch)
+  every n in 0..@nozzles {
+    has_bit32(@blocks, n / 32)
+      or is_blank_near(bitmap, row.x_of(n) + @lead_x, row.y_of(n) + @lead_y)
+  }
+}
 
 type Lead = Int where -max_lead <= it <= max_lead
 
 pub fn Lookout.new(nozzles: NozzleCount, pitch: Pitch) -> Lookout {
+  claim result.nozzles == nozzles and result.pitch == pitch
+  claim every bitmap: Bitmap { result.is_right_for(bitmap) }
+
   Lookout { nozzles, pitch, swing: Swing.of(nozzles, pitch), blocks: all_blocks(nozzles) }
 }
 
-// Returns a bit for each block, which is set if any of its nozzles may be over a dot. No dot may be
-// added between calls.
+// Returns a bit for each block, which is set if any of its nozzles may be over a dot.
 pub inline fn Lookout.blocks_near_ink(edit self, tiled: Tiled, pose: Pose) -> u32 {
+  proved require @is_right_for(tiled.bitmap)
+  claim @is_right_for(tiled.bitmap) and @nozzles == old @nozzles and @pitch == old @pitch
+  claim are_blocks_over_dots(result, tiled.bitmap, Row.at(pose, @nozzles, @pitch), @nozzles)
+
   slid = max((pose.x - @from.x - @lead_x).abs(), (pose.y - @from.y - @lead_y).abs())
   if slid + @swing.between(@from.angle, pose.angle) > margin { @look(tiled, pose) }
+  proof look_holds(self, tiled.bitmap, pose)
   @blocks
 }
 
 simd fn Lookout.look(edit self, tiled: Tiled, pose: Pose) {
+  claim @is_right_for(tiled.bitmap) and @from == pose
+  claim @nozzles == old @nozzles and @pitch == old @pitch
+
   // The head is expected to go as far again as it has since the last look.
   @lead_x = ((pose.x - @from.x) / 2).clamp(-max_lead, max_lead)
   @lead_y = ((pose.y - @from.y) / 2).clamp(-max_lead, max_lead)
   @from = pose
   row = Row.at(pose, @nozzles, @pitch)
-  @blocks =
-    blocks_within_margin(tiled, Row { ..row, x: row.x + @lead_x, y: row.y + @lead_y }, @nozzles)
+  ahead = Row { ..row, x: row.x + @lead_x, y: row.y + @lead_y }
+  @blocks = blocks_within_margin(tiled, ahead, @nozzles)
+  prove every n in 0..@nozzles {
+    has_bit32(@blocks, n / 32)
+      or is_blank_near(tiled.bitmap, row.x_of(n) + @lead_x, row.y_of(n) + @lead_y)
+  } by {
+    unfold is_blank_around(tiled.bitmap, ahead, n)
+  }
 }
 
-// Each lane takes a block, and looks at the four corners of the box around each of its groups.
+// Cuts each block into groups of nozzles that are close together, and looks around each group.
 inline fn blocks_within_margin(tiled: Tiled, row: Row, nozzles: NozzleCount) -> u32 {
-  var group = 32
-  while (group - 1) * max(row.step_x.abs(), row.step_y.abs()) > group_span { group /= 2 }
+  claim every number in 0..32 {
+    if has_bit32(result, number) { number * 32 < nozzles }
+  }
 
-  (across, down) = ((group - 1) * row.step_x, (group - 1) * row.step_y)
+  claim every n in 0..nozzles {
+    has_bit32(result, n / 32) or is_blank_around(tiled.bitmap, row, n)
+  }
+
+  var group = 32
+  while (group - 1) * max(row.step_x.abs(), row.step_y.abs()) > group_span {
+    invariant 1 <= group <= 32
+    decreases group
+
+    group /= 2
+  }
+
   var blocks: u32 = 0
   for first in 0..nozzles by 16 * 32 {
+    invariant every n in 0..min(first, nozzles) {
+      has_bit32(blocks, n / 32) or is_blank_around(tiled.bitmap, row, n)
+    }
+
     for nozzle in first..first + min(nozzles, 32) by group {
-      (x, y) = (row.x + nozzle * row.step_x, row.y + nozzle * row.step_y)
-      lefts = tiles_along(x + min(across, 0) - margin, row.step_x)
-      rights = tiles_along(x + max(across, 0) + margin, row.step_x)
-      tops = tiles_along(y + min(down, 0) - margin, row.step_y)
-      bottoms = tiles_along(y + max(down, 0) + margin, row.step_y)
-      inked = tiled.inked_at(lefts, tops)
-        | tiled.inked_at(rights, tops)
-        | tiled.inked_at(lefts, bottoms)
-        | tiled.inked_at(rights, bottoms)
+      invariant every n in 0..min(first + 16 * 32, nozzles) {
+        if n < first or n % 32 < nozzle - first {
+          has_bit32(blocks, n / 32) or is_blank_around(tiled.bitmap, row, n)
+        }
+      }
+
+      spec before = blocks
+      inked = inked_around(tiled, row, nozzle, group)
       blocks |= u32(inked) << (first / 32)
+      prove every number in 0..32 {
+        has_bit32(blocks, number)
+          == (has_bit32(before, number) or has_bit32(inked, number - first / 32))
+      }
+
+      prove every n in first..first + 16 * 32 {
+        if nozzle - first <= n % 32 < nozzle - first + group {
+          has_bit32(blocks, n / 32) or is_blank_around(tiled.bitmap, row, n)
+        }
+      } by {
+        spec (lane, member) = ((n - first) / 32, n % 32 - (nozzle - first))
+        prove has_bit32(inked, lane)
+          or is_blank_around(tiled.bitmap, row, nozzle + lane * 32 + member)
+      }
     }
   }
 
   blocks & all_blocks(nozzles)
 }
 
+// Each lane takes the same group of another block, and looks at the corners of the box around it.
+inline fn inked_around(tiled: Tiled, row: Row, first: Nozzle, group: Int) -> u16 {
+  proved require 1 <= group <= 32
+  proved require (group - 1) * max(row.step_x.abs(), row.step_y.abs()) <= group_span
+  claim every lane in 0..16 {
+    every member in 0..group {
+      has_bit32(result, lane) or is_blank_around(tiled.bitmap, row, first + lane * 32 + member)
+    }
+  } by {
+    group_is_blank(tiled.bitmap, row, first + lane * 32, group, member)
+  }
+
+  (x, y) = (row.x + first * row.step_x, row.y + first * row.step_y)
+  (across, down) = ((group - 1) * row.step_x, (group - 1) * row.step_y)
+  lefts = tiles_along(x + min(across, 0) - margin, row.step_x)
+  rights = tiles_along(x + max(across, 0) + margin, row.step_x)
+  tops = tiles_along(y + min(down, 0) - margin, row.step_y)
+  bottoms = tiles_along(y + max(down, 0) + margin, row.step_y)
+  tiled.inked_at(lefts, tops)
+    | tiled.inked_at(rights, tops)
+    | tiled.inked_at(lefts, bottoms)
+    | tiled.inked_at(rights, bottoms)
+}
+
 // The column or row of tiles that a position is in, and those of 15 more that are a block apart.
 // They wrap around, so that one before the label seems to be far past it. One that wraps all the
 // way onto the label can only add a block to scan.
 inline fn tiles_along(start: Int, step: Step) -> [u32; 16] {
+  claim every lane in 0..16 {
+    result[lane] == wrapped_tile(start + lane * 32 * step) and result[lane] < 2048
+  }
+
   var tiles = [u32(0); 16]
   for lane in 0..16 {
     tiles[lane] = (u32.wrap(start) +% u32(lane) *% u32.wrap(32 * step)) >> 21

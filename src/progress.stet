@@ -1,10 +1,11 @@
 // Keeps track of which dots still need ink.
 import ./bitmap { Area, Bitmap, max_dots }
-import ./geometry { Pose, Row, max_nozzles }
+import ./firing { idle_row_is_printed, printing_adds_no_dots, prints_row }
+import ./geometry { Pose }
 import ./head { Head, row_at }
-import ./lookout { Lookout }
+import ./lookout { Lookout, look_outlasts_printing }
 import ./mask { Mask }
-import ./tiles { Tiled, is_over_dot, scratch_size }
+import ./tiles { Tiled, are_blocks_over_dots, scratch_size }
 
 pub type Progress {
   pub readonly unprinted: Tiled,
@@ -23,15 +24,16 @@ pub type Progress {
   claim @printed + @remaining == @total
   claim @unprinted.bitmap.covers(@barcode)
   claim @lookout.nozzles == @head.nozzles and @lookout.pitch == @head.pitch
-  tested claim 0 <= @printed and @total <= max_dots
-  tested claim @remaining == @unprinted.bitmap.dots_in(@unprinted.bitmap.bounds())
-  tested claim @barcode_remaining == @unprinted.bitmap.dots_in(@barcode)
-    and @barcode_remaining <= max_dots
+  claim @lookout.is_right_for(@unprinted.bitmap) and @scratch.size == scratch_size(@head.nozzles)
+  claim 0 <= @printed and @total <= max_dots
+  claim @remaining == @unprinted.bitmap.dots_in(@unprinted.bitmap.bounds())
+  claim @barcode_remaining == @unprinted.bitmap.dots_in(@barcode) and @barcode_remaining <= max_dots
 
 pub fn Progress.new(take label: Bitmap, barcode: Area, head: Head) -> Progress {
   require label.covers(barcode)
   claim identical(result.unprinted.bitmap, old label)
     and result.barcode == barcode
+    and result.head == head
     and result.printed == 0
 
   unprinted = Tiled.of(label)
@@ -56,59 +58,30 @@ pub fn Progress.print_row(edit self, pose: Pose) -> Mask {
   spec nozzles = old @head.nozzles
   spec row = row_at(old @head, pose)
 
-  tested claim fires_once_each(result, row, nozzles, old @unprinted.bitmap, @unprinted.bitmap)
-  tested claim every n in 0..nozzles { not is_over_dot(@unprinted.bitmap, row, n) }
-  tested claim @printed == old @printed + result.count()
+  claim prints_row(result, row, nozzles, old @unprinted.bitmap, @unprinted.bitmap)
+  claim @printed == old @printed + result.count()
   claim @total == old @total and @barcode == old @barcode and @head == old @head
 
   blocks = @lookout.blocks_near_ink(@unprinted, pose)
-  if blocks == 0 { Mask {} } else { @print_blocks(pose, blocks) }
+  if blocks != 0 { return @print_blocks(pose, blocks) }
+  proof idle_row_is_printed(@unprinted.bitmap, row, nozzles)
+  Mask {}
 }
 
 simd fn Progress.print_blocks(edit self, pose: Pose, blocks: u32) -> Mask {
+  spec before = old @unprinted.bitmap
+  proved require are_blocks_over_dots(blocks, @unprinted.bitmap, row_at(@head, pose), @head.nozzles)
+  claim prints_row(result, row_at(@head, pose), @head.nozzles, before, @unprinted.bitmap)
+  claim @printed == old @printed + result.count()
+  claim @total == old @total and @barcode == old @barcode and @head == old @head
+
   row = row_at(@head, pose)
   var mask = Mask {}
   removed = @unprinted.remove_under(row, @head.nozzles, blocks, @barcode, edit mask, edit @scratch)
+  proof printing_adds_no_dots(mask, row, @head.nozzles, before, @unprinted.bitmap)
+  proof look_outlasts_printing(@lookout, before, @unprinted.bitmap)
   @printed += removed.dots
   @remaining -= removed.dots
   @barcode_remaining -= removed.in_barcode
   mask
-}
-
-// Whether firing a mask along a row is what took the unprinted dots from `before` to `after`.
-pub spec fn fires_once_each(
-  mask: Mask,
-  row: Row,
-  nozzles: Int,
-  before: Bitmap,
-  after: Bitmap,
-) -> Bool {
-  after.width == before.width
-    and after.height == before.height
-    // A nozzle that fires is on the head, and is over a dot that needed ink and now doesn't.
-    and (every n in 0..max_nozzles {
-      if mask.has(n) {
-        n < nozzles and is_over_dot(before, row, n) and not is_over_dot(after, row, n)
-      }
-    })
-    // No two of them are over the same dot.
-    and (every n in 0..max_nozzles {
-      if mask.has(n) {
-        every other in 0..n {
-          not mask.has(other) or row.dot_under(n) != row.dot_under(other)
-        }
-      }
-    })
-    // A dot never comes back, and only goes if one of them is over it.
-    and (every y in 0..before.height {
-      every x in 0..before.width {
-        if after.is_set(x, y) {
-          before.is_set(x, y)
-        } else if before.is_set(x, y) {
-          any n in 0..max_nozzles {
-            mask.has(n) and row.dot_under(n).x == x and row.dot_under(n).y == y
-          }
-        }
-      }
-    })
 }

@@ -1,16 +1,18 @@
 // A bitmap with a count of the dots in each tile of 32 by 32, so that a search can skip the blank
 // parts, and a large area can be counted without reading it.
 
-part scan, proofs/blocks, proofs/scan, proofs/tiles
+part scan, proofs/blocks, proofs/outcome, proofs/scan, proofs/steps, proofs/tiles
 
 import masks { Lane32 }
 import cpu/filters
 import cpu/simd
 import cpu/simd512
 import ./bitmap {
-  Area, Bitmap, Extent, Side, low_bits, max_side, word_is_counted, split_across, split_down,
-  count_fits, blank_rows, bit, one_more_low_bit, part_has_fewer,
+  Area, Bitmap, Extent, Side, low_bits, max_dots, max_side, word_is_counted, split_across,
+  split_down, count_fits, blank_rows, bit, one_more_low_bit, zero_means_blank, is_cleared,
+  lowest_bit_goes, part_has_fewer,
 }
+import ./firing { fires_once_each, idle_row_is_printed, is_first_over_dot, is_over_dot, prints_row }
 import ./geometry { Nozzle, NozzleCount, Row, Step, max_nozzles, one_dot }
 import ./mask { Mask }
 
@@ -144,6 +146,13 @@ pub inline fn Tiled.last_inked(self, row: Int, start: Int, end: Int) -> Int? {
 
 // Returns a bit for each of 16 tiles, which is set if it's on the bitmap and has a dot.
 pub inline fn Tiled.inked_at(self, columns: [u32; 16], rows: [u32; 16]) -> u16 {
+  proved require every lane in 0..16 { columns[lane] < 2048 and rows[lane] < 2048 }
+  claim every lane in 0..16 {
+    has_bit32(result, lane) or is_blank_tile(@bitmap, columns[lane], rows[lane])
+  } by {
+    zero_count_means_blank(self, columns[lane], rows[lane])
+  }
+
   simd.enable_gathers()
   (across, down, last) = (u32(@columns()), u32(@rows()), u32(@counts.size - 1))
 
@@ -160,6 +169,9 @@ pub inline fn Tiled.inked_at(self, columns: [u32; 16], rows: [u32; 16]) -> u16 {
 pub fn Tiled.count_in(self, area: Area) -> Int {
   require @bitmap.covers(area)
   claim result == @bitmap.dots_in(area)
+  claim 0 <= result <= area.width * area.height <= max_dots by {
+    count_fits(@bitmap, area.top, area.bottom(), area.left, area.right())
+  }
 
   var count = 0
   for row in area.top >> 5..tiles_in(area.bottom()) {
@@ -235,6 +247,14 @@ pub fn Tiled.count_in_tile(self, column: Int, row: Int, area: Area) -> Int {
   }
 
   count
+}
+
+pub spec fn is_blank_tile(bitmap: Bitmap, column: Int, row: Int) -> Bool {
+  opaque
+
+  every y in row * tile_side..(row + 1) * tile_side {
+    every x in column * tile_side..(column + 1) * tile_side { not bitmap.is_set(x, y) }
+  }
 }
 
 // Whether each tile has the right count.

@@ -68,7 +68,7 @@ pub proof fn zero_means_blank(bitmap: Bitmap, area: Area) {
   blank_rows(bitmap, area.top, area.bottom(), area.left, area.right())
 }
 
-internal proof fn blank_rows(bitmap: Bitmap, top: Int, bottom: Int, left: Int, right: Int) {
+pub proof fn blank_rows(bitmap: Bitmap, top: Int, bottom: Int, left: Int, right: Int) {
   decreases bottom - top
   claim (bitmap.dots_in_rows(top, bottom, left, right) == 0) == every y in top..bottom {
     every x in left..right { not bitmap.is_set(x, y) }
@@ -77,14 +77,26 @@ internal proof fn blank_rows(bitmap: Bitmap, top: Int, bottom: Int, left: Int, r
   if top < bottom { blank_rows(bitmap, top, bottom - 1, left, right) }
 }
 
-internal proof fn one_more_low_bit(word: u32, size: Int) {
+// The step of a loop that visits a word's bits in order.
+pub proof fn lowest_bit_goes(word: u32) {
+  spec lowest = word.trailing_zeros()
+
+  require word != 0
+
+  claim lowest < 32 and has_bit32(word, lowest) and every k in 0..lowest { not has_bit32(word, k) }
+  claim every k in 0..32 {
+    has_bit32(word & (word - 1), k) == (has_bit32(word, k) and k != lowest)
+  }
+}
+
+pub proof fn one_more_low_bit(word: u32, size: Int) {
   require 1 <= size <= 32
   claim (word & low_bits(size)).count_ones()
     == (word & low_bits(size - 1)).count_ones() + Int(has_bit32(word, size - 1)) by bits
 }
 
 // If a word has a bit for each of some dots in a row, its ones are their count.
-internal proof fn word_is_counted(bitmap: Bitmap, word: u32, y: Int, left: Int, size: Int) {
+pub proof fn word_is_counted(bitmap: Bitmap, word: u32, y: Int, left: Int, size: Int) {
   require 0 <= size <= 32
   require every k in 0..size { has_bit32(word, k) == bitmap.is_set(left + k, y) }
   decreases size
@@ -97,14 +109,7 @@ internal proof fn word_is_counted(bitmap: Bitmap, word: u32, y: Int, left: Int, 
 }
 
 // An area's count is the sum of those of its left and right parts.
-internal proof fn split_across(
-  bitmap: Bitmap,
-  top: Int,
-  bottom: Int,
-  left: Int,
-  cut: Int,
-  right: Int,
-) {
+pub proof fn split_across(bitmap: Bitmap, top: Int, bottom: Int, left: Int, cut: Int, right: Int) {
   require left <= cut <= right
   decreases bottom - top
   claim bitmap.dots_in_rows(top, bottom, left, right)
@@ -126,14 +131,7 @@ proof fn split_row(bitmap: Bitmap, y: Int, left: Int, cut: Int, right: Int) {
 }
 
 // It's also the sum of those of its upper and lower parts.
-internal proof fn split_down(
-  bitmap: Bitmap,
-  top: Int,
-  cut: Int,
-  bottom: Int,
-  left: Int,
-  right: Int,
-) {
+pub proof fn split_down(bitmap: Bitmap, top: Int, cut: Int, bottom: Int, left: Int, right: Int) {
   require top <= cut <= bottom
   decreases bottom - cut
   claim bitmap.dots_in_rows(top, bottom, left, right)
@@ -143,7 +141,7 @@ internal proof fn split_down(
 }
 
 // A part of an area has no more dots than the whole.
-internal proof fn part_has_fewer(bitmap: Bitmap, part: Area, whole: Area) {
+pub proof fn part_has_fewer(bitmap: Bitmap, part: Area, whole: Area) {
   require whole.left <= part.left, part.right() <= whole.right()
   require whole.top <= part.top, part.bottom() <= whole.bottom()
   claim bitmap.dots_in(part) <= bitmap.dots_in(whole)
@@ -155,7 +153,7 @@ internal proof fn part_has_fewer(bitmap: Bitmap, part: Area, whole: Area) {
 }
 
 // An area has no more dots than it has room for.
-internal proof fn count_fits(bitmap: Bitmap, top: Int, bottom: Int, left: Int, right: Int) {
+pub proof fn count_fits(bitmap: Bitmap, top: Int, bottom: Int, left: Int, right: Int) {
   require top <= bottom, left <= right
   decreases bottom - top
   claim bitmap.dots_in_rows(top, bottom, left, right) <= (bottom - top) * (right - left)

@@ -103,6 +103,21 @@ spec fn Scan.is_probed_word(self, word: u32, number: Int) -> Bool {
   }
 }
 
+proof fn block_is_probed(scan: Scan, block: Block, number: Lane32, word: u32) {
+  require block.is_at(scan.row, number),
+    is_near_label(scan.row),
+    word == block.over_dots(scan.bitmap)
+  claim scan.is_probed_word(word, number)
+
+  prove every lane in 0..32 {
+    if scan.is_on_label(number * 32 + lane) {
+      has_bit32(word, lane) == scan.is_over(number * 32 + lane)
+    }
+  } by {
+    bit_is_under(scan, block, number, lane)
+  }
+}
+
 // The same, but only for the nozzles that the head has, and with none that it lacks.
 spec fn Scan.is_proposed_word(self, word: u32, number: Int) -> Bool {
   every lane in 0..32 {

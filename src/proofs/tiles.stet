@@ -28,6 +28,32 @@ proof fn tile_is_counted(tiled: Tiled, column: Int, row: Int) {
   tile_at(tiled.bitmap, column, row)
 }
 
+// A tile is blank if its count is 0, or if it's off the bitmap.
+proof fn zero_count_means_blank(tiled: Tiled, column: Int, row: Int) {
+  spec tile = row * tiled.columns() + column
+
+  require 0 <= column, 0 <= row
+
+  claim if column < tiled.columns() and row < tiled.rows() {
+    0 <= tile < tiled.counts.size - 31
+      and (tiled.counts[tile] == 0) == is_blank_tile(tiled.bitmap, column, row)
+  } else {
+    is_blank_tile(tiled.bitmap, column, row)
+  }
+
+  unfold is_blank_tile(tiled.bitmap, column, row)
+  if column < tiled.columns() and row < tiled.rows() {
+    tile_is_counted(tiled, column, row)
+    zero_means_blank(tiled.bitmap, tiled.area_of(column, row))
+  }
+}
+
+pub proof fn blank_tile_has_no_dot(bitmap: Bitmap, x: Int, y: Int) {
+  claim not (bitmap.is_set(x, y) and is_blank_tile(bitmap, x / tile_side, y / tile_side))
+
+  unfold is_blank_tile(bitmap, x / tile_side, y / tile_side)
+}
+
 // The bits of a word that are on the bitmap are the next line of a strip.
 proof fn line_is_counted(bitmap: Bitmap, word: u32, left: Int, top: Int, y: Int) {
   spec size = min(max(bitmap.width - left, 0), tile_side)
