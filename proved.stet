@@ -14,22 +14,70 @@ pub fn drops_on(
   readings: [Reading?],
 ) -> Outcome {
   // No dot gets a second drop, and a blank one gets none.
-  tested claim if succeeds { 0 <= result.drops <= Int(label.has(dot)) }
+  claim if succeeds { 0 <= result.drops <= Int(label.has(dot)) }
 
   // If the label is called complete, each of the barcode's dots has had its drop.
-  tested claim if succeeds and result.is_complete and barcode.contains(dot) {
+  claim if succeeds and result.is_complete and barcode.contains(dot) {
     result.drops == Int(label.has(dot))
   }
 
   var job = Job.new(label, barcode, head, allowed_missing), drops = 0
   for reading in readings {
+    invariant drops >= 0 and drops + Int(job.unprinted().has(dot)) == Int(label.has(dot))
+    invariant job.head == head and job.barcode() == barcode
+
+    spec was_needed = job.unprinted().has(dot)
     firing = job.tick(reading)
     if reading is some(now) {
-      drops += drops_from(firing.mask, Row.at(now.pose, head.nozzles, head.pitch), dot)
+      new_drops = drops_from(firing.mask, Row.at(now.pose, head.nozzles, head.pitch), dot)
+
+      // A tick that holds gives no drop, and a tick that gives none leaves the dot as it was.
+      prove if firing.hold is not none { new_drops == 0 }
+      prove if new_drops == 0 { was_needed == job.unprinted().has(dot) }
+      drops += new_drops
     }
   }
 
   Outcome { drops, is_complete: job.is_complete() }
+}
+
+pub data Tally { drops: Int, total: Int, printed: Int, remaining: Int, is_complete: Bool }
+
+// Runs a job over any stream of readings, and counts all the drops in its masks.
+pub fn tally(
+  label: Bitmap,
+  barcode: Area,
+  head: Head,
+  allowed_missing: Size,
+  readings: [Reading?],
+) -> Tally {
+  spec dots = label.dots_in(label.bounds())
+  claim fails == not label.covers(barcode)
+  claim if succeeds {
+    result.total == dots
+      and result.printed == result.drops
+      and result.remaining == dots - result.drops
+  }
+
+  // A label is never called complete if it's short of more drops than are allowed.
+  claim if succeeds and result.is_complete { result.drops >= dots - allowed_missing }
+
+  var job = Job.new(label, barcode, head, allowed_missing), drops = 0
+  for reading in readings {
+    invariant job.printed() == drops
+      and job.total() == dots
+      and job.allowed_missing == allowed_missing
+
+    drops += job.tick(reading).mask.count()
+  }
+
+  Tally {
+    drops,
+    total: job.total(),
+    printed: job.printed(),
+    remaining: job.remaining(),
+    is_complete: job.is_complete(),
+  }
 }
 
 fn drops_from(mask: Mask, row: Row, dot: Dot) -> Int {

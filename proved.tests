@@ -17,3 +17,12 @@ test "rubbing to and fro gives each dot that needs ink one drop" (seed: u64) {
   outcome = drops_on(dot, label, random_area(label, seed), head, 0, readings)
   expect outcome == Outcome { drops: Int(label.has(dot)), is_complete: true }
 }
+
+test "the drops of one pass over a label are its printed dots" {
+  label = Bitmap.from_rows(3, 2, [0b1010_0000, 0b0110_0000])
+  head = Head { nozzles: 3, max_travel: one_dot, max_uncertainty: 0 }
+  at_rest = Reading { pose: Pose { x: 3 * one_dot / 2, y: 0, angle: 0 }, uncertainty: 0 }
+  top_row = Area { left: 0, top: 0, width: 3, height: 1 }
+  expect tally(label, top_row, head, 2, [at_rest, at_rest, at_rest])
+    == Tally { drops: 2, total: 4, printed: 2, remaining: 2, is_complete: true }
+}

@@ -3,8 +3,8 @@
 
 pub module
 
-import ./src/bitmap
-import ./src/firing { fires_once_each, is_over_dot }
+import ./src/bitmap { zero_means_blank }
+import ./src/firing { fires_once_each, is_first_over_dot, is_over_dot }
 import ./src/geometry { Swing, dot_at }
 import ./src/guide
 import ./src/head { is_clearly_slow, is_slow_enough, keeps_to_limit, row_at, trusted_pose }
@@ -68,9 +68,10 @@ pub fn Job.new(take label: Bitmap, barcode: Area, head: Head, allowed_missing: S
     == (barcode.left + barcode.width > (old label).width
       or barcode.top + barcode.height > (old label).height)
   tested claim never panics
-  tested claim if succeeds { result.total() == (old label).dots_in((old label).bounds()) }
   claim if succeeds {
     identical(result.unprinted(), old label)
+      and result.total() == (old label).dots_in((old label).bounds())
+      and result.printed() == 0
       and result.barcode() == barcode
       and result.head == head
       and result.allowed_missing == allowed_missing
@@ -115,7 +116,7 @@ pub fn Job.tick(edit self, reading: Reading?) -> Firing {
   }
 
   // Then each unprinted dot under the row gets one drop, and no other dot gets any.
-  tested claim if result.hold is none and @last_pose is some(to) {
+  claim if result.hold is none and @last_pose is some(to) {
     fires_once_each(
       result.mask,
       row_at(@head, to),
@@ -125,7 +126,15 @@ pub fn Job.tick(edit self, reading: Reading?) -> Firing {
     ) and every n in 0..@head.nozzles { not is_over_dot(@unprinted(), row_at(@head, to), n) }
   }
 
-  tested claim @printed() == (old self).printed() + result.mask.count()
+  // Of several nozzles over one dot, it's the lowest that fires.
+  claim if result.hold is none and @last_pose is some(to) {
+    every n in 0..max_nozzles {
+      result.mask.has(n)
+        == (n < @head.nozzles and is_first_over_dot((old self).unprinted(), row_at(@head, to), n))
+    }
+  }
+
+  claim @printed() == (old self).printed() + result.mask.count()
   claim @total() == (old self).total() and @barcode() == (old self).barcode()
   claim @head == old @head and @allowed_missing == old @allowed_missing
   tested claim never panics
@@ -145,11 +154,12 @@ pub fn Job.tick(edit self, reading: Reading?) -> Firing {
 // Whether the worker can stop. If they carry on, any dots that are left still print.
 pub fn Job.is_complete(self) -> Bool {
   claim result == (@barcode_remaining() == 0 and @remaining() <= @allowed_missing)
-  tested claim result
+  claim result
     == (@remaining() <= @allowed_missing and every y in @barcode().top..@barcode().bottom() {
       every x in @barcode().left..@barcode().right() { not @unprinted().is_set(x, y) }
     })
 
+  proof zero_means_blank(@unprinted(), @barcode())
   @progress.barcode_remaining == 0 and @progress.remaining <= @allowed_missing
 }
 
@@ -185,9 +195,24 @@ pub fn Job.missed_patches(self, side: Side = 32) -> List<Patch> {
 // The number of dots in the label that take ink.
 pub fn Job.total(self) -> Int { @progress.total }
 
-pub fn Job.printed(self) -> Int { @progress.printed }
-pub fn Job.remaining(self) -> Int { @progress.remaining }
-pub fn Job.barcode_remaining(self) -> Int { @progress.barcode_remaining }
+pub fn Job.printed(self) -> Int {
+  claim result >= 0 and result + @remaining() == @total()
+
+  @progress.printed
+}
+
+pub fn Job.remaining(self) -> Int {
+  claim result == @unprinted().dots_in(@unprinted().bounds())
+
+  @progress.remaining
+}
+
+pub fn Job.barcode_remaining(self) -> Int {
+  claim result == @unprinted().dots_in(@barcode())
+
+  @progress.barcode_remaining
+}
+
 pub fn Job.barcode(self) -> Area { @progress.barcode }
 
 // The dots that still need ink.
