@@ -169,17 +169,28 @@ pub fn Job.is_complete(self) -> Bool {
 // This may search the whole label, so call it when the display is drawn, and not in every tick.
 pub fn Job.hint(self, pose: Pose) -> Hint? {
   tested claim never panics
-  tested claim (result is none) == @is_complete()
-  tested claim if result is some(hint) {
+  claim (result is none) == @is_complete()
+  claim if result is some(hint) {
     @unprinted().has(hint.target)
       and hint.is_barcode == @barcode().contains(hint.target)
       and hint.is_barcode == (@barcode_remaining() > 0)
+  }
+
+  // The target is the nearest, and the offsets lead to it from the dot under the head's middle.
+  spec under_head = Dot { x: pose.x.floor_div(one_dot), y: pose.y.floor_div(one_dot) }
+  claim if result is some(hint) {
+    searched = if hint.is_barcode { @barcode() } else { @unprinted().bounds() }
+    guide.is_nearest(hint.target, @unprinted(), searched, under_head)
+      and under_head.x + hint.right == hint.target.x
+      and under_head.y + hint.down == hint.target.y
   }
 
   if @is_complete() { return none }
   from = dot_at(pose.x, pose.y)
   is_barcode = @barcode_remaining() > 0
   area = if is_barcode { @barcode() } else { @unprinted().bounds() }
+  proof zero_means_blank(@unprinted(), @barcode())
+  proof zero_means_blank(@unprinted(), @unprinted().bounds())
   target = try guide.nearest_dot(@progress.unprinted, area, from)
   Hint { target, right: target.x - from.x, down: target.y - from.y, is_barcode }
 }

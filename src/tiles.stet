@@ -9,8 +9,8 @@ import cpu/simd
 import cpu/simd512
 import ./bitmap {
   Area, Bitmap, Extent, Side, low_bits, max_dots, max_side, word_is_counted, split_across,
-  split_down, count_fits, blank_rows, bit, one_more_low_bit, zero_means_blank, is_cleared,
-  lowest_bit_goes, part_has_fewer,
+  split_down, count_fits, blank_rows, bit, one_more_low_bit, highest_bit_is_last, zero_means_blank,
+  is_cleared, lowest_bit_goes, part_has_fewer,
 }
 import ./firing { fires_once_each, idle_row_is_printed, is_first_over_dot, is_over_dot, prints_row }
 import ./geometry { Nozzle, NozzleCount, Row, Step, max_nozzles, one_dot }
@@ -116,6 +116,14 @@ pub fn Tiled.count(self, column: Int, row: Int) -> Int {
 
 // Returns a bit for each of up to 32 tiles in a row, which is set if the tile has a dot.
 pub inline fn Tiled.inked(self, column: Int, row: Int, size: Int) -> u32 {
+  proved require 0 <= row < @rows(), 0 <= column, 1 <= size <= 32, column + size <= @columns()
+  claim every lane in 0..32 {
+    has_bit32(result, lane) == (lane < size and not is_blank_tile(@bitmap, column + lane, row))
+  } by {
+    zero_count_means_blank(self, column + lane, row)
+  }
+
+  proof zero_count_means_blank(self, column, row)
   at = row * @columns() + column
   counts = @counts[at..at + 32]
   masks.bitmask_x32(lane => counts[lane] != 0) & low_bits(size)
@@ -123,8 +131,19 @@ pub inline fn Tiled.inked(self, column: Int, row: Int, size: Int) -> u32 {
 
 // Returns the first column in `start..end` whose tile in a row has a dot.
 pub inline fn Tiled.first_inked(self, row: Int, start: Int, end: Int) -> Int? {
+  proved require 0 <= row < @rows(), 0 <= start <= end <= @columns()
+  claim are_blank_tiles(@bitmap, row, start, result else end)
+  claim if result is some(column) { start <= column < end }
+
   for column in start..end by 32 {
+    invariant are_blank_tiles(@bitmap, row, start, min(column, end))
+
     inked = @inked(column, row, min(end - column, 32))
+    prove every other in column..min(column + 32, end) {
+      has_bit32(inked, other - column) or is_blank_tile(@bitmap, other, row)
+    }
+
+    proof if inked != 0 { lowest_bit_goes(inked) }
     if inked != 0 { return column + inked.trailing_zeros() }
   }
 
@@ -133,11 +152,22 @@ pub inline fn Tiled.first_inked(self, row: Int, start: Int, end: Int) -> Int? {
 
 // Returns the last column in `start..end` whose tile in a row has a dot.
 pub inline fn Tiled.last_inked(self, row: Int, start: Int, end: Int) -> Int? {
+  proved require 0 <= row < @rows(), 0 <= start <= end <= @columns()
+  claim are_blank_tiles(@bitmap, row, (result else start - 1) + 1, end)
+  claim if result is some(column) { start <= column < end }
+
   var column = end
   while column > start {
+    invariant start <= column <= end and are_blank_tiles(@bitmap, row, column, end)
+
     size = min(column - start, 32)
     column -= size
     inked = @inked(column, row, size)
+    prove every other in column..column + size {
+      has_bit32(inked, other - column) or is_blank_tile(@bitmap, other, row)
+    }
+
+    proof if inked != 0 { highest_bit_is_last(inked) }
     if inked != 0 { return column + 31 - inked.leading_zeros() }
   }
 
@@ -255,6 +285,10 @@ pub spec fn is_blank_tile(bitmap: Bitmap, column: Int, row: Int) -> Bool {
   every y in row * tile_side..(row + 1) * tile_side {
     every x in column * tile_side..(column + 1) * tile_side { not bitmap.is_set(x, y) }
   }
+}
+
+pub spec fn are_blank_tiles(bitmap: Bitmap, row: Int, start: Int, end: Int) -> Bool {
+  every column in start..end { is_blank_tile(bitmap, column, row) }
 }
 
 // Whether each tile has the right count.

@@ -89,6 +89,16 @@ pub proof fn lowest_bit_goes(word: u32) {
   }
 }
 
+pub proof fn highest_bit_is_last(word: u32) {
+  spec highest = 31 - word.leading_zeros()
+
+  require word != 0
+
+  claim 0 <= highest
+    and has_bit32(word, highest)
+    and every k in highest + 1..32 { not has_bit32(word, k) }
+}
+
 pub proof fn one_more_low_bit(word: u32, size: Int) {
   require 1 <= size <= 32
   claim (word & low_bits(size)).count_ones()
