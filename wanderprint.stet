@@ -199,6 +199,7 @@ pub fn Job.hint(self, pose: Pose) -> Hint? {
 // Those that lack the most barcode dots come first, and then those that lack the most dots.
 pub fn Job.missed_patches(self, side: Side = 32) -> List<Patch> {
   tested claim never panics
+  claim patches.are_patches(result, @unprinted(), @barcode(), side)
 
   patches.list(@progress.unprinted, @barcode(), side)
 }
