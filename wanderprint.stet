@@ -3,6 +3,11 @@
 
 pub module
 
+// A caller's own `must not panic` can't use this package's longer claims to clear a guard. So where
+// only those show that an index or a count is in range, the code is written to need no guard, and
+// the claims prove that it still has the right answer. test/guards.sh checks that none comes back.
+must not panic
+
 import ./src/bitmap { zero_means_blank }
 import ./src/firing { fires_once_each, is_first_over_dot, is_over_dot }
 import ./src/geometry { Swing, dot_at }
@@ -67,7 +72,6 @@ pub fn Job.new(take label: Bitmap, barcode: Area, head: Head, allowed_missing: S
   claim fails
     == (barcode.left + barcode.width > (old label).width
       or barcode.top + barcode.height > (old label).height)
-  tested claim never panics
   claim if succeeds {
     identical(result.unprinted(), old label)
       and result.total() == (old label).dots_in((old label).bounds())
@@ -77,6 +81,9 @@ pub fn Job.new(take label: Bitmap, barcode: Area, head: Head, allowed_missing: S
       and result.allowed_missing == allowed_missing
       and result.last_pose is none
   }
+
+  claim never panics
+  claim terminates
 
   if not label.covers(barcode) { fail BarcodeOffLabel {} }
   swing = Swing.of(head.nozzles, head.pitch)
@@ -137,7 +144,7 @@ pub fn Job.tick(edit self, reading: Reading?) -> Firing {
   claim @printed() == (old self).printed() + result.mask.count()
   claim @total() == (old self).total() and @barcode() == (old self).barcode()
   claim @head == old @head and @allowed_missing == old @allowed_missing
-  tested claim never panics
+  claim never panics
   claim terminates
   claim never allocates
 
@@ -168,7 +175,6 @@ pub fn Job.is_complete(self) -> Bool {
 //
 // This may search the whole label, so call it when the display is drawn, and not in every tick.
 pub fn Job.hint(self, pose: Pose) -> Hint? {
-  tested claim never panics
   claim (result is none) == @is_complete()
   claim if result is some(hint) {
     @unprinted().has(hint.target)
@@ -185,6 +191,9 @@ pub fn Job.hint(self, pose: Pose) -> Hint? {
       and under_head.y + hint.down == hint.target.y
   }
 
+  claim never panics
+  claim terminates
+
   if @is_complete() { return none }
   from = dot_at(pose.x, pose.y)
   is_barcode = @barcode_remaining() > 0
@@ -198,8 +207,9 @@ pub fn Job.hint(self, pose: Pose) -> Hint? {
 // Cuts the label into squares of `side` dots, and lists those that still need ink, for a map.
 // Those that lack the most barcode dots come first, and then those that lack the most dots.
 pub fn Job.missed_patches(self, side: Side = 32) -> List<Patch> {
-  tested claim never panics
   claim patches.are_patches(result, @unprinted(), @barcode(), side)
+  claim never panics
+  claim terminates
 
   patches.list(@progress.unprinted, @barcode(), side)
 }

@@ -243,7 +243,8 @@ internal inline fn Bitmap.clear_bits(edit self, bits: [u32]) {
   for done, at in bits {
     invariant is_cleared(@words, old @words, bits[..done])
 
-    clear_bit(edit @words, at)
+    // This is proved to be true, and is tested so that there's no guard (see wanderprint.stet).
+    if at < @words.size * 32 { clear_bit(edit @words, at) }
   }
 }
 
@@ -310,7 +311,8 @@ fn count_bits(words: [u32], from: Size, to: Size) -> Int {
 
   var count = 0, at = from
   while at < to {
-    invariant from <= at <= to and count == bits_in(words, from, at) and 0 <= count <= at - from
+    invariant from <= at <= to and 0 <= count <= 32 * (at - from)
+    invariant count == bits_in(words, from, at)
 
     size = min(32 - at % 32, to - at)
     proof run_is_counted(words, from, at, size)

@@ -21,6 +21,7 @@ const no_dot = Int.max_value()
 // the first in reading order.
 pub simd fn nearest_dot(tiled: Tiled, area: Area, from: Dot) -> Dot? {
   require tiled.bitmap.covers(area), is_within_reach(from)
+  claim if result is some(dot) { is_within_reach(dot) }
   claim if result is some(dot) {
     is_nearest(dot, tiled.bitmap, area, from)
   } else {
@@ -95,7 +96,7 @@ inline fn search_row(tiled: Tiled, area: Area, from: Dot, row: Int, best_so_far:
   spec search = Search { bitmap: tiled.bitmap, area, from }
   spec top = row * tile_side
   spec bottom = top + tile_side
-  proved require tiled.bitmap.covers(area), is_within_reach(from), 0 <= row < tiled.rows()
+  require tiled.bitmap.covers(area), is_within_reach(from), 0 <= row < tiled.rows()
   proved require search.is_found(best_so_far)
   claim search.is_found(result) and result <= best_so_far
   claim search.is_best_in(result, top, bottom, 0, max_side)
@@ -105,7 +106,8 @@ inline fn search_row(tiled: Tiled, area: Area, from: Dot, row: Int, best_so_far:
   down = gap_to(row, from.y)
   var best = best_so_far, start = middle, end = middle
   while tiled.first_inked(row, start, right) is some(column) {
-    invariant middle <= start <= right and search.is_found(best) and best <= best_so_far
+    invariant middle <= start <= right
+    invariant search.is_found(best) and best <= best_so_far
     invariant search.is_best_in(best, top, bottom, middle * tile_side, start * tile_side)
     decreases right - start
 
@@ -134,7 +136,8 @@ inline fn search_row(tiled: Tiled, area: Area, from: Dot, row: Int, best_so_far:
 
   prove search.is_best_in(best, top, bottom, middle * tile_side, max_side)
   while tiled.last_inked(row, left, end) is some(column) {
-    invariant left <= end <= middle and search.is_found(best) and best <= best_so_far
+    invariant left <= end <= middle
+    invariant search.is_found(best) and best <= best_so_far
     invariant search.is_best_in(best, top, bottom, end * tile_side, max_side)
     decreases end
 
@@ -154,7 +157,9 @@ inline fn search_row(tiled: Tiled, area: Area, from: Dot, row: Int, best_so_far:
     }
 
     best = search_tile(tiled, area, from, column, row, best)
-    end = column
+
+    // The column is always before `end`, but a caller's `must terminate` can't see that.
+    end = min(column, end - 1)
   }
 
   proof if are_blank_tiles(tiled.bitmap, row, left, end) {

@@ -4,8 +4,8 @@ part proofs/patches
 
 import sorted/numbers
 import ./bitmap {
-  Area, Bitmap, Dot, Side, blank_rows, count_fits, lowest_bit_goes, max_side, part_has_fewer,
-  zero_means_blank,
+  Area, Bitmap, Dot, Side, blank_rows, count_fits, low_bits, lowest_bit_goes, max_side,
+  part_has_fewer, zero_means_blank,
 }
 import ./proofs/lengths { products_grow }
 import ./tiles { Tiled, cut_across, cut_down, is_blank_tile, tile_side }
@@ -62,6 +62,7 @@ inline fn tile_keys(tiled: Tiled, barcode: Area, grid: Grid) -> List<u64> {
       while inked != 0 {
         invariant first <= next <= first + size and sheet.are_keys_before(keys, next, row)
         invariant keys.size <= row * 1000 + next
+        invariant inked <= low_bits(size)
         invariant every k in 0..32 {
           has_bit32(inked, k)
             == (next <= first + k and k < size and sheet.dots(first + k, row) != 0)
@@ -104,7 +105,8 @@ inline fn tile_keys(tiled: Tiled, barcode: Area, grid: Grid) -> List<u64> {
 
 fn square_keys(tiled: Tiled, barcode: Area, grid: Grid) -> List<u64> {
   spec sheet = Sheet { bitmap: tiled.bitmap, barcode, grid }
-  proved require sheet.is_whole()
+  require grid.width == tiled.bitmap.width, grid.height == tiled.bitmap.height
+  require tiled.bitmap.covers(barcode)
   claim sheet.are_keys_before(result, 0, grid.rows())
 
   var keys = List<u64>()
@@ -173,7 +175,9 @@ inline fn Grid.area_of(self, column: Int, row: Int) -> Area {
   proved require @has(column, row)
 
   proof square_is_on_the_grid(self, column, row)
-  (left, top) = (column * @side, row * @side)
+
+  // The square is proved to be on the grid, and is limited to it so that there's no guard.
+  (left, top) = (min(column * @side, @width), min(row * @side, @height))
   Area { left, top, width: min(@side, @width - left), height: min(@side, @height - top) }
 }
 
@@ -215,7 +219,7 @@ inline fn packed(high: u64, low: u64, low_size: Bits) -> u64 {
   claim result >> low_size == high and result & ones(low_size) == low
   claim result == high * (1 << low_size) + low
 
-  (high << low_size) | low
+  (high <<% low_size) | low
 }
 
 inline fn flipped(number: u64, size: Bits) -> u64 {

@@ -20,9 +20,8 @@ pub type Progress {
   // A tick would have to zero a local array, and mustn't allocate, so its list of dots is kept
   // here.
   scratch: List<u32>,
-}
+} where unprinted.bitmap.covers(barcode)
   claim @printed + @remaining == @total
-  claim @unprinted.bitmap.covers(@barcode)
   claim @lookout.nozzles == @head.nozzles and @lookout.pitch == @head.pitch
   claim @lookout.is_right_for(@unprinted.bitmap) and @scratch.size == scratch_size(@head.nozzles)
   claim 0 <= @printed and @total <= max_dots
@@ -80,8 +79,10 @@ simd fn Progress.print_blocks(edit self, pose: Pose, blocks: u32) -> Mask {
   removed = @unprinted.remove_under(row, @head.nozzles, blocks, @barcode, edit mask, edit @scratch)
   proof printing_adds_no_dots(mask, row, @head.nozzles, before, @unprinted.bitmap)
   proof look_outlasts_printing(@lookout, before, @unprinted.bitmap)
-  @printed += removed.dots
-  @remaining -= removed.dots
-  @barcode_remaining -= removed.in_barcode
+
+  // Progress's claims show that these never wrap, and this form needs no guard to say so.
+  @printed = @printed +% removed.dots
+  @remaining = @remaining -% removed.dots
+  @barcode_remaining = @barcode_remaining -% removed.in_barcode
   mask
 }

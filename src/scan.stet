@@ -136,6 +136,7 @@ inline fn confirm(
   while waiting != 0 {
     invariant 0 <= done <= 32 and every number in 0..done { not has_bit32(waiting, number) }
     invariant scan.is_waiting_for(waiting, mask) and scan.fires_only_in(waiting, done * 32)
+    invariant waiting <= found and 0 <= removed.in_barcode <= 32 * (found - waiting)
     invariant scan.has_reached(done * 32, barcode, removed, counts, bits)
     decreases waiting
 
@@ -233,6 +234,8 @@ inline fn append_lanes(ats: [u32; 16], lanes: u16, edit bits: [u32], end: Int) -
     any lane in 0..16 { has_bit32(lanes, lane) and bits[i] == ats[lane] }
   }
 
+  // It's proved that there's room, and that's tested so that there's no guard.
+  if end < 0 or end > bits.size - 16 { return end }
   filters.append_selected_u32(ats, lanes, edit bits, end)
 }
 
@@ -255,7 +258,8 @@ inline fn uncount(tiles: [u32; 32], fired: u32, edit counts: [u32]) {
 
     decreases waiting
 
-    waiting = uncount_tile(tiles, waiting.trailing_zeros(), waiting, edit counts)
+    // The lowest bit has gone already, but taking it off again shows a caller that the loop ends.
+    waiting = uncount_tile(tiles, waiting.trailing_zeros(), waiting, edit counts) & (waiting - 1)
   }
 }
 
@@ -268,7 +272,7 @@ inline fn uncount_tile(tiles: [u32; 32], lane: Lane32, waiting: u32, edit counts
       == (old counts)[tile] - count_among(tiles, waiting, tile)
   }
 
-  claim if has_bit32(waiting, lane) { result < waiting }
+  claim if waiting != 0 and lane == waiting.trailing_zeros() { result & (waiting - 1) == result }
 
   tile = tiles[lane]
   in_tile = waiting & lanes_in(tiles, tile)
@@ -280,7 +284,13 @@ inline fn uncount_tile(tiles: [u32; 32], lane: Lane32, waiting: u32, edit counts
   }
 
   proof one_tile_leaves(tiles, waiting, tile, tile)
-  counts[tile] -= u32(in_tile.count_ones())
+
+  proof if waiting != 0 and lane == waiting.trailing_zeros() {
+    rest_is_higher(waiting, lanes_in(tiles, tile))
+  }
+
+  // It's proved that the tile is there and has enough dots. This form needs no guard to say so.
+  if tile < counts.size { counts[tile] = counts[tile] -% u32(in_tile.count_ones()) }
   waiting ^ in_tile
 }
 

@@ -116,7 +116,7 @@ pub fn Tiled.count(self, column: Int, row: Int) -> Int {
 
 // Returns a bit for each of up to 32 tiles in a row, which is set if the tile has a dot.
 pub inline fn Tiled.inked(self, column: Int, row: Int, size: Int) -> u32 {
-  proved require 0 <= row < @rows(), 0 <= column, 1 <= size <= 32, column + size <= @columns()
+  require 0 <= row < @rows(), 0 <= column, 1 <= size <= 32, column + size <= @columns()
   claim every lane in 0..32 {
     has_bit32(result, lane) == (lane < size and not is_blank_tile(@bitmap, column + lane, row))
   } by {
@@ -131,7 +131,7 @@ pub inline fn Tiled.inked(self, column: Int, row: Int, size: Int) -> u32 {
 
 // Returns the first column in `start..end` whose tile in a row has a dot.
 pub inline fn Tiled.first_inked(self, row: Int, start: Int, end: Int) -> Int? {
-  proved require 0 <= row < @rows(), 0 <= start <= end <= @columns()
+  require 0 <= row < @rows(), 0 <= start <= end <= @columns()
   claim are_blank_tiles(@bitmap, row, start, result else end)
   claim if result is some(column) { start <= column < end }
 
@@ -152,13 +152,14 @@ pub inline fn Tiled.first_inked(self, row: Int, start: Int, end: Int) -> Int? {
 
 // Returns the last column in `start..end` whose tile in a row has a dot.
 pub inline fn Tiled.last_inked(self, row: Int, start: Int, end: Int) -> Int? {
-  proved require 0 <= row < @rows(), 0 <= start <= end <= @columns()
+  require 0 <= row < @rows(), 0 <= start <= end <= @columns()
   claim are_blank_tiles(@bitmap, row, (result else start - 1) + 1, end)
   claim if result is some(column) { start <= column < end }
 
   var column = end
   while column > start {
-    invariant start <= column <= end and are_blank_tiles(@bitmap, row, column, end)
+    invariant start <= column <= end
+    invariant are_blank_tiles(@bitmap, row, column, end)
 
     size = min(column - start, 32)
     column -= size
@@ -199,17 +200,20 @@ pub inline fn Tiled.inked_at(self, columns: [u32; 16], rows: [u32; 16]) -> u16 {
 pub fn Tiled.count_in(self, area: Area) -> Int {
   require @bitmap.covers(area)
   claim result == @bitmap.dots_in(area)
-  claim 0 <= result <= area.width * area.height <= max_dots by {
+  claim 0 <= result
+  claim result <= max_dots by {
     count_fits(@bitmap, area.top, area.bottom(), area.left, area.right())
   }
 
   var count = 0
   for row in area.top >> 5..tiles_in(area.bottom()) {
+    invariant 0 <= count <= row << 42
     invariant count == @bitmap.dots_in_rows(area.top, cut_down(area, row), area.left, area.right())
 
     spec (above, top, bottom) = (count, cut_down(area, row), cut_down(area, row + 1))
     proof blank_rows(@bitmap, top, bottom, area.left, area.left)
     for column in area.left >> 5..tiles_in(area.right()) {
+      invariant 0 <= count <= (row << 42) + (column << 32)
       invariant count
         == above + @bitmap.dots_in_rows(top, bottom, area.left, cut_across(area, column))
 
@@ -233,14 +237,14 @@ pub fn Tiled.count_in(self, area: Area) -> Int {
 // Counts the dots of one tile that are in an area.
 pub fn Tiled.count_in_tile(self, column: Int, row: Int, area: Area) -> Int {
   require 0 <= column < @columns(), 0 <= row < @rows()
-  proved require @bitmap.covers(area)
+  require @bitmap.covers(area)
   claim result == @bitmap.dots_in_rows(
     cut_down(area, row),
     cut_down(area, row + 1),
     cut_across(area, column),
     cut_across(area, column + 1),
   )
-  claim 0 <= result <= tile_side * tile_side
+  claim 0 <= result <= u32.max_value()
 
   proof {
     count_fits(
@@ -270,7 +274,7 @@ pub fn Tiled.count_in_tile(self, column: Int, row: Int, area: Area) -> Int {
   var count = 0
   for y in part.top..part.bottom() {
     invariant count == @bitmap.dots_in_rows(part.top, y, part.left, part.right())
-    invariant count <= (y - part.top) * tile_side
+    invariant 0 <= count <= (y - part.top) * tile_side
 
     proof word_is_counted(@bitmap, @bitmap.run(part.left, y, part.width), y, part.left, part.width)
     count += @bitmap.run(part.left, y, part.width).count_ones()

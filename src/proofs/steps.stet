@@ -293,6 +293,14 @@ proof fn one_tile_leaves(tiles: [u32; 32], waiting: u32, tile: u32, other: Int) 
   }
 }
 
+proof fn rest_is_higher(word: u32, taken: u32) {
+  spec rest = word ^ (word & taken)
+
+  require word != 0, has_bit32(taken, word.trailing_zeros())
+
+  claim rest & (word - 1) == rest by bits
+}
+
 proof fn others_are_kept(word: u32, taken: u32, others: u32) {
   require every k in 0..32 { not (has_bit32(taken, k) and has_bit32(others, k)) }
   claim (word ^ (word & taken)) & others == word & others by bits

@@ -1,0 +1,45 @@
+// Makes the package's calls as a printer's firmware would, on any input, and has to prove that none
+// of them panics or hangs. slow/firmware.sh proves it again in a project that adds the package.
+
+must not panic
+must terminate
+
+import wanderprint { Area, Bitmap, Dot, Head, Job, Pose, Reading, Side, one_dot }
+
+pub data Report { drops: Int, patches: Int, has_hint: Bool, is_complete: Bool }
+
+// Returns none if the label is refused.
+pub fn print_label(
+  width: Side,
+  height: Side,
+  rows: [u8],
+  barcode: Area,
+  head: Head,
+  readings: [Reading?],
+  side: Side,
+) -> Report? {
+  var label = Bitmap.from_rows(width, height, rows) catch _ { return none }
+
+  // The top left dot is always printed, to line the label up by.
+  label.add(Dot { x: 0, y: 0 })
+  var job = Job.new(label, barcode, head) catch _ { return none }
+  var has_hint = false
+  for reading in readings {
+    mask = job.tick(reading).mask
+    if not mask.is_empty() { Console.print("fire {mask.count()}: {mask.nozzles()}") }
+    if reading is some(now) { has_hint = job.hint(now.pose) is not none }
+  }
+
+  patches = job.missed_patches(side).size
+  Report { drops: job.printed(), patches, has_hint, is_complete: job.is_complete() }
+}
+
+fn main() {
+  barcode = Area { left: 0, top: 0, width: 3, height: 1 }
+  head = Head { nozzles: 3, max_travel: one_dot, max_uncertainty: 0 }
+  at_rest = Reading { pose: Pose { x: 3 * one_dot / 2, y: 0, angle: 0 }, uncertainty: 0 }
+  if print_label(3, 2, [0b0010_0000, 0b0100_0000], barcode, head, [at_rest, at_rest], 32)
+      is some(report) {
+    Console.print("{report}")
+  }
+}
