@@ -1,8 +1,11 @@
-// Laws about whole jobs, from the carton's side. This file is only here for its claims.
+// Laws about whole jobs, from the carton's side. This file is only here for its proofs.
+
+must be proved
+
 import ./wanderprint { Area, Bitmap, Dot, Head, Job, Mask, Nozzle, Reading, max_nozzles }
 import ./src/geometry { Row }
 
-pub data Outcome { drops: Int, is_complete: Bool }
+pub data Outcome { drops: Int, is_unprinted: Bool, is_complete: Bool }
 
 // Runs a job over any stream of readings, and counts the drops that its masks put on one dot.
 pub fn drops_on(
@@ -13,8 +16,15 @@ pub fn drops_on(
   allowed_missing: Size,
   readings: [Reading?],
 ) -> Outcome {
+  claim fails == not label.covers(barcode)
+
   // No dot gets a second drop, and a blank one gets none.
   claim if succeeds { 0 <= result.drops <= Int(label.has(dot)) }
+
+  // A dot stays in the bitmap of unprinted dots for just as long as it has had no drop.
+  claim if succeeds {
+    result.is_unprinted == (label.has(dot) and result.drops == 0)
+  }
 
   // If the label is called complete, each of the barcode's dots has had its drop.
   claim if succeeds and result.is_complete and barcode.contains(dot) {
@@ -38,7 +48,7 @@ pub fn drops_on(
     }
   }
 
-  Outcome { drops, is_complete: job.is_complete() }
+  Outcome { drops, is_unprinted: job.unprinted().has(dot), is_complete: job.is_complete() }
 }
 
 pub data Tally { drops: Int, total: Int, printed: Int, remaining: Int, is_complete: Bool }

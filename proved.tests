@@ -15,7 +15,7 @@ test "rubbing to and fro gives each dot that needs ink one drop" (seed: u64) {
   })
 
   outcome = drops_on(dot, label, random_area(label, seed), head, 0, readings)
-  expect outcome == Outcome { drops: Int(label.has(dot)), is_complete: true }
+  expect outcome == Outcome { drops: Int(label.has(dot)), is_unprinted: false, is_complete: true }
 }
 
 test "the drops of one pass over a label are its printed dots" {

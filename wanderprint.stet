@@ -9,7 +9,7 @@ pub module
 must not panic
 
 import ./src/bitmap { zero_means_blank }
-import ./src/firing { fires_once_each, is_first_over_dot, is_over_dot }
+import ./src/firing { fires_once_each, has_no_new_dots, is_first_over_dot, is_over_dot }
 import ./src/geometry { Swing, dot_at }
 import ./src/guide
 import ./src/head { is_clearly_slow, is_slow_enough, keeps_to_limit, row_at, trusted_pose }
@@ -57,6 +57,10 @@ pub unique type Job {
   last_pose: Pose? = none,
 }
   claim @swing == Swing.of(@head.nozzles, @head.pitch) and @progress.head == @head
+  // This also binds any method that is added later. A dot that came back could be fired again.
+  claim every method {
+    has_no_new_dots(@unprinted(), (old self).unprinted()) and @total() == (old self).total()
+  }
 
 // Such a barcode could never be printed whole, so the area is refused and not trimmed.
 pub data BarcodeOffLabel {}

@@ -31,6 +31,12 @@ internal fn Area.overlap(self, other: Area) -> Area? {
   if width > 0 and height > 0 { Area { left, top, width, height } } else { none }
 }
 
+// Both the code and the claims about patches call `overlap`, so it needs a law of its own.
+pub proof fn overlap_has_the_shared_dots(area: Area, other: Area, dot: Dot) {
+  claim (area.overlap(other) is some(both) and both.contains(dot))
+    == (area.contains(dot) and other.contains(dot))
+}
+
 // The rows follow each other with no padding, and each word's lowest bit comes first.
 pub type Bitmap {
   pub readonly width: Side,

@@ -53,6 +53,13 @@ pub fn Row.dot_under(self, nozzle: Nozzle) -> Dot { dot_at(@x_of(nozzle), @y_of(
 // The shifts round down, so a point just left of the label isn't taken for one in its first column.
 pub fn dot_at(x: Int, y: Int) -> Dot { Dot { x: x >> 16, y: y >> 16 } }
 
+// A nozzle is over the dot whose square holds it. A square includes its top and left edges.
+pub proof fn square_holds_the_nozzle(row: Row, nozzle: Nozzle) {
+  spec dot = row.dot_under(nozzle)
+  claim dot.x * one_dot <= row.x_of(nozzle) < (dot.x + 1) * one_dot
+  claim dot.y * one_dot <= row.y_of(nozzle) < (dot.y + 1) * one_dot
+}
+
 // A limit on how far a head's nozzles move when it turns, which takes no sines to work out.
 pub type Swing { per_angle: Int where 0 <= it < 1 << 15, rounding: Int where 0 <= it < 1 << 11 }
 

@@ -11,7 +11,11 @@ pub const mask_words = max_nozzles / 32
 // Nozzle n is bit n % 32 of words[n / 32], counting from the lowest bit.
 pub data Mask { words: [u32; mask_words] = [0; mask_words] }
 
-pub fn Mask.has(self, nozzle: Nozzle) -> Bool { (@words[nozzle >> 5] >> (nozzle & 31)) & 1 == 1 }
+pub fn Mask.has(self, nozzle: Nozzle) -> Bool {
+  claim result == has_bit32(@words[nozzle / 32], nozzle % 32)
+
+  (@words[nozzle >> 5] >> (nozzle & 31)) & 1 == 1
+}
 
 pub fn Mask.add(edit self, nozzle: Nozzle) {
   claim every other in 0..max_nozzles { @has(other) == ((old self).has(other) or other == nozzle) }

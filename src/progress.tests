@@ -4,7 +4,6 @@ import ./samples { random_area, speckled }
 
 type Small = Int where 1 <= it <= 40
 
-// The labels are small, so that print_row's claims can be checked on every call.
 test "rows are printed once each" (
   width: Small,
   height: Small,
