@@ -73,13 +73,7 @@ pub fn tally(
   claim if succeeds and result.is_complete { result.drops >= dots - allowed_missing }
 
   var job = Job.new(label, barcode, head, allowed_missing), drops = 0
-  for reading in readings {
-    invariant job.printed() == drops
-      and job.total() == dots
-      and job.allowed_missing == allowed_missing
-
-    drops += job.tick(reading).mask.count()
-  }
+  for reading in readings { drops += job.tick(reading).mask.count() }
 
   Tally {
     drops,

@@ -203,7 +203,6 @@ pub fn Job.hint(self, pose: Pose) -> Hint? {
   is_barcode = @barcode_remaining() > 0
   area = if is_barcode { @barcode() } else { @unprinted().bounds() }
   proof zero_means_blank(@unprinted(), @barcode())
-  proof zero_means_blank(@unprinted(), @unprinted().bounds())
   target = try guide.nearest_dot(@progress.unprinted, area, from)
   Hint { target, right: target.x - from.x, down: target.y - from.y, is_barcode }
 }

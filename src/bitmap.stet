@@ -77,14 +77,12 @@ pub fn Bitmap.from_rows(width: Side, height: Side, rows: [u8]) -> Bitmap fails W
   if rows.size != expected { fail WrongSize { expected, found: rows.size } }
 
   var words = List.filled((width * height + 31) / 32, u32(0))
-  prove is_clear_from(words, 0)
   if width % 8 == 0 {
     // With no spare bits, the rows are like a single long one.
-    spec blank = words
     unpack(rows, width * height, edit words, 0)
-    proof long_row_is_all_rows(words, blank, rows, width, height)
   } else {
     for y in 0..height {
+      // The rows above are loaded, and the rest are still blank.
       invariant has_rows(words, rows, width, y) and is_clear_from(words, y * width)
 
       spec before = words
@@ -117,29 +115,10 @@ inline fn unpack_words(row: [u8], whole: Size, edit words: [u32], at: Size) {
 
   (first, shift) = (at / 32, at % 32)
   if shift == 0 {
-    for i in 0..whole {
-      invariant every word in 0..words.size {
-        words[word]
-          == if first <= word < first + i {
-            word_at(row, (word - first) * 4)
-          } else {
-            (old words)[word]
-          }
-      }
-
-      words[first + i] = word_at(row, i * 4)
-    }
+    for i in 0..whole { words[first + i] = word_at(row, i * 4) }
   } else if whole > 0 {
     words[first] |= word_at(row, 0) <<% shift
-    spec started = words
-    for i in 1..whole {
-      invariant every word in 0..words.size {
-        words[word]
-          == if first < word < first + i { joined(row, word - first, shift) } else { started[word] }
-      }
-
-      words[first + i] = joined(row, i, shift)
-    }
+    for i in 1..whole { words[first + i] = joined(row, i, shift) }
 
     words[first + whole] = word_at(row, whole * 4 - 4) >> (32 - shift)
   }
@@ -246,9 +225,7 @@ internal inline fn Bitmap.clear_bits(edit self, bits: [u32]) {
   claim @width == old @width and @height == old @height
   claim is_cleared(@words, old @words, bits)
 
-  for done, at in bits {
-    invariant is_cleared(@words, old @words, bits[..done])
-
+  for at in bits {
     // This is proved to be true, and is tested so that there's no guard (see wanderprint.stet).
     if at < @words.size * 32 { clear_bit(edit @words, at) }
   }
@@ -263,7 +240,6 @@ pub fn Bitmap.count_in(self, area: Area) -> Int {
   var count = 0
   for y in area.top..area.bottom() {
     invariant count == @dots_in_rows(area.top, y, area.left, area.right())
-    invariant 0 <= count <= y * max_side
 
     count += count_bits(@words, y * @width + area.left, y * @width + area.right())
   }

@@ -68,33 +68,10 @@ pub spec fn prints_row(
     }
 }
 
-// A row that is over no dot has nothing to do.
-pub proof fn idle_row_is_printed(bitmap: Bitmap, row: Row, nozzles: NozzleCount) {
-  require every n in 0..nozzles { not is_over_dot(bitmap, row, n) }
-  claim prints_row(Mask {}, row, nozzles, bitmap, bitmap)
-
-  prove every n in 0..max_nozzles { not (Mask {}).has(n) }
-
-  unfold prints_row(Mask {}, row, nozzles, bitmap, bitmap)
-}
-
 pub spec fn has_no_new_dots(after: Bitmap, before: Bitmap) -> Bool {
   every y in 0..after.height {
     every x in 0..after.width {
       if after.is_set(x, y) { before.is_set(x, y) }
     }
   }
-}
-
-pub proof fn printing_adds_no_dots(
-  mask: Mask,
-  row: Row,
-  nozzles: NozzleCount,
-  before: Bitmap,
-  after: Bitmap,
-) {
-  require prints_row(mask, row, nozzles, before, after)
-  claim has_no_new_dots(after, before)
-
-  unfold prints_row(mask, row, nozzles, before, after)
 }

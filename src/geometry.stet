@@ -4,9 +4,7 @@ part proofs/geometry
 
 import math { tau }
 import ./bitmap { Dot }
-import ./proofs/lengths {
-  is_within, limit_grows, move_scales, moves_add, within_a_square, scale_cancels,
-}
+import ./proofs/lengths { is_within, limit_grows, move_scales, moves_add, within_a_square }
 
 // Lengths are in 16.16 fixed point, so this is the width of one of the label's dots.
 pub const one_dot = 1 << 16

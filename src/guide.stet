@@ -2,9 +2,7 @@
 
 part proofs/guide
 
-import ./bitmap {
-  Area, Bitmap, Dot, Extent, highest_bit_is_last, low_bits, lowest_bit_goes, max_side,
-}
+import ./bitmap { Area, Bitmap, Dot, Extent, highest_bit_is_last, low_bits, max_side }
 import ./proofs/lengths { products_grow }
 import ./tiles { Tiled, are_blank_tiles, blank_tile_has_no_dot, tile_side, tiles_in }
 
@@ -36,7 +34,6 @@ pub simd fn nearest_dot(tiled: Tiled, area: Area, from: Dot) -> Dot? {
   middle = (from.y >> 5).clamp(top, bottom)
   var best = no_dot
   for step in 0..max(bottom - middle, middle - top) {
-    invariant search.is_found(best)
     invariant search.is_best_in(
       best,
       (middle - step) * tile_side,
@@ -107,7 +104,6 @@ inline fn search_row(tiled: Tiled, area: Area, from: Dot, row: Int, best_so_far:
   var best = best_so_far, start = middle, end = middle
   while tiled.first_inked(row, start, right) is some(column) {
     invariant middle <= start <= right
-    invariant search.is_found(best) and best <= best_so_far
     invariant search.is_best_in(best, top, bottom, middle * tile_side, start * tile_side)
     decreases right - start
 
@@ -134,10 +130,8 @@ inline fn search_row(tiled: Tiled, area: Area, from: Dot, row: Int, best_so_far:
     blanks_are_beaten(search, best, row, start, right)
   }
 
-  prove search.is_best_in(best, top, bottom, middle * tile_side, max_side)
   while tiled.last_inked(row, left, end) is some(column) {
     invariant left <= end <= middle
-    invariant search.is_found(best) and best <= best_so_far
     invariant search.is_best_in(best, top, bottom, end * tile_side, max_side)
     decreases end
 
@@ -191,7 +185,6 @@ fn search_tile(
   middle = from.y.clamp(part.top, part.bottom())
   var best = best_so_far
   for y in middle..part.bottom() {
-    invariant search.is_found(best) and best <= best_so_far
     invariant search.is_best_in(best, middle, y, left, right)
 
     if is_beyond(across, y - from.y, best) {
@@ -202,9 +195,7 @@ fn search_tile(
     best = min(best, search_line(tiled.bitmap, part, y, from))
   }
 
-  prove search.is_best_in(best, middle, part.bottom(), left, right)
   for y in reverse part.top..middle {
-    invariant search.is_found(best) and best <= best_so_far
     invariant search.is_best_in(best, y, part.bottom(), left, right)
 
     if is_beyond(across, from.y - y, best) {
@@ -226,8 +217,6 @@ inline fn search_line(bitmap: Bitmap, part: Area, y: Extent, from: Dot) -> Int {
   claim search.is_found(result)
   claim every x in part.left..part.right() {
     if bitmap.is_set(x, y) { result <= rank(x, y, from) }
-  } by {
-    prove has_bit32(bitmap.run(part.left, y, part.width), x - part.left)
   }
 
   dots = bitmap.run(part.left, y, part.width)
@@ -236,13 +225,8 @@ inline fn search_line(bitmap: Bitmap, part: Area, y: Extent, from: Dot) -> Int {
   to_right = dots ^ to_left
   spec (on_left, on_right) =
     (part.left + 31 - to_left.leading_zeros(), part.left + to_right.trailing_zeros())
-  prove every k in 0..32 {
-    has_bit32(to_left, k) == (has_bit32(dots, k) and part.left + k < from.x)
-      and has_bit32(to_right, k) == (has_bit32(dots, k) and part.left + k >= from.x)
-  }
 
   proof if to_left != 0 { highest_bit_is_last(to_left) }
-  proof if to_right != 0 { lowest_bit_goes(to_right) }
   prove every x in part.left..part.right() {
     if bitmap.is_set(x, y) {
       if x < from.x {
@@ -252,7 +236,6 @@ inline fn search_line(bitmap: Bitmap, part: Area, y: Extent, from: Dot) -> Int {
       }
     }
   } by {
-    prove has_bit32(if x < from.x { to_left } else { to_right }, x - part.left)
     nearer_in_line(from, y, if x < from.x { on_left } else { on_right }, x)
   }
 
@@ -267,7 +250,6 @@ fn rank_of(x: Extent, y: Extent, from: Dot) -> Int {
   claim result == rank(x, y, from)
   claim 0 <= result < no_dot and result % (1 << 15) == x and result / (1 << 15) % (1 << 15) == y
 
-  proof rank_splits(x, y, from)
   squared = (x - from.x) * (x - from.x) + (y - from.y) * (y - from.y)
   (squared << distance_shift) + (y << 15) + x
 }

@@ -94,7 +94,6 @@ proof fn room_for_swing_is_enough(head: Head, before: Pose, now: Pose) {
     spec (moved_x, moved_y) = (to.x_of(n) - from.x_of(n), to.y_of(n) - from.y_of(n))
     swing_is_enough(before, now, head.nozzles, head.pitch, n)
     moves_add(across, down, head.max_travel - swing, moved_x - across, moved_y - down, swing)
-    unfold is_within(moved_x, moved_y, head.max_travel)
   }
 }
 

@@ -7,9 +7,7 @@ import ./bitmap { Bitmap, max_side }
 import ./firing { has_no_new_dots, is_over_dot }
 import ./geometry { Nozzle, NozzleCount, Pitch, Pose, Row, Step, Swing, one_dot, swing_is_enough }
 import ./proofs/lengths { within_each_axis }
-import ./tiles {
-  Tiled, all_blocks, are_blocks_over_dots, blank_tile_has_no_dot, is_blank_tile, tile_side,
-}
+import ./tiles { Tiled, all_blocks, are_blocks_over_dots, is_blank_tile, tile_side }
 
 // How far each nozzle may stray along either axis before the tiles are looked at again. A wider
 // margin makes for fewer looks, but more blocks to scan in each tick.
@@ -100,7 +98,6 @@ inline fn blocks_within_margin(tiled: Tiled, row: Row, nozzles: NozzleCount) -> 
 
   var group = 32
   while (group - 1) * max(row.step_x.abs(), row.step_y.abs()) > group_span {
-    invariant 1 <= group <= 32
     decreases group
 
     group /= 2
@@ -108,10 +105,6 @@ inline fn blocks_within_margin(tiled: Tiled, row: Row, nozzles: NozzleCount) -> 
 
   var blocks: u32 = 0
   for first in 0..nozzles by 16 * 32 {
-    invariant every n in 0..min(first, nozzles) {
-      has_bit32(blocks, n / 32) or is_blank_around(tiled.bitmap, row, n)
-    }
-
     for nozzle in first..first + min(nozzles, 32) by group {
       invariant every n in 0..min(first + 16 * 32, nozzles) {
         if n < first or n % 32 < nozzle - first {
@@ -119,23 +112,8 @@ inline fn blocks_within_margin(tiled: Tiled, row: Row, nozzles: NozzleCount) -> 
         }
       }
 
-      spec before = blocks
       inked = inked_around(tiled, row, nozzle, group)
       blocks |= u32(inked) << (first / 32)
-      prove every number in 0..32 {
-        has_bit32(blocks, number)
-          == (has_bit32(before, number) or has_bit32(inked, number - first / 32))
-      }
-
-      prove every n in first..first + 16 * 32 {
-        if nozzle - first <= n % 32 < nozzle - first + group {
-          has_bit32(blocks, n / 32) or is_blank_around(tiled.bitmap, row, n)
-        }
-      } by {
-        spec (lane, member) = ((n - first) / 32, n % 32 - (nozzle - first))
-        prove has_bit32(inked, lane)
-          or is_blank_around(tiled.bitmap, row, nozzle + lane * 32 + member)
-      }
     }
   }
 
@@ -170,9 +148,7 @@ inline fn inked_around(tiled: Tiled, row: Row, first: Nozzle, group: Int) -> u16
 // They wrap around, so that one before the label seems to be far past it. One that wraps all the
 // way onto the label can only add a block to scan.
 inline fn tiles_along(start: Int, step: Step) -> [u32; 16] {
-  claim every lane in 0..16 {
-    result[lane] == wrapped_tile(start + lane * 32 * step) and result[lane] < 2048
-  }
+  claim every lane in 0..16 { result[lane] == wrapped_tile(start + lane * 32 * step) }
 
   var tiles = [u32(0); 16]
   for lane in 0..16 {

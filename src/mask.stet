@@ -34,9 +34,7 @@ pub proof fn count_is_of_nozzles(mask: Mask) {
 }
 
 pub fn Mask.is_empty(self) -> Bool {
-  claim result == every nozzle in 0..max_nozzles { not @has(nozzle) } by {
-    blank_words_have_none(self)
-  }
+  claim result == every nozzle in 0..max_nozzles { not @has(nozzle) }
 
   @words.all(word => word == 0)
 }
@@ -55,7 +53,6 @@ pub simd fn Mask.nozzles(self) -> List<Nozzle> {
     invariant every k in 0..32 { has_bit32(waiting, k) == (k >= done and @words[k] != 0) }
     decreases waiting
 
-    proof lowest_bit_goes(waiting)
     word = waiting.trailing_zeros()
     waiting &= waiting - 1
     proof gap_adds_none(self, done * 32, word * 32)

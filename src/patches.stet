@@ -4,11 +4,10 @@ part proofs/patches
 
 import sorted/numbers
 import ./bitmap {
-  Area, Bitmap, Dot, Side, blank_rows, count_fits, low_bits, lowest_bit_goes, max_side,
-  part_has_fewer, zero_means_blank,
+  Area, Bitmap, Dot, Side, count_fits, low_bits, lowest_bit_goes, max_side, zero_means_blank,
 }
 import ./proofs/lengths { products_grow }
-import ./tiles { Tiled, cut_across, cut_down, is_blank_tile, tile_side }
+import ./tiles { Tiled, is_blank_tile, tile_side }
 
 // A square of the label that still needs ink. `dots` includes the `barcode_dots`.
 pub data Patch { area: Area, dots: Int, barcode_dots: Int }
@@ -110,20 +109,14 @@ fn square_keys(tiled: Tiled, barcode: Area, grid: Grid) -> List<u64> {
   claim sheet.are_keys_before(result, 0, grid.rows())
 
   var keys = List<u64>()
-  proof unfold sheet.are_keys_before(keys, 0, 0)
   for row in 0..grid.rows() {
-    invariant sheet.are_keys_before(keys, 0, row) and keys.size <= row * max_side
-
     for column in 0..grid.columns() {
       invariant sheet.are_keys_before(keys, column, row) and keys.size <= row * max_side + column
 
       proof counts_fit(sheet, column, row)
       area = grid.area_of(column, row)
       dots = tiled.count_in(area)
-      if dots == 0 {
-        proof blanks_need_no_keys(sheet, keys, column, column + 1, row)
-        continue
-      }
+      if dots == 0 { continue }
 
       barcode_dots = match area.overlap(barcode) {
         some(both) => if both == area { dots } else { tiled.count_in(both) }
@@ -131,11 +124,8 @@ fn square_keys(tiled: Tiled, barcode: Area, grid: Grid) -> List<u64> {
       }
 
       key = grid.key_of(column, row, dots, barcode_dots)
-      proof key_is_added(sheet, keys, key, column, row)
       keys.push(key)
     }
-
-    proof row_has_its_keys(sheet, keys, row)
   }
 
   keys
@@ -154,7 +144,6 @@ type Bits = Int where 0 <= it <= 30
 
 fn Grid.new(width: Side, height: Side, side: Side) -> Grid {
   last_place = (max(width, height) - 1) / side
-  proof parts_fit(side, last_place)
   Grid {
     width,
     height,
@@ -173,8 +162,6 @@ spec fn Grid.has(self, column: Int, row: Int) -> Bool {
 
 inline fn Grid.area_of(self, column: Int, row: Int) -> Area {
   proved require @has(column, row)
-
-  proof square_is_on_the_grid(self, column, row)
 
   // The square is proved to be on the grid, and is limited to it so that there's no guard.
   (left, top) = (min(column * @side, @width), min(row * @side, @height))

@@ -1,6 +1,6 @@
 // Keeps track of which dots still need ink.
 import ./bitmap { Area, Bitmap, max_dots }
-import ./firing { idle_row_is_printed, printing_adds_no_dots, prints_row }
+import ./firing { prints_row }
 import ./geometry { Pose }
 import ./head { Head, row_at }
 import ./lookout { Lookout, look_outlasts_printing }
@@ -63,7 +63,6 @@ pub fn Progress.print_row(edit self, pose: Pose) -> Mask {
 
   blocks = @lookout.blocks_near_ink(@unprinted, pose)
   if blocks != 0 { return @print_blocks(pose, blocks) }
-  proof idle_row_is_printed(@unprinted.bitmap, row, nozzles)
   Mask {}
 }
 
@@ -77,7 +76,6 @@ simd fn Progress.print_blocks(edit self, pose: Pose, blocks: u32) -> Mask {
   row = row_at(@head, pose)
   var mask = Mask {}
   removed = @unprinted.remove_under(row, @head.nozzles, blocks, @barcode, edit mask, edit @scratch)
-  proof printing_adds_no_dots(mask, row, @head.nozzles, before, @unprinted.bitmap)
   proof look_outlasts_printing(@lookout, before, @unprinted.bitmap)
 
   // Progress's claims show that these never wrap, and this form needs no guard to say so.

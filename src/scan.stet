@@ -40,7 +40,6 @@ pub inline fn Tiled.remove_under(
     return Removed {}
   }
 
-  proof unfold scan.is_uncounted(0, @counts)
   removed = confirm(@bitmap, row, nozzles, found, barcode, edit mask, edit @counts, edit scratch)
 
   // One loop clears them all, since each loop whose length varies costs a mispredicted branch.
@@ -284,10 +283,6 @@ inline fn uncount_tile(tiles: [u32; 32], lane: Lane32, waiting: u32, edit counts
   }
 
   proof one_tile_leaves(tiles, waiting, tile, tile)
-
-  proof if waiting != 0 and lane == waiting.trailing_zeros() {
-    rest_is_higher(waiting, lanes_in(tiles, tile))
-  }
 
   // It's proved that the tile is there and has enough dots. This form needs no guard to say so.
   if tile < counts.size { counts[tile] = counts[tile] -% u32(in_tile.count_ones()) }

@@ -8,11 +8,11 @@ import cpu/filters
 import cpu/simd
 import cpu/simd512
 import ./bitmap {
-  Area, Bitmap, Extent, Side, low_bits, max_dots, max_side, word_is_counted, split_across,
-  split_down, count_fits, blank_rows, bit, one_more_low_bit, highest_bit_is_last, zero_means_blank,
-  is_cleared, lowest_bit_goes, part_has_fewer,
+  Area, Bitmap, Extent, Side, bit, blank_rows, highest_bit_is_last, is_cleared, low_bits,
+  lowest_bit_goes, max_dots, max_side, one_more_low_bit, part_has_fewer, split_across,
+  word_is_counted, zero_means_blank,
 }
-import ./firing { fires_once_each, idle_row_is_printed, is_first_over_dot, is_over_dot, prints_row }
+import ./firing { fires_once_each, is_first_over_dot, is_over_dot, prints_row }
 import ./geometry { Nozzle, NozzleCount, Row, Step, max_nozzles, one_dot }
 import ./mask { Mask }
 
@@ -42,9 +42,8 @@ simd fn count_tiles(bitmap: Bitmap) -> List<u32> {
   columns = tiles_in(bitmap.width)
   var counts = List.filled(columns * tiles_in(bitmap.height) + 31, u32(0))
   for row in 0..tiles_in(bitmap.height) {
-    invariant are_counted(counts, bitmap, row * columns)
-
     for first in 0..columns by 16 {
+      // Every tile before this one, in reading order, has its count.
       invariant are_counted(counts, bitmap, row * columns + min(first, columns))
 
       sums = count_16_tiles(bitmap, first * tile_side, row * tile_side)
@@ -73,9 +72,6 @@ inline fn count_16_tiles(bitmap: Bitmap, left: Extent, top: Extent) -> [u32; 16]
 
   for y in top..min(top + tile_side, bitmap.height) {
     invariant every lane in 0..16 { sums[lane] <= (y - top) * tile_side }
-    invariant every lane in 0..16 {
-      sums[lane] == dots_in_columns(bitmap, left + lane * tile_side, top, y)
-    }
 
     dots = bitmap.long_run(left, y)
     prove every lane in 0..16 {
@@ -123,7 +119,6 @@ pub inline fn Tiled.inked(self, column: Int, row: Int, size: Int) -> u32 {
     zero_count_means_blank(self, column + lane, row)
   }
 
-  proof zero_count_means_blank(self, column, row)
   at = row * @columns() + column
   counts = @counts[at..at + 32]
   masks.bitmask_x32(lane => counts[lane] != 0) & low_bits(size)
@@ -136,14 +131,7 @@ pub inline fn Tiled.first_inked(self, row: Int, start: Int, end: Int) -> Int? {
   claim if result is some(column) { start <= column < end }
 
   for column in start..end by 32 {
-    invariant are_blank_tiles(@bitmap, row, start, min(column, end))
-
     inked = @inked(column, row, min(end - column, 32))
-    prove every other in column..min(column + 32, end) {
-      has_bit32(inked, other - column) or is_blank_tile(@bitmap, other, row)
-    }
-
-    proof if inked != 0 { lowest_bit_goes(inked) }
     if inked != 0 { return column + inked.trailing_zeros() }
   }
 
@@ -158,15 +146,13 @@ pub inline fn Tiled.last_inked(self, row: Int, start: Int, end: Int) -> Int? {
 
   var column = end
   while column > start {
+    // A caller's `must not panic` needs this short form, to see that each read is in range.
     invariant start <= column <= end
     invariant are_blank_tiles(@bitmap, row, column, end)
 
     size = min(column - start, 32)
     column -= size
     inked = @inked(column, row, size)
-    prove every other in column..column + size {
-      has_bit32(inked, other - column) or is_blank_tile(@bitmap, other, row)
-    }
 
     proof if inked != 0 { highest_bit_is_last(inked) }
     if inked != 0 { return column + 31 - inked.leading_zeros() }
@@ -177,7 +163,6 @@ pub inline fn Tiled.last_inked(self, row: Int, start: Int, end: Int) -> Int? {
 
 // Returns a bit for each of 16 tiles, which is set if it's on the bitmap and has a dot.
 pub inline fn Tiled.inked_at(self, columns: [u32; 16], rows: [u32; 16]) -> u16 {
-  proved require every lane in 0..16 { columns[lane] < 2048 and rows[lane] < 2048 }
   claim every lane in 0..16 {
     has_bit32(result, lane) or is_blank_tile(@bitmap, columns[lane], rows[lane])
   } by {
@@ -190,7 +175,7 @@ pub inline fn Tiled.inked_at(self, columns: [u32; 16], rows: [u32; 16]) -> u16 {
   // A lane that is off the bitmap loads any count, and ignores it.
   var counts = [u32(0); 16]
   for lane in 0..16 {
-    counts[lane] = @counts[min(rows[lane] * across + columns[lane], last)]
+    counts[lane] = @counts[min(rows[lane] *% across +% columns[lane], last)]
   }
 
   masks.bitmask_x16(lane => (counts[lane] != 0) & (columns[lane] < across) & (rows[lane] < down))
@@ -201,9 +186,7 @@ pub fn Tiled.count_in(self, area: Area) -> Int {
   require @bitmap.covers(area)
   claim result == @bitmap.dots_in(area)
   claim 0 <= result
-  claim result <= max_dots by {
-    count_fits(@bitmap, area.top, area.bottom(), area.left, area.right())
-  }
+  claim result <= max_dots
 
   var count = 0
   for row in area.top >> 5..tiles_in(area.bottom()) {
@@ -211,8 +194,8 @@ pub fn Tiled.count_in(self, area: Area) -> Int {
     invariant count == @bitmap.dots_in_rows(area.top, cut_down(area, row), area.left, area.right())
 
     spec (above, top, bottom) = (count, cut_down(area, row), cut_down(area, row + 1))
-    proof blank_rows(@bitmap, top, bottom, area.left, area.left)
     for column in area.left >> 5..tiles_in(area.right()) {
+      // A caller's `must not panic` needs this short form, to see that the sum fits.
       invariant 0 <= count <= (row << 42) + (column << 32)
       invariant count
         == above + @bitmap.dots_in_rows(top, bottom, area.left, cut_across(area, column))
@@ -227,8 +210,6 @@ pub fn Tiled.count_in(self, area: Area) -> Int {
       )
       count += @count_in_tile(column, row, area)
     }
-
-    proof split_down(@bitmap, area.top, top, bottom, area.left, area.right())
   }
 
   count
@@ -247,13 +228,6 @@ pub fn Tiled.count_in_tile(self, column: Int, row: Int, area: Area) -> Int {
   claim 0 <= result <= u32.max_value()
 
   proof {
-    count_fits(
-      @bitmap,
-      cut_down(area, row),
-      cut_down(area, row + 1),
-      cut_across(area, column),
-      cut_across(area, column + 1),
-    )
     blank_rows(
       @bitmap,
       cut_down(area, row),

@@ -21,44 +21,6 @@ proof fn run_is_counted(words: [u32], from: Int, at: Size, size: Size) {
   }
 }
 
-// Removing a dot takes one from the count of each area that it's in, and leaves the others alone.
-pub proof fn removal_is_counted(after: Bitmap, before: Bitmap, dot: Dot, area: Area) {
-  require is_without(after, before, dot), before.is_set(dot.x, dot.y)
-  claim after.dots_in(area) == before.dots_in(area) - Int(area.contains(dot))
-
-  removal_from_rows(after, before, dot, area.top, area.bottom(), area.left, area.right())
-}
-
-proof fn removal_from_rows(
-  after: Bitmap,
-  before: Bitmap,
-  dot: Dot,
-  top: Int,
-  bottom: Int,
-  left: Int,
-  right: Int,
-) {
-  require is_without(after, before, dot), before.is_set(dot.x, dot.y)
-  decreases bottom - top
-  claim after.dots_in_rows(top, bottom, left, right)
-    == before.dots_in_rows(top, bottom, left, right)
-      - Int(left <= dot.x < right and top <= dot.y < bottom)
-
-  if top < bottom {
-    removal_from_rows(after, before, dot, top, bottom - 1, left, right)
-    removal_from_row(after, before, dot, bottom - 1, left, right)
-  }
-}
-
-proof fn removal_from_row(after: Bitmap, before: Bitmap, dot: Dot, y: Int, left: Int, right: Int) {
-  require is_without(after, before, dot), before.is_set(dot.x, dot.y)
-  decreases right - left
-  claim after.dots_in_row(y, left, right)
-    == before.dots_in_row(y, left, right) - Int(left <= dot.x < right and y == dot.y)
-
-  if left < right { removal_from_row(after, before, dot, y, left, right - 1) }
-}
-
 // An area's count is 0 exactly when none of its dots is set.
 pub proof fn zero_means_blank(bitmap: Bitmap, area: Area) {
   claim (bitmap.dots_in(area) == 0) == every y in area.top..area.bottom() {
@@ -157,9 +119,6 @@ pub proof fn part_has_fewer(bitmap: Bitmap, part: Area, whole: Area) {
   claim bitmap.dots_in(part) <= bitmap.dots_in(whole)
 
   split_down(bitmap, whole.top, part.top, whole.bottom(), whole.left, whole.right())
-  split_down(bitmap, part.top, part.bottom(), whole.bottom(), whole.left, whole.right())
-  split_across(bitmap, part.top, part.bottom(), whole.left, part.left, whole.right())
-  split_across(bitmap, part.top, part.bottom(), part.left, part.right(), whole.right())
 }
 
 // An area has no more dots than it has room for.

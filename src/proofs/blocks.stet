@@ -33,8 +33,6 @@ proof fn lane_is_right(block: Block, row: Row, number: Lane32, lane: Lane32) {
   claim is_place_of(block.xs[lane], row.step_x, dot_x(row, n), dot_x(row, n - 1))
   claim is_place_of(block.ys[lane], row.step_y, dot_y(row, n), dot_y(row, n - 1))
 
-  unfold block.is_at(row, number)
-  place_is_right(block.xs[lane], row.x, row.step_x, n)
   place_is_right(block.ys[lane], row.y, row.step_y, n)
 }
 
@@ -51,21 +49,6 @@ spec fn Scan.bit_under(self, n: Int) -> Int {
   dot_y(@row, n) * @bitmap.width + dot_x(@row, n)
 }
 
-proof fn bit_is_under(scan: Scan, block: Block, number: Lane32, lane: Lane32) {
-  spec n = number * 32 + lane
-
-  require block.is_at(scan.row, number), is_near_label(scan.row), scan.is_on_label(n)
-
-  claim block.bit_of(lane, scan.bitmap.width) == scan.bit_under(n)
-  claim 0 <= scan.bit_under(n) < scan.bitmap.words.size * 32
-  claim bit(scan.bitmap.words, scan.bit_under(n)) == scan.is_over(n)
-
-  lane_is_right(block, scan.row, number, lane)
-  prove block.xs[lane] >> 16 == dot_x(scan.row, n) and block.ys[lane] >> 16 == dot_y(scan.row, n)
-  unfold scan.bit_under(n)
-  scaling_keeps_order(dot_y(scan.row, n), scan.bitmap.height, scan.bitmap.width)
-}
-
 proof fn inside_is_right(block: Block, row: Row, number: Lane32, area: Area) {
   require block.is_at(row, number),
     is_near_label(row),
@@ -74,8 +57,6 @@ proof fn inside_is_right(block: Block, row: Row, number: Lane32, area: Area) {
   claim every lane in 0..32 {
     has_bit32(block.inside(area), lane)
       == bounds_of(area).has(dot_x(row, number * 32 + lane), dot_y(row, number * 32 + lane))
-  } by {
-    lane_is_right(block, row, number, lane)
   }
 }
 
@@ -108,14 +89,6 @@ proof fn block_is_probed(scan: Scan, block: Block, number: Lane32, word: u32) {
     is_near_label(scan.row),
     word == block.over_dots(scan.bitmap)
   claim scan.is_probed_word(word, number)
-
-  prove every lane in 0..32 {
-    if scan.is_on_label(number * 32 + lane) {
-      has_bit32(word, lane) == scan.is_over(number * 32 + lane)
-    }
-  } by {
-    bit_is_under(scan, block, number, lane)
-  }
 }
 
 // The same, but only for the nozzles that the head has, and with none that it lacks.

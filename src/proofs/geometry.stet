@@ -32,12 +32,6 @@ spec fn fine_cosine(angle: Int) -> Int { fine_sine(angle + full_turn / 4) }
 proof fn sine_steps(angle: Int) {
   spec entry = entry_of(angle)
   claim fine_sine(angle + 1) - fine_sine(angle) == sines[entry + 1] - sines[entry]
-
-  prove sines[entries] == sines[0]
-  unfold fine_sine(angle)
-  unfold fine_sine(angle + 1)
-  cases angle.floor_mod(full_turn) == full_turn - 1,
-    angle.floor_mod(angles_per_entry) == angles_per_entry - 1
 }
 
 proof fn turn_is_short(from: Int, turn: Int) {
@@ -53,9 +47,7 @@ proof fn turn_is_short(from: Int, turn: Int) {
     spec last = from + turn - 1
     turn_is_short(from, turn - 1)
     sine_steps(last)
-    sine_steps(last + full_turn / 4)
     chord_is_short(entry_of(last))
-    prove entry_of(last + full_turn / 4) == (entry_of(last) + entries / 4) % entries
     moves_add(
       fine_cosine(last) - fine_cosine(from),
       fine_sine(last) - fine_sine(from),
@@ -78,11 +70,9 @@ spec fn is_rounded(step: Int, pitch: Int, fine: Int) -> Bool {
 proof fn step_is_rounded(pitch: Pitch, angle: Int) {
   claim is_rounded(scaled(pitch, sine(angle.floor_mod(full_turn))), pitch, fine_sine(angle))
 
-  unfold fine_sine(angle)
   spec coarse = sine(angle.floor_mod(full_turn))
   spec lost = fine_sine(angle) - coarse * angles_per_entry
   prove lost.abs() <= angles_per_entry
-  prove (pitch * lost).abs() <= max_pitch * angles_per_entry
 }
 
 // How much the step from one nozzle to the next changes in a turn.
@@ -102,7 +92,6 @@ proof fn steps_turn(pitch: Pitch, from: Int, turn: Int, x0: Int, y0: Int, x1: In
   spec lost_x = (x1 - x0) * fine_unit - across * pitch
   spec lost_y = (y1 - y0) * fine_unit - down * pitch
   turn_is_short(from, turn)
-  move_scales(across, down, turn * max_chord, pitch, pitch)
   within_a_square(lost_x, lost_y, fine_unit * 5 / 8)
   limit_grows(lost_x, lost_y, 3 * (fine_unit * 5 / 8), 2 * fine_unit)
   moves_add(across * pitch, down * pitch, turn * max_chord * pitch, lost_x, lost_y, 2 * fine_unit)
@@ -147,15 +136,12 @@ proof fn offsets_turn(
   move_scales((x1 - x0) * fine_unit, (y1 - y0) * fine_unit, per_step, halves, nozzles - 1)
   within_a_square(lost_x, lost_y, fine_unit)
   moves_add(exact_x, exact_y, per_step * (nozzles - 1), lost_x, lost_y, 3 * fine_unit)
-  prove max_chord * pitch * (nozzles - 1) <= 2 * fine_unit * swing.per_angle
-  mul_monotonic(max_chord * pitch * (nozzles - 1), 2 * fine_unit * swing.per_angle, turn)
   limit_grows(
     across * 2 * fine_unit,
     down * 2 * fine_unit,
     per_step * (nozzles - 1) + 3 * fine_unit,
     (turn * swing.per_angle + swing.rounding) * 2 * fine_unit,
   )
-  scale_cancels(across, down, turn * swing.per_angle + swing.rounding, 2 * fine_unit)
 }
 
 proof fn row_is_rounded(pose: Pose, nozzles: NozzleCount, pitch: Pitch, angle: Int) {
@@ -220,7 +206,6 @@ pub proof fn swing_is_enough(
     row_turns(from, to, nozzles, pitch, nozzle, turn)
   } else {
     row_turns(to, from, nozzles, pitch, nozzle, -turn)
-    move_scales(-across, -down, limit, -1, 1)
   }
 }
 
@@ -279,6 +264,5 @@ proof fn offset_is_in_place(
   spec step_error = step * true_unit - pitch * exact
   spec max_step_error = max_pitch * max_sine_error + true_unit / 2
   prove (pitch * sine_error).abs() <= max_pitch * max_sine_error
-  prove step_error.abs() <= max_step_error
   prove (halves * step_error).abs() <= max_nozzles * max_step_error
 }

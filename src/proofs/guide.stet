@@ -29,20 +29,6 @@ spec fn Search.is_best_in(self, best: Int, top: Int, bottom: Int, left: Int, rig
   }
 }
 
-// A rank fits in an Int, and gives back its dot.
-proof fn rank_splits(x: Int, y: Int, from: Dot) {
-  spec packed = rank(x, y, from)
-
-  require 0 <= x <= max_side, 0 <= y <= max_side, is_within_reach(from)
-
-  claim 0 <= packed < no_dot and packed % (1 << 15) == x and packed / (1 << 15) % (1 << 15) == y
-
-  unfold rank(x, y, from)
-  products_grow((x - from.x).abs(), 64_768, (x - from.x).abs(), 64_768)
-  products_grow((y - from.y).abs(), 64_768, (y - from.y).abs(), 64_768)
-  unfold distance_squared(x, y, from)
-}
-
 // How far a position is from the nearest one in `start..end`.
 spec fn gap_between(position: Int, start: Int, end: Int) -> Int {
   max(0, max(start - position, position - (end - 1)))
@@ -79,9 +65,6 @@ proof fn is_further(from: Dot, best: Int, across: Gap, down: Gap, x: Int, y: Int
   claim best <= rank(x, y, from)
 
   products_grow(across, (x - from.x).abs(), across, (x - from.x).abs())
-  products_grow(down, (y - from.y).abs(), down, (y - from.y).abs())
-  unfold rank(x, y, from)
-  unfold distance_squared(x, y, from)
 }
 
 // Blank tiles have no dot to find.
@@ -99,7 +82,6 @@ proof fn blanks_are_beaten(search: Search, best: Int, row: Int, start: Int, end:
     every x in start * tile_side..end * tile_side { not search.bitmap.is_set(x, y) }
   } by {
     blank_tile_has_no_dot(search.bitmap, x, y)
-    prove x / tile_side >= start and x / tile_side < end and y / tile_side == row
   }
 }
 
@@ -107,21 +89,6 @@ proof fn blanks_are_beaten(search: Search, best: Int, row: Int, start: Int, end:
 proof fn nearer_in_line(from: Dot, y: Int, near: Int, far: Int) {
   require from.x <= near <= far or far <= near < from.x
   claim rank(near, y, from) <= rank(far, y, from)
-
-  unfold rank(near, y, from)
-  unfold rank(far, y, from)
-  unfold distance_squared(near, y, from)
-  unfold distance_squared(far, y, from)
-  if from.x <= near {
-    products_grow(near - from.x, far - from.x, near - from.x, far - from.x)
-  } else {
-    products_grow(from.x - near, from.x - far, from.x - near, from.x - far)
-    scaling_keeps_order(from.x - near, from.x - far, from.x - near)
-    mul_monotonic(from.x - near, from.x - far, from.x - far)
-    prove (from.x - far) * (from.x - far) >= (from.x - near) * (from.x - near) + (near - far) by {
-      mul_nonnegative(near - far, 2 * from.x - near - far - 1)
-    }
-  }
 }
 
 // The lowest rank is that of the nearest dot, and of the first in reading order among equals.
@@ -137,10 +104,5 @@ proof fn best_is_nearest(search: Search, best: Int) {
         best != no_dot and comes_first(near_x, near_y, x, y, search.from)
       }
     }
-  } by {
-    prove best <= rank(x, y, search.from)
-    rank_splits(x, y, search.from)
-    unfold rank(x, y, search.from)
-    unfold rank(near_x, near_y, search.from)
   }
 }

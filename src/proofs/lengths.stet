@@ -12,15 +12,13 @@ pub proof fn moves_add(a_x: Int, a_y: Int, a: Int, b_x: Int, b_y: Int, b: Int) {
   require is_within(a_x, a_y, a), is_within(b_x, b_y, b)
   claim is_within(a_x + b_x, a_y + b_y, a + b)
 
-  unfold is_within(a_x, a_y, a)
-  unfold is_within(b_x, b_y, b)
-  unfold is_within(a_x + b_x, a_y + b_y, a + b)
   spec along = a_x * b_x + a_y * b_y
   spec aside = a_x * b_y - a_y * b_x
+
+  // Lagrange's identity, which limits how far one move can go along the other.
   prove along * along + aside * aside == (a_x * a_x + a_y * a_y) * (b_x * b_x + b_y * b_y)
   products_grow(a_x * a_x + a_y * a_y, a * a, b_x * b_x + b_y * b_y, b * b)
   square_is_not_negative(aside)
-  prove along * along <= (a * b) * (a * b)
   roots_keep_order(along, a * b)
 }
 
@@ -28,43 +26,23 @@ pub proof fn move_scales(across: Int, down: Int, limit: Int, factor: Int, most: 
   require is_within(across, down, limit), -most <= factor <= most
   claim is_within(across * factor, down * factor, limit * most)
 
-  unfold is_within(across, down, limit)
-  unfold is_within(across * factor, down * factor, limit * most)
   products_grow(factor.abs(), most, factor.abs(), most)
-  products_grow(across * across + down * down, limit * limit, factor * factor, most * most)
-}
-
-pub proof fn scale_cancels(across: Int, down: Int, limit: Int, factor: Int) {
-  require factor > 0, is_within(across * factor, down * factor, limit * factor)
-  claim is_within(across, down, limit)
-
-  unfold is_within(across, down, limit)
-  unfold is_within(across * factor, down * factor, limit * factor)
-  scaling_keeps_order(across * across + down * down, limit * limit, factor * factor)
 }
 
 pub proof fn limit_grows(across: Int, down: Int, limit: Int, larger: Int) {
   require is_within(across, down, limit), limit <= larger
   claim is_within(across, down, larger)
-
-  products_grow(limit, larger, limit, larger)
 }
 
 pub proof fn within_each_axis(across: Int, down: Int, limit: Int) {
   require is_within(across, down, limit)
   claim -limit <= across <= limit and -limit <= down <= limit
-
-  roots_keep_order(across, limit)
-  roots_keep_order(down, limit)
 }
 
 // A move that is at most 2 along each axis is at most 3 long.
 pub proof fn within_a_square(across: Int, down: Int, third: Int) {
   require -2 * third <= across <= 2 * third, -2 * third <= down <= 2 * third
   claim is_within(across, down, 3 * third)
-
-  products_grow(across.abs(), 2 * third, across.abs(), 2 * third)
-  products_grow(down.abs(), 2 * third, down.abs(), 2 * third)
 }
 
 pub proof fn products_grow(a: Int, larger_a: Int, b: Int, larger_b: Int) {

@@ -46,28 +46,12 @@ proof fn box_is_blank(
     every dot_x in (x - margin) >> 16..((x + margin) >> 16) + 1 { not bitmap.is_set(dot_x, dot_y) }
   } by {
     is_in_an_end_tile(left, right, dot_x)
-    is_in_an_end_tile(top, bottom, dot_y)
-    blank_tile_has_no_dot(bitmap, dot_x, dot_y)
   }
-
-  unfold is_blank_near(bitmap, x, y)
 }
 
 proof fn is_in_an_end_tile(start: Int, end: Int, dot: Int) {
   require start >> 16 <= dot <= end >> 16, end - start <= tile_side * one_dot, 0 <= dot < max_side
   claim dot / tile_side == wrapped_tile(start) or dot / tile_side == wrapped_tile(end)
-
-  prove dot / tile_side == start >> 21 or dot / tile_side == end >> 21
-}
-
-// The box around a group holds each of its nozzles.
-proof fn is_in_group(step: Int, group: Int, member: Int) {
-  require 0 <= member < group, (group - 1) * step.abs() <= group_span
-  claim min((group - 1) * step, 0) <= member * step <= max((group - 1) * step, 0)
-  claim ((group - 1) * step).abs() <= group_span
-
-  mul_monotonic(member, group - 1, step.abs())
-  cases step >= 0
 }
 
 proof fn group_is_blank(bitmap: Bitmap, row: Row, first: Int, group: Int, member: Int) {
@@ -82,13 +66,8 @@ proof fn group_is_blank(bitmap: Bitmap, row: Row, first: Int, group: Int, member
     is_blank_around(bitmap, row, first + member)
   }
 
-  mul_monotonic(row.step_x.abs(), max(row.step_x.abs(), row.step_y.abs()), group - 1)
-  mul_monotonic(row.step_y.abs(), max(row.step_x.abs(), row.step_y.abs()), group - 1)
-  is_in_group(row.step_x, group, member)
-  is_in_group(row.step_y, group, member)
   if has_blank_corners(bitmap, left, right, top, bottom) {
     box_is_blank(bitmap, left, right, top, bottom, x + member * row.step_x, y + member * row.step_y)
-    unfold is_blank_around(bitmap, row, first + member)
   }
 }
 
@@ -105,7 +84,6 @@ proof fn look_holds(lookout: Lookout, bitmap: Bitmap, pose: Pose) {
   claim are_blocks_over_dots(lookout.blocks, bitmap, row, nozzles)
 
   spec looked = Row.at(from, nozzles, pitch)
-  unfold lookout.is_right_for(bitmap)
   prove every n in 0..nozzles {
     if is_over_dot(bitmap, row, n) { has_bit32(lookout.blocks, n / 32) }
   } by {
@@ -129,31 +107,10 @@ proof fn look_holds(lookout: Lookout, bitmap: Bitmap, pose: Pose) {
 proof fn blank_near_covers(bitmap: Bitmap, x: Int, y: Int, near_x: Int, near_y: Int) {
   require (near_x - x).abs() <= margin, (near_y - y).abs() <= margin
   claim not (is_blank_near(bitmap, x, y) and bitmap.is_set(near_x >> 16, near_y >> 16))
-
-  unfold is_blank_near(bitmap, x, y)
 }
 
 // Dots never come back, so printing can't spoil a look.
 pub proof fn look_outlasts_printing(lookout: Lookout, before: Bitmap, after: Bitmap) {
   require lookout.is_right_for(before), has_no_new_dots(after, before)
   claim lookout.is_right_for(after)
-
-  spec row = Row.at(lookout.from, lookout.nozzles, lookout.pitch)
-  unfold lookout.is_right_for(before)
-  prove every n in 0..lookout.nozzles {
-    has_bit32(lookout.blocks, n / 32)
-      or is_blank_near(after, row.x_of(n) + lookout.lead_x, row.y_of(n) + lookout.lead_y)
-  } by {
-    stays_blank(before, after, row.x_of(n) + lookout.lead_x, row.y_of(n) + lookout.lead_y)
-  }
-
-  unfold lookout.is_right_for(after)
-}
-
-proof fn stays_blank(before: Bitmap, after: Bitmap, x: Int, y: Int) {
-  require has_no_new_dots(after, before), is_blank_near(before, x, y)
-  claim is_blank_near(after, x, y)
-
-  unfold is_blank_near(before, x, y)
-  unfold is_blank_near(after, x, y)
 }

@@ -56,11 +56,3 @@ proof fn bits_are_counted(mask: Mask, word: Int, size: Int) {
     one_more_low_bit(mask.words[word], size)
   }
 }
-
-proof fn blank_words_have_none(mask: Mask) {
-  claim every word in 0..mask_words {
-    if mask.words[word] != 0 { mask.has(word * 32 + mask.words[word].trailing_zeros()) }
-  } by {
-    lowest_bit_goes(mask.words[word])
-  }
-}

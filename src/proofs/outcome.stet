@@ -4,47 +4,19 @@ part of tiles
 proof fn far_row_is_idle(bitmap: Bitmap, row: Row, nozzles: NozzleCount) {
   require not is_near_label(row)
   claim prints_row(Mask {}, row, nozzles, bitmap, bitmap)
-
-  prove every n in 0..nozzles { not is_over_dot(bitmap, row, n) } by {
-    prove (n * row.step_x).abs() <= 8192 * one_dot and (n * row.step_y).abs() <= 8192 * one_dot
-  }
-
-  idle_row_is_printed(bitmap, row, nozzles)
 }
 
 proof fn idle_scan_is_right(scan: Scan, mask: Mask) {
   require scan.is_waiting_for(0, mask), scan.fires_only_in(0, 0)
   claim prints_row(mask, scan.row, scan.nozzles, scan.bitmap, scan.bitmap) and mask.count() == 0
 
-  prove every n in 0..max_nozzles { not scan.fires(n) }
-
-  unfold scan.leaves(scan.bitmap)
   scan_is_right(scan, mask, scan.bitmap)
   drops_grow(scan, 0, max_nozzles, bounds_of(scan.bitmap.bounds()))
-}
-
-proof fn fired_bit_is_its_dot(scan: Scan, n: Int) {
-  require scan.fires(n)
-  claim 0 <= scan.bit_under(n) < scan.bitmap.words.size * 32
-  claim scan.bit_under(n) % scan.bitmap.width == dot_x(scan.row, n)
-  claim scan.bit_under(n) / scan.bitmap.width == dot_y(scan.row, n)
-
-  fires_if_past_last_dot(scan, n)
-  unfold scan.bit_under(n)
-  index_splits(dot_y(scan.row, n), dot_x(scan.row, n), scan.bitmap.width)
-  scaling_keeps_order(dot_y(scan.row, n), scan.bitmap.height, scan.bitmap.width)
 }
 
 proof fn listed_bits_fit(scan: Scan, bits: [u32]) {
   require scan.is_listed(max_nozzles, bits)
   claim every at in bits { at < scan.bitmap.words.size * 32 }
-
-  unfold scan.is_listed(max_nozzles, bits)
-  prove every n in 0..max_nozzles {
-    if scan.fires(n) { scan.bit_under(n) < scan.bitmap.words.size * 32 }
-  } by {
-    fired_bit_is_its_dot(scan, n)
-  }
 }
 
 proof fn dot_is_listed(scan: Scan, bits: [u32], x: Int, y: Int) {
@@ -53,17 +25,6 @@ proof fn dot_is_listed(scan: Scan, bits: [u32], x: Int, y: Int) {
   require scan.is_listed(max_nozzles, bits), 0 <= x < scan.bitmap.width, 0 <= y < scan.bitmap.height
 
   claim scan.inks(max_nozzles, x, y) == any i in 0..bits.size { bits[i] == at }
-
-  index_splits(y, x, scan.bitmap.width)
-  prove every n in 0..max_nozzles {
-    if scan.fires(n) {
-      (scan.bit_under(n) == at) == (dot_x(scan.row, n) == x and dot_y(scan.row, n) == y)
-    }
-  } by {
-    fired_bit_is_its_dot(scan, n)
-  }
-
-  unfold scan.is_listed(max_nozzles, bits)
 }
 
 proof fn listed_dots_are_cleared(scan: Scan, bits: [u32], after: Bitmap) {
@@ -78,8 +39,6 @@ proof fn listed_dots_are_cleared(scan: Scan, bits: [u32], after: Bitmap) {
   } by {
     dot_is_listed(scan, bits, x, y)
   }
-
-  unfold scan.leaves(after)
 }
 
 proof fn counts_are_right_again(scan: Scan, counts: [u32], after: Bitmap) {
@@ -87,14 +46,10 @@ proof fn counts_are_right_again(scan: Scan, counts: [u32], after: Bitmap) {
   require after.width == scan.bitmap.width, after.height == scan.bitmap.height
   claim are_tile_counts(counts, after)
 
-  unfold scan.is_uncounted(max_nozzles, counts)
   prove every tile in 0..tiles_in(after.width) * tiles_in(after.height) {
     counts[tile] == dots_in_tile(after, tile)
   } by {
     drops_are_dots(scan, after, tile_bounds(scan.bitmap, tile))
-    unfold tile_bounds(scan.bitmap, tile)
-    unfold dots_in_tile(scan.bitmap, tile)
-    unfold dots_in_tile(after, tile)
   }
 }
 
@@ -104,7 +59,6 @@ proof fn some_nozzle_inks(scan: Scan, n: Int) {
   decreases n
   claim scan.inks(max_nozzles, dot_x(scan.row, n), dot_y(scan.row, n))
 
-  fires_if_past_last_dot(scan, n)
   if not scan.fires(n) { some_nozzle_inks(scan, n - 1) }
 }
 
@@ -126,9 +80,6 @@ proof fn nozzle_is_served(scan: Scan, after: Bitmap, n: Nozzle) {
   claim scan.fires(n) == (n < scan.nozzles and is_first_over_dot(scan.bitmap, scan.row, n))
   claim if n < scan.nozzles { not is_over_dot(after, scan.row, n) }
 
-  unfold scan.fires(n)
-  unfold scan.leaves(after)
-  dot_is_under(scan.row, n)
   if n < scan.nozzles and scan.is_over(n) { some_nozzle_inks(scan, n) }
 }
 
@@ -148,8 +99,6 @@ proof fn only_fired_dots_go(scan: Scan, mask: Mask, after: Bitmap, x: Int, y: In
   unfold scan.leaves(after)
   prove every n in 0..max_nozzles {
     row.dot_under(n).x == dot_x(row, n) and row.dot_under(n).y == dot_y(row, n)
-  } by {
-    dot_is_under(row, n)
   }
 }
 
@@ -161,16 +110,11 @@ proof fn scan_is_right(scan: Scan, mask: Mask, after: Bitmap) {
   claim prints_row(mask, row, nozzles, before, after)
   claim mask.count() == scan.drops(max_nozzles, bounds_of(before.bounds()))
 
-  prove scan.is_fired_mask(mask) by { unfold scan.is_waiting_for(0, mask) }
   mask_has_the_drops(scan, mask, 32)
-  prove every n in 0..max_nozzles { mask.has(n) == scan.fires(n) } by {
-    prove has_bit32(mask.words[n / 32], n % 32) == scan.fires(n / 32 * 32 + n % 32)
-  }
+  prove every n in 0..max_nozzles { mask.has(n) == scan.fires(n) }
 
   prove every n in 0..max_nozzles {
     mask.has(n) == (n < nozzles and is_first_over_dot(before, row, n))
-  } by {
-    nozzle_is_served(scan, after, n)
   }
 
   prove every n in 0..nozzles { not is_over_dot(after, row, n) } by {
@@ -191,10 +135,7 @@ proof fn scan_is_right(scan: Scan, mask: Mask, after: Bitmap) {
     only_fired_dots_go(scan, mask, after, x, y)
   }
 
-  prove after.width == before.width and after.height == before.height by {
-    unfold scan.leaves(after)
-  }
+  prove after.width == before.width and after.height == before.height
 
   prove fires_once_each(mask, row, nozzles, before, after)
-  unfold prints_row(mask, row, nozzles, before, after)
 }

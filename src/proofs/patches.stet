@@ -62,15 +62,6 @@ spec fn Sheet.are_keys_before(self, keys: [u64], end_column: Int, end_row: Int) 
     }
 }
 
-// The sizes of a key's parts add up to no more than 64 bits.
-proof fn parts_fit(side: Side, last_place: Int) {
-  require 0 <= last_place, last_place * side < max_side
-  claim (side * side).bit_width() <= 30 and last_place.bit_width() <= 15
-  claim (side * side).bit_width() + last_place.bit_width() <= 32
-
-  cases side < 256, side < 2048, side < 8192
-}
-
 proof fn square_is_on_the_grid(grid: Grid, column: Int, row: Int) {
   require grid.has(column, row)
   claim 0 <= column * grid.side < grid.width and 0 <= row * grid.side < grid.height
@@ -87,37 +78,26 @@ proof fn counts_fit(sheet: Sheet, column: Int, row: Int) {
   claim sheet.barcode_dots(column, row) == dots_in_both(sheet.bitmap, area, sheet.barcode)
   claim 0 <= sheet.barcode_dots(column, row) <= sheet.dots(column, row) < 1 << sheet.grid.count_bits
 
-  unfold sheet.dots(column, row)
   unfold sheet.barcode_dots(column, row)
   count_fits(sheet.bitmap, area.top, area.bottom(), area.left, area.right())
   products_grow(area.height, sheet.grid.side, area.width, sheet.grid.side)
-  if area.overlap(sheet.barcode) is some(both) { part_has_fewer(sheet.bitmap, both, area) }
 }
 
 proof fn key_is_added(sheet: Sheet, keys: [u64], key: u64, column: Int, row: Int) {
   require sheet.are_keys_before(keys, column, row), sheet.is_key(key)
   require sheet.grid.column_of(key) == column, sheet.grid.row_of(key) == row
   claim sheet.are_keys_before(keys + [key], column + 1, row)
-
-  unfold sheet.are_keys_before(keys, column, row)
-  unfold sheet.are_keys_before(keys + [key], column + 1, row)
 }
 
 proof fn blanks_need_no_keys(sheet: Sheet, keys: [u64], start: Int, end: Int, row: Int) {
   require sheet.are_keys_before(keys, start, row), start <= end
   require every column in start..end { sheet.dots(column, row) == 0 }
   claim sheet.are_keys_before(keys, end, row)
-
-  unfold sheet.are_keys_before(keys, start, row)
-  unfold sheet.are_keys_before(keys, end, row)
 }
 
 proof fn row_has_its_keys(sheet: Sheet, keys: [u64], row: Int) {
   require sheet.are_keys_before(keys, sheet.grid.columns(), row)
   claim sheet.are_keys_before(keys, 0, row + 1)
-
-  unfold sheet.are_keys_before(keys, sheet.grid.columns(), row)
-  unfold sheet.are_keys_before(keys, 0, row + 1)
 }
 
 // When the squares are the tiles, they have the tiles' counts.
@@ -135,17 +115,8 @@ proof fn square_is_tile(sheet: Sheet, tiled: Tiled, column: Int, row: Int) {
     sheet.barcode_dots(column, row) == 0
   }
 
-  counts_fit(sheet, column, row)
   prove sheet.grid.area_of(column, row) == area
   zero_means_blank(tiled.bitmap, area)
-  unfold is_blank_tile(tiled.bitmap, column, row)
-  blank_rows(
-    tiled.bitmap,
-    cut_down(barcode, row),
-    cut_down(barcode, row + 1),
-    cut_across(barcode, column),
-    cut_across(barcode, column + 1),
-  )
 }
 
 // A lower key has more barcode dots, or else more dots, or else an earlier place.
@@ -162,11 +133,7 @@ proof fn parts_are_in_order(grid: Grid, key: u64, later: u64) {
             grid.row_of(later),
           ))))
 
-  unfold grid.fits(later)
-  halves_are_in_order(key, later, grid.place_bits)
-  halves_are_in_order(key >> grid.place_bits, later >> grid.place_bits, grid.place_bits)
   halves_are_in_order(grid.counts_of(key), grid.counts_of(later), grid.count_bits)
-  small_number_is_kept(grid.counts_of(key) >> grid.count_bits, grid.count_bits)
   small_number_is_kept(grid.counts_of(later) >> grid.count_bits, grid.count_bits)
 }
 
@@ -191,8 +158,6 @@ proof fn keys_are_in_order(sheet: Sheet, key: u64, later: u64) {
   claim is_worse(grid.patch_of(key), grid.patch_of(later))
 
   parts_are_in_order(grid, key, later)
-  scaling_keeps_order(grid.row_of(key), grid.row_of(later), grid.side)
-  scaling_keeps_order(grid.column_of(key), grid.column_of(later), grid.side)
 }
 
 proof fn key_has_a_patch(sheet: Sheet, key: u64) {
@@ -218,8 +183,6 @@ proof fn dot_is_in_a_square(sheet: Sheet, x: Int, y: Int) {
     and sheet.grid.area_of(column, row).contains(Dot { x, y })
     and sheet.dots(column, row) > 0
 
-  prove sheet.grid.has(column, row)
-  counts_fit(sheet, column, row)
   zero_means_blank(sheet.bitmap, sheet.grid.area_of(column, row))
 }
 
@@ -227,11 +190,6 @@ proof fn sorting_keeps_the_keys(sheet: Sheet, keys: [u64], sorted: [u64]) {
   require sheet.are_keys_before(keys, 0, sheet.grid.rows()), is_permutation(sorted, keys)
   claim sheet.are_keys_before(sorted, 0, sheet.grid.rows())
   claim sorted.all_distinct(key => key) and every key in sorted { sheet.is_key(key) }
-
-  unfold sheet.are_keys_before(keys, 0, sheet.grid.rows())
-  prove every key in keys { sorted.has(key) }
-  prove every key in sorted { keys.has(key) }
-  unfold sheet.are_keys_before(sorted, 0, sheet.grid.rows())
 }
 
 proof fn dot_has_a_patch(sheet: Sheet, keys: [u64], patches: [Patch], x: Int, y: Int) {
@@ -246,10 +204,6 @@ proof fn dot_has_a_patch(sheet: Sheet, keys: [u64], patches: [Patch], x: Int, y:
   claim any patch in patches { patch.area.contains(Dot { x, y }) }
 
   dot_is_in_a_square(sheet, x, y)
-  unfold sheet.are_keys_before(keys, 0, grid.rows())
-  prove any key in keys {
-    grid.column_of(key) == x / grid.side and grid.row_of(key) == y / grid.side
-  }
 }
 
 proof fn sorted_keys_give_the_patches(sheet: Sheet, keys: [u64], patches: [Patch]) {
@@ -284,6 +238,4 @@ proof fn sorted_keys_give_the_patches(sheet: Sheet, keys: [u64], patches: [Patch
   } by {
     dot_has_a_patch(sheet, keys, patches, x, y)
   }
-
-  unfold are_patches(patches, bitmap, sheet.barcode, sheet.grid.side)
 }

@@ -46,23 +46,6 @@ proof fn mirrored_bit_is_packed(row: [u8], at: Size, word: u32, k: Int) {
 
   mirror_reverses_bytes(word)
   prove u8.wrap(word >> (8 * (k / 8))) == (row.get(at + k / 8) else 0)
-  unfold packed_bit(row, at * 8 + k)
-}
-
-proof fn long_row_is_all_rows(words: [u32], blank: [u32], rows: [u8], width: Side, height: Side) {
-  require width % 8 == 0, width * height <= words.size * 32
-  require is_unpacked(words, blank, rows, width * height, 0)
-  claim has_rows(words, rows, width, height)
-
-  prove every y in 0..height {
-    every x in 0..width {
-      bit(words, y * width + x) == is_packed_dot(rows, width, x, y)
-    }
-  } by {
-    scaling_keeps_order(y, height, width)
-    prove (width + 7) / 8 * 8 == width
-    prove y * ((width + 7) / 8) * 8 == y * width
-  }
 }
 
 proof fn row_is_added(after: [u32], before: [u32], rows: [u8], width: Side, row: Size) {
@@ -75,16 +58,4 @@ proof fn row_is_added(after: [u32], before: [u32], rows: [u8], width: Side, row:
   require is_unpacked(after, before, rows[row * row_size..(row + 1) * row_size], width, row * width)
 
   claim has_rows(after, rows, width, row + 1)
-
-  prove every y in 0..row + 1 {
-    every x in 0..width {
-      bit(after, y * width + x) == is_packed_dot(rows, width, x, y)
-    }
-  } by {
-    scaling_keeps_order(y, row, width)
-    if y == row {
-      unfold packed_bit(rows[row * row_size..(row + 1) * row_size], x)
-      unfold packed_bit(rows, row * row_size * 8 + x)
-    }
-  }
 }

@@ -32,10 +32,6 @@ spec fn dot_y(row: Row, n: Int) -> Int {
   (row.y + n * row.step_y) >> 16
 }
 
-proof fn dot_is_under(row: Row, n: Nozzle) {
-  claim row.dot_under(n).x == dot_x(row, n) and row.dot_under(n).y == dot_y(row, n)
-}
-
 spec fn is_same_dot(row: Row, n: Int, other: Int) -> Bool {
   dot_x(row, n) == dot_x(row, other) and dot_y(row, n) == dot_y(row, other)
 }
@@ -49,26 +45,11 @@ proof fn fires_if_past_last_dot(scan: Scan, n: Int) {
       and scan.bitmap.is_set(dot_x(row, n), dot_y(row, n))
       and (n == 0 or not is_same_dot(row, n, n - 1)))
 
-  unfold scan.fires(n)
   if 0 <= n < scan.nozzles {
-    dot_is_under(row, n)
-    if n > 0 { dot_is_under(row, n - 1) }
     prove every other in 0..n {
       if row.dot_under(other) == row.dot_under(n) { is_same_dot(row, n, n - 1) }
-    } by {
-      dot_is_under(row, other)
-      stays_between(row.x, row.step_x, other, n)
-      stays_between(row.y, row.step_y, other, n)
     }
   }
-}
-
-proof fn stays_between(start: Int, step: Int, other: Int, n: Int) {
-  require other < n, (start + other * step) >> 16 == (start + n * step) >> 16
-  claim (start + (n - 1) * step) >> 16 == (start + n * step) >> 16
-
-  mul_monotonic(other, n - 1, step.abs())
-  cases step >= 0
 }
 
 // An area with no limits on its edges.
@@ -120,7 +101,6 @@ proof fn block_is_counted(scan: Scan, number: Int, word: u32, bounds: Bounds, si
   if size > 0 {
     block_is_counted(scan, number, word, bounds, size - 1)
     one_more_low_bit(word, size)
-    prove has_bit32(word, size - 1) == scan.hits(number * 32 + (size - 1), bounds)
   }
 }
 
@@ -155,17 +135,7 @@ proof fn drops_on_one_dot(scan: Scan, end: Int, x: Int, y: Int) {
     == Int(scan.inks(end, x, y))
   claim if scan.inks(end, x, y) { scan.bitmap.is_set(x, y) }
 
-  if end > 0 {
-    drops_on_one_dot(scan, end - 1, x, y)
-    fires_if_past_last_dot(scan, end - 1)
-    prove every other in 0..end - 1 {
-      not (scan.fires(end - 1) and is_same_dot(scan.row, end - 1, other))
-    } by {
-      unfold scan.fires(end - 1)
-      dot_is_under(scan.row, other)
-      dot_is_under(scan.row, end - 1)
-    }
-  }
+  if end > 0 { drops_on_one_dot(scan, end - 1, x, y) }
 }
 
 // Whether `after` has the bitmap's dots, apart from those that get a drop.
@@ -222,6 +192,5 @@ proof fn drops_are_dots_in_row(scan: Scan, after: Bitmap, y: Int, left: Int, rig
       Bounds { ..line, right: right - 1 },
       Bounds { ..line, left: right - 1 },
     )
-    unfold scan.leaves(after)
   }
 }

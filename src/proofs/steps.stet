@@ -46,40 +46,6 @@ proof fn first_pass_is_right(scan: Scan, blocks: u32, found: u32, probed: Mask, 
     if scan.fires(n) { has_bit32(found, n / 32) }
   } by {
     fires_if_past_last_dot(scan, n)
-    dot_is_under(scan.row, n)
-    prove has_bit32(blocks, n / 32)
-    prove has_bit32(probed.words[n / 32], n % 32)
-  }
-
-  prove every number in 0..32 {
-    if has_bit32(found, number) {
-      scan.is_proposed_word(mask.words[number], number)
-    } else {
-      scan.is_fired_word(mask.words[number], number)
-    }
-  } by {
-    if has_bit32(found, number) {
-      prove has_bit32(blocks, number) and number <= last
-      trimmed_word_is_proposed(scan, probed.words[number], mask.words[number], number)
-    } else {
-      prove mask.words[number] == 0
-    }
-  }
-
-  unfold scan.is_waiting_for(found, mask)
-}
-
-proof fn trimmed_word_is_proposed(scan: Scan, probed: u32, word: u32, number: Lane32) {
-  spec last = (scan.nozzles - 1) / 32
-
-  require number <= last, scan.is_probed_word(probed, number)
-  require word
-    == if number == last { probed & (u32.max_value() >> (-scan.nozzles & 31)) } else { probed }
-
-  claim scan.is_proposed_word(word, number)
-
-  prove every lane in 0..32 {
-    has_bit32(word, lane) == (has_bit32(probed, lane) and number * 32 + lane < scan.nozzles)
   }
 }
 
@@ -100,16 +66,12 @@ proof fn block_is_confirmed(
       & (block.past_last_dot(scan.row) | u32(number == 0))
   claim scan.is_fired_word(fired, number)
 
-  unfold scan.is_waiting_for(waiting, mask)
   prove scan.is_proposed_word(mask.words[number], number)
+
   inside_is_right(block, scan.row, number, scan.bitmap.bounds())
   past_last_dot_is_right(block, scan.row, number)
   prove every lane in 0..32 { has_bit32(fired, lane) == scan.fires(number * 32 + lane) } by {
     fires_if_past_last_dot(scan, number * 32 + lane)
-    prove has_bit32(fired, lane)
-      == (has_bit32(mask.words[number], lane)
-        and has_bit32(block.inside(scan.bitmap.bounds()), lane)
-        and (has_bit32(block.past_last_dot(scan.row), lane) or (number == 0 and lane == 0)))
   }
 }
 
@@ -128,9 +90,6 @@ proof fn block_stops_waiting(
   }
 
   claim scan.is_waiting_for(rest, after)
-
-  unfold scan.is_waiting_for(waiting, before)
-  unfold scan.is_waiting_for(rest, after)
 }
 
 // Nozzles that don't fire take no work.
@@ -146,30 +105,11 @@ proof fn idle_nozzles_are_passed(
   require 0 <= start <= end, every n in start..end { not scan.fires(n) }
   require scan.has_reached(start, barcode, removed, counts, bits)
   claim scan.has_reached(end, barcode, removed, counts, bits)
-
-  drops_grow(scan, start, end, bounds_of(scan.bitmap.bounds()))
-  drops_grow(scan, start, end, bounds_of(barcode))
-  prove scan.is_listed(end, bits[..removed.dots]) by {
-    unfold scan.is_listed(start, bits[..removed.dots])
-    unfold scan.is_listed(end, bits[..removed.dots])
-  }
-
-  prove every tile in 0..counts.size {
-    scan.drops(end, tile_bounds(scan.bitmap, tile))
-      == scan.drops(start, tile_bounds(scan.bitmap, tile))
-  } by {
-    drops_grow(scan, start, end, tile_bounds(scan.bitmap, tile))
-  }
-
-  unfold scan.is_uncounted(start, counts)
-  unfold scan.is_uncounted(end, counts)
 }
 
 proof fn zero_word_is_idle(scan: Scan, number: Int) {
   require scan.is_fired_word(0, number)
-  claim every n in number * 32..number * 32 + 32 { not scan.fires(n) } by {
-    prove has_bit32(0, n - number * 32) == scan.fires(number * 32 + (n - number * 32))
-  }
+  claim every n in number * 32..number * 32 + 32 { not scan.fires(n) }
 }
 
 // A block's drops are all on the label, and there are no more of them so far than nozzles.
@@ -181,14 +121,9 @@ proof fn word_has_the_drops(scan: Scan, number: Lane32, fired: u32) {
   claim scan.drops(number * 32 + 32, all) == scan.drops(number * 32, all) + fired.count_ones()
   claim scan.drops(number * 32 + 32, all) <= scan.nozzles
 
-  prove every lane in 0..32 { has_bit32(fired, lane) == scan.hits(number * 32 + lane, all) } by {
-    fires_if_past_last_dot(scan, number * 32 + lane)
-  }
-
   block_is_counted(scan, number, fired, all, 32)
-  prove every n in scan.nozzles..max_nozzles { not scan.fires(n) } by { unfold scan.fires(n) }
+  prove every n in scan.nozzles..max_nozzles { not scan.fires(n) }
   drops_grow(scan, scan.nozzles, max_nozzles, all)
-  drops_grow(scan, number * 32 + 32, max_nozzles, all)
 }
 
 proof fn barcode_drops_are_counted(
@@ -244,25 +179,7 @@ proof fn block_is_listed(
     }
   } by {
     fires_if_past_last_dot(scan, start + lane)
-    bit_is_under(scan, block, number, lane)
   }
-
-  unfold scan.is_listed(start, before)
-  prove every n in 0..end {
-    if scan.fires(n) {
-      any i in 0..after.size { after[i] == scan.bit_under(n) }
-    }
-  } by {
-    if n >= start { prove has_bit32(fired, n - start) }
-  }
-
-  prove every i in 0..after.size {
-    any n in 0..end { scan.fires(n) and after[i] == scan.bit_under(n) }
-  } by {
-    cases i < before.size
-  }
-
-  unfold scan.is_listed(end, after)
 }
 
 // How many of some lanes are in a tile.
@@ -285,20 +202,9 @@ proof fn one_tile_leaves(tiles: [u32; 32], waiting: u32, tile: u32, other: Int) 
   claim count_among(tiles, waiting ^ in_tile, other)
     == if other == tile { 0 } else { count_among(tiles, waiting, other) }
 
-  unfold count_among(tiles, waiting, tile)
-  unfold count_among(tiles, waiting, other)
-  unfold count_among(tiles, waiting ^ in_tile, other)
   if 0 <= other <= u32.max_value() and other != tile {
     others_are_kept(waiting, lanes_in(tiles, tile), lanes_in(tiles, u32(other)))
   }
-}
-
-proof fn rest_is_higher(word: u32, taken: u32) {
-  spec rest = word ^ (word & taken)
-
-  require word != 0, has_bit32(taken, word.trailing_zeros())
-
-  claim rest & (word - 1) == rest by bits
 }
 
 proof fn others_are_kept(word: u32, taken: u32, others: u32) {
@@ -319,11 +225,6 @@ proof fn lane_has_its_tile(scan: Scan, block: Block, number: Lane32, lane: Lane3
   fires_if_past_last_dot(scan, n)
   lane_is_right(block, scan.row, number, lane)
   prove block.xs[lane] >> 21 == column and block.ys[lane] >> 21 == row
-  tile_at(scan.bitmap, column, row)
-  index_splits(row, column, columns)
-  unfold tile_bounds(scan.bitmap, tile)
-  prove scan.hits(n, tile_bounds(scan.bitmap, tile))
-    == (tile % columns == column and tile / columns == row)
 }
 
 proof fn tile_drops_are_counted(scan: Scan, block: Block, number: Lane32, fired: u32, tile: u32) {
@@ -335,14 +236,7 @@ proof fn tile_drops_are_counted(scan: Scan, block: Block, number: Lane32, fired:
   claim scan.drops(number * 32 + 32, bounds)
     == scan.drops(number * 32, bounds) + count_among(tiles, fired, tile)
 
-  prove every lane in 0..32 {
-    has_bit32(fired & lanes_in(tiles, tile), lane) == scan.hits(number * 32 + lane, bounds)
-  } by {
-    if has_bit32(fired, lane) { lane_has_its_tile(scan, block, number, lane, tile) }
-  }
-
   block_is_counted(scan, number, fired & lanes_in(tiles, tile), bounds, 32)
-  unfold count_among(tiles, fired, tile)
 }
 
 proof fn tile_has_its_drops(scan: Scan, end: Int, tile: Int) {
@@ -355,8 +249,6 @@ proof fn tile_has_its_drops(scan: Scan, end: Int, tile: Int) {
 
   drops_grow(scan, end, max_nozzles, bounds)
   drops_are_dots(scan, scan.bitmap, bounds)
-  unfold tile_bounds(scan.bitmap, tile)
-  unfold dots_in_tile(scan.bitmap, tile)
 }
 
 // No count goes below zero, since a tile has a dot for each of its drops.
@@ -375,7 +267,6 @@ proof fn block_can_be_uncounted(
 
   claim can_uncount(tiles, fired, counts)
 
-  unfold scan.is_uncounted(number * 32, counts)
   prove every lane in 0..32 {
     if has_bit32(fired, lane) { tiles[lane] < size }
   } by {
@@ -388,7 +279,6 @@ proof fn block_can_be_uncounted(
       tile_has_its_drops(scan, number * 32 + 32, tile)
     } else {
       others_are_kept(fired, fired, lanes_in(tiles, u32(tile)))
-      unfold count_among(tiles, fired, tile)
     }
   }
 }
@@ -411,7 +301,6 @@ proof fn block_is_uncounted(
 
   claim scan.is_uncounted(number * 32 + 32, after)
 
-  unfold scan.is_uncounted(number * 32, before)
   prove every tile in 0..tiles_in(scan.bitmap.width) * tiles_in(scan.bitmap.height) {
     after[tile]
       == dots_in_tile(scan.bitmap, tile)
@@ -419,6 +308,4 @@ proof fn block_is_uncounted(
   } by {
     tile_drops_are_counted(scan, block, number, fired, u32(tile))
   }
-
-  unfold scan.is_uncounted(number * 32 + 32, after)
 }

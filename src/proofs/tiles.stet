@@ -1,22 +1,6 @@
 // Lemmas that tie the tiles' counts to the bitmap.
 part of tiles
 
-// A tile's place in reading order gives back its column and row.
-proof fn tile_at(bitmap: Bitmap, column: Int, row: Int) {
-  spec columns = tiles_in(bitmap.width)
-  spec (left, top) = (column * tile_side, row * tile_side)
-
-  require 0 <= column < columns, 0 <= row < tiles_in(bitmap.height)
-
-  claim 0 <= row * columns + column < columns * tiles_in(bitmap.height)
-  claim dots_in_tile(bitmap, row * columns + column)
-    == dots_in_columns(bitmap, left, top, min(top + tile_side, bitmap.height))
-
-  index_splits(row, column, columns)
-  scaling_keeps_order(row, tiles_in(bitmap.height), columns)
-  unfold dots_in_tile(bitmap, row * columns + column)
-}
-
 proof fn tile_is_counted(tiled: Tiled, column: Int, row: Int) {
   spec tile = row * tiled.columns() + column
 
@@ -24,8 +8,6 @@ proof fn tile_is_counted(tiled: Tiled, column: Int, row: Int) {
 
   claim 0 <= tile < tiled.counts.size - 31
     and tiled.counts[tile] == tiled.bitmap.dots_in(tiled.area_of(column, row))
-
-  tile_at(tiled.bitmap, column, row)
 }
 
 // A tile is blank if its count is 0, or if it's off the bitmap.
@@ -41,17 +23,13 @@ proof fn zero_count_means_blank(tiled: Tiled, column: Int, row: Int) {
     is_blank_tile(tiled.bitmap, column, row)
   }
 
-  unfold is_blank_tile(tiled.bitmap, column, row)
   if column < tiled.columns() and row < tiled.rows() {
-    tile_is_counted(tiled, column, row)
     zero_means_blank(tiled.bitmap, tiled.area_of(column, row))
   }
 }
 
 pub proof fn blank_tile_has_no_dot(bitmap: Bitmap, x: Int, y: Int) {
   claim not (bitmap.is_set(x, y) and is_blank_tile(bitmap, x / tile_side, y / tile_side))
-
-  unfold is_blank_tile(bitmap, x / tile_side, y / tile_side)
 }
 
 // The bits of a word that are on the bitmap are the next line of a strip.
@@ -89,12 +67,4 @@ proof fn more_are_counted(before: [u32], after: [u32], bitmap: Bitmap, first: In
   }
 
   claim are_counted(after, bitmap, row * columns + min(first + 16, columns))
-
-  prove every tile in start..row * columns + min(first + 16, columns) {
-    after[tile] == dots_in_tile(bitmap, tile)
-  } by {
-    spec lane = tile - start
-    tile_at(bitmap, first + lane, row)
-    prove after[start + lane] == dots_in_tile(bitmap, tile)
-  }
 }
