@@ -19,6 +19,7 @@ SPEC.md is a short brief. These are the readings that were chosen, for the owner
 5. A label is never called complete while a dot in its barcode area is missing.
 6. A slow, well-tracked head prints every unprinted dot that is under a nozzle.
 7. Until the label is complete, the worker is pointed to a dot that still needs ink.
+8. No call panics if it meets its `require` lines, and a caller can say `must not panic` of it.
 
 ## Other rules
 - A nozzle is over the dot whose square holds it. A square includes its top and left edges.

@@ -88,41 +88,58 @@ with ink. So a tick's time depends on how much ink is left near the head. Patche
 the default `side` of 32.
 
 ## What's proved
-These hold for every label, head and stream of readings, in any call that doesn't panic.
+These hold for every label, head and stream of readings, and are proved of the code that runs. The
+claims are in wanderprint.stet and proved.stet, or beside the types that they're about.
 
-- The counts of printed and remaining dots add up to the total, which never changes.
-- Nothing fires unless this tick's reading and the last are both certain enough. A tick that holds
-  has an empty mask, and changes no dot and no count.
-- If both readings are certain enough, and every nozzle has kept to the speed limit between them,
-  the tick doesn't hold.
-- A label is complete exactly when the count of its barcode's remaining dots is 0, and the count of
-  all remaining dots is within what's allowed.
-- A barcode area is refused exactly when it runs off the label.
-- A tick always ends, and never allocates.
+- **Firing.** No dot is fired twice, in one tick or over a whole job, and no blank dot is fired. In a
+  tick that doesn't hold, each unprinted dot under a nozzle fires, from the lowest nozzle over it.
+- **Holding.** A tick holds exactly when this reading or the last is missing or too uncertain, or
+  some nozzle has broken the speed limit between them. It then has an empty mask, changes no dot and
+  no count, and gives the first reason that applies, in the order that `Hold` lists them.
+- **Counts.** The total is the label's dots, and printed is the drops in all the masks. The
+  remaining counts are the dots left in the bitmap and in its barcode area, and printed plus
+  remaining is the total. A dot stays in that bitmap until it has had its drop, and no longer.
+- **Completion.** A label is complete exactly when every dot in its barcode area has had its drop,
+  and no more than the allowed number of others are missing. A barcode area is refused exactly when
+  it runs off the label.
+- **Hints.** There's one exactly when the label isn't complete. Its target is the nearest dot that
+  needs ink, among the barcode's while any of those does, and the first in reading order on a tie.
+  Its offsets lead there. Both are measured in whole dots, from the dot under the head's middle.
+- **Patches.** Each square that needs ink is listed once, with its true counts, and no other is.
+  They're in order of barcode dots, then of all dots, and then in reading order.
+- **Labels and masks.** Packed rows are refused exactly when their size is wrong, and otherwise the
+  label has exactly their dots. `add` and `remove` change just the one dot. `Mask.nozzles` lists
+  exactly the nozzles whose bits are set, in order, and `count` and `is_empty` agree with it.
+- **The row's position.** Along each axis, every nozzle is within 1/32 of a dot of its true place for
+  the pose, and it's over the dot whose square holds it.
+- **No call panics** if it meets its `require` lines, which only `Bitmap.add` and `count_in` have.
+  Every call ends, and a tick never allocates. A program that adds the package can say
+  `must not panic` and `must terminate`, as demo/firmware.stet does.
+
+### Where the proofs stop
+- The rules are about where the fixed point puts the nozzles, from the readings. The package can't
+  know where the ink really lands, whether a reading is honest, or whether ticks are evenly spaced.
+  A nozzle's measured travel can differ from its true one by the rounding of both of its places.
+- A nozzle's true place is worked out from floating point's sine and cosine, which are taken as
+  right. The build compares the fixed-point ones with them at every angle, and the proof rests on
+  its verdict.
+- The rules are about one `Job`. It can't be copied, but a second job for the same carton starts
+  afresh. Its dots count as printed once their mask is returned, whether or not the driver fires it.
+- The claims of Stet's own libraries are assumed, such as its sort's. Running out of memory isn't
+  covered.
 
 ## What's only tested
-These were proved before the package was tuned. They're now `tested claim`s, and still have to be
-proved of the faster code. They're about where the readings put the nozzles, since the package can't
-know where the ink really lands.
+- The numbers and the wording in a failure's message.
+- The demo's drawing, and its worker.
+- How long a call takes is only measured. Nothing proves that the shortcuts skip any work.
 
-- No dot is fired twice, and no blank dot is fired at all.
-- Nothing fires if any nozzle has broken the speed limit.
-- In a tick that doesn't hold, each unprinted dot under a nozzle fires.
-- The counts are right: printed is the number of drops in all the masks so far, and the others are
-  numbers of dots in the bitmap. So a complete label has every dot in its barcode area.
-- There's a hint exactly when the label isn't complete. Its target needs ink, and is in the barcode
-  area while any dot there does.
-- No call panics if it meets its `require` lines. Until that's proved again, a program that says
-  `must not panic` can't expect to prove it of its calls to this package.
+tests/model.tests also compares whole jobs with a plain version of the rules, on random rubbing and
+on long strokes. The scripts check these:
 
-These have never been proved.
-
-- Turning a pose into the row's position, which the claims take as given. Each nozzle is within 1/32
-  of a dot of where floating point puts it, and the longest row is tried at every angle.
-- Making a label from packed rows or single dots, and the order of the bits in a mask.
-- Which reason a hold gives, that a hint's target is the nearest and its offsets lead there, and the
-  list of patches.
-- How long a tick takes, which is only measured.
-
-tests/model.tests compares whole jobs with a plain version of the rules, on random rubbing and on
-long strokes. test/depot.sh checks that the depot's run gets the answers that it did before tuning.
+| Script | What it checks |
+|-|-|
+| test/depot.sh | The depot's run gets the answers that it did before tuning. |
+| test/full_size.sh | Labels up to the largest size print whole. |
+| test/guards.sh | No guard or loop needs a proof that a caller's `must` lines can't use. |
+| test/no_copy.sh | A program that copies a `Job` is refused. |
+| slow/firmware.sh | A new project adds the package, and proves demo/firmware.stet. Run it by hand. |
