@@ -62,6 +62,22 @@ pub unique type Job {
     has_no_new_dots(@unprinted(), (old self).unprinted()) and @total() == (old self).total()
   }
 
+  // Nor may one get around the checks in `tick`. It can only remember a pose that was trusted,
+  // and only print under the row at that pose, after a slow move from the one before.
+  claim every method {
+    @last_pose is none
+      or @last_pose == old @last_pose
+      or (last trusted_pose returned pose and pose == @last_pose)
+  }
+
+  claim every method {
+    @printed() == (old self).printed()
+      or (old @last_pose is some(from)
+        and @last_pose is some(to)
+        and keeps_to_limit(@head, row_at(@head, from), row_at(@head, to))
+        and every n in 0..@head.nozzles { not is_over_dot(@unprinted(), row_at(@head, to), n) })
+  }
+
 // Such a barcode could never be printed whole, so the area is refused and not trimmed.
 pub data BarcodeOffLabel {}
 
