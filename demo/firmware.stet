@@ -1,10 +1,10 @@
-// Makes the package's calls as a printer's firmware would, on any input, and has to prove that none
-// of them panics or hangs. slow/firmware.sh proves it again in a project that adds the package.
+// Makes each of the package's calls as a printer's firmware would, on any input, and has to prove
+// that none panics or hangs. slow/firmware.sh proves it again in a project that adds the package.
 
 must not panic
 must terminate
 
-import wanderprint { Area, Bitmap, Dot, Head, Job, Pose, Reading, Side, one_dot }
+import wanderprint { Area, Bitmap, Dot, Head, Job, Mask, Nozzle, Pose, Reading, Side, one_dot }
 
 pub data Report { drops: Int, patches: Int, has_hint: Bool, is_complete: Bool }
 
@@ -34,6 +34,34 @@ pub fn print_label(
   Report { drops: job.printed(), patches, has_hint, is_complete: job.is_complete() }
 }
 
+// Returns a label with just one dot, for trying out a nozzle.
+pub fn test_label(width: Side, height: Side, dot: Dot) -> Bitmap {
+  var label = Bitmap.blank(width, height)
+  if label.bounds().contains(dot) { label.add(dot) }
+  label
+}
+
+// Takes a dot out of a label, and returns how many that leaves in an area.
+pub fn touch_up(edit label: Bitmap, dot: Dot, area: Area) -> Int? {
+  _ = label.remove(dot)
+  if label.covers(area) { label.count_in(area) } else { none }
+}
+
+// Has a spare nozzle fire along with one that is weak.
+pub fn back_up(edit mask: Mask, weak: Nozzle, spare: Nozzle) {
+  if mask.has(weak) { mask.add(spare) }
+}
+
+pub fn show(job: Job, dot: Dot) {
+  barcode = job.barcode()
+  Console.print(
+    "{job.remaining()} of {job.total()} dots left, {job.barcode_remaining()} in the barcode"
+  )
+  Console.print("The barcode ends at ({barcode.right()}, {barcode.bottom()}).")
+  if job.unprinted().has(dot) { Console.print("This dot needs ink.") }
+}
+
+// `must terminate` only covers what main reaches, so it has to call everything above.
 fn main() {
   barcode = Area { left: 0, top: 0, width: 3, height: 1 }
   head = Head { nozzles: 3, max_travel: one_dot, max_uncertainty: 0 }
@@ -42,4 +70,10 @@ fn main() {
       is some(report) {
     Console.print("{report}")
   }
+
+  dot = Dot { x: 1, y: 0 }
+  var label = test_label(3, 2, dot), mask = Mask {}
+  show(Job.new(label, barcode, head) catch _ { return }, dot)
+  _ = touch_up(edit label, dot, barcode)
+  back_up(edit mask, 0, 2)
 }
