@@ -57,6 +57,9 @@ go 2 right and 0 down
 - **Angles** go clockwise, with 65,536 to a turn. At 0, nozzle 0 is on the left.
 - **Ticks** have to come at a steady rate, since speed is the distance moved since the last one.
   When the sensors have nothing new, pass `none`, and not the old reading.
+- **The speed limit** is on the readings, and each of two can be off by its uncertainty. So the head
+  above can fire at a true 1.5 dots a tick. To rule out a true speed, take twice `max_uncertainty`
+  off it, and use that as `max_travel`.
 - **A mask** has nozzle n in bit `n % 32` of `words[n / 32]`. Its dots count as printed at once.
 - **Limits** come from the fixed point and the mask's size. A label has up to 32,000 dots a side. A
   head has up to 1,024 nozzles, at most 8 dots apart, and stays within 32,768 dots of the corner.
@@ -96,6 +99,8 @@ claims are in wanderprint.stet and proved.stet, or beside the types that they're
 - **Holding.** A tick holds exactly when this reading or the last is missing or too uncertain, or
   some nozzle has broken the speed limit between them. It then has an empty mask, changes no dot and
   no count, and gives the first reason that applies, in the order that `Hold` lists them.
+- **True speed.** If two readings are honest about their uncertainty, and the head fires on the
+  second, no nozzle has really moved more than `max_travel` plus twice `max_uncertainty`.
 - **Counts.** The total is the label's dots, and printed is the drops in all the masks. The
   remaining counts are the dots left in the bitmap and in its barcode area, and printed plus
   remaining is the total. A dot stays in that bitmap until it has had its drop, and no longer.

@@ -4,6 +4,8 @@ must be proved
 
 import ./wanderprint { Area, Bitmap, Dot, Head, Job, Mask, Nozzle, Reading, max_nozzles }
 import ./src/geometry { Row }
+import ./src/head { keeps_to_limit, nozzle_keeps_to_limit }
+import ./src/proofs/lengths { is_within, limit_grows, moves_add }
 
 pub data Outcome { drops: Int, is_unprinted: Bool, is_complete: Bool }
 
@@ -82,6 +84,80 @@ pub fn tally(
     remaining: job.remaining(),
     is_complete: job.is_complete(),
   }
+}
+
+// Where a nozzle really is, which the package is never told.
+pub data Place { x: Int, y: Int }
+
+// Gives a job two readings, as one of its nozzles really moves from one place to another. Returns
+// whether the head may fire after that.
+pub fn may_fire_after(
+  edit job: Job,
+  first: Reading,
+  second: Reading,
+  nozzle: Nozzle,
+  from: Place,
+  to: Place,
+) -> Bool {
+  spec head = old job.head
+  require nozzle < job.head.nozzles
+
+  // Readings that are honest can hide no more of its speed than their uncertainty allows.
+  claim if result and is_honest(first, head, nozzle, from) and is_honest(second, head, nozzle, to) {
+    is_within(to.x - from.x, to.y - from.y, head.max_travel + 2 * head.max_uncertainty)
+  } by {
+    errors_add_up(head, first, second, nozzle, from, to)
+  }
+
+  _ = job.tick(first)
+  job.tick(second).hold is none
+}
+
+// Whether a nozzle is within a reading's uncertainty of where the reading puts it.
+spec fn is_honest(reading: Reading, head: Head, nozzle: Nozzle, place: Place) -> Bool {
+  row = Row.at(reading.pose, head.nozzles, head.pitch)
+  is_within(place.x - row.x_of(nozzle), place.y - row.y_of(nozzle), reading.uncertainty)
+}
+
+proof fn errors_add_up(
+  head: Head,
+  first: Reading,
+  second: Reading,
+  nozzle: Nozzle,
+  from: Place,
+  to: Place,
+) {
+  spec before = Row.at(first.pose, head.nozzles, head.pitch)
+  spec now = Row.at(second.pose, head.nozzles, head.pitch)
+  spec (across, down) =
+    (now.x_of(nozzle) - before.x_of(nozzle), now.y_of(nozzle) - before.y_of(nozzle))
+
+  require nozzle < head.nozzles, keeps_to_limit(head, before, now)
+  require is_honest(first, head, nozzle, from), is_honest(second, head, nozzle, to)
+  require first.uncertainty <= head.max_uncertainty, second.uncertainty <= head.max_uncertainty
+
+  claim is_within(to.x - from.x, to.y - from.y, head.max_travel + 2 * head.max_uncertainty)
+
+  spec (back_x, back_y) = (before.x_of(nozzle) - from.x, before.y_of(nozzle) - from.y)
+  spec (on_x, on_y) = (to.x - now.x_of(nozzle), to.y - now.y_of(nozzle))
+  nozzle_keeps_to_limit(head, before, now, nozzle)
+  unfold is_within(-back_x, -back_y, first.uncertainty)
+  unfold is_within(back_x, back_y, first.uncertainty)
+  moves_add(back_x, back_y, first.uncertainty, across, down, head.max_travel)
+  moves_add(
+    back_x + across,
+    back_y + down,
+    first.uncertainty + head.max_travel,
+    on_x,
+    on_y,
+    second.uncertainty,
+  )
+  limit_grows(
+    to.x - from.x,
+    to.y - from.y,
+    first.uncertainty + head.max_travel + second.uncertainty,
+    head.max_travel + 2 * head.max_uncertainty,
+  )
 }
 
 fn drops_from(mask: Mask, row: Row, dot: Dot) -> Int {

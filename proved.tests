@@ -26,3 +26,18 @@ test "the drops of one pass over a label are its printed dots" {
   expect tally(label, top_row, head, 2, [at_rest, at_rest, at_rest])
     == Tally { drops: 2, total: 4, printed: 2, remaining: 2, is_complete: true }
 }
+
+test "two honest readings can each hide their uncertainty's worth of speed" {
+  head = Head { nozzles: 1, max_travel: one_dot, max_uncertainty: one_dot / 4 }
+  label = Bitmap.blank(3, 1)
+  var job = Job.new(label, label.bounds(), head)
+  first = Reading { pose: Pose { x: one_dot / 4, y: 0, angle: 0 }, uncertainty: one_dot / 4 }
+  second = Reading { ..first, pose: Pose { ..first.pose, x: 5 * one_dot / 4 } }
+  (from, to) = (Place { x: 0, y: 0 }, Place { x: 3 * one_dot / 2, y: 0 })
+  expect may_fire_after(edit job, first, second, 0, from, to)
+
+  // To be sure that no nozzle is really over a limit, a caller takes that much off `max_travel`.
+  strict = Head { ..head, max_travel: one_dot - 2 * head.max_uncertainty }
+  var strict_job = Job.new(label, label.bounds(), strict)
+  expect not may_fire_after(edit strict_job, first, second, 0, from, to)
+}

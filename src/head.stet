@@ -9,7 +9,8 @@ pub data Head {
   nozzles: NozzleCount,
   pitch: Pitch = one_dot,
 
-  // The furthest that any nozzle may have moved since the tick before, for the head to fire.
+  // The furthest that any nozzle may have moved since the tick before, for the head to fire. It's
+  // measured between readings, so the true move can be longer by twice `max_uncertainty`.
   max_travel: Distance,
 
   // The largest uncertainty that a reading may have, for the head to fire.
@@ -79,6 +80,19 @@ spec fn travel_squared(before: Row, now: Row, nozzle: Int) -> Int {
   across = now.x - before.x + nozzle * (now.step_x - before.step_x)
   down = now.y - before.y + nozzle * (now.step_y - before.step_y)
   across * across + down * down
+}
+
+// The limit is on the distance between a nozzle's two places.
+pub proof fn nozzle_keeps_to_limit(head: Head, before: Row, now: Row, nozzle: Nozzle) {
+  spec across = now.x_of(nozzle) - before.x_of(nozzle)
+  spec down = now.y_of(nozzle) - before.y_of(nozzle)
+
+  require nozzle < head.nozzles, keeps_to_limit(head, before, now)
+
+  claim is_within(across, down, head.max_travel)
+
+  prove travel_squared(before, now, nozzle) == across * across + down * down
+  prove travel_squared(before, now, nozzle) <= head.max_travel * head.max_travel
 }
 
 proof fn room_for_swing_is_enough(head: Head, before: Pose, now: Pose) {
