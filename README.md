@@ -54,9 +54,11 @@ go 2 right and 0 down
 
 - **Lengths** are in 16.16 fixed point, so `one_dot` is 65,536. (0, 0) is the label's top left
   corner, and y grows downward. A pose is of the middle of the nozzle row.
-- **Angles** go clockwise, with 65,536 to a turn. At 0, nozzle 0 is on the left.
+- **Angles** go clockwise, with 65,536 to a turn. At 0, nozzle 0 is on the left. They're never
+  negative, so wrap a sensor's angle with `n.floor_mod(full_turn)`.
 - **Ticks** have to come at a steady rate, since speed is the distance moved since the last one.
-  When the sensors have nothing new, pass `none`, and not the old reading.
+  When the sensors have nothing new, pass `none`, and not the old reading. Firing takes two readings
+  in a row, so tick no faster than the sensors report. At twice their rate, nothing ever prints.
 - **The speed limit** is on the readings, and each of two can be off by its uncertainty. So the head
   above can fire at a true 1.5 dots a tick. To rule out a true speed, take twice `max_uncertainty`
   off it, and use that as `max_travel`.
@@ -64,7 +66,7 @@ go 2 right and 0 down
 - **Limits** come from the fixed point and the mask's size. A label has up to 32,000 dots a side. A
   head has up to 1,024 nozzles, at most 8 dots apart, and stays within 32,768 dots of the corner.
   A number outside its type's range panics in your code, so check one from a sensor with
-  `Coordinate.of(n)`, `Angle.of(n)` or `Distance.of(n)`, and pass `none` if it doesn't fit.
+  `Coordinate.of(n)` or `Distance.of(n)`, and pass `none` if it doesn't fit.
 
 ## The demo and the benchmarks
 In the demo, a worker rushes a small label, and then follows the hints. It draws the label before

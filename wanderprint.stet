@@ -113,7 +113,8 @@ pub fn Job.new(take label: Bitmap, barcode: Area, head: Head, allowed_missing: S
 // Returns the nozzles to fire now, whose dots count as printed from here on.
 //
 // Speed is measured from one call to the next, so call this at a steady rate. If the sensors have
-// nothing new, pass none, since an old reading would look like a head at rest.
+// nothing new, pass none, since an old reading would look like a head at rest. Firing takes two
+// readings in a row, so don't call it faster than they report.
 pub fn Job.tick(edit self, reading: Reading?) -> Firing {
   // It fires exactly when this reading and the last are trusted, and no nozzle is too fast.
   claim @last_pose

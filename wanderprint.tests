@@ -82,6 +82,22 @@ test "a twist is too fast if either end of the row is" {
   expect job.tick(each(over(13, 19, angle), over(17, 11, angle))) == Firing { hold: :too_fast }
 }
 
+test "a head keeps firing while a wrapped angle wobbles to either side of zero" {
+  var job = Job.new(solid(3, 6), no_barcode, head_of(3))
+  _ = job.tick(over(1, 0))
+  for y, signed_angle in [-1, 1, -300, 0, -300, 300] {
+    expect job.tick(over(1, y, signed_angle.floor_mod(full_turn))).mask.count() == 3
+  }
+}
+
+test "nothing fires if every other tick has no reading" {
+  var job = Job.new(solid(3, 6), no_barcode, head_of(3))
+  for y in 0..6 {
+    expect job.tick(over(1, y)) == Firing { hold: :speed_unknown }
+    expect job.tick(none) == Firing { hold: :no_reading }
+  }
+}
+
 test "an uncertain reading doesn't fire, and isn't used to measure the speed" {
   var job = Job.new(solid(9, 9), no_barcode, head_of(3))
   _ = job.tick(over(1, 0))
