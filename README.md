@@ -62,6 +62,12 @@ go 2 right and 0 down
 - **The speed limit** is on the readings, and each of two can be off by its uncertainty. So the head
   above can fire at a true 1.5 dots a tick. To rule out a true speed, take twice `max_uncertainty`
   off it, and use that as `max_travel`.
+- **Skipped dots** aren't filled in. With a `max_travel` over one dot, a sweep can leave stripes
+  without ever holding. They stay unprinted, and get hints.
+- **A hint** leads the row's middle to a dot. With an even number of nozzles, the middle is between
+  two of them, so the hint can be 0 right and 0 down while nothing fires. Tell the worker to rub.
+- **Patches** with a small `side` are costly on a large label. Each square with ink takes 56 bytes,
+  and even blank ones are looked at, which takes 4 s on the largest label at a `side` of 1.
 - **A mask** has nozzle n in bit `n % 32` of `words[n / 32]`. Its dots count as printed at once.
 - **Limits** come from the fixed point and the mask's size. A label has up to 32,000 dots a side. A
   head has up to 1,024 nozzles, at most 8 dots apart, and stays within 32,768 dots of the corner.
@@ -138,6 +144,7 @@ claims are in wanderprint.stet and proved.stet, or beside the types that they're
 ## What's only tested
 - The numbers and the wording in a failure's message.
 - The demo's drawing, and its worker.
+- The defaults for `pitch`, `allowed_missing` and `side`.
 - How long a call takes is only measured. Nothing proves that the shortcuts skip any work.
 
 tests/model.tests also compares whole jobs with a plain version of the rules, on random rubbing and

@@ -189,6 +189,21 @@ test "a worker who follows the hints finishes the label" (
   expect job.is_complete() and job.printed() == dots_of(label).size
 }
 
+test "a hint can be on its target while two nozzles straddle it" {
+  var job = Job.new(drawn([".#."]), no_barcode, Head { ..head_of(2), pitch: 2 * one_dot })
+  expect job.rest(over(1, 0)).is_empty()
+  expect job.hint(over(1, 0).pose)
+    == Hint { target: Dot { x: 1, y: 0 }, right: 0, down: 0, is_barcode: false }
+  expect job.tick(over(2, 0)).mask.nozzles() == [0]
+}
+
+test "dots that are skipped at an allowed speed stay unprinted" {
+  var job = Job.new(solid(3, 5), no_barcode, head_of(3))
+  _ = job.rest(over(1, 0))
+  for y in [2, 4] { expect job.tick(over(1, y)).hold is none }
+  expect job.unprinted() == drawn(["...", "###", "...", "###", "..."])
+}
+
 test "missed patches are listed with the barcode's first, and then the fullest" {
   barcode = Area { left: 4, top: 2, width: 1, height: 1 }
   var job = Job.new(drawn(["#.##.", "..#..", "#...#"]), barcode, head_of(1))
