@@ -5,7 +5,7 @@ must be proved
 import ./wanderprint { Area, Bitmap, Dot, Head, Job, Mask, Nozzle, Reading, max_nozzles }
 import ./src/geometry { Row }
 import ./src/head { keeps_to_limit, nozzle_keeps_to_limit }
-import ./src/proofs/lengths { is_within, limit_grows, moves_add }
+import ./src/proofs/lengths { is_within, moves_add }
 
 pub data Outcome { drops: Int, is_unprinted: Bool, is_complete: Bool }
 
@@ -141,8 +141,6 @@ proof fn errors_add_up(
   spec (back_x, back_y) = (before.x_of(nozzle) - from.x, before.y_of(nozzle) - from.y)
   spec (on_x, on_y) = (to.x - now.x_of(nozzle), to.y - now.y_of(nozzle))
   nozzle_keeps_to_limit(head, before, now, nozzle)
-  unfold is_within(-back_x, -back_y, first.uncertainty)
-  unfold is_within(back_x, back_y, first.uncertainty)
   moves_add(back_x, back_y, first.uncertainty, across, down, head.max_travel)
   moves_add(
     back_x + across,
@@ -151,12 +149,6 @@ proof fn errors_add_up(
     on_x,
     on_y,
     second.uncertainty,
-  )
-  limit_grows(
-    to.x - from.x,
-    to.y - from.y,
-    first.uncertainty + head.max_travel + second.uncertainty,
-    head.max_travel + 2 * head.max_uncertainty,
   )
 }
 

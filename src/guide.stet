@@ -196,6 +196,7 @@ fn search_tile(
   }
 
   for y in reverse part.top..middle {
+    // The lines below the middle are done, and the searched part now grows upward.
     invariant search.is_best_in(best, y, part.bottom(), left, right)
 
     if is_beyond(across, from.y - y, best) {

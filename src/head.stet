@@ -92,7 +92,6 @@ pub proof fn nozzle_keeps_to_limit(head: Head, before: Row, now: Row, nozzle: No
   claim is_within(across, down, head.max_travel)
 
   prove travel_squared(before, now, nozzle) == across * across + down * down
-  prove travel_squared(before, now, nozzle) <= head.max_travel * head.max_travel
 }
 
 proof fn room_for_swing_is_enough(head: Head, before: Pose, now: Pose) {

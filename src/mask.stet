@@ -67,7 +67,6 @@ pub simd fn Mask.nozzles(self) -> List<Nozzle> {
 
       decreases bits
 
-      proof lowest_bit_goes(bits)
       proof gap_in_word_adds_none(self, word, next, bits.trailing_zeros())
       spec next = bits.trailing_zeros() + 1
       nozzles.push(word * 32 + bits.trailing_zeros())

@@ -88,15 +88,7 @@ inline fn tile_keys(tiled: Tiled, barcode: Area, grid: Grid) -> List<u64> {
         keys.push(key)
         spec next = column + 1
       }
-
-      prove every other in next..first + size { sheet.dots(other, row) == 0 } by {
-        prove not has_bit32(inked, other - first)
-      }
-
-      proof blanks_need_no_keys(sheet, keys, next, first + size, row)
     }
-
-    proof row_has_its_keys(sheet, keys, row)
   }
 
   keys

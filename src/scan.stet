@@ -282,8 +282,6 @@ inline fn uncount_tile(tiles: [u32; 32], lane: Lane32, waiting: u32, edit counts
     one_tile_leaves(tiles, waiting, tile, other)
   }
 
-  proof one_tile_leaves(tiles, waiting, tile, tile)
-
   // It's proved that the tile is there and has enough dots. This form needs no guard to say so.
   if tile < counts.size { counts[tile] = counts[tile] -% u32(in_tile.count_ones()) }
   waiting ^ in_tile

@@ -190,7 +190,6 @@ pub fn Tiled.count_in(self, area: Area) -> Int {
 
   var count = 0
   for row in area.top >> 5..tiles_in(area.bottom()) {
-    invariant 0 <= count <= row << 42
     invariant count == @bitmap.dots_in_rows(area.top, cut_down(area, row), area.left, area.right())
 
     spec (above, top, bottom) = (count, cut_down(area, row), cut_down(area, row + 1))
@@ -200,14 +199,6 @@ pub fn Tiled.count_in(self, area: Area) -> Int {
       invariant count
         == above + @bitmap.dots_in_rows(top, bottom, area.left, cut_across(area, column))
 
-      proof split_across(
-        @bitmap,
-        top,
-        bottom,
-        area.left,
-        cut_across(area, column),
-        cut_across(area, column + 1),
-      )
       count += @count_in_tile(column, row, area)
     }
   }

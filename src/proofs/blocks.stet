@@ -19,12 +19,6 @@ spec fn is_place_of(place: u32, step: Step, dot: Int, last_dot: Int) -> Bool {
     and (dot - last_dot).abs() <= 9
 }
 
-proof fn place_is_right(place: u32, start: Int, step: Step, n: Nozzle) {
-  require -16_384 * one_dot <= start < 49_152 * one_dot,
-    place == (start + n * step).floor_mod(1 << 32)
-  claim is_place_of(place, step, (start + n * step) >> 16, (start + (n - 1) * step) >> 16)
-}
-
 proof fn lane_is_right(block: Block, row: Row, number: Lane32, lane: Lane32) {
   spec n = number * 32 + lane
 
@@ -32,8 +26,6 @@ proof fn lane_is_right(block: Block, row: Row, number: Lane32, lane: Lane32) {
 
   claim is_place_of(block.xs[lane], row.step_x, dot_x(row, n), dot_x(row, n - 1))
   claim is_place_of(block.ys[lane], row.step_y, dot_y(row, n), dot_y(row, n - 1))
-
-  place_is_right(block.ys[lane], row.y, row.step_y, n)
 }
 
 spec fn Scan.is_on_label(self, n: Int) -> Bool {

@@ -97,9 +97,6 @@ proof fn only_fired_dots_go(scan: Scan, mask: Mask, after: Bitmap, x: Int, y: In
   }
 
   unfold scan.leaves(after)
-  prove every n in 0..max_nozzles {
-    row.dot_under(n).x == dot_x(row, n) and row.dot_under(n).y == dot_y(row, n)
-  }
 }
 
 proof fn scan_is_right(scan: Scan, mask: Mask, after: Bitmap) {

@@ -79,7 +79,6 @@ proof fn counts_fit(sheet: Sheet, column: Int, row: Int) {
   claim 0 <= sheet.barcode_dots(column, row) <= sheet.dots(column, row) < 1 << sheet.grid.count_bits
 
   unfold sheet.barcode_dots(column, row)
-  count_fits(sheet.bitmap, area.top, area.bottom(), area.left, area.right())
   products_grow(area.height, sheet.grid.side, area.width, sheet.grid.side)
 }
 
@@ -93,11 +92,6 @@ proof fn blanks_need_no_keys(sheet: Sheet, keys: [u64], start: Int, end: Int, ro
   require sheet.are_keys_before(keys, start, row), start <= end
   require every column in start..end { sheet.dots(column, row) == 0 }
   claim sheet.are_keys_before(keys, end, row)
-}
-
-proof fn row_has_its_keys(sheet: Sheet, keys: [u64], row: Int) {
-  require sheet.are_keys_before(keys, sheet.grid.columns(), row)
-  claim sheet.are_keys_before(keys, 0, row + 1)
 }
 
 // When the squares are the tiles, they have the tiles' counts.
@@ -115,7 +109,6 @@ proof fn square_is_tile(sheet: Sheet, tiled: Tiled, column: Int, row: Int) {
     sheet.barcode_dots(column, row) == 0
   }
 
-  prove sheet.grid.area_of(column, row) == area
   zero_means_blank(tiled.bitmap, area)
 }
 
@@ -133,16 +126,7 @@ proof fn parts_are_in_order(grid: Grid, key: u64, later: u64) {
             grid.row_of(later),
           ))))
 
-  halves_are_in_order(grid.counts_of(key), grid.counts_of(later), grid.count_bits)
   small_number_is_kept(grid.counts_of(later) >> grid.count_bits, grid.count_bits)
-}
-
-proof fn halves_are_in_order(number: u64, larger: u64, low_size: Bits) {
-  require number <= larger
-  claim number >> low_size <= larger >> low_size
-  claim if number >> low_size == larger >> low_size {
-    larger - number == (larger & ones(low_size)) - (number & ones(low_size))
-  }
 }
 
 proof fn small_number_is_kept(number: u64, size: Bits) {

@@ -44,12 +44,6 @@ proof fn fires_if_past_last_dot(scan: Scan, n: Int) {
     == (0 <= n < scan.nozzles
       and scan.bitmap.is_set(dot_x(row, n), dot_y(row, n))
       and (n == 0 or not is_same_dot(row, n, n - 1)))
-
-  if 0 <= n < scan.nozzles {
-    prove every other in 0..n {
-      if row.dot_under(other) == row.dot_under(n) { is_same_dot(row, n, n - 1) }
-    }
-  }
 }
 
 // An area with no limits on its edges.

@@ -220,11 +220,6 @@ proof fn lane_has_its_tile(scan: Scan, block: Block, number: Lane32, lane: Lane3
 
   claim block.tile_of(lane, columns) < columns * tiles_in(scan.bitmap.height)
   claim (block.tile_of(lane, columns) == tile) == scan.hits(n, tile_bounds(scan.bitmap, tile))
-
-  spec (column, row) = (dot_x(scan.row, n) / tile_side, dot_y(scan.row, n) / tile_side)
-  fires_if_past_last_dot(scan, n)
-  lane_is_right(block, scan.row, number, lane)
-  prove block.xs[lane] >> 21 == column and block.ys[lane] >> 21 == row
 }
 
 proof fn tile_drops_are_counted(scan: Scan, block: Block, number: Lane32, fired: u32, tile: u32) {
