@@ -1,44 +1,62 @@
 # Notes
 
 ## Open questions
-SPEC.md is a short brief. These are the readings that were chosen, for the owner to confirm.
-
-- **May a label be complete with dots missing outside the barcode?** SPEC.md only demands every dot
-  in the barcode area. Here the caller says how many others may be missing, and the default is none.
-- **How fast is too fast, and how uncertain is uncertain?** SPEC.md gives no numbers, so the caller
-  has to give both limits. A head that is exactly at a limit may fire.
-- **Who measures the speed?** The package does, from the readings of two ticks in a row. So ticks
-  have to be evenly spaced, and a tick with no fresh reading has to be reported as one, since a
-  repeated reading looks like a head at rest. A caller who ticks at twice the sensors' rate never
-  prints. Readings with timestamps would remove both traps, but would change `tick`.
-- **Should uncertainty count toward the speed?** It doesn't, so with a limit of 1 dot a tick and an
-  uncertainty of 1/4, the head can fire at a true 1.5. Counting it would make the limit strict, but
-  a head whose uncertainty is over half of its limit could then never fire, even at rest.
-- **Should a speed limit of over one dot a tick be refused?** It isn't. A sweep at an allowed 1.5
-  dots a tick skips a third of its dots, and no hold warns the worker to slow down.
-- **Should a hint aim a nozzle, and not the row's middle?** It aims the middle. On a head with an
-  even number of nozzles, it can say 0 right and 0 down until the worker moves a little.
-- **Should one jump in the readings stop the job?** It only holds for that tick. If a sensor slips
-  by 20 dots and still says that it's certain, the next slow tick prints that far out of place.
+None.
 
 ## Rules that must always hold
+These hold with any mix of plain and timed ticks.
+
 1. No dot is fired twice, whether by two nozzles in one tick or on a later sweep.
 2. Ink only goes where the label has a dot.
 3. Printed plus remaining dots always equal the label's total.
 4. Nothing fires while the head is moving too fast or its position is uncertain.
 5. A label is never called complete while a dot in its barcode area is missing.
-6. A slow, well-tracked head prints every unprinted dot that is under a nozzle.
+6. A slow, well-tracked head prints every unprinted dot that is under a nozzle. In a timed tick,
+   that's where the estimate puts the nozzle.
 7. Until the label is complete, the worker is pointed to a dot that still needs ink.
 8. No call panics if it meets its `require` lines, and a caller can say `must not panic` of it.
+9. Nothing fires when the newest sample is older than the age limit, however often it's handed in.
+10. No tick allocates.
 
 ## Other rules
+- Dots outside the barcode may be missing only if the caller allows it.
+- The caller gives the limits on travel and on uncertainty. Exactly at any limit is allowed.
+- Uncertainty doesn't count toward speed.
+- A travel limit over one dot is allowed, though a sweep can then skip dots.
+- A jump in the readings doesn't stop the job. Reporting a slip is the sensor's task.
+- A hint aims the row's middle, since no hand aims within a dot.
 - A nozzle is over the dot whose square holds it. A square includes its top and left edges.
 - Of several nozzles that are over one dot, the one with the lowest number fires.
 - The speed limit applies to every nozzle, so a quick twist holds fire even if the middle is still.
-- The first trusted reading never fires, at the start or after a missing or uncertain one. A reading
-  that is too fast is still trusted, so firing resumes in the first slow tick.
-- A reading that is both uncertain and too fast is reported as uncertain.
 - A label has one barcode area, which may be empty. One that runs off the label is refused.
 - A complete label's leftover dots still print if the head passes over them, but get no hints.
 - A blank label is complete from the start.
 - Of equally near dots, a hint picks the first in reading order. Equal patches are listed that way.
+
+### Plain ticks
+- They're evenly spaced, and have no times.
+- The first trusted reading never fires, at the start or after a missing or uncertain one. A reading
+  that is too fast is still trusted, so firing resumes in the first slow tick.
+- A reading that is both uncertain and too fast is reported as uncertain.
+
+### Timed ticks
+- Times are whole microseconds, from 0 to 10^15, and ticks needn't be evenly spaced. The tick length
+  and the age limit are from 1 to 1,000,000. The flight time is from 0, its default, to 1,000,000.
+- A job keeps the newest two samples, even uncertain ones. It ignores a sample timed after the
+  present, or no later than the newest kept. A tick timed earlier than the last timed tick first
+  forgets both.
+- The two kinds of tick share a job's dots, and each forgets the other's readings.
+- The gap is the time between the two samples, and the lead is the newest's age plus the flight
+  time. The estimate is the newest's x, y and angle, each plus its change between the samples ×
+  lead ÷ gap, rounded toward zero. The angle changes the shorter way round, clockwise on a tie, and
+  wraps.
+- The estimate's uncertainty is the newest's, plus the sum of both samples' × lead ÷ gap, rounded up.
+- The first of these holds that applies is given. With none, the head fires as a plain tick would at
+  the estimate.
+  1. No reading: no sample is kept, or the newest is older than the age limit.
+  2. Uncertain: the newest is over the uncertainty limit.
+  3. Speed unknown: there's no older sample, or it's over the uncertainty limit, or the gap is over
+     the age limit.
+  4. Uncertain: the estimate is over the uncertainty limit, or outside the range of a pose.
+  5. Too fast: between the samples, some nozzle moved further than the travel limit × gap ÷ tick
+     length, rounded down.
