@@ -132,7 +132,7 @@ proof fn errors_add_up(
   spec (across, down) =
     (now.x_of(nozzle) - before.x_of(nozzle), now.y_of(nozzle) - before.y_of(nozzle))
 
-  require nozzle < head.nozzles, keeps_to_limit(head, before, now)
+  require nozzle < head.nozzles, keeps_to_limit(head, before, now, head.max_travel)
   require is_honest(first, head, nozzle, from), is_honest(second, head, nozzle, to)
   require first.uncertainty <= head.max_uncertainty, second.uncertainty <= head.max_uncertainty
 
@@ -140,7 +140,7 @@ proof fn errors_add_up(
 
   spec (back_x, back_y) = (before.x_of(nozzle) - from.x, before.y_of(nozzle) - from.y)
   spec (on_x, on_y) = (to.x - now.x_of(nozzle), to.y - now.y_of(nozzle))
-  nozzle_keeps_to_limit(head, before, now, nozzle)
+  nozzle_keeps_to_limit(head, before, now, head.max_travel, nozzle)
   moves_add(back_x, back_y, first.uncertainty, across, down, head.max_travel)
   moves_add(
     back_x + across,

@@ -74,7 +74,7 @@ pub unique type Job {
     @printed() == (old self).printed()
       or (old @last_pose is some(from)
         and @last_pose is some(to)
-        and keeps_to_limit(@head, row_at(@head, from), row_at(@head, to))
+        and keeps_to_limit(@head, row_at(@head, from), row_at(@head, to), @head.max_travel)
         and every n in 0..@head.nozzles { not is_over_dot(@unprinted(), row_at(@head, to), n) })
   }
 
@@ -127,7 +127,7 @@ pub fn Job.tick(edit self, reading: Reading?) -> Firing {
   claim (result.hold is none)
     == (old @last_pose is some(from)
       and @last_pose is some(to)
-      and keeps_to_limit(@head, row_at(@head, from), row_at(@head, to)))
+      and keeps_to_limit(@head, row_at(@head, from), row_at(@head, to), @head.max_travel))
 
   // A hold gives the first of these reasons that applies.
   claim if result.hold is some(reason) {
@@ -174,7 +174,7 @@ pub fn Job.tick(edit self, reading: Reading?) -> Firing {
   pose = @last_pose else return Firing { hold: :uncertain }
   before = previous else return Firing { hold: :speed_unknown }
   is_slow = is_clearly_slow(@head, @swing, before, pose)
-    or is_slow_enough(@head, row_at(@head, before), row_at(@head, pose))
+    or is_slow_enough(@head, row_at(@head, before), row_at(@head, pose), @head.max_travel)
   if not is_slow { return Firing { hold: :too_fast } }
   Firing { mask: @progress.print_row(pose) }
 }

@@ -40,7 +40,7 @@ pub fn row_at(head: Head, pose: Pose) -> Row { Row.at(pose, head.nozzles, head.p
 // settles most ticks without working out where the nozzles are.
 pub inline fn is_clearly_slow(head: Head, swing: Swing, before: Pose, now: Pose) -> Bool {
   claim if result and swing == Swing.of(head.nozzles, head.pitch) {
-    keeps_to_limit(head, row_at(head, before), row_at(head, now))
+    keeps_to_limit(head, row_at(head, before), row_at(head, now), head.max_travel)
   } by {
     room_for_swing_is_enough(head, before, now)
   }
@@ -51,29 +51,25 @@ pub inline fn is_clearly_slow(head: Head, swing: Swing, before: Pose, now: Pose)
 }
 
 // The row is straight, so no nozzle moves further than the faster of its two ends.
-pub fn is_slow_enough(head: Head, before: Row, now: Row) -> Bool {
-  claim result == keeps_to_limit(head, before, now)
+pub fn is_slow_enough(head: Head, before: Row, now: Row, limit: Size) -> Bool {
+  claim result == keeps_to_limit(head, before, now, limit)
 
   proof ends_are_fastest(head, before, now)
-  stays_within(before, now, 0, head.max_travel)
-    and stays_within(before, now, head.nozzles - 1, head.max_travel)
+  stays_within(before, now, 0, limit) and stays_within(before, now, head.nozzles - 1, limit)
 }
 
-fn stays_within(before: Row, now: Row, nozzle: Nozzle, limit: Distance) -> Bool {
+fn stays_within(before: Row, now: Row, nozzle: Nozzle, limit: Size) -> Bool {
   claim result == (travel_squared(before, now, nozzle) <= limit * limit)
 
-  across = (now.x_of(nozzle) - before.x_of(nozzle)).abs()
-  down = (now.y_of(nozzle) - before.y_of(nozzle)).abs()
-
-  // The first two tests keep the squares from overflowing after a long jump.
-  across <= limit and down <= limit and across * across + down * down <= limit * limit
+  // After a long jump, or under a long limit, the squares don't fit in an Int.
+  across = i128(now.x_of(nozzle) - before.x_of(nozzle))
+  down = i128(now.y_of(nozzle) - before.y_of(nozzle))
+  across * across + down * down <= i128(limit) * limit
 }
 
 // Whether every nozzle has moved no further than the limit, in a straight line.
-pub spec fn keeps_to_limit(head: Head, before: Row, now: Row) -> Bool {
-  every n in 0..head.nozzles {
-    travel_squared(before, now, n) <= head.max_travel * head.max_travel
-  }
+pub spec fn keeps_to_limit(head: Head, before: Row, now: Row, limit: Int) -> Bool {
+  every n in 0..head.nozzles { travel_squared(before, now, n) <= limit * limit }
 }
 
 spec fn travel_squared(before: Row, now: Row, nozzle: Int) -> Int {
@@ -83,13 +79,13 @@ spec fn travel_squared(before: Row, now: Row, nozzle: Int) -> Int {
 }
 
 // The limit is on the distance between a nozzle's two places.
-pub proof fn nozzle_keeps_to_limit(head: Head, before: Row, now: Row, nozzle: Nozzle) {
+pub proof fn nozzle_keeps_to_limit(head: Head, before: Row, now: Row, limit: Size, nozzle: Nozzle) {
   spec across = now.x_of(nozzle) - before.x_of(nozzle)
   spec down = now.y_of(nozzle) - before.y_of(nozzle)
 
-  require nozzle < head.nozzles, keeps_to_limit(head, before, now)
+  require nozzle < head.nozzles, keeps_to_limit(head, before, now, limit)
 
-  claim is_within(across, down, head.max_travel)
+  claim is_within(across, down, limit)
 
   prove travel_squared(before, now, nozzle) == across * across + down * down
 }
