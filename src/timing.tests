@@ -1,5 +1,3 @@
-import ./geometry { Pose }
-
 fn sample_at(time: Time, x: Int = 0) -> Sample {
   Sample { time, reading: Reading { pose: Pose { x, y: 0, angle: 0 }, uncertainty: 0 } }
 }
@@ -31,4 +29,69 @@ test "a tick that's earlier than the last forgets both samples, and then takes i
   expect keep(two_samples, 249, sample_at(250)) is none
   expect keep(two_samples, 249, sample_at(150))
     == Kept { older: none, newest: sample_at(150), now: 249 }
+}
+
+fn reading(x: Int, y: Int, angle: Angle = 0, uncertainty: Distance = 0) -> Reading {
+  Reading { pose: Pose { x, y, angle }, uncertainty }
+}
+
+test "an estimate's change is rounded toward zero, and its uncertainty up" {
+  expect estimate(reading(90, 110, 110, 1), reading(100, 100, 100, 3), gap: 3, lead: 1)
+    == reading(103, 97, 97, 5)
+  expect estimate(reading(-90, -110, 90), reading(-100, -100, 100), gap: 3, lead: 2)
+    == reading(-106, -94, 106)
+}
+
+test "an estimate turns the shorter way, clockwise on a tie, and wraps" {
+  (from, to, expected) = each(
+    (0, 32_768, 49_152),
+    (32_768, 0, 16_384),
+    (0, 32_769, 16_386),
+    (65_000, 65_500, 214),
+    (500, 100, 65_436),
+    (100, 65_436, 65_336),
+  )
+
+  expect estimate(reading(0, 0, from), reading(0, 0, to), gap: 2, lead: 1)
+    == reading(0, 0, expected)
+}
+
+const far = (1 << 31) - 1
+
+// Aims a head that has the loosest limits, from samples that are a microsecond apart.
+fn aim_loosely(older: Reading, newest: Reading, flight_time: Delay) -> Aim {
+  head = Head { nozzles: 1, max_travel: far, max_uncertainty: far }
+  kept =
+    keep(keep(none, 0, Sample { time: 0, reading: older }), 1, Sample { time: 1, reading: newest })
+  aim(head, Timing { tick_length: 1, max_age: 1, flight_time }, kept)
+}
+
+test "an estimate may reach the edge of a pose's range, and is uncertain beyond it" {
+  (x, y) = each((far, 0), (0, far), (-far - 1, 0), (0, -far - 1))
+  (older, newest) =
+    (reading(x - 2 * x.sign(), y - 2 * y.sign()), reading(x - x.sign(), y - y.sign()))
+  expect aim_loosely(older, newest, 1) == :fire_at(Pose { x, y, angle: 0 })
+  expect aim_loosely(older, newest, 2) == :hold(:uncertain)
+}
+
+test "an estimate that's too uncertain for a Distance holds any head" {
+  (older, newest) = (reading(0, 0, uncertainty: 1), reading(0, 0, uncertainty: far / 2))
+  expect aim_loosely(older, newest, 1) == :fire_at(newest.pose)
+  expect aim_loosely(older, newest, each(2, 1_000_000)) == :hold(:uncertain)
+}
+
+test "an estimate that's both uncertain and too fast is reported as uncertain" {
+  expect aim_loosely(reading(-far, 0), reading(far, 0), 0) == :hold(:too_fast)
+  expect aim_loosely(reading(-far, 0), reading(far, 0), 1) == :hold(:uncertain)
+}
+
+test "the travel limit is scaled to the gap, and rounded down" {
+  head = Head { nozzles: 1, max_travel: 10, max_uncertainty: 0 }
+  timing = Timing { tick_length: 15, max_age: 100 }
+  at_limit = Kept { older: sample_at(100), newest: sample_at(200, x: 66), now: 200 }
+  expect aim(head, timing, at_limit) == :fire_at(at_limit.newest.reading.pose)
+  expect aim(head, timing, Kept { ..at_limit, newest: sample_at(200, x: 67) }) == :hold(:too_fast)
+
+  // That gap was just at the age limit too.
+  expect aim(head, Timing { ..timing, max_age: 99 }, at_limit) == :hold(:speed_unknown)
 }
