@@ -16,6 +16,7 @@ import ./src/head { is_clearly_slow, is_slow_enough, keeps_to_limit, row_at, tru
 import ./src/mask
 import ./src/patches
 import ./src/progress { Progress }
+import ./src/timing { Kept, aim, keep }
 
 pub type Side = bitmap.Side
 pub type Extent = bitmap.Extent
@@ -33,6 +34,11 @@ pub type Distance = head.Distance
 pub type Head = head.Head
 pub type Reading = head.Reading
 pub type Hold = head.Hold
+pub type Time = timing.Time
+pub type Period = timing.Period
+pub type Delay = timing.Delay
+pub type Timing = timing.Timing
+pub type Sample = timing.Sample
 pub type Mask = mask.Mask
 pub type Hint = guide.Hint
 pub type Patch = patches.Patch
@@ -53,8 +59,11 @@ pub unique type Job {
   progress: Progress,
   swing: Swing,
 
-  // Where the head was in the latest tick, if that tick had a trusted reading.
+  // Where the head was in the latest tick, if that was a plain one with a trusted reading.
   last_pose: Pose? = none,
+
+  // The sensor's newest samples, if the latest tick was a timed one.
+  samples: Kept? = none,
 }
   claim @swing == Swing.of(@head.nozzles, @head.pitch) and @progress.head == @head
   // This also binds any method that is added later. A dot that came back could be fired again.
@@ -114,7 +123,7 @@ pub fn Job.new(take label: Bitmap, barcode: Area, head: Head, allowed_missing: S
 //
 // Speed is measured from one call to the next, so call this at a steady rate. If the sensors have
 // nothing new, pass none, since an old reading would look like a head at rest. Firing takes two
-// readings in a row, so don't call it faster than they report.
+// readings in a row, so don't call it faster than they report. `timed_tick` has no such limits.
 pub fn Job.tick(edit self, reading: Reading?) -> Firing {
   // It fires exactly when this reading and the last are trusted, and no nozzle is too fast.
   claim @last_pose
@@ -169,6 +178,7 @@ pub fn Job.tick(edit self, reading: Reading?) -> Firing {
   claim terminates
   claim never allocates
 
+  @samples = none
   previous = replace(edit @last_pose, trusted_pose(@head, reading))
   if reading is none { return Firing { hold: :no_reading } }
   pose = @last_pose else return Firing { hold: :uncertain }
@@ -177,6 +187,24 @@ pub fn Job.tick(edit self, reading: Reading?) -> Firing {
     or is_slow_enough(@head, row_at(@head, before), row_at(@head, pose), @head.max_travel)
   if not is_slow { return Firing { hold: :too_fast } }
   Firing { mask: @progress.print_row(pose) }
+}
+
+// Like `tick`, but fires between the sensor's samples, at where the newest two say that the head
+// will be when the drops land. Call it as often as the nozzles can fire, at any spacing.
+//
+// `latest` may be a sample that was handed in before, or none. Firing goes on until the newest is
+// too old, so to stop it at once, hand in a sample that is uncertain.
+pub fn Job.timed_tick(edit self, now: Time, latest: Sample?, timing: Timing) -> Firing {
+  claim never panics
+  claim terminates
+  claim never allocates
+
+  @last_pose = none
+  @samples = keep(@samples, now, latest)
+  match aim(@head, timing, @samples) {
+    :fire_at(pose) => Firing { mask: @progress.print_row(pose) }
+    :hold(reason) => Firing { hold: reason }
+  }
 }
 
 // Whether the worker can stop. If they carry on, any dots that are left still print.

@@ -9,8 +9,9 @@ pub data Head {
   nozzles: NozzleCount,
   pitch: Pitch = one_dot,
 
-  // The furthest that any nozzle may have moved since the tick before, for the head to fire. It's
-  // measured between readings, so the true move can be longer by twice `max_uncertainty`.
+  // The furthest that any nozzle may have moved since the plain tick before, or in a timed tick's
+  // `tick_length`, for the head to fire. It's measured between readings, so the true move between
+  // them can be longer by twice `max_uncertainty`.
   max_travel: Distance,
 
   // The largest uncertainty that a reading may have, for the head to fire.
@@ -23,9 +24,9 @@ pub data Reading { pose: Pose, uncertainty: Distance }
 
 // Why the head may not fire in a tick.
 pub type Hold =
-  | no_reading     // The sensors had nothing new, as when the head is lifted.
-  | uncertain      // The reading's uncertainty is over the limit.
-  | speed_unknown  // The tick before had no trusted reading to measure from.
+  | no_reading     // There's no reading, or the newest sample is too old.
+  | uncertain      // The reading or the estimate is too uncertain, or is out of a pose's range.
+  | speed_unknown  // There's no trusted reading from just before this one to measure from.
   | too_fast       // Part of the row has moved too far, by sliding or by twisting.
 
 // Returns the pose, if there's a reading that can be trusted.
