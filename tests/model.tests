@@ -1,11 +1,22 @@
 // Compares a Job with a plain version of the rules, which keeps a set of dots and measures every
 // nozzle's speed. The two share only Row.at, which geometry.tests compares with floating point.
 import random
-import wanderprint { Area, Dot, Firing, Head, Hold, Job, Patch, Pose, Reading, full_turn, one_dot }
+import wanderprint {
+  Area, Delay, Dot, Firing, Head, Hold, Job, Patch, Period, Pose, Reading, Sample, Timing,
+  full_turn, one_dot,
+}
 import ../src/geometry { Row }
 import ../src/samples { MediumSide, SmallSide, blotchy, dots_of, is_inside, random_area, speckled }
 
-type Model { head: Head, needed: Set<Dot>, last: Reading? = none }
+type Model {
+  head: Head,
+  needed: Set<Dot>,
+  last: Reading? = none,
+
+  // Every sample that has been accepted since they were last forgotten, with the newest last.
+  samples: List<Sample> = [],
+  last_time: Int = 0,
+}
 
 fn Model.places(self, reading: Reading) -> List<(Int, Int)> {
   row = Row.at(reading.pose, @head.nozzles, @head.pitch)
@@ -17,29 +28,75 @@ fn Model.hold(self, reading: Reading?) -> Hold? {
   if now.uncertainty > @head.max_uncertainty { return :uncertain }
   last = @last else return :speed_unknown
   if last.uncertainty > @head.max_uncertainty { return :speed_unknown }
-  before = @places(last)
-  for nozzle, (x, y) in @places(now) {
-    travel_squared = (x - before[nozzle].0).pow(2) + (y - before[nozzle].1).pow(2)
-    if travel_squared > @head.max_travel.pow(2) { return :too_fast }
+  if @moves_further(last, now, @head.max_travel) { :too_fast } else { none }
+}
+
+fn Model.moves_further(self, from: Reading, to: Reading, limit: Int) -> Bool {
+  before = @places(from)
+  for nozzle, (x, y) in @places(to) {
+    (across, down) = (i128(x - before[nozzle].0), i128(y - before[nozzle].1))
+    if across * across + down * down > i128(limit) * limit { return true }
   }
 
-  none
+  false
+}
+
+fn Model.fire(edit self, reading: Reading) -> List<Int> {
+  var fired = List<Int>()
+  for nozzle, (x, y) in @places(reading) {
+    dot = Dot { x: x.floor_div(65536), y: y.floor_div(65536) }
+    if @needed.swap_remove(dot) { fired.push(nozzle) }
+  }
+
+  fired
 }
 
 // Returns the reason to hold, and the nozzles that fire.
 fn Model.tick(edit self, reading: Reading?) -> (Hold?, List<Int>) {
   hold = @hold(reading)
   @last = reading
-  var fired = List<Int>()
-  if hold is none and reading is some(now) {
-    for nozzle, (x, y) in @places(now) {
-      dot = Dot { x: x.floor_div(65536), y: y.floor_div(65536) }
-      if @needed.swap_remove(dot) { fired.push(nozzle) }
-    }
+  @samples.clear()
+  if hold is none and reading is some(now) { (none, @fire(now)) } else { (hold, []) }
+}
+
+fn Model.timed_tick(edit self, now: Int, latest: Sample?, timing: Timing) -> (Hold?, List<Int>) {
+  @last = none
+  if now < @last_time { @samples.clear() }
+  @last_time = now
+  if latest is some(sample)
+      and sample.time <= now
+      and @samples.all(kept => kept.time < sample.time) {
+    @samples.push(sample)
   }
 
-  (hold, fired)
+  newest = @samples.last() else return (:no_reading, [])
+  if now - newest.time > timing.max_age { return (:no_reading, []) }
+  if newest.reading.uncertainty > @head.max_uncertainty { return (:uncertain, []) }
+  older = @samples.get(@samples.size - 2) else return (:speed_unknown, [])
+  (gap, lead) = (newest.time - older.time, now - newest.time + timing.flight_time)
+  if older.reading.uncertainty > @head.max_uncertainty or gap > timing.max_age {
+    return (:speed_unknown, [])
+  }
+
+  (from, to) = (older.reading.pose, newest.reading.pose)
+  turns = [65536, 0, -65536].map(lap => to.angle - from.angle + lap)
+  turn = turns.min_by(way => (way.abs(), -way)) else panic("there are three")
+  (x, y) = (to.x + onward(to.x - from.x, lead, gap), to.y + onward(to.y - from.y, lead, gap))
+  both = older.reading.uncertainty + newest.reading.uncertainty
+  uncertainty = newest.reading.uncertainty + (both * lead + gap - 1) / gap
+  if uncertainty > @head.max_uncertainty or i32.of(x) is none or i32.of(y) is none {
+    return (:uncertain, [])
+  }
+
+  if @moves_further(older.reading, newest.reading, @head.max_travel * gap / timing.tick_length) {
+    return (:too_fast, [])
+  }
+
+  angle = (to.angle + onward(turn, lead, gap)) & 0xffff
+  (none, @fire(Reading { pose: Pose { x, y, angle }, uncertainty }))
 }
+
+fn onward(change: Int, lead: Int, gap: Int) -> Int { change.sign() * (change.abs() * lead / gap) }
 
 fn Model.hint_target(self, barcode: Area, pose: Pose) -> Dot? {
   (x, y) = (pose.x.floor_div(65536), pose.y.floor_div(65536))
@@ -164,4 +221,77 @@ test "long strokes agree with the plain rules" (width: MediumSide, height: Mediu
   }
 
   expect Set.of(dots_of(job.unprinted())) == model.needed
+}
+
+// Times are a few microseconds apart, so that ties and limits are often met exactly.
+test "a mix of ticks agrees with the plain rules" (width: SmallSide, height: SmallSide, seed: u64) {
+  var rng = random.new(seed)
+  label = speckled(width, height, 1 + rng.below(3), seed)
+  barcode = random_area(label, seed)
+  head = Head {
+    nozzles: [1, 33, 1 + rng.below(100)][rng.below(3)],
+    pitch: [one_dot, 1 + rng.below(2 * one_dot)][rng.below(2)],
+    max_travel: 3 * one_dot / 2,
+    max_uncertainty: 17,
+  }
+
+  timing = Timing {
+    tick_length: 1 + rng.below(4),
+    max_age: 3 + rng.below(9),
+    flight_time: rng.below(4),
+  }
+
+  var job = Job.new(label, barcode, head), model = Model { head, needed: Set.of(dots_of(label)) }
+  var pose = Pose { x: width * one_dot / 2, y: height * one_dot / 2, angle: rng.below(full_turn) }
+  var now = 1000, latest: Sample? = none, plain_ticks = 0, drops = 0
+  for _ in 0..100 {
+    now += if rng.below(30) == 0 { rng.between(-4, 12) } else { rng.below(3) }
+    if rng.below(30) == 0 { plain_ticks = 1 + rng.below(3) }
+    if plain_ticks > 0 or rng.below(2) == 0 {
+      pose = wander(pose, label.bounds(), edit rng)
+      reading = Reading { pose, uncertainty: rng.below(if rng.below(4) == 0 { 20 } else { 5 }) }
+      latest = if rng.below(10) == 0 {
+        none
+      } else {
+        Sample { time: now + rng.between(-3, 1), reading }
+      }
+    }
+
+    (Firing { mask, hold }, expected) = if plain_ticks > 0 {
+      plain_ticks -= 1
+      (job.tick(latest?.reading), model.tick(latest?.reading))
+    } else {
+      (job.timed_tick(now, latest, timing), model.timed_tick(now, latest, timing))
+    }
+
+    expect (hold, mask.nozzles().map(nozzle => Int(nozzle))) == expected
+    drops += mask.count()
+    expect (job.printed(), job.remaining()) == (drops, model.needed.size)
+    expect job.is_complete() == model.needed.is_empty()
+  }
+
+  expect job.barcode_remaining() == model.needed.count(dot => is_inside(dot, barcode))
+  expect Set.of(dots_of(job.unprinted())) == model.needed
+}
+
+test "timed ticks agree with the plain rules at any size" (
+  head: Head,
+  timing: Timing,
+  older: Reading,
+  newest: Reading,
+  gap: Period,
+  age: Delay,
+) {
+  label = speckled(9, 9, 1, 0)
+  var job = Job.new(label, label.bounds(), head)
+  var model = Model { head, needed: Set.of(dots_of(label)) }
+  for (now, sample) in [
+    (0, Sample { time: 0, reading: older }),
+    (gap, Sample { time: gap, reading: newest }),
+    (gap + age, Sample { time: gap, reading: newest }),
+  ] {
+    Firing { mask, hold } = job.timed_tick(now, sample, timing)
+    expect (hold, mask.nozzles().map(nozzle => Int(nozzle)))
+      == model.timed_tick(now, sample, timing)
+  }
 }
