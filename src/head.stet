@@ -62,10 +62,13 @@ pub fn is_slow_enough(head: Head, before: Row, now: Row, limit: Size) -> Bool {
 fn stays_within(before: Row, now: Row, nozzle: Nozzle, limit: Size) -> Bool {
   claim result == (travel_squared(before, now, nozzle) <= limit * limit)
 
-  // After a long jump, or under a long limit, the squares don't fit in an Int.
-  across = i128(now.x_of(nozzle) - before.x_of(nozzle))
-  down = i128(now.y_of(nozzle) - before.y_of(nozzle))
-  across * across + down * down <= i128(limit) * limit
+  across = (now.x_of(nozzle) - before.x_of(nozzle)).abs()
+  down = (now.y_of(nozzle) - before.y_of(nozzle)).abs()
+
+  // The first two tests are only for speed. Under a long limit, the squares don't fit in an Int.
+  across <= limit
+    and down <= limit
+    and i128(across) * across + i128(down) * down <= i128(limit) * limit
 }
 
 // Whether every nozzle has moved no further than the limit, in a straight line.
