@@ -9,14 +9,14 @@ pub module
 must not panic
 
 import ./src/bitmap { zero_means_blank }
-import ./src/firing { fires_once_each, has_no_new_dots, is_first_over_dot, is_over_dot }
+import ./src/firing { fires_once_each, has_no_new_dots, is_first_over_dot, is_over_dot, prints_row }
 import ./src/geometry { Swing, dot_at }
 import ./src/guide
 import ./src/head { is_clearly_slow, is_slow_enough, keeps_to_limit, row_at, trusted_pose }
 import ./src/mask
 import ./src/patches
 import ./src/progress { Progress }
-import ./src/timing { Kept, aim, keep }
+import ./src/timing { Kept, aim, first_hold, is_estimate, keep }
 
 pub type Side = bitmap.Side
 pub type Extent = bitmap.Extent
@@ -63,16 +63,18 @@ pub unique type Job {
   last_pose: Pose? = none,
 
   // The sensor's newest samples, if the latest tick was a timed one.
-  samples: Kept? = none,
+  internal readonly samples: Kept? = none,
 }
   claim @swing == Swing.of(@head.nozzles, @head.pitch) and @progress.head == @head
+  claim @last_pose is none or @samples is none
   // This also binds any method that is added later. A dot that came back could be fired again.
   claim every method {
     has_no_new_dots(@unprinted(), (old self).unprinted()) and @total() == (old self).total()
   }
 
   // Nor may one get around the checks in `tick`. It can only remember a pose that was trusted,
-  // and only print under the row at that pose, after a slow move from the one before.
+  // and only print under the row at that pose, after a slow move from the one before. Or else, like
+  // `timed_tick`, it has to bring the samples up to date, and print at an estimate with no hold.
   claim every method {
     @last_pose is none
       or @last_pose == old @last_pose
@@ -85,6 +87,13 @@ pub unique type Job {
         and @last_pose is some(to)
         and keeps_to_limit(@head, row_at(@head, from), row_at(@head, to), @head.max_travel)
         and every n in 0..@head.nozzles { not is_over_dot(@unprinted(), row_at(@head, to), n) })
+      or (last keep(before, _, _) returned kept
+        and before == old @samples
+        and kept == @samples
+        and last aim(_, settings, _) returned :fire_at(pose)
+        and first_hold(@head, settings, @samples) is none
+        and is_estimate(pose, settings, @samples)
+        and every n in 0..@head.nozzles { not is_over_dot(@unprinted(), row_at(@head, pose), n) })
   }
 
 // Such a barcode could never be printed whole, so the area is refused and not trimmed.
@@ -109,6 +118,7 @@ pub fn Job.new(take label: Bitmap, barcode: Area, head: Head, allowed_missing: S
       and result.head == head
       and result.allowed_missing == allowed_missing
       and result.last_pose is none
+      and result.samples is none
   }
 
   claim never panics
@@ -171,6 +181,7 @@ pub fn Job.tick(edit self, reading: Reading?) -> Firing {
     }
   }
 
+  claim @samples is none
   claim @printed() == (old self).printed() + result.mask.count()
   claim @total() == (old self).total() and @barcode() == (old self).barcode()
   claim @head == old @head and @allowed_missing == old @allowed_missing
@@ -195,6 +206,28 @@ pub fn Job.tick(edit self, reading: Reading?) -> Firing {
 // `latest` may be a sample that was handed in before, or none. Firing goes on until the newest is
 // too old, so to stop it at once, hand in a sample that is uncertain.
 pub fn Job.timed_tick(edit self, now: Time, latest: Sample?, timing: Timing) -> Firing {
+  claim @samples == keep(old @samples, now, latest) and @last_pose is none
+  claim result.hold == first_hold(@head, timing, @samples)
+  claim if result.hold is not none {
+    result.mask == Mask {} and identical(@progress, old @progress)
+  }
+
+  // With no hold, it fires as a plain tick would at the estimate.
+  claim if result.hold is none {
+    aim(@head, timing, @samples) is :fire_at(pose)
+      and is_estimate(pose, timing, @samples)
+      and prints_row(
+        result.mask,
+        row_at(@head, pose),
+        @head.nozzles,
+        (old self).unprinted(),
+        @unprinted(),
+      )
+  }
+
+  claim @printed() == (old self).printed() + result.mask.count()
+  claim @total() == (old self).total() and @barcode() == (old self).barcode()
+  claim @head == old @head and @allowed_missing == old @allowed_missing
   claim never panics
   claim terminates
   claim never allocates

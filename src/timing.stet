@@ -1,6 +1,8 @@
 // Keeps the sensor's newest samples, and works out from them where the head is between samples.
 import ./geometry { Angle, Coordinate, Pose, full_turn }
-import ./head { Distance, Head, Hold, Reading, is_slow_enough, row_at, trusted_pose }
+import ./head {
+  Distance, Head, Hold, Reading, is_slow_enough, keeps_to_limit, row_at, trusted_pose,
+}
 
 // In microseconds, on any clock that the ticks and the samples share.
 pub type Time = Int where 0 <= it <= 1_000_000_000_000_000
@@ -30,6 +32,15 @@ pub type Kept { pub readonly older: Sample?, pub readonly newest: Sample, pub re
 
 // Returns what's kept after a tick that is handed `latest`, or none if no sample is.
 pub fn keep(before: Kept?, now: Time, latest: Sample?) -> Kept? {
+  spec held = if before is some(kept) and now < kept.now { none } else { before }
+  spec is_taken = latest is some(sample)
+    and sample.time <= now
+    and not (held is some(kept) and sample.time <= kept.newest.time)
+
+  claim result?.newest == if is_taken { latest } else { held?.newest }
+  claim result?.older == if is_taken { held?.newest } else { held?.older }
+  claim if result is some(kept) { kept.now == now }
+
   if before is some(kept) and kept.now <= now {
     if latest is some(sample) and kept.newest.time < sample.time <= now {
       return Kept { older: kept.newest, newest: sample, now }
@@ -47,6 +58,12 @@ pub type Aim = fire_at(Pose) | hold(Hold)
 
 // Returns where the head will be when a drop that is fired now lands, or why it may not fire.
 pub fn aim(head: Head, timing: Timing, samples: Kept?) -> Aim {
+  claim match result {
+    :fire_at(pose) =>
+      first_hold(head, timing, samples) is none and is_estimate(pose, timing, samples)
+    :hold(reason) => first_hold(head, timing, samples) == reason
+  }
+
   kept = samples else return :hold(:no_reading)
   newest = kept.newest.reading
   age = kept.now - kept.newest.time
@@ -71,6 +88,12 @@ type Lead = Int where 0 <= it <= 2_000_000
 // Carries on the move between two readings for a further `lead`. Returns none if that's too far out
 // for a Pose, or too uncertain for a Distance, and so for any head.
 fn estimate(older: Reading, newest: Reading, gap: Period, lead: Lead) -> Reading? {
+  spec exact = exact_estimate(older, newest, gap, lead)
+  claim (result is not none) == (exact.is_in_range() and exact.uncertainty < 1 << 31)
+  claim if result is some(found) {
+    exact.is_at(found.pose) and exact.uncertainty == found.uncertainty
+  }
+
   (from, to) = (older.pose, newest.pose)
   x = try Coordinate.of(to.x + (to.x - from.x) * lead / gap)
   y = try Coordinate.of(to.y + (to.y - from.y) * lead / gap)
@@ -81,6 +104,66 @@ fn estimate(older: Reading, newest: Reading, gap: Period, lead: Lead) -> Reading
 
 // Clockwise is positive, and half a turn counts as clockwise.
 fn shorter_turn(from: Angle, to: Angle) -> Int {
+  claim -32_768 < result <= 32_768 and (from + result).floor_mod(65_536) == to
+
   clockwise = (to - from).floor_mod(full_turn)
   if clockwise <= full_turn / 2 { clockwise } else { clockwise - full_turn }
+}
+
+// The rest says what a timed tick has to do, for the claims to use. None of it is compiled.
+
+// The first reason to hold that applies.
+pub spec fn first_hold(head: Head, timing: Timing, samples: Kept?) -> Hold? {
+  Kept { older, newest, now } = samples else return :no_reading
+  if newest.time + timing.max_age < now { return :no_reading }
+  if newest.reading.uncertainty > head.max_uncertainty { return :uncertain }
+  first = older else return :speed_unknown
+  if first.reading.uncertainty > head.max_uncertainty or first.time + timing.max_age < newest.time {
+    return :speed_unknown
+  }
+
+  gap = newest.time - first.time
+  exact = exact_estimate(first.reading, newest.reading, gap, now + timing.flight_time - newest.time)
+  if exact.uncertainty > head.max_uncertainty or not exact.is_in_range() { return :uncertain }
+  (from, to) = (row_at(head, first.reading.pose), row_at(head, newest.reading.pose))
+  if keeps_to_limit(head, from, to, head.max_travel * gap / timing.tick_length) { return none }
+  :too_fast
+}
+
+// Whether there are two samples, and a pose is where they lead by the time that a drop lands.
+pub spec fn is_estimate(pose: Pose, timing: Timing, samples: Kept?) -> Bool {
+  Kept { older, newest, now } = samples else return false
+  first = older else return false
+  (gap, lead) = (newest.time - first.time, now + timing.flight_time - newest.time)
+  exact_estimate(first.reading, newest.reading, gap, lead).is_at(pose)
+}
+
+spec data Estimate { x: Int, y: Int, angle: Int, uncertainty: Int }
+
+spec fn Estimate.is_at(self, pose: Pose) -> Bool {
+  @x == pose.x and @y == pose.y and @angle == pose.angle
+}
+
+spec fn Estimate.is_in_range(self) -> Bool { -(1 << 31) <= min(@x, @y) and max(@x, @y) < 1 << 31 }
+
+spec fn exact_estimate(older: Reading, newest: Reading, gap: Int, lead: Int) -> Estimate {
+  opaque
+
+  require gap > 0
+
+  (from, to) = (older.pose, newest.pose)
+  Estimate {
+    x: to.x + share(to.x - from.x, lead, gap),
+    y: to.y + share(to.y - from.y, lead, gap),
+    angle: (to.angle + share(shorter_turn(from.angle, to.angle), lead, gap)).floor_mod(65_536),
+    uncertainty: newest.uncertainty
+      + ((older.uncertainty + newest.uncertainty) * lead).ceil_div(gap),
+  }
+}
+
+// A change × lead ÷ gap, rounded toward zero.
+spec fn share(change: Int, lead: Int, gap: Int) -> Int {
+  require gap > 0
+
+  if change >= 0 { (change * lead).floor_div(gap) } else { -(-change * lead).floor_div(gap) }
 }
