@@ -2,21 +2,61 @@
 
 must be proved
 
-import ./wanderprint { Area, Bitmap, Dot, Head, Job, Mask, Nozzle, Reading, max_nozzles }
+import ./wanderprint {
+  Area, Bitmap, Dot, Firing, Head, Job, Mask, Nozzle, Pose, Reading, Sample, Time, Timing,
+  max_nozzles,
+}
+import ./src/firing { fires_once_each }
 import ./src/geometry { Row }
 import ./src/head { keeps_to_limit, nozzle_keeps_to_limit }
 import ./src/proofs/lengths { is_within, moves_add }
+import ./src/timing { aim }
+
+pub type Tick = plain(Reading?) | timed(Time, Sample?, Timing)
+
+fn make(tick: Tick, edit job: Job) -> Firing {
+  spec before = (old job).unprinted()
+  claim if result.hold is none {
+    landing(tick, job) is some(pose)
+      and fires_once_each(
+        result.mask,
+        Row.at(pose, job.head.nozzles, job.head.pitch),
+        job.head.nozzles,
+        before,
+        job.unprinted(),
+      )
+  } else {
+    result.mask == Mask {} and identical(job.unprinted(), before)
+  }
+
+  match tick {
+    :plain(reading) => job.tick(reading)
+    :timed(now, latest, settings) => job.timed_tick(now, latest, settings)
+  }
+}
+
+// Where the head's drops land, in a tick that a job has just made.
+fn landing(tick: Tick, job: Job) -> Pose? {
+  match tick {
+    :plain(reading) => reading?.pose
+    :timed(_, _, settings) => if aim(job.head, settings, job.samples) is :fire_at(pose) {
+      pose
+    } else {
+      none
+    }
+  }
+}
 
 pub data Outcome { drops: Int, is_unprinted: Bool, is_complete: Bool }
 
-// Runs a job over any stream of readings, and counts the drops that its masks put on one dot.
+// Runs a job over any mix of ticks, and counts the drops that its masks put on one dot.
 pub fn drops_on(
   dot: Dot,
   label: Bitmap,
   barcode: Area,
   head: Head,
   allowed_missing: Size,
-  readings: [Reading?],
+  ticks: [Tick],
 ) -> Outcome {
   claim fails == not label.covers(barcode)
 
@@ -34,14 +74,15 @@ pub fn drops_on(
   }
 
   var job = Job.new(label, barcode, head, allowed_missing), drops = 0
-  for reading in readings {
+  for tick in ticks {
     invariant drops >= 0 and drops + Int(job.unprinted().has(dot)) == Int(label.has(dot))
     invariant job.head == head and job.barcode() == barcode
 
     spec was_needed = job.unprinted().has(dot)
-    firing = job.tick(reading)
-    if reading is some(now) {
-      new_drops = drops_from(firing.mask, Row.at(now.pose, head.nozzles, head.pitch), dot)
+    firing = make(tick, edit job)
+    prove firing.hold is not none or landing(tick, job) is not none
+    if landing(tick, job) is some(pose) {
+      new_drops = drops_from(firing.mask, Row.at(pose, head.nozzles, head.pitch), dot)
 
       // A tick that holds gives no drop, and a tick that gives none leaves the dot as it was.
       prove if firing.hold is not none { new_drops == 0 }
@@ -55,13 +96,13 @@ pub fn drops_on(
 
 pub data Tally { drops: Int, total: Int, printed: Int, remaining: Int, is_complete: Bool }
 
-// Runs a job over any stream of readings, and counts all the drops in its masks.
+// Runs a job over any mix of ticks, and counts all the drops in its masks.
 pub fn tally(
   label: Bitmap,
   barcode: Area,
   head: Head,
   allowed_missing: Size,
-  readings: [Reading?],
+  ticks: [Tick],
 ) -> Tally {
   spec dots = label.dots_in(label.bounds())
   claim fails == not label.covers(barcode)
@@ -75,7 +116,7 @@ pub fn tally(
   claim if succeeds and result.is_complete { result.drops >= dots - allowed_missing }
 
   var job = Job.new(label, barcode, head, allowed_missing), drops = 0
-  for reading in readings { drops += job.tick(reading).mask.count() }
+  for tick in ticks { drops += make(tick, edit job).mask.count() }
 
   Tally {
     drops,

@@ -1,5 +1,5 @@
 import random
-import ./wanderprint { Pose, full_turn, one_dot }
+import ./wanderprint { full_turn, one_dot }
 import ./src/samples { random_area, speckled }
 
 // Generated readings would almost never be slow enough to fire, so these ones rub a small label.
@@ -9,19 +9,26 @@ test "rubbing to and fro gives each dot that needs ink one drop" (seed: u64) {
   dot = Dot { x: rng.below(4), y: rng.below(4) }
   head = Head { nozzles: 12, pitch: one_dot / 2, max_travel: one_dot, max_uncertainty: 0 }
   angle = full_turn / 4 + rng.between(-2000, 2000)
-  readings = List.filled_by(32, tick => {
+  timing = Timing { tick_length: 1, max_age: 2 }
+
+  // The way there is in plain ticks or in timed ones, and so is the way back.
+  is_timed = [rng.below(2) == 0, rng.below(2) == 0]
+  ticks = List.filled_by(32, tick => {
     x = ((tick - 16).abs() - 4) * one_dot / 2
-    some(Reading { pose: Pose { x, y: 2 * one_dot, angle }, uncertainty: 0 })
+    reading = Reading { pose: Pose { x, y: 2 * one_dot, angle }, uncertainty: 0 }
+    if not is_timed[tick / 16] { return Tick.plain(reading) }
+    Tick.timed(tick, if tick % 2 == 0 { Sample { time: tick, reading } } else { none }, timing)
   })
 
-  outcome = drops_on(dot, label, random_area(label, seed), head, 0, readings)
+  outcome = drops_on(dot, label, random_area(label, seed), head, 0, ticks)
   expect outcome == Outcome { drops: Int(label.has(dot)), is_unprinted: false, is_complete: true }
 }
 
 test "the drops of one pass over a label are its printed dots" {
   label = Bitmap.from_rows(3, 2, [0b1010_0000, 0b0110_0000])
   head = Head { nozzles: 3, max_travel: one_dot, max_uncertainty: 0 }
-  at_rest = Reading { pose: Pose { x: 3 * one_dot / 2, y: 0, angle: 0 }, uncertainty: 0 }
+  at_rest =
+    Tick.plain(Reading { pose: Pose { x: 3 * one_dot / 2, y: 0, angle: 0 }, uncertainty: 0 })
   top_row = Area { left: 0, top: 0, width: 3, height: 1 }
   expect tally(label, top_row, head, 2, [at_rest, at_rest, at_rest])
     == Tally { drops: 2, total: 4, printed: 2, remaining: 2, is_complete: true }
