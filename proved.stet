@@ -10,7 +10,7 @@ import ./src/firing { fires_once_each }
 import ./src/geometry { Row }
 import ./src/head { keeps_to_limit, nozzle_keeps_to_limit }
 import ./src/proofs/lengths { is_within, moves_add }
-import ./src/timing { aim }
+import ./src/timing { Kept, aim }
 
 pub type Tick = plain(Reading?) | timed(Time, Sample?, Timing)
 
@@ -127,6 +127,40 @@ pub fn tally(
   }
 }
 
+// Runs a job over any mix of ticks, and returns whether the head may fire in one more timed tick.
+pub fn may_fire_last(
+  label: Bitmap,
+  head: Head,
+  earlier: [Tick],
+  now: Time,
+  latest: Sample?,
+  timing: Timing,
+) -> Bool {
+  // Only if it has been handed a sample that is trusted and isn't too old. Handing in an old one
+  // again, or one from the future, never helps.
+  claim if succeeds and result {
+    any sample: Sample {
+      (latest == sample or was_handed(sample, earlier))
+        and now - timing.max_age <= sample.time <= now
+        and sample.reading.uncertainty <= head.max_uncertainty
+    }
+  }
+
+  var job = Job.new(label, label.bounds(), head)
+  for at, tick in earlier {
+    invariant job.head == head
+    invariant if job.samples is some(kept) { was_handed(kept.newest, earlier[..at]) }
+
+    _ = make(tick, edit job)
+  }
+
+  job.timed_tick(now, latest, timing).hold is none
+}
+
+spec fn was_handed(sample: Sample, ticks: [Tick]) -> Bool {
+  any tick in ticks { tick is :timed(_, latest, _) and latest == sample }
+}
+
 // Where a nozzle really is, which the package is never told.
 pub data Place { x: Int, y: Int }
 
@@ -147,11 +181,40 @@ pub fn may_fire_after(
   claim if result and is_honest(first, head, nozzle, from) and is_honest(second, head, nozzle, to) {
     is_within(to.x - from.x, to.y - from.y, head.max_travel + 2 * head.max_uncertainty)
   } by {
-    errors_add_up(head, first, second, nozzle, from, to)
+    errors_add_up(head, head.max_travel, first, second, nozzle, from, to)
   }
 
   _ = job.tick(first)
   job.tick(second).hold is none
+}
+
+// The same for two samples, and a timed tick at any time after them.
+pub fn may_fire_between(
+  label: Bitmap,
+  head: Head,
+  timing: Timing,
+  first: Sample,
+  second: Sample,
+  now: Time,
+  nozzle: Nozzle,
+  from: Place,
+  to: Place,
+) -> Bool {
+  spec limit = head.max_travel * (second.time - first.time) / timing.tick_length
+  require nozzle < head.nozzles
+
+  claim if succeeds
+      and result
+      and is_honest(first.reading, head, nozzle, from)
+      and is_honest(second.reading, head, nozzle, to) {
+    is_within(to.x - from.x, to.y - from.y, limit + 2 * head.max_uncertainty)
+  } by {
+    errors_add_up(head, limit, first.reading, second.reading, nozzle, from, to)
+  }
+
+  var job = Job.new(label, label.bounds(), head)
+  _ = job.timed_tick(first.time, first, timing)
+  job.timed_tick(now, second, timing).hold is none
 }
 
 // Whether a nozzle is within a reading's uncertainty of where the reading puts it.
@@ -162,6 +225,7 @@ spec fn is_honest(reading: Reading, head: Head, nozzle: Nozzle, place: Place) ->
 
 proof fn errors_add_up(
   head: Head,
+  limit: Size,
   first: Reading,
   second: Reading,
   nozzle: Nozzle,
@@ -173,24 +237,65 @@ proof fn errors_add_up(
   spec (across, down) =
     (now.x_of(nozzle) - before.x_of(nozzle), now.y_of(nozzle) - before.y_of(nozzle))
 
-  require nozzle < head.nozzles, keeps_to_limit(head, before, now, head.max_travel)
+  require nozzle < head.nozzles, keeps_to_limit(head, before, now, limit)
   require is_honest(first, head, nozzle, from), is_honest(second, head, nozzle, to)
   require first.uncertainty <= head.max_uncertainty, second.uncertainty <= head.max_uncertainty
 
-  claim is_within(to.x - from.x, to.y - from.y, head.max_travel + 2 * head.max_uncertainty)
+  claim is_within(to.x - from.x, to.y - from.y, limit + 2 * head.max_uncertainty)
 
   spec (back_x, back_y) = (before.x_of(nozzle) - from.x, before.y_of(nozzle) - from.y)
   spec (on_x, on_y) = (to.x - now.x_of(nozzle), to.y - now.y_of(nozzle))
-  nozzle_keeps_to_limit(head, before, now, head.max_travel, nozzle)
-  moves_add(back_x, back_y, first.uncertainty, across, down, head.max_travel)
+  nozzle_keeps_to_limit(head, before, now, limit, nozzle)
+  moves_add(back_x, back_y, first.uncertainty, across, down, limit)
   moves_add(
     back_x + across,
     back_y + down,
-    first.uncertainty + head.max_travel,
+    first.uncertainty + limit,
     on_x,
     on_y,
     second.uncertainty,
   )
+}
+
+// If the row's middle keeps a steady course, and the samples are honest about where it is, then an
+// estimate that fires is within the uncertainty limit of where it really is when the drop lands.
+pub proof fn steady_head_is_found(
+  head: Head,
+  timing: Timing,
+  samples: Kept,
+  older: Sample,
+  pose: Pose,
+  from: Place,
+  to: Place,
+  landed: Place,
+) {
+  spec newest = samples.newest
+  spec (first, second) = (older.reading, newest.reading)
+  spec (gap, lead) = (newest.time - older.time, samples.now + timing.flight_time - newest.time)
+
+  require samples.older == older, aim(head, timing, samples) == :fire_at(pose)
+  require is_near(first.pose, from, first.uncertainty), is_near(second.pose, to, second.uncertainty)
+  require (landed.x - to.x) * gap == (to.x - from.x) * lead
+  require (landed.y - to.y) * gap == (to.y - from.y) * lead
+
+  claim is_near(pose, landed, head.max_uncertainty)
+
+  spec both = first.uncertainty + second.uncertainty
+  errors_scale(second.pose.x - first.pose.x, to.x - from.x, landed.x - to.x, both, lead, gap)
+  errors_scale(second.pose.y - first.pose.y, to.y - from.y, landed.y - to.y, both, lead, gap)
+}
+
+// An error in a measured change grows with the lead, and rounding adds nothing to that.
+proof fn errors_scale(measured: Int, real: Int, onward: Int, error: Int, lead: Int, gap: Int) {
+  require gap > 0, lead >= 0, (measured - real).abs() <= error, onward * gap == real * lead
+  claim (measured * lead / gap - onward).abs() <= (error * lead).ceil_div(gap)
+
+  prove -error * lead <= (measured - real) * lead <= error * lead
+}
+
+// This is measured along each axis.
+spec fn is_near(pose: Pose, place: Place, limit: Int) -> Bool {
+  (pose.x - place.x).abs() <= limit and (pose.y - place.y).abs() <= limit
 }
 
 fn drops_from(mask: Mask, row: Row, dot: Dot) -> Int {

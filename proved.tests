@@ -48,3 +48,23 @@ test "two honest readings can each hide their uncertainty's worth of speed" {
   var strict_job = Job.new(label, label.bounds(), strict)
   expect not may_fire_after(edit strict_job, first, second, 0, from, to)
 }
+
+fn sample_at(time: Time, x: Int) -> Sample {
+  Sample { time, reading: Reading { pose: Pose { x, y: 0, angle: 0 }, uncertainty: one_dot / 4 } }
+}
+
+test "a sample that's handed in at every tick lasts just until the age limit" {
+  head = Head { nozzles: 1, max_travel: one_dot, max_uncertainty: 100 * one_dot }
+  (label, timing) = (Bitmap.blank(1, 1), Timing { tick_length: 1, max_age: 20 })
+  ticks = List.filled_by(21, now => Tick.timed(now, sample_at(min(now, 1), 0), timing))
+  expect may_fire_last(label, head, ticks, 21, sample_at(1, 0), timing)
+  expect not may_fire_last(label, head, ticks, 22, sample_at(1, 0), timing)
+}
+
+test "two honest samples can hide as much of the move between them" {
+  head = Head { nozzles: 1, max_travel: one_dot, max_uncertainty: one_dot / 4 }
+  (label, timing) = (Bitmap.blank(1, 1), Timing { tick_length: 250, max_age: 2000 })
+  (first, second) = (sample_at(0, one_dot / 4), sample_at(1000, 17 * one_dot / 4))
+  (from, to) = (Place { x: 0, y: 0 }, Place { x: 9 * one_dot / 2, y: 0 })
+  expect may_fire_between(label, head, timing, first, second, 1000, 0, from, to)
+}
