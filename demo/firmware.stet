@@ -4,7 +4,9 @@
 must not panic
 must terminate
 
-import wanderprint { Area, Bitmap, Dot, Head, Job, Mask, Nozzle, Pose, Reading, Side, one_dot }
+import wanderprint {
+  Area, Bitmap, Dot, Head, Job, Mask, Nozzle, Pose, Reading, Sample, Side, Time, Timing, one_dot,
+}
 
 pub data Report { drops: Int, patches: Int, has_hint: Bool, is_complete: Bool }
 
@@ -32,6 +34,12 @@ pub fn print_label(
 
   patches = job.missed_patches(side).size
   Report { drops: job.printed(), patches, has_hint, is_complete: job.is_complete() }
+}
+
+// Runs each time that the nozzles can fire. The numbers come from a clock and a sensor's register.
+pub fn on_timer(edit job: Job, timing: Timing, clock: Int, taken: Int, reading: Reading) -> Mask {
+  now = Time.of(clock) else return Mask {}
+  job.timed_tick(now, Time.of(taken).map(time => Sample { time, reading }), timing).mask
 }
 
 // Returns a label with just one dot, for trying out a nozzle.
@@ -73,7 +81,9 @@ fn main() {
 
   dot = Dot { x: 1, y: 0 }
   var label = test_label(3, 2, dot), mask = Mask {}
-  show(Job.new(label, barcode, head) catch _ { return }, dot)
+  var job = Job.new(label, barcode, head) catch _ { return }
+  _ = on_timer(edit job, Timing { tick_length: 80, max_age: 2000 }, 300, 0, at_rest)
+  show(job, dot)
   _ = touch_up(edit label, dot, barcode)
   back_up(edit mask, 0, 2)
 }
