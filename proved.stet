@@ -188,33 +188,38 @@ pub fn may_fire_after(
   job.tick(second).hold is none
 }
 
-// The same for two samples, and a timed tick at any time after them.
+// The same for a timed tick, where the nozzle's move is between the two samples that are kept.
 pub fn may_fire_between(
-  label: Bitmap,
-  head: Head,
-  timing: Timing,
-  first: Sample,
-  second: Sample,
+  edit job: Job,
   now: Time,
+  latest: Sample?,
+  timing: Timing,
   nozzle: Nozzle,
   from: Place,
   to: Place,
 ) -> Bool {
-  spec limit = head.max_travel * (second.time - first.time) / timing.tick_length
-  require nozzle < head.nozzles
+  spec head = old job.head
+  require nozzle < job.head.nozzles
 
-  claim if succeeds
-      and result
-      and is_honest(first.reading, head, nozzle, from)
-      and is_honest(second.reading, head, nozzle, to) {
-    is_within(to.x - from.x, to.y - from.y, limit + 2 * head.max_uncertainty)
+  claim if result {
+    job.samples is some(kept)
+      and kept.older is some(older)
+      and if is_honest(older.reading, head, nozzle, from)
+          and is_honest(kept.newest.reading, head, nozzle, to) {
+            limit = head.max_travel * (kept.newest.time - older.time) / timing.tick_length
+            is_within(to.x - from.x, to.y - from.y, limit + 2 * head.max_uncertainty)
+          }
   } by {
-    errors_add_up(head, limit, first.reading, second.reading, nozzle, from, to)
+    if job.samples is some(kept)
+        and kept.older is some(older)
+        and is_honest(older.reading, head, nozzle, from)
+        and is_honest(kept.newest.reading, head, nozzle, to) {
+      spec limit = head.max_travel * (kept.newest.time - older.time) / timing.tick_length
+      errors_add_up(head, limit, older.reading, kept.newest.reading, nozzle, from, to)
+    }
   }
 
-  var job = Job.new(label, label.bounds(), head)
-  _ = job.timed_tick(first.time, first, timing)
-  job.timed_tick(now, second, timing).hold is none
+  job.timed_tick(now, latest, timing).hold is none
 }
 
 // Whether a nozzle is within a reading's uncertainty of where the reading puts it.

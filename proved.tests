@@ -66,5 +66,7 @@ test "two honest samples can hide as much of the move between them" {
   (label, timing) = (Bitmap.blank(1, 1), Timing { tick_length: 250, max_age: 2000 })
   (first, second) = (sample_at(0, one_dot / 4), sample_at(1000, 17 * one_dot / 4))
   (from, to) = (Place { x: 0, y: 0 }, Place { x: 9 * one_dot / 2, y: 0 })
-  expect may_fire_between(label, head, timing, first, second, 1000, 0, from, to)
+  var job = Job.new(label, label.bounds(), head)
+  _ = job.timed_tick(0, first, timing)
+  expect may_fire_between(edit job, 1000, second, timing, 0, from, to)
 }
