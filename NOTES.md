@@ -50,7 +50,8 @@ These hold with any mix of plain and timed ticks.
   time. The estimate is the newest's x, y and angle, each plus its change between the samples ×
   lead ÷ gap, rounded toward zero. The angle changes the shorter way round, clockwise on a tie, and
   wraps.
-- The estimate's uncertainty is the newest's, plus the sum of both samples' × lead ÷ gap, rounded up.
+- The estimate's uncertainty is the newest's, plus the sum of both samples' × lead ÷ gap,
+  rounded up.
 - The first of these holds that applies is given. With none, the head fires as a plain tick would at
   the estimate.
   1. No reading: no sample is kept, or the newest is older than the age limit.

@@ -46,6 +46,7 @@ go 2 right and 0 down
 |-|-|
 | `Job.new(label, barcode, head, allowed_missing)` | Starts a label. `allowed_missing` is how many dots outside the barcode may be left out, and is 0 by default. |
 | `tick(reading)` | Returns the `mask` to fire. If the head may not fire, the mask is empty, and `hold` says why. |
+| `timed_tick(now, sample, timing)` | Does the same between the sensor's samples, [as below](#printing-between-samples). |
 | `is_complete()` | Says whether the worker can stop. |
 | `hint(pose)` | Points to the nearest dot that needs ink, with the barcode's first. |
 | `missed_patches(side)` | Lists the squares that still need ink, with the worst first. |
@@ -56,9 +57,10 @@ go 2 right and 0 down
   corner, and y grows downward. A pose is of the middle of the nozzle row.
 - **Angles** go clockwise, with 65,536 to a turn. At 0, nozzle 0 is on the left. They're never
   negative, so wrap a sensor's angle with `n.floor_mod(full_turn)`.
-- **Ticks** have to come at a steady rate, since speed is the distance moved since the last one.
-  When the sensors have nothing new, pass `none`, and not the old reading. Firing takes two readings
-  in a row, so tick no faster than the sensors report. At twice their rate, nothing ever prints.
+- **Plain ticks,** made by `tick`, have to come at a steady rate, since speed is the distance moved
+  since the last one. When the sensors have nothing new, pass `none`, and not the old reading.
+  Firing takes two readings in a row, so at twice the sensors' rate nothing ever prints. To tick
+  faster than they report, use `timed_tick`.
 - **The speed limit** is on the readings, and each of two can be off by its uncertainty. So the head
   above can fire at a true 1.5 dots a tick. To rule out a true speed, take twice `max_uncertainty`
   off it, and use that as `max_travel`.
@@ -74,6 +76,68 @@ go 2 right and 0 down
   A number outside its type's range panics in your code, so check one from a sensor with
   `Coordinate.of(n)` or `Distance.of(n)`, and pass `none` if it doesn't fit.
 
+## Printing between samples
+A sensor reports about 1,000 times a second, and a hand can cross several dots in that time. A timed
+tick takes the present time and the sensor's latest sample, if any. It carries on the move between
+the newest two samples, and fires where the head will be when the drops land.
+
+```stet
+import depot/wanderprint { Bitmap, Head, Job, Pose, Reading, Sample, Timing, one_dot }
+
+// Stands for a sensor that reports every 1,000 microseconds, on a head that moves 4 dots in each.
+fn latest_sample(now: Int) -> Sample {
+  time = now / 1000 * 1000
+  pose = Pose { x: time * one_dot / 250 - 8 * one_dot, y: one_dot / 2, angle: 0 }
+  Sample { time, reading: Reading { pose, uncertainty: one_dot / 16 } }
+}
+
+fn main() {
+  label = Bitmap.from_rows(16, 1, [0xff, 0xff])
+  head = Head { nozzles: 1, max_travel: one_dot, max_uncertainty: one_dot / 2 }
+  var job = Job.new(label, label.bounds(), head)
+
+  timing = Timing { tick_length: 80, max_age: 2000, flight_time: 100 }
+  for now in 0..7000 by 80 {
+    firing = job.timed_tick(now, latest_sample(now), timing)
+    if not firing.mask.is_empty() { Console.print("at {now}, fire {firing.mask.nozzles()}") }
+  }
+
+  Console.print("{job.printed()} of {job.total()} dots, complete: {job.is_complete()}")
+}
+```
+
+It fires once for each dot, and ends with `16 of 16 dots, complete: true`.
+
+**A head that brakes or swerves within the lead prints out of place, which the package can't know.**
+The *lead* is the newest sample's age plus the flight time, and the *gap* is the time between the
+two samples. At a steady braking of a, the error is a × lead × (lead + gap) ÷ 2. For 10 m/s² and a
+gap of 1 ms, that's an eighth of a dot at 300 dpi with a lead of 1 ms, and 0.7 of a dot with 3 ms.
+The dots still count as printed.
+
+| Setting | What it is | How to choose it |
+|-|-|-|
+| `tick_length` | The time in which a nozzle may cover `max_travel`. | Use the longest time between your ticks, with a `max_travel` of at most one dot, so that a head which would skip dots holds as too fast. One dot in 80 µs is about 1 m/s at 300 dpi. |
+| `max_age` | The oldest that the newest sample may be, and the longest gap. | Use the time between samples, plus the sensor's delay in reporting one, and a little for jitter. Any less can leave stripes. Any more lets the head fire blind for longer when the sensor stops. |
+| `flight_time` | How long a drop takes to land. It's 0 by default. | Divide the height of the nozzles by the drops' speed, and add the driver's delay. If it's wrong, leftward and rightward sweeps don't line up. |
+
+- **Times** are whole microseconds from 0 to 10^15, and the settings go up to 1,000,000. Check one
+  from outside with `Time.of(n)`. Ticks needn't be evenly spaced.
+- **Use one clock** for ticks and samples, and time a sample by when it was taken, not when it came.
+  One from after `now` is ignored, so fetch the sample before you read the clock. If the clock goes
+  back, the job forgets its samples, and holds until it has two again.
+- **Leave room in `max_uncertainty`.** The estimate's uncertainty is a sample's × (1 + 2 × lead ÷
+  gap), if both have the same. So to fire with a lead of twice the gap, the limit has to be five
+  times the sensor's uncertainty. With less, the head holds as uncertain before each new sample.
+- **`none` doesn't stop a timed tick.** Like the same sample again, it only says that there's
+  nothing new, and firing goes on until the age limit. To stop at once, as when the head is lifted
+  or a reading doesn't fit, hand in a new sample whose uncertainty is over the limit.
+- **The speed limit** is on the move between the samples, which may be `max_travel` × gap ÷
+  `tick_length`. Uncertainty doesn't count toward it.
+- **Both kinds of tick** share a job's dots, but each forgets the other's readings. So after a
+  switch, it takes two new ones to fire.
+
+NOTES.md has the exact rules for the estimate and for each hold.
+
 ## The demo and the benchmarks
 In the demo, a worker rushes a small label, and then follows the hints. It draws the label before
 and after.
@@ -81,6 +145,7 @@ and after.
     stet build demo/main.stet -o tmp/demo && tmp/demo
     stet build bench/depot/main.stet -o tmp/depot && time tmp/depot
     stet build bench/main.stet -o tmp/bench && tmp/bench
+    stet build bench/timed.stet -o tmp/timed && tmp/timed
     stet build bench/unusual.stet -o tmp/unusual && tmp/unusual
 
 The depot's run prints 400 shipping labels, of about 60,000 ticks each, with hints and lists of
@@ -93,22 +158,35 @@ takes about a third longer, so time it on your own processor. These are bench/ma
 | 1,200 by 1,800, solid | 320 | 0.55 µs | 0.03 µs | 3 µs |
 | 32,000 by 32,000, a quarter ink | 1,024 | 1.6 µs | 0.03 µs | 0.4 ms |
 
+bench/timed.stet sweeps solid labels with timed ticks, in passes that peak at 0.3 m/s at 300 dpi.
+One pass prints every dot under it. A tick averages 0.25 µs with 320 nozzles, and 1.1 µs with 1,024.
+
 A job keeps a count of the dots in each tile of 32 by 32, which adds 3% to its bitmap's memory.
 Hints and patches read those counts, and a tick only looks under the nozzles that are near a tile
 with ink. So a tick's time depends on how much ink is left near the head. Patches are quickest at
 the default `side` of 32.
 
 ## What's proved
-These hold for every label, head and stream of readings, and are proved of the code that runs. The
-claims are in wanderprint.stet and proved.stet, or beside the types that they're about.
+These hold for every label, head and mix of plain and timed ticks, and are proved of the code that
+runs. The claims are in wanderprint.stet and proved.stet, or beside the code that they're about.
 
 - **Firing.** No dot is fired twice, in one tick or over a whole job, and no blank dot is fired. In a
   tick that doesn't hold, each unprinted dot under a nozzle fires, from the lowest nozzle over it.
-- **Holding.** A tick holds exactly when this reading or the last is missing or too uncertain, or
-  some nozzle has broken the speed limit between them. It then has an empty mask, changes no dot and
-  no count, and gives the first reason that applies, in the order that `Hold` lists them.
+  In a timed tick, the nozzles are taken to be at the estimate.
+- **Holding.** A plain tick holds exactly when this reading or the last is missing or too uncertain,
+  or some nozzle has broken the speed limit between them. It gives the first reason that applies, in
+  the order that `Hold` lists them. A tick of either kind that holds has an empty mask, and changes
+  no dot and no count.
+- **Timed ticks.** The samples that are kept, the estimate, and each hold and its reason are exactly
+  as NOTES.md says. Each kind of tick forgets the other's readings.
+- **Old samples.** A timed tick only fires if the job has been handed a trusted sample that's within
+  the age limit of the present, however often any other is handed in.
 - **True speed.** If two readings are honest about their uncertainty, and the head fires on the
-  second, no nozzle has really moved more than `max_travel` plus twice `max_uncertainty`.
+  second, no nozzle has really moved more than `max_travel` plus twice `max_uncertainty`. Between
+  two samples, it's their travel limit plus twice `max_uncertainty`.
+- **True place.** If the row's middle keeps a steady speed and course, and both samples are honest
+  about it, a timed tick that fires has it within `max_uncertainty` of where it really is when the
+  drops land, along each axis. That says nothing of the angle.
 - **Counts.** The total is the label's dots, and printed is the drops in all the masks. The
   remaining counts are the dots left in the bitmap and in its barcode area, and printed plus
   remaining is the total. A dot stays in that bitmap until it has had its drop, and no longer.
@@ -131,7 +209,8 @@ claims are in wanderprint.stet and proved.stet, or beside the types that they're
 
 ### Where the proofs stop
 - The rules are about where the fixed point puts the nozzles, from the readings. The package can't
-  know where the ink really lands, whether a reading is honest, or whether ticks are evenly spaced.
+  know where the ink really lands, whether a reading or a time is honest, whether plain ticks are
+  evenly spaced, or what the head has done since the newest sample.
   A nozzle's measured travel can differ from its true one by the rounding of both of its places.
 - A nozzle's true place is worked out from floating point's sine and cosine, which are taken as
   right. The build compares the fixed-point ones with them at every angle, and the proof rests on
@@ -144,16 +223,16 @@ claims are in wanderprint.stet and proved.stet, or beside the types that they're
 ## What's only tested
 - The numbers and the wording in a failure's message.
 - The demo's drawing, and its worker.
-- The defaults for `pitch`, `allowed_missing` and `side`.
+- The defaults for `pitch`, `allowed_missing`, `flight_time` and `side`.
 - How long a call takes is only measured. Nothing proves that the shortcuts skip any work.
 
-tests/model.tests also compares whole jobs with a plain version of the rules, on random rubbing and
-on long strokes. The scripts check these:
+tests/model.tests also compares whole jobs with a plain version of the rules, on random rubbing, on
+long strokes and on mixes of both kinds of tick. The scripts check these:
 
 | Script | What it checks |
 |-|-|
 | test/depot.sh | The depot's run gets the answers that it did before tuning. |
-| test/full_size.sh | Labels up to the largest size print whole. |
+| test/full_size.sh | Labels up to the largest size print whole, with plain ticks and with timed ones. |
 | test/guards.sh | No guard or loop needs a proof that a caller's `must` lines can't use. |
 | test/no_copy.sh | A program that copies a `Job` is refused. |
 | slow/firmware.sh | A new project adds the package, and proves demo/firmware.stet. Run it by hand. |
