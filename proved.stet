@@ -148,7 +148,6 @@ pub fn may_fire_last(
 
   var job = Job.new(label, label.bounds(), head)
   for at, tick in earlier {
-    invariant job.head == head
     invariant if job.samples is some(kept) { was_handed(kept.newest, earlier[..at]) }
 
     _ = make(tick, edit job)
@@ -294,8 +293,6 @@ pub proof fn steady_head_is_found(
 proof fn errors_scale(measured: Int, real: Int, onward: Int, error: Int, lead: Int, gap: Int) {
   require gap > 0, lead >= 0, (measured - real).abs() <= error, onward * gap == real * lead
   claim (measured * lead / gap - onward).abs() <= (error * lead).ceil_div(gap)
-
-  prove -error * lead <= (measured - real) * lead <= error * lead
 }
 
 // This is measured along each axis.

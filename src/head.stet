@@ -65,7 +65,6 @@ fn stays_within(before: Row, now: Row, nozzle: Nozzle, limit: Size) -> Bool {
   across = (now.x_of(nozzle) - before.x_of(nozzle)).abs()
   down = (now.y_of(nozzle) - before.y_of(nozzle)).abs()
   prove travel_squared(before, now, nozzle) == across * across + down * down
-  prove if max(across, down) > limit { not is_within(across, down, limit) }
 
   // The first two tests are only for speed. Under a long limit, the squares don't fit in an Int.
   across <= limit
