@@ -16,6 +16,7 @@ pub type Tick = plain(Reading?) | timed(Time, Sample?, Timing)
 
 fn make(tick: Tick, edit job: Job) -> Firing {
   spec before = (old job).unprinted()
+  claim job.printed() == (old job).printed() + result.mask.count()
   claim if result.hold is none {
     landing(tick, job) is some(pose)
       and fires_once_each(
@@ -116,7 +117,12 @@ pub fn tally(
   claim if succeeds and result.is_complete { result.drops >= dots - allowed_missing }
 
   var job = Job.new(label, barcode, head, allowed_missing), drops = 0
-  for tick in ticks { drops += make(tick, edit job).mask.count() }
+  for tick in ticks {
+    // The prover can find this by itself, but only by a long search.
+    invariant drops == job.printed()
+
+    drops += make(tick, edit job).mask.count()
+  }
 
   Tally {
     drops,
