@@ -1,25 +1,29 @@
 # Notes
 
 ## Open questions
-None.
+- What should happen when the damage is in the barcode? Giving up a barcode dot would either
+  complete a label without it (rule 5), or leave an unfinished one with no hint (rule 7). So a
+  rectangle with a barcode dot that still needs ink is refused whole, and the caller can ask again
+  for the part outside the barcode. A carton that's torn there needs a new label somewhere else.
 
 ## Rules that must always hold
-These hold with any mix of plain and timed ticks.
+These hold with any mix of plain ticks, timed ticks and giving up.
 
 1. No dot is fired twice, whether by two nozzles in one tick or on a later sweep.
 2. Ink only goes where the label has a dot.
 3. Printed plus remaining dots always equal the label's total.
 4. Nothing fires while the head is moving too fast or its position is uncertain.
 5. A label is never called complete while a dot in its barcode area is missing.
-6. A slow, well-tracked head prints every unprinted dot that is under a nozzle. In a timed tick,
+6. A slow, well-tracked head prints every dot under a nozzle that still needs ink. In a timed tick,
    that's where the estimate puts the nozzle.
 7. Until the label is complete, the worker is pointed to a dot that still needs ink.
 8. No call panics if it meets its `require` lines, and a caller can say `must not panic` of it.
 9. Nothing fires when the newest sample is older than the age limit, however often it's handed in.
 10. No tick allocates.
+11. A dot that was given up never gets ink, and never counts as printed.
 
 ## Other rules
-- Dots outside the barcode may be missing only if the caller allows it.
+- Dots outside the barcode may be missing only if the caller allows it, or gives them up.
 - The caller gives the limits on travel and on uncertainty. Exactly at any limit is allowed.
 - Uncertainty doesn't count toward speed.
 - A travel limit over one dot is allowed, though a sweep can then skip dots.
@@ -32,6 +36,16 @@ These hold with any mix of plain and timed ticks.
 - A complete label's leftover dots still print if the head passes over them, but get no hints.
 - A blank label is complete from the start.
 - Of equally near dots, a hint picks the first in reading order. Equal patches are listed that way.
+
+### Giving up
+- A dot needs ink if the label has it, and it's neither printed nor given up. Only those fire, get
+  hints, or are in the patches and the bitmap. Only those are given up and counted by the call.
+- Given-up dots stay in the total and the remaining count, but don't use up the allowance.
+- A rectangle that runs off the label is refused, even an empty one, as a barcode area would be.
+- A rectangle may overlap the barcode area, unless a dot that they share still needs ink. If it also
+  runs off the label, that's the reason given.
+- A refusal changes nothing. There's no undo, and the readings and samples are left alone.
+- A complete label's leftover dots can still be given up.
 
 ### Plain ticks
 - They're evenly spaced, and have no times.
