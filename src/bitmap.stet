@@ -231,6 +231,16 @@ internal inline fn Bitmap.clear_bits(edit self, bits: [u32]) {
   }
 }
 
+// Clears every dot in an area.
+internal fn Bitmap.clear_area(edit self, area: Area) {
+  require @covers(area)
+  claim is_without_area(self, old self, area)
+
+  for y in area.top..area.bottom() {
+    clear_run(edit @words, y * @width + area.left, y * @width + area.right())
+  }
+}
+
 // Counts the dots that are set in an area.
 pub fn Bitmap.count_in(self, area: Area) -> Int {
   require @covers(area)
@@ -305,6 +315,21 @@ fn count_bits(words: [u32], from: Size, to: Size) -> Int {
   count
 }
 
+// Clears the bits in `from..to`, a word at a time.
+fn clear_run(edit words: [u32], from: Size, to: Size) {
+  require from <= to <= words.size * 32
+  claim every i in 0..words.size * 32 {
+    bit(words, i) == (bit(old words, i) and not (from <= i < to))
+  }
+
+  var at = from
+  while at < to {
+    size = min(32 - at % 32, to - at)
+    words[at / 32] &= ~(low_bits(size) <<% (at % 32))
+    at += size
+  }
+}
+
 fn clear_bit(edit words: [u32], at: Size) {
   require at < words.size * 32
   claim every i in 0..words.size * 32 { bit(words, i) == (bit(old words, i) and i != at) }
@@ -369,6 +394,15 @@ pub spec fn is_without(after: Bitmap, before: Bitmap, dot: Dot) -> Bool {
   after.width == before.width and after.height == before.height and every y in 0..before.height {
     every x in 0..before.width {
       after.is_set(x, y) == (before.is_set(x, y) and not (x == dot.x and y == dot.y))
+    }
+  }
+}
+
+// Whether `after` has exactly the dots of `before` that are outside an area.
+pub spec fn is_without_area(after: Bitmap, before: Bitmap, area: Area) -> Bool {
+  after.width == before.width and after.height == before.height and every y in 0..before.height {
+    every x in 0..before.width {
+      after.is_set(x, y) == (before.is_set(x, y) and not area.contains(Dot { x, y }))
     }
   }
 }

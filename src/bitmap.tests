@@ -58,3 +58,15 @@ test "an area's count is of the dots inside it" (width: SmallSide, height: Small
   expect label.count_in(area) == dots_of(label).count(dot => is_inside(dot, area))
   expect label.count_in(label.bounds()) == dots_of(label).size
 }
+
+test "clearing an area leaves just the dots outside it" (
+  width: SmallSide,
+  height: SmallSide,
+  seed: u64,
+) {
+  var label = speckled(width, height, 2, seed)
+  area = random_area(label, seed)
+  outside = dots_of(label).filter(dot => not is_inside(dot, area))
+  label.clear_area(area)
+  expect dots_of(label) == outside
+}

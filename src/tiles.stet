@@ -8,8 +8,8 @@ import cpu/filters
 import cpu/simd
 import cpu/simd512
 import ./bitmap {
-  Area, Bitmap, Extent, Side, bit, blank_rows, highest_bit_is_last, is_cleared, low_bits,
-  lowest_bit_goes, max_dots, max_side, one_more_low_bit, part_has_fewer, split_across,
+  Area, Bitmap, Extent, Side, bit, blank_rows, highest_bit_is_last, is_cleared, is_without_area,
+  low_bits, lowest_bit_goes, max_dots, max_side, one_more_low_bit, part_has_fewer, split_across,
   word_is_counted, zero_means_blank,
 }
 import ./firing { fires_once_each, is_first_over_dot, is_over_dot, prints_row }
@@ -246,6 +246,31 @@ pub fn Tiled.count_in_tile(self, column: Int, row: Int, area: Area) -> Int {
   }
 
   count
+}
+
+// Clears every dot in an area.
+pub fn Tiled.clear_area(edit self, area: Area) {
+  require @bitmap.covers(area)
+  claim is_without_area(@bitmap, old @bitmap, area)
+
+  for row in area.top >> 5..tiles_in(area.bottom()) {
+    for column in area.left >> 5..tiles_in(area.right()) { @clear_in_tile(column, row, area) }
+  }
+}
+
+// Clears the dots of one tile that are in an area.
+fn Tiled.clear_in_tile(edit self, column: Int, row: Int, area: Area) {
+  require 0 <= column < @columns(), 0 <= row < @rows()
+  require @bitmap.covers(area)
+
+  part = @area_of(column, row).overlap(area) else return
+  dots = @count_in_tile(column, row, area)
+  if dots == 0 { return }
+  tile = row * @columns() + column
+  @bitmap.clear_area(part)
+
+  // Tiled's claim shows that this never wraps, and this form needs no guard to say so.
+  @counts[tile] = @counts[tile] -% u32(dots)
 }
 
 pub spec fn is_blank_tile(bitmap: Bitmap, column: Int, row: Int) -> Bool {

@@ -24,3 +24,16 @@ test "the tiles of a row are searched from either end" {
   expect tiled.first_inked(1, 2, 70) == 34 and tiled.first_inked(1, 2, 34) is none
   expect tiled.last_inked(1, 0, 68) == 34 and tiled.last_inked(1, 35, 68) is none
 }
+
+test "clearing an area keeps the tiles' counts right" (
+  width: MediumSide,
+  height: MediumSide,
+  seed: u64,
+) {
+  var label = blotchy(width, height, seed)
+  area = random_area(label, seed)
+  var tiled = Tiled.of(label)
+  tiled.clear_area(area)
+  label.clear_area(area)
+  expect tiled == Tiled.of(label)
+}
