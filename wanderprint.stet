@@ -8,7 +8,7 @@ pub module
 // the claims prove that it still has the right answer. test/guards.sh checks that none comes back.
 must not panic
 
-import ./src/bitmap { zero_means_blank }
+import ./src/bitmap { is_without_area, zero_means_blank }
 import ./src/firing { fires_once_each, has_no_new_dots, is_first_over_dot, is_over_dot, prints_row }
 import ./src/geometry { Swing, dot_at }
 import ./src/guide
@@ -72,6 +72,14 @@ pub unique type Job {
     has_no_new_dots(@unprinted(), (old self).unprinted()) and @total() == (old self).total()
   }
 
+  // No method takes back a dot that was given up, or gives up one of the barcode's.
+  claim every method {
+    @given_up() == (old self).given_up()
+      or (@given_up() > (old self).given_up()
+        and @barcode() == (old self).barcode()
+        and @barcode_remaining() == (old self).barcode_remaining())
+  }
+
   // Nor may one get around the checks in `tick`. It can only remember a pose that was trusted,
   // and only print under the row at that pose, after a slow move from the one before. Or else, like
   // `timed_tick`, it has to bring the samples up to date, and print at an estimate with no hold.
@@ -103,8 +111,8 @@ BarcodeOffLabel is Shown {
   fn text(self) -> Text { "the barcode area runs off the label" }
 }
 
-// Starts a label. It can be complete with up to `allowed_missing` dots unprinted, as long as none
-// of them is in the barcode area. For a label with no barcode, pass an area of width 0.
+// Starts a label. It can be complete with up to `allowed_missing` dots that still need ink, as long
+// as none of them is in the barcode area. For a label with no barcode, pass an area of width 0.
 pub fn Job.new(take label: Bitmap, barcode: Area, head: Head, allowed_missing: Size = 0) -> Job
     fails BarcodeOffLabel {
   claim fails
@@ -114,6 +122,7 @@ pub fn Job.new(take label: Bitmap, barcode: Area, head: Head, allowed_missing: S
     identical(result.unprinted(), old label)
       and result.total() == (old label).dots_in((old label).bounds())
       and result.printed() == 0
+      and result.given_up() == 0
       and result.barcode() == barcode
       and result.head == head
       and result.allowed_missing == allowed_missing
@@ -183,6 +192,7 @@ pub fn Job.tick(edit self, reading: Reading?) -> Firing {
 
   claim @samples is none
   claim @printed() == (old self).printed() + result.mask.count()
+  claim @given_up() == (old self).given_up()
   claim @total() == (old self).total() and @barcode() == (old self).barcode()
   claim @head == old @head and @allowed_missing == old @allowed_missing
   claim never panics
@@ -226,6 +236,7 @@ pub fn Job.timed_tick(edit self, now: Time, latest: Sample?, timing: Timing) -> 
   }
 
   claim @printed() == (old self).printed() + result.mask.count()
+  claim @given_up() == (old self).given_up()
   claim @total() == (old self).total() and @barcode() == (old self).barcode()
   claim @head == old @head and @allowed_missing == old @allowed_missing
   claim never panics
@@ -240,16 +251,69 @@ pub fn Job.timed_tick(edit self, now: Time, latest: Sample?, timing: Timing) -> 
   }
 }
 
-// Whether the worker can stop. If they carry on, any dots that are left still print.
+// Why an area can't be given up. A label is no use without its whole barcode, so `in_barcode` is
+// for an area with a barcode dot that still needs ink.
+pub type CannotGiveUp = off_label | in_barcode
+
+CannotGiveUp is Shown {
+  fn text(self) -> Text {
+    match self {
+      :off_label => "the area runs off the label"
+      :in_barcode => "the area has barcode dots that still need ink"
+    }
+  }
+}
+
+// Gives up for good on the dots in an area that still need ink, as where the carton is torn, and
+// returns how many there were. They never fire, and the label can be complete without them.
+pub fn Job.give_up(edit self, area: Area) -> Int fails CannotGiveUp {
+  spec before = (old self).unprinted()
+  spec has_barcode_dot = any y in area.top..area.bottom() {
+    any x in area.left..area.right() {
+      before.is_set(x, y) and (old self).barcode().contains(Dot { x, y })
+    }
+  }
+
+  claim if area.left + area.width > before.width or area.top + area.height > before.height {
+    fails CannotGiveUp.off_label
+  } else if has_barcode_dot {
+    fails CannotGiveUp.in_barcode
+  } else {
+    succeeds
+  }
+
+  claim if fails { identical(self, old self) }
+  claim if succeeds {
+    is_without_area(@unprinted(), before, area)
+      and result == before.dots_in(area)
+      and @given_up() == (old self).given_up() + result
+  }
+
+  claim @printed() == (old self).printed() and @remaining() == (old self).remaining()
+  claim @total() == (old self).total() and @barcode() == (old self).barcode()
+  claim @head == old @head and @allowed_missing == old @allowed_missing
+  claim @last_pose == old @last_pose and @samples == old @samples
+  claim never panics
+  claim terminates
+
+  if not @unprinted().covers(area) { fail :off_label }
+  if @progress.needs_barcode_dots_in(area) { fail :in_barcode }
+  @progress.give_up(area)
+}
+
+// Whether the worker can stop. If they carry on, any dots that need ink still print.
 pub fn Job.is_complete(self) -> Bool {
-  claim result == (@barcode_remaining() == 0 and @remaining() <= @allowed_missing)
+  claim result == (@barcode_remaining() == 0 and @remaining() - @given_up() <= @allowed_missing)
   claim result
-    == (@remaining() <= @allowed_missing and every y in @barcode().top..@barcode().bottom() {
-      every x in @barcode().left..@barcode().right() { not @unprinted().is_set(x, y) }
-    })
+    == (@remaining() - @given_up() <= @allowed_missing
+      and every y in @barcode().top..@barcode().bottom() {
+        every x in @barcode().left..@barcode().right() { not @unprinted().is_set(x, y) }
+      })
 
   proof zero_means_blank(@unprinted(), @barcode())
-  @progress.barcode_remaining == 0 and @progress.remaining <= @allowed_missing
+
+  // Progress's claims show that this never wraps.
+  @progress.barcode_remaining == 0 and @progress.remaining -% @progress.given_up <= @allowed_missing
 }
 
 // Points from the middle of the head to the nearest dot that needs ink. The barcode's dots come
@@ -304,10 +368,18 @@ pub fn Job.printed(self) -> Int {
   @progress.printed
 }
 
+// The dots that haven't been printed, whether they still need ink or were given up.
 pub fn Job.remaining(self) -> Int {
-  claim result == @unprinted().dots_in(@unprinted().bounds())
+  claim result == @unprinted().dots_in(@unprinted().bounds()) + @given_up()
 
   @progress.remaining
+}
+
+// How many of the remaining dots were given up.
+pub fn Job.given_up(self) -> Int {
+  claim 0 <= result <= @remaining()
+
+  @progress.given_up
 }
 
 pub fn Job.barcode_remaining(self) -> Int {
@@ -318,5 +390,5 @@ pub fn Job.barcode_remaining(self) -> Int {
 
 pub fn Job.barcode(self) -> Area { @progress.barcode }
 
-// The dots that still need ink.
+// The dots that still need ink. Those that were given up aren't among them.
 pub fn Job.unprinted(self) -> read Bitmap { @progress.unprinted.bitmap }

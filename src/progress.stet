@@ -1,5 +1,5 @@
 // Keeps track of which dots still need ink.
-import ./bitmap { Area, Bitmap, max_dots }
+import ./bitmap { Area, Bitmap, is_without_area, max_dots }
 import ./firing { prints_row }
 import ./geometry { Pose }
 import ./head { Head, row_at }
@@ -13,6 +13,9 @@ pub type Progress {
   pub readonly total: Int,
   pub readonly printed: Int,
   pub readonly remaining: Int,
+
+  // These dots are among the remaining ones, but aren't in the bitmap.
+  pub readonly given_up: Int,
   pub readonly barcode_remaining: Int,
   pub readonly head: Head,
   lookout: Lookout,
@@ -24,8 +27,8 @@ pub type Progress {
   claim @printed + @remaining == @total
   claim @lookout.nozzles == @head.nozzles and @lookout.pitch == @head.pitch
   claim @lookout.is_right_for(@unprinted.bitmap) and @scratch.size == scratch_size(@head.nozzles)
-  claim 0 <= @printed and @total <= max_dots
-  claim @remaining == @unprinted.bitmap.dots_in(@unprinted.bitmap.bounds())
+  claim 0 <= @printed and 0 <= @given_up and @total <= max_dots
+  claim @remaining == @unprinted.bitmap.dots_in(@unprinted.bitmap.bounds()) + @given_up
   claim @barcode_remaining == @unprinted.bitmap.dots_in(@barcode) and @barcode_remaining <= max_dots
 
 pub fn Progress.new(take label: Bitmap, barcode: Area, head: Head) -> Progress {
@@ -34,6 +37,7 @@ pub fn Progress.new(take label: Bitmap, barcode: Area, head: Head) -> Progress {
     and result.barcode == barcode
     and result.head == head
     and result.printed == 0
+    and result.given_up == 0
 
   unprinted = Tiled.of(label)
   total = unprinted.count_in(unprinted.bitmap.bounds())
@@ -44,6 +48,7 @@ pub fn Progress.new(take label: Bitmap, barcode: Area, head: Head) -> Progress {
     total,
     printed: 0,
     remaining: total,
+    given_up: 0,
     barcode_remaining,
     head,
     lookout: Lookout.new(head.nozzles, head.pitch),
@@ -58,7 +63,7 @@ pub fn Progress.print_row(edit self, pose: Pose) -> Mask {
   spec row = row_at(old @head, pose)
 
   claim prints_row(result, row, nozzles, old @unprinted.bitmap, @unprinted.bitmap)
-  claim @printed == old @printed + result.count()
+  claim @printed == old @printed + result.count() and @given_up == old @given_up
   claim @total == old @total and @barcode == old @barcode and @head == old @head
 
   blocks = @lookout.blocks_near_ink(@unprinted, pose)
@@ -70,7 +75,7 @@ simd fn Progress.print_blocks(edit self, pose: Pose, blocks: u32) -> Mask {
   spec before = old @unprinted.bitmap
   proved require are_blocks_over_dots(blocks, @unprinted.bitmap, row_at(@head, pose), @head.nozzles)
   claim prints_row(result, row_at(@head, pose), @head.nozzles, before, @unprinted.bitmap)
-  claim @printed == old @printed + result.count()
+  claim @printed == old @printed + result.count() and @given_up == old @given_up
   claim @total == old @total and @barcode == old @barcode and @head == old @head
 
   row = row_at(@head, pose)
@@ -83,4 +88,27 @@ simd fn Progress.print_blocks(edit self, pose: Pose, blocks: u32) -> Mask {
   @remaining = @remaining -% removed.dots
   @barcode_remaining = @barcode_remaining -% removed.in_barcode
   mask
+}
+
+// Whether an area has any of the barcode's dots that still need ink.
+pub fn Progress.needs_barcode_dots_in(self, area: Area) -> Bool {
+  area.overlap(@barcode) is some(shared) and @unprinted.count_in(shared) > 0
+}
+
+// Gives up the dots in an area that still need ink, and returns how many there were.
+pub fn Progress.give_up(edit self, area: Area) -> Int {
+  spec before = old @unprinted.bitmap
+  require @unprinted.bitmap.covers(area)
+  proved require not @needs_barcode_dots_in(area)
+  claim is_without_area(@unprinted.bitmap, before, area)
+  claim result == before.dots_in(area) and @given_up == old @given_up + result
+  claim @printed == old @printed and @barcode_remaining == old @barcode_remaining
+  claim @total == old @total and @barcode == old @barcode and @head == old @head
+
+  dots = @unprinted.count_in(area)
+  @unprinted.clear_area(area)
+
+  // As above, this never wraps.
+  @given_up = @given_up +% dots
+  dots
 }
