@@ -2,8 +2,8 @@
 // nozzle's speed. The two share only Row.at, which geometry.tests compares with floating point.
 import random
 import wanderprint {
-  Area, Delay, Dot, Firing, Head, Hold, Job, Patch, Period, Pose, Reading, Sample, Timing,
-  full_turn, one_dot,
+  Area, CannotGiveUp, Delay, Dot, Firing, Head, Hold, Job, Patch, Period, Pose, Reading, Sample,
+  Timing, full_turn, one_dot,
 }
 import ../src/geometry { Row }
 import ../src/samples { MediumSide, SmallSide, blotchy, dots_of, is_inside, random_area, speckled }
@@ -11,6 +11,7 @@ import ../src/samples { MediumSide, SmallSide, blotchy, dots_of, is_inside, rand
 type Model {
   head: Head,
   needed: Set<Dot>,
+  given_up: Set<Dot> = Set(),
   last: Reading? = none,
 
   // Every sample that has been accepted since they were last forgotten, with the newest last.
@@ -98,6 +99,18 @@ fn Model.timed_tick(edit self, now: Int, latest: Sample?, timing: Timing) -> (Ho
 
 fn onward(change: Int, lead: Int, gap: Int) -> Int { change.sign() * (change.abs() * lead / gap) }
 
+fn Model.give_up(edit self, area: Area, bounds: Area, barcode: Area) -> Int {
+  if area.left + area.width > bounds.width or area.top + area.height > bounds.height {
+    fail CannotGiveUp.off_label
+  }
+
+  dots = @needed.keys().filter(dot => is_inside(dot, area))
+  if dots.any(dot => is_inside(dot, barcode)) { fail CannotGiveUp.in_barcode }
+  @needed.retain(dot => not is_inside(dot, area))
+  @given_up.extend(dots)
+  dots.size
+}
+
 fn Model.hint_target(self, barcode: Area, pose: Pose) -> Dot? {
   (x, y) = (pose.x.floor_div(65536), pose.y.floor_div(65536))
   dots = @needed.keys()
@@ -120,6 +133,24 @@ fn Model.patches(self, bounds: Area, barcode: Area, side: Int) -> List<Patch> {
   found.values().sorted_by(patch => {
     (-patch.barcode_dots, -patch.dots, patch.area.top, patch.area.left)
   })
+}
+
+// Asks both to give up an area, which may be empty, in the barcode or a dot off the label.
+fn give_up_alike(edit job: Job, edit model: Model, edit rng: random.Rng) {
+  (bounds, barcode) = (job.unprinted().bounds(), job.barcode())
+  (left, top) = (rng.below(bounds.width + 1), rng.below(bounds.height + 1))
+  (width, height) = (rng.below(bounds.width - left + 2), rng.below(bounds.height - top + 2))
+  area = Area { left, top, width, height }
+  expected = model.give_up(area, bounds, barcode) catch reason {
+    found = job.give_up(area) catch refusal {
+      expect refusal == reason
+      return
+    }
+
+    panic("gave up {found} dots, though {reason}")
+  }
+
+  expect job.give_up(area) == expected
 }
 
 // Moves the head on by a tick. Most moves are near the speed limit, and some jump or twist.
@@ -272,6 +303,58 @@ test "a mix of ticks agrees with the plain rules" (width: SmallSide, height: Sma
 
   expect job.barcode_remaining() == model.needed.count(dot => is_inside(dot, barcode))
   expect Set.of(dots_of(job.unprinted())) == model.needed
+}
+
+// The head keeps near the ink, so that areas are often given up from under it in mid-stroke.
+test "giving up between ticks agrees with the plain rules" (
+  width: MediumSide,
+  height: SmallSide,
+  seed: u64,
+) {
+  set_time_limit(120s)
+  var rng = random.new(seed)
+  label = if seed % 2 == 0 {
+    blotchy(width, height, seed)
+  } else {
+    speckled(width, height, 9, seed)
+  }
+
+  barcode = random_area(label, seed)
+  total = dots_of(label).size
+  allowed_missing = rng.below(total + 1)
+  head = Head { nozzles: 1 + rng.below(100), max_travel: 2 * one_dot, max_uncertainty: 0 }
+  timing = Timing { tick_length: 1, max_age: 3 }
+
+  var job = Job.new(label, barcode, head, allowed_missing)
+  var model = Model { head, needed: Set.of(dots_of(label)) }
+  var pose = Pose { x: width * one_dot / 2, y: height * one_dot / 2, angle: rng.below(full_turn) }
+  var is_timed = rng.below(2) == 0, drops = 0
+  for now in 0..60 {
+    if rng.below(5) == 0 { give_up_alike(edit job, edit model, edit rng) }
+    if rng.below(15) == 0 { is_timed = not is_timed }
+    pose = wander(pose, label.bounds(), edit rng)
+    reading = Reading { pose, uncertainty: 0 }
+    latest: Sample? = if rng.below(3) == 0 { none } else { Sample { time: now, reading } }
+    (Firing { mask, hold }, expected) = if is_timed {
+      (job.timed_tick(now, latest, timing), model.timed_tick(now, latest, timing))
+    } else {
+      (job.tick(reading), model.tick(reading))
+    }
+
+    expect (hold, mask.nozzles().map(nozzle => Int(nozzle))) == expected
+    drops += mask.count()
+    in_barcode = model.needed.count(dot => is_inside(dot, barcode))
+    expect (job.total(), job.printed(), job.remaining()) == (total, drops, total - drops)
+    expect (job.given_up(), job.barcode_remaining()) == (model.given_up.size, in_barcode)
+    expect job.is_complete() == (in_barcode == 0 and model.needed.size <= allowed_missing)
+  }
+
+  expect Set.of(dots_of(job.unprinted())) == model.needed
+  expect job.hint(pose)?.target
+    == if job.is_complete() { none } else { model.hint_target(barcode, pose) }
+  for side in [32, 1 + rng.below(100)] {
+    expect job.missed_patches(side) == model.patches(label.bounds(), barcode, side)
+  }
 }
 
 test "timed ticks agree with the plain rules at any size" (
