@@ -1,5 +1,5 @@
 // Rubs on whole labels, up to the largest that the package takes, and prints how long that took.
-// It exits with 1 if a label doesn't get exactly one drop for each of its dots.
+// It exits with 1 if a label doesn't get exactly one drop for each dot that isn't given up.
 import random
 import wanderprint {
   Area, Bitmap, Dot, Head, Job, Pose, Reading, Side, full_turn, max_nozzles, max_side, one_dot,
@@ -31,7 +31,7 @@ fn rub(edit job: Job) -> Rubbing {
   rubbing
 }
 
-fn timed<T>(title: Str, work: fn() -> T) -> T {
+fn timed<T, E>(title: Str, work: fn() -> T fails E) -> T fails E {
   start = Clock.monotonic()
   answer = work()
   Console.print("  {title}: {Clock.monotonic() - start}")
@@ -76,11 +76,32 @@ fn prints_correctly(width: Side, height: Side, nozzles: Int, percent: Int) -> Bo
   has_hint and mapped == dots and first_drops == dots and later_drops == 0 and job.is_complete()
 }
 
+// Gives up a tear and then all that is right of the barcode, on a solid label, and prints the rest.
+fn gives_up_correctly(width: Side, height: Side, nozzles: Int) -> Bool {
+  require width % 8 == 0
+
+  Console.print("{width} by {height} dots, torn, {nozzles} nozzles")
+  label = Bitmap.from_rows(width, height, List.filled(width / 8 * height, u8(0xff)))
+  barcode = Area { left: 0, top: 0, width: 45, height }
+  var job = Job.new(label, barcode, Head { nozzles, max_travel: one_dot, max_uncertainty: 0 })
+  tear = Area { left: 501, top: 333, width: 300, height: 300 }
+  rest = Area { left: barcode.width, top: 0, width: width - barcode.width, height }
+  in_tear = timed("giving up 300 by 300", () => job.give_up(tear))
+  in_rest = timed("giving up the rest", () => job.give_up(rest))
+  drops = timed_rub("a rub", edit job)
+  in_tear == 300 * 300
+    and in_rest == rest.width * height - in_tear
+    and drops == barcode.width * height
+    and job.is_complete()
+}
+
 fn main() -> u8 {
   // The first two are shipping labels of 4 by 6 inches, at 300 dots to the inch.
   is_correct = prints_correctly(1200, 1800, 320, 25)
     and prints_correctly(1200, 1800, 320, 100)
     and prints_correctly(max_side, max_side, max_nozzles, 25)
+    and gives_up_correctly(1200, 1800, 320)
+    and gives_up_correctly(max_side, max_side, max_nozzles)
 
   if is_correct { 0 } else { 1 }
 }
