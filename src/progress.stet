@@ -1,5 +1,5 @@
 // Keeps track of which dots still need ink.
-import ./bitmap { Area, Bitmap, is_without_area, max_dots }
+import ./bitmap { Area, Bitmap, Dot, is_without_area, max_dots, shared_dots_go, zero_means_blank }
 import ./firing { prints_row }
 import ./geometry { Pose }
 import ./head { Head, row_at }
@@ -92,7 +92,15 @@ simd fn Progress.print_blocks(edit self, pose: Pose, blocks: u32) -> Mask {
 
 // Whether an area has any of the barcode's dots that still need ink.
 pub fn Progress.needs_barcode_dots_in(self, area: Area) -> Bool {
-  area.overlap(@barcode) is some(shared) and @unprinted.count_in(shared) > 0
+  claim result == any y in area.top..area.bottom() {
+    any x in area.left..area.right() {
+      @unprinted.bitmap.is_set(x, y) and @barcode.contains(Dot { x, y })
+    }
+  }
+
+  shared = area.overlap(@barcode) else return false
+  proof zero_means_blank(@unprinted.bitmap, shared)
+  @unprinted.count_in(shared) > 0
 }
 
 // Gives up the dots in an area that still need ink, and returns how many there were.
@@ -107,6 +115,19 @@ pub fn Progress.give_up(edit self, area: Area) -> Int {
 
   dots = @unprinted.count_in(area)
   @unprinted.clear_area(area)
+  proof {
+    shared_dots_go(@unprinted.bitmap, before, area, 0, before.height, 0, before.width)
+    shared_dots_go(
+      @unprinted.bitmap,
+      before,
+      area,
+      @barcode.top,
+      @barcode.bottom(),
+      @barcode.left,
+      @barcode.right(),
+    )
+    look_outlasts_printing(@lookout, before, @unprinted.bitmap)
+  }
 
   // As above, this never wraps.
   @given_up = @given_up +% dots

@@ -9,8 +9,8 @@ import cpu/simd
 import cpu/simd512
 import ./bitmap {
   Area, Bitmap, Extent, Side, bit, blank_rows, highest_bit_is_last, is_cleared, is_without_area,
-  low_bits, lowest_bit_goes, max_dots, max_side, one_more_low_bit, part_has_fewer, split_across,
-  word_is_counted, zero_means_blank,
+  low_bits, lowest_bit_goes, max_dots, max_side, one_more_low_bit, part_has_fewer, shared_dots_go,
+  split_across, word_is_counted, zero_means_blank,
 }
 import ./firing { fires_once_each, is_first_over_dot, is_over_dot, prints_row }
 import ./geometry { Nozzle, NozzleCount, Row, Step, max_nozzles, one_dot }
@@ -254,7 +254,22 @@ pub fn Tiled.clear_area(edit self, area: Area) {
   claim is_without_area(@bitmap, old @bitmap, area)
 
   for row in area.top >> 5..tiles_in(area.bottom()) {
-    for column in area.left >> 5..tiles_in(area.right()) { @clear_in_tile(column, row, area) }
+    invariant is_without_area(@bitmap, old @bitmap, Area {
+      ..area,
+      height: cut_down(area, row) - area.top,
+    })
+
+    spec (before, top, bottom) = (@bitmap, cut_down(area, row), cut_down(area, row + 1))
+    for column in area.left >> 5..tiles_in(area.right()) {
+      invariant is_without_area(@bitmap, before, Area {
+        left: area.left,
+        top,
+        width: cut_across(area, column) - area.left,
+        height: bottom - top,
+      })
+
+      @clear_in_tile(column, row, area)
+    }
   }
 }
 
@@ -262,15 +277,24 @@ pub fn Tiled.clear_area(edit self, area: Area) {
 fn Tiled.clear_in_tile(edit self, column: Int, row: Int, area: Area) {
   require 0 <= column < @columns(), 0 <= row < @rows()
   require @bitmap.covers(area)
+  claim is_without_area(@bitmap, old @bitmap, @area_of(column, row).overlap(area)
+    else Area { ..area, width: 0 })
 
+  spec before = self
   part = @area_of(column, row).overlap(area) else return
   dots = @count_in_tile(column, row, area)
+  proof zero_means_blank(@bitmap, part)
   if dots == 0 { return }
   tile = row * @columns() + column
   @bitmap.clear_area(part)
 
   // Tiled's claim shows that this never wraps, and this form needs no guard to say so.
   @counts[tile] = @counts[tile] -% u32(dots)
+  prove every other in 0..tiles_in(@bitmap.width) * tiles_in(@bitmap.height) {
+    @counts[other] == dots_in_tile(@bitmap, other)
+  } by {
+    one_tile_loses(@bitmap, before.bitmap, part, column, row, other)
+  }
 }
 
 pub spec fn is_blank_tile(bitmap: Bitmap, column: Int, row: Int) -> Bool {

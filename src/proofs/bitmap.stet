@@ -129,3 +129,66 @@ pub proof fn count_fits(bitmap: Bitmap, top: Int, bottom: Int, left: Int, right:
 
   if top < bottom { count_fits(bitmap, top, bottom - 1, left, right) }
 }
+
+// Clearing an area takes just the dots that they share off the count of any other.
+pub proof fn shared_dots_go(
+  after: Bitmap,
+  before: Bitmap,
+  area: Area,
+  top: Int,
+  bottom: Int,
+  left: Int,
+  right: Int,
+) {
+  spec shared = before.dots_in_rows(
+    max(top, area.top),
+    min(bottom, area.bottom()),
+    max(left, area.left),
+    min(right, area.right()),
+  )
+
+  require is_without_area(after, before, area)
+  decreases bottom - top
+
+  claim after.dots_in_rows(top, bottom, left, right)
+    == before.dots_in_rows(top, bottom, left, right) - shared
+
+  if top < bottom {
+    shared_dots_go(after, before, area, top, bottom - 1, left, right)
+    shared_dots_go_from_row(after, before, area, bottom - 1, left, right)
+  }
+}
+
+proof fn shared_dots_go_from_row(
+  after: Bitmap,
+  before: Bitmap,
+  area: Area,
+  y: Int,
+  left: Int,
+  right: Int,
+) {
+  spec shared = before.dots_in_row(y, max(left, area.left), min(right, area.right()))
+
+  require is_without_area(after, before, area)
+  decreases right - left
+
+  claim after.dots_in_row(y, left, right)
+    == before.dots_in_row(y, left, right) - if area.top <= y < area.bottom() { shared } else { 0 }
+
+  if left < right {
+    shared_dots_go_from_row(after, before, area, y, left, right - 1)
+  }
+}
+
+// Clearing a run of bits within a row clears just those dots.
+proof fn row_is_cleared(after: Bitmap, before: Bitmap, area: Area, y: Int) {
+  spec (from, to) = (y * before.width + area.left, y * before.width + area.right())
+
+  require after.width == before.width, after.height == before.height
+  require before.covers(area), area.top <= y < area.bottom()
+  require every i in 0..after.words.size * 32 {
+    bit(after.words, i) == (bit(before.words, i) and not (from <= i < to))
+  }
+
+  claim is_without_area(after, before, Area { ..area, top: y, height: 1 })
+}

@@ -68,3 +68,36 @@ proof fn more_are_counted(before: [u32], after: [u32], bitmap: Bitmap, first: In
 
   claim are_counted(after, bitmap, row * columns + min(first + 16, columns))
 }
+
+// Clearing part of one tile takes that part's dots off its count, and off no other's.
+proof fn one_tile_loses(
+  after: Bitmap,
+  before: Bitmap,
+  part: Area,
+  column: Int,
+  row: Int,
+  tile: Int,
+) {
+  spec columns = tiles_in(before.width)
+  spec bounds = tile_bounds(before, tile)
+  spec (top, bottom, left, right) = (bounds.top, bounds.bottom, bounds.left, bounds.right)
+
+  require is_without_area(after, before, part), before.covers(part)
+  require 0 <= column < columns, 0 <= row, 0 <= tile
+  require column * tile_side <= part.left, part.right() <= (column + 1) * tile_side
+  require row * tile_side <= part.top, part.bottom() <= (row + 1) * tile_side
+
+  claim dots_in_tile(after, tile)
+    == dots_in_tile(before, tile)
+      - if tile == row * columns + column { before.dots_in(part) } else { 0 }
+
+  prove (tile == row * columns + column) == (tile % columns == column and tile / columns == row)
+  shared_dots_go(after, before, part, top, bottom, left, right)
+  blank_rows(
+    before,
+    max(top, part.top),
+    min(bottom, part.bottom()),
+    max(left, part.left),
+    min(right, part.right()),
+  )
+}
