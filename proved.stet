@@ -13,10 +13,12 @@ import ./src/proofs/lengths { is_within, moves_add }
 import ./src/timing { Kept, aim }
 
 pub type Tick = plain(Reading?) | timed(Time, Sample?, Timing)
+pub type Step = tick(Tick) | give_up(Area)
 
 fn make(tick: Tick, edit job: Job) -> Firing {
   spec before = (old job).unprinted()
   claim job.printed() == (old job).printed() + result.mask.count()
+  claim job.given_up() == (old job).given_up()
   claim if result.hold is none {
     landing(tick, job) is some(pose)
       and fires_once_each(
@@ -48,25 +50,29 @@ fn landing(tick: Tick, job: Job) -> Pose? {
   }
 }
 
-pub data Outcome { drops: Int, is_unprinted: Bool, is_complete: Bool }
+pub data Outcome { drops: Int, is_given_up: Bool, is_unprinted: Bool, is_complete: Bool }
 
-// Runs a job over any mix of ticks, and counts the drops that its masks put on one dot.
+// Runs a job over any steps, and counts the drops that its masks put on one dot. That dot is given
+// up if it's still waiting for its drop when an area around it is accepted.
 pub fn drops_on(
   dot: Dot,
   label: Bitmap,
   barcode: Area,
   head: Head,
   allowed_missing: Size,
-  ticks: [Tick],
+  steps: [Step],
 ) -> Outcome {
   claim fails == not label.covers(barcode)
 
   // No dot gets a second drop, and a blank one gets none.
   claim if succeeds { 0 <= result.drops <= Int(label.has(dot)) }
 
-  // A dot stays in the bitmap of unprinted dots for just as long as it has had no drop.
+  // Nor does one that was given up, which is never one of the barcode's.
+  claim if succeeds and result.is_given_up { result.drops == 0 and not barcode.contains(dot) }
+
+  // A dot stays in the bitmap of unprinted dots until it has had its drop or is given up.
   claim if succeeds {
-    result.is_unprinted == (label.has(dot) and result.drops == 0)
+    result.is_unprinted == (label.has(dot) and result.drops == 0 and not result.is_given_up)
   }
 
   // If the label is called complete, each of the barcode's dots has had its drop.
@@ -74,10 +80,21 @@ pub fn drops_on(
     result.drops == Int(label.has(dot))
   }
 
-  var job = Job.new(label, barcode, head, allowed_missing), drops = 0
-  for tick in ticks {
-    invariant drops >= 0 and drops + Int(job.unprinted().has(dot)) == Int(label.has(dot))
+  var job = Job.new(label, barcode, head, allowed_missing), drops = 0, is_given_up = false
+  for step in steps {
+    invariant drops >= 0
+      and drops + Int(is_given_up) + Int(job.unprinted().has(dot)) == Int(label.has(dot))
     invariant job.head == head and job.barcode() == barcode
+    invariant not (is_given_up and barcode.contains(dot))
+
+    tick = match step {
+      :tick(next) => next
+      :give_up(area) => {
+        _ = job.give_up(area) catch _ { continue }
+        if area.contains(dot) and label.has(dot) and drops == 0 { is_given_up = true }
+        continue
+      }
+    }
 
     spec was_needed = job.unprinted().has(dot)
     firing = make(tick, edit job)
@@ -92,18 +109,31 @@ pub fn drops_on(
     }
   }
 
-  Outcome { drops, is_unprinted: job.unprinted().has(dot), is_complete: job.is_complete() }
+  Outcome {
+    drops,
+    is_given_up,
+    is_unprinted: job.unprinted().has(dot),
+    is_complete: job.is_complete(),
+  }
 }
 
-pub data Tally { drops: Int, total: Int, printed: Int, remaining: Int, is_complete: Bool }
+pub data Tally {
+  drops: Int,
+  returned: Int,
+  total: Int,
+  printed: Int,
+  remaining: Int,
+  given_up: Int,
+  is_complete: Bool,
+}
 
-// Runs a job over any mix of ticks, and counts all the drops in its masks.
+// Runs a job over any steps, and adds up the drops in its masks, and what `give_up` returns.
 pub fn tally(
   label: Bitmap,
   barcode: Area,
   head: Head,
   allowed_missing: Size,
-  ticks: [Tick],
+  steps: [Step],
 ) -> Tally {
   spec dots = label.dots_in(label.bounds())
   claim fails == not label.covers(barcode)
@@ -111,33 +141,41 @@ pub fn tally(
     result.total == dots
       and result.printed == result.drops
       and result.remaining == dots - result.drops
+      and result.given_up == result.returned
   }
 
-  // A label is never called complete if it's short of more drops than are allowed.
-  claim if succeeds and result.is_complete { result.drops >= dots - allowed_missing }
+  // A label is never called complete if it's short of more drops than are allowed or given up.
+  claim if succeeds and result.is_complete {
+    result.drops >= dots - result.returned - allowed_missing
+  }
 
-  var job = Job.new(label, barcode, head, allowed_missing), drops = 0
-  for tick in ticks {
+  var job = Job.new(label, barcode, head, allowed_missing), drops = 0, returned = 0
+  for step in steps {
     // The prover can find this by itself, but only by a long search.
-    invariant drops == job.printed()
+    invariant drops == job.printed() and returned == job.given_up()
 
-    drops += make(tick, edit job).mask.count()
+    match step {
+      :tick(tick) => drops += make(tick, edit job).mask.count()
+      :give_up(area) => returned += job.give_up(area) catch _ { continue }
+    }
   }
 
   Tally {
     drops,
+    returned,
     total: job.total(),
     printed: job.printed(),
     remaining: job.remaining(),
+    given_up: job.given_up(),
     is_complete: job.is_complete(),
   }
 }
 
-// Runs a job over any mix of ticks, and returns whether the head may fire in one more timed tick.
+// Runs a job over any steps, and returns whether the head may fire in one more timed tick.
 pub fn may_fire_last(
   label: Bitmap,
   head: Head,
-  earlier: [Tick],
+  earlier: [Step],
   now: Time,
   latest: Sample?,
   timing: Timing,
@@ -153,17 +191,20 @@ pub fn may_fire_last(
   }
 
   var job = Job.new(label, label.bounds(), head)
-  for at, tick in earlier {
+  for at, step in earlier {
     invariant if job.samples is some(kept) { was_handed(kept.newest, earlier[..at]) }
 
-    _ = make(tick, edit job)
+    match step {
+      :tick(tick) => _ = make(tick, edit job)
+      :give_up(area) => _ = job.give_up(area) catch _ { continue }
+    }
   }
 
   job.timed_tick(now, latest, timing).hold is none
 }
 
-spec fn was_handed(sample: Sample, ticks: [Tick]) -> Bool {
-  any tick in ticks { tick is :timed(_, latest, _) and latest == sample }
+spec fn was_handed(sample: Sample, steps: [Step]) -> Bool {
+  any step in steps { step is :tick(:timed(_, latest, _)) and latest == sample }
 }
 
 // Where a nozzle really is, which the package is never told.

@@ -20,18 +20,50 @@ test "rubbing to and fro gives each dot that needs ink one drop" (seed: u64) {
     Tick.timed(tick, if tick % 2 == 0 { Sample { time: tick, reading } } else { none }, timing)
   })
 
-  outcome = drops_on(dot, label, random_area(label, seed), head, 0, ticks)
-  expect outcome == Outcome { drops: Int(label.has(dot)), is_unprinted: false, is_complete: true }
+  var steps = ticks.map(tick => Step.tick(tick))
+  barcode = random_area(label, seed)
+  outcome = drops_on(dot, label, barcode, head, 0, steps)
+  expect outcome == Outcome {
+    drops: Int(label.has(dot)),
+    is_given_up: false,
+    is_unprinted: false,
+    is_complete: true,
+  }
+
+  // If the dot is given up first, the same rubbing only prints it if it's in the barcode.
+  steps.insert(0, :give_up(Area { left: dot.x, top: dot.y, width: 1, height: 1 }))
+  is_given_up = label.has(dot) and not barcode.contains(dot)
+  expect drops_on(dot, label, barcode, head, 0, steps)
+    == Outcome { ..outcome, drops: Int(label.has(dot) and not is_given_up), is_given_up }
 }
 
 test "the drops of one pass over a label are its printed dots" {
   label = Bitmap.from_rows(3, 2, [0b1010_0000, 0b0110_0000])
   head = Head { nozzles: 3, max_travel: one_dot, max_uncertainty: 0 }
   at_rest =
-    Tick.plain(Reading { pose: Pose { x: 3 * one_dot / 2, y: 0, angle: 0 }, uncertainty: 0 })
+    Step.tick(:plain(Reading { pose: Pose { x: 3 * one_dot / 2, y: 0, angle: 0 }, uncertainty: 0 }))
   top_row = Area { left: 0, top: 0, width: 3, height: 1 }
-  expect tally(label, top_row, head, 2, [at_rest, at_rest, at_rest])
-    == Tally { drops: 2, total: 4, printed: 2, remaining: 2, is_complete: true }
+  expect tally(label, top_row, head, 2, [at_rest, at_rest, at_rest]) == Tally {
+    drops: 2,
+    returned: 0,
+    total: 4,
+    printed: 2,
+    remaining: 2,
+    given_up: 0,
+    is_complete: true,
+  }
+
+  // The first request is refused, since the barcode isn't printed yet.
+  all = Step.give_up(label.bounds())
+  expect tally(label, top_row, head, 0, [at_rest, all, at_rest, all, all]) == Tally {
+    drops: 2,
+    returned: 2,
+    total: 4,
+    printed: 2,
+    remaining: 2,
+    given_up: 2,
+    is_complete: true,
+  }
 }
 
 test "two honest readings can each hide their uncertainty's worth of speed" {
@@ -56,7 +88,7 @@ fn sample_at(time: Time, x: Int) -> Sample {
 test "a sample that's handed in at every tick lasts just until the age limit" {
   head = Head { nozzles: 1, max_travel: one_dot, max_uncertainty: 100 * one_dot }
   (label, timing) = (Bitmap.blank(1, 1), Timing { tick_length: 1, max_age: 20 })
-  ticks = List.filled_by(21, now => Tick.timed(now, sample_at(min(now, 1), 0), timing))
+  ticks = List.filled_by(21, now => Step.tick(:timed(now, sample_at(min(now, 1), 0), timing)))
   expect may_fire_last(label, head, ticks, 21, sample_at(1, 0), timing)
   expect not may_fire_last(label, head, ticks, 22, sample_at(1, 0), timing)
 }
