@@ -42,6 +42,16 @@ pub fn on_timer(edit job: Job, timing: Timing, clock: Int, taken: Int, reading: 
   job.timed_tick(now, Time.of(taken).map(time => Sample { time, reading }), timing).mask
 }
 
+// Runs when the worker marks a tear on the display.
+pub fn on_tear(edit job: Job, tear: Area) {
+  dots = job.give_up(tear) catch reason {
+    Console.print("Can't leave that out: {reason}")
+    return
+  }
+
+  Console.print("Left out {dots} dots, and {job.given_up()} in all.")
+}
+
 // Returns a label with just one dot, for trying out a nozzle.
 pub fn test_label(width: Side, height: Side, dot: Dot) -> Bitmap {
   var label = Bitmap.blank(width, height)
@@ -83,6 +93,7 @@ fn main() {
   var label = test_label(3, 2, dot), mask = Mask {}
   var job = Job.new(label, barcode, head) catch _ { return }
   _ = on_timer(edit job, Timing { tick_length: 80, max_age: 2000 }, 300, 0, at_rest)
+  on_tear(edit job, barcode)
   show(job, dot)
   _ = touch_up(edit label, dot, barcode)
   back_up(edit mask, 0, 2)
