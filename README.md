@@ -47,11 +47,12 @@ go 2 right and 0 down
 | `Job.new(label, barcode, head, allowed_missing)` | Starts a label. `allowed_missing` is how many dots outside the barcode may be left out, and is 0 by default. |
 | `tick(reading)` | Returns the `mask` to fire. If the head may not fire, the mask is empty, and `hold` says why. |
 | `timed_tick(now, sample, timing)` | Does the same between the sensor's samples, [as below](#printing-between-samples). |
+| `give_up(area)` | Leaves out a torn or taped patch, [as below](#giving-up-on-a-patch). |
 | `is_complete()` | Says whether the worker can stop. |
 | `hint(pose)` | Points to the nearest dot that needs ink, with the barcode's first. |
 | `missed_patches(side)` | Lists the squares that still need ink, with the worst first. |
-| `total()`, `printed()`, `remaining()`, `barcode_remaining()` | Count dots. |
-| `unprinted()` | Returns the bitmap of remaining dots. |
+| `total()`, `printed()`, `remaining()`, `given_up()`, `barcode_remaining()` | Count dots. |
+| `unprinted()` | Returns the bitmap of dots that still need ink. |
 
 - **Lengths** are in 16.16 fixed point, so `one_dot` is 65,536. (0, 0) is the label's top left
   corner, and y grows downward. A pose is of the middle of the nozzle row.
@@ -138,6 +139,49 @@ The dots still count as printed.
 
 NOTES.md has the exact rules for the estimate and for each hold.
 
+## Giving up on a patch
+Where the carton is torn or taped, give up a rectangle of the label, in whole dots. You can do that
+at any point in a job, even in the middle of a stroke. The dots in it that still need ink then never
+fire, and are left out of the hints, the patches and `unprinted()`. There's no undo.
+
+```stet
+import depot/wanderprint { Area, Bitmap, Head, Job, one_dot }
+
+fn on_tear(edit job: Job, tear: Area) {
+  dots = job.give_up(tear) catch reason {
+    Console.print("refused: {reason}")
+    return
+  }
+
+  Console.print("gave up {dots} dots")
+}
+
+fn main() {
+  label = Bitmap.from_rows(8, 4, [0xff, 0xff, 0xff, 0xff])
+  barcode = Area { left: 0, top: 0, width: 2, height: 4 }
+  var job = Job.new(label, barcode, Head { nozzles: 4, max_travel: one_dot, max_uncertainty: 0 })
+
+  on_tear(edit job, Area { left: 5, top: 2, width: 3, height: 2 })
+  on_tear(edit job, Area { left: 1, top: 0, width: 3, height: 1 })
+  Console.print("{job.remaining()} dots remain, of which {job.given_up()} are given up")
+}
+```
+
+```text
+gave up 6 dots
+refused: the area has barcode dots that still need ink
+32 dots remain, of which 6 are given up
+```
+
+- **A refusal** is a `CannotGiveUp`, and changes nothing. It's `:off_label` if the area runs off the
+  label, and `:in_barcode` if it has a barcode dot that still needs ink, since a label is never
+  complete without those. You can then ask for just the part outside the barcode.
+- **Given-up dots** stay in `total()` and `remaining()`, and don't use up `allowed_missing`. So a
+  complete label can lack everything but its barcode. Record `given_up()` along with it.
+- **A display** can't take a dot for printed just because it has left `unprinted()`. The job only
+  keeps a count of what was given up, so keep the areas if you want to draw them.
+- **An area's numbers** go from 0 to 32,000. Check one from outside with `Extent.of(n)`.
+
 ## The demo and the benchmarks
 In the demo, a worker rushes a small label, and then follows the hints. It draws the label before
 and after.
@@ -161,18 +205,21 @@ takes about a third longer, so time it on your own processor. These are bench/ma
 bench/timed.stet sweeps solid labels with timed ticks, in passes that peak at 0.3 m/s at 300 dpi.
 One pass prints every dot under it. A tick averages 0.25 µs with 320 nozzles, and 1.1 µs with 1,024.
 
+Giving up 300 by 300 dots takes about 40 µs, and nearly all of the largest label takes 0.2 s.
+
 A job keeps a count of the dots in each tile of 32 by 32, which adds 3% to its bitmap's memory.
 Hints and patches read those counts, and a tick only looks under the nozzles that are near a tile
 with ink. So a tick's time depends on how much ink is left near the head. Patches are quickest at
 the default `side` of 32.
 
 ## What's proved
-These hold for every label, head and mix of plain and timed ticks, and are proved of the code that
-runs. The claims are in wanderprint.stet and proved.stet, or beside the code that they're about.
+These hold for every label, head and mix of plain ticks, timed ticks and giving up, and are proved of
+the code that runs. The claims are in wanderprint.stet and proved.stet, or beside the code that
+they're about.
 
 - **Firing.** No dot is fired twice, in one tick or over a whole job, and no blank dot is fired. In a
-  tick that doesn't hold, each unprinted dot under a nozzle fires, from the lowest nozzle over it.
-  In a timed tick, the nozzles are taken to be at the estimate.
+  tick that doesn't hold, each dot under a nozzle that needs ink fires, from the lowest nozzle over
+  it. In a timed tick, the nozzles are taken to be at the estimate.
 - **Holding.** A plain tick holds exactly when this reading or the last is missing or too uncertain,
   or some nozzle has broken the speed limit between them. It gives the first reason that applies, in
   the order that `Hold` lists them. A tick of either kind that holds has an empty mask, and changes
@@ -187,12 +234,17 @@ runs. The claims are in wanderprint.stet and proved.stet, or beside the code tha
 - **True place.** If the row's middle keeps a steady speed and course, and both samples are honest
   about it, a timed tick that fires has it within `max_uncertainty` of where it really is when the
   drops land, along each axis. That says nothing of the angle.
-- **Counts.** The total is the label's dots, and printed is the drops in all the masks. The
-  remaining counts are the dots left in the bitmap and in its barcode area, and printed plus
-  remaining is the total. A dot stays in that bitmap until it has had its drop, and no longer.
+- **Giving up.** It takes exactly the area's dots out of the bitmap, and returns how many. They never
+  get a drop, and never count as printed. The readings and samples are left alone. It's refused
+  exactly when the area runs off the label, or else has a barcode dot that needs ink, with that
+  reason, and then nothing changes.
+- **Counts.** The total is the label's dots, printed is the drops in all the masks, and given up is
+  the sum of what `give_up` returned. Remaining is the dots left in the bitmap plus those given up,
+  and printed plus remaining is the total. The barcode's count is the dots left in its area. A dot
+  stays in the bitmap until it has had its drop or is given up, and no longer.
 - **Completion.** A label is complete exactly when every dot in its barcode area has had its drop,
-  and no more than the allowed number of others are missing. A barcode area is refused exactly when
-  it runs off the label.
+  and no more than the allowed number of others still need ink. A barcode area is refused exactly
+  when it runs off the label.
 - **Hints.** There's one exactly when the label isn't complete. Its target is the nearest dot that
   needs ink, among the barcode's while any of those does, and the first in reading order on a tie.
   Its offsets lead there. Both are measured in whole dots, from the dot under the head's middle.
@@ -227,12 +279,12 @@ runs. The claims are in wanderprint.stet and proved.stet, or beside the code tha
 - How long a call takes is only measured. Nothing proves that the shortcuts skip any work.
 
 tests/model.tests also compares whole jobs with a plain version of the rules, on random rubbing, on
-long strokes and on mixes of both kinds of tick. The scripts check these:
+long strokes, on mixes of both kinds of tick and on giving up between them. The scripts check these:
 
 | Script | What it checks |
 |-|-|
 | test/depot.sh | The depot's run gets the answers that it did before tuning. |
-| test/full_size.sh | Labels up to the largest size print whole, with plain ticks and with timed ones. |
+| test/full_size.sh | Labels up to the largest size print whole, with plain ticks and with timed ones, and finish with most of their dots given up. |
 | test/guards.sh | No guard or loop needs a proof that a caller's `must` lines can't use. |
 | test/no_copy.sh | A program that copies a `Job` is refused. |
 | slow/firmware.sh | A new project adds the package, and proves demo/firmware.stet. Run it by hand. |
