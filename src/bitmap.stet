@@ -239,9 +239,7 @@ internal fn Bitmap.clear_area(edit self, area: Area) {
   for y in area.top..area.bottom() {
     invariant is_without_area(self, old self, Area { ..area, height: y - area.top })
 
-    spec before = self
     clear_run(edit @words, y * @width + area.left, y * @width + area.right())
-    proof row_is_cleared(self, before, area, y)
   }
 }
 

@@ -117,6 +117,8 @@ pub fn Progress.give_up(edit self, area: Area) -> Int {
   @unprinted.clear_area(area)
   proof {
     shared_dots_go(@unprinted.bitmap, before, area, 0, before.height, 0, before.width)
+
+    // The area shares no dot with the barcode, so its count stays as it is.
     shared_dots_go(
       @unprinted.bitmap,
       before,

@@ -179,16 +179,3 @@ proof fn shared_dots_go_from_row(
     shared_dots_go_from_row(after, before, area, y, left, right - 1)
   }
 }
-
-// Clearing a run of bits within a row clears just those dots.
-proof fn row_is_cleared(after: Bitmap, before: Bitmap, area: Area, y: Int) {
-  spec (from, to) = (y * before.width + area.left, y * before.width + area.right())
-
-  require after.width == before.width, after.height == before.height
-  require before.covers(area), area.top <= y < area.bottom()
-  require every i in 0..after.words.size * 32 {
-    bit(after.words, i) == (bit(before.words, i) and not (from <= i < to))
-  }
-
-  claim is_without_area(after, before, Area { ..area, top: y, height: 1 })
-}

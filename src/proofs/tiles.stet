@@ -93,11 +93,4 @@ proof fn one_tile_loses(
 
   prove (tile == row * columns + column) == (tile % columns == column and tile / columns == row)
   shared_dots_go(after, before, part, top, bottom, left, right)
-  blank_rows(
-    before,
-    max(top, part.top),
-    min(bottom, part.bottom()),
-    max(left, part.left),
-    min(right, part.right()),
-  )
 }
