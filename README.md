@@ -213,13 +213,13 @@ with ink. So a tick's time depends on how much ink is left near the head. Patche
 the default `side` of 32.
 
 ## What's proved
-These hold for every label, head and mix of plain ticks, timed ticks and giving up, and are proved of
-the code that runs. The claims are in wanderprint.stet and proved.stet, or beside the code that
+These hold for every label, head and mix of plain ticks, timed ticks and giving up, and are proved
+of the code that runs. The claims are in wanderprint.stet and proved.stet, or beside the code that
 they're about.
 
-- **Firing.** No dot is fired twice, in one tick or over a whole job, and no blank dot is fired. In a
-  tick that doesn't hold, each dot under a nozzle that needs ink fires, from the lowest nozzle over
-  it. In a timed tick, the nozzles are taken to be at the estimate.
+- **Firing.** No dot is fired twice, in one tick or over a whole job, and no blank dot is fired. In
+  a tick that doesn't hold, each dot under a nozzle that needs ink fires, from the lowest nozzle
+  over it. In a timed tick, the nozzles are taken to be at the estimate.
 - **Holding.** A plain tick holds exactly when this reading or the last is missing or too uncertain,
   or some nozzle has broken the speed limit between them. It gives the first reason that applies, in
   the order that `Hold` lists them. A tick of either kind that holds has an empty mask, and changes
@@ -234,10 +234,10 @@ they're about.
 - **True place.** If the row's middle keeps a steady speed and course, and both samples are honest
   about it, a timed tick that fires has it within `max_uncertainty` of where it really is when the
   drops land, along each axis. That says nothing of the angle.
-- **Giving up.** It takes exactly the area's dots out of the bitmap, and returns how many. They never
-  get a drop, and never count as printed. The readings and samples are left alone. It's refused
-  exactly when the area runs off the label, or else has a barcode dot that needs ink, with that
-  reason, and then nothing changes.
+- **Giving up.** It takes exactly the area's dots out of the bitmap, and returns how many. They
+  never get a drop, and never count as printed. The readings and samples are left alone. It's
+  refused exactly when the area runs off the label, or else has a barcode dot that needs ink, with
+  that reason, and then nothing changes.
 - **Counts.** The total is the label's dots, printed is the drops in all the masks, and given up is
   the sum of what `give_up` returned. Remaining is the dots left in the bitmap plus those given up,
   and printed plus remaining is the total. The barcode's count is the dots left in its area. A dot
