@@ -220,20 +220,20 @@ they're about.
 - **Firing.** No dot is fired twice, in one tick or over a whole job, and no blank dot is fired. In
   a tick that doesn't hold, each dot under a nozzle that needs ink fires, from the lowest nozzle
   over it. In a timed tick, the nozzles are taken to be at the estimate.
-- **Holding.** A plain tick holds exactly when this reading or the last is missing or too uncertain,
-  or some nozzle has broken the speed limit between them. It gives the first reason that applies, in
-  the order that `Hold` lists them. A tick of either kind that holds has an empty mask, and changes
-  no dot and no count.
+- **Holding.** A plain tick holds exactly when one of these applies, and gives the first that does:
+  there's no reading, it's too uncertain, the tick before wasn't a plain one with a reading within
+  `max_uncertainty`, or some nozzle has broken the speed limit between the two readings. A tick of
+  either kind that holds has an empty mask, and changes no dot and no count.
 - **Timed ticks.** The samples that are kept, the estimate, and each hold and its reason are exactly
   as NOTES.md says. Each kind of tick forgets the other's readings.
-- **Old samples.** A timed tick only fires if the job has been handed a trusted sample that's within
-  the age limit of the present, however often any other is handed in.
-- **True speed.** If two readings are honest about their uncertainty, and the head fires on the
-  second, no nozzle has really moved more than `max_travel` plus twice `max_uncertainty`. Between
-  two samples, it's their travel limit plus twice `max_uncertainty`.
-- **True place.** If the row's middle keeps a steady speed and course, and both samples are honest
-  about it, a timed tick that fires has it within `max_uncertainty` of where it really is when the
-  drops land, along each axis. That says nothing of the angle.
+- **Old samples.** A timed tick only fires if the job has been handed a sample that's within
+  `max_uncertainty` and no older than `max_age`. Handing in an old one again doesn't help.
+- **True speed.** Say that two readings are off by no more than their uncertainty, and the head
+  fires. Then between them, no nozzle has really moved further than the speed limit plus twice
+  `max_uncertainty`. For timed ticks, that limit is `max_travel` × gap ÷ `tick_length`.
+- **True place.** Say the same of two samples, and that the row's middle keeps a steady speed and
+  course. Then a timed tick that fires puts the middle within `max_uncertainty`, along each axis, of
+  where it really is after `flight_time`. That says nothing of the angle or the row's ends.
 - **Giving up.** It takes exactly the area's dots out of the bitmap, and returns how many. They
   never get a drop, and never count as printed. The readings and samples are left alone. It's
   refused exactly when the area runs off the label, or else has a barcode dot that needs ink, with
@@ -242,9 +242,9 @@ they're about.
   the sum of what `give_up` returned. Remaining is the dots left in the bitmap plus those given up,
   and printed plus remaining is the total. The barcode's count is the dots left in its area. A dot
   stays in the bitmap until it has had its drop or is given up, and no longer.
-- **Completion.** A label is complete exactly when every dot in its barcode area has had its drop,
-  and no more than the allowed number of others still need ink. A barcode area is refused exactly
-  when it runs off the label.
+- **Completion.** A label is complete exactly when every dot of its barcode has had its drop, and no
+  more than `allowed_missing` others still need ink. Given-up dots don't count toward that. A
+  barcode area is refused exactly when it runs off the label.
 - **Hints.** There's one exactly when the label isn't complete. Its target is the nearest dot that
   needs ink, among the barcode's while any of those does, and the first in reading order on a tie.
   Its offsets lead there. Both are measured in whole dots, from the dot under the head's middle.
@@ -255,15 +255,19 @@ they're about.
   exactly the nozzles whose bits are set, in order, and `count` and `is_empty` agree with it.
 - **The row's position.** Along each axis, every nozzle is within 1/32 of a dot of its true place for
   the pose, and it's over the dot whose square holds it.
-- **No call panics** if it meets its `require` lines, which only `Bitmap.add` and `count_in` have.
-  Every call ends, and a tick never allocates. A program that adds the package can say
-  `must not panic` and `must terminate`, as demo/firmware.stet does.
+- **No call panics** if its numbers are in their types' ranges, and you keep the dot for
+  `Bitmap.add` and the area for `count_in` on the bitmap. Every call ends, and a tick never
+  allocates. A program that adds the package can say `must not panic` and `must terminate`, as
+  demo/firmware.stet does.
 
 ### Where the proofs stop
 - The rules are about where the fixed point puts the nozzles, from the readings. The package can't
   know where the ink really lands, whether a reading or a time is honest, whether plain ticks are
-  evenly spaced, or what the head has done since the newest sample.
-  A nozzle's measured travel can differ from its true one by the rounding of both of its places.
+  evenly spaced, or what the head has done between two readings or since the newest.
+- A nozzle's measured travel can differ from its true one by the rounding of both of its places.
+- Nothing proves that a sweep within the speed limit prints every dot that it crosses. A dot only
+  fires if a nozzle is over it at a tick. Even with a `max_travel` of one dot, a diagonal stroke can
+  miss one dot in six without holding. Those stay unprinted, and get hints.
 - A nozzle's true place is worked out from floating point's sine and cosine, which are taken as
   right. The build compares the fixed-point ones with them at every angle, and the proof rests on
   its verdict.
