@@ -1,6 +1,7 @@
 // Timed ticks, as a caller sees them. Lengths are in dots, and times are in microseconds.
 import wanderprint {
-  Angle, Bitmap, Distance, Dot, Firing, Head, Job, Pose, Reading, Sample, Time, Timing, one_dot,
+  Angle, Bitmap, Distance, Dot, Firing, Head, Hold, Job, Pose, Reading, Sample, Time, Timing,
+  one_dot,
 }
 import ../src/samples { drawn, solid }
 
@@ -142,4 +143,66 @@ test "the largest times and settings are exact" {
   var job = new_job()
   _ = job.timed_tick(end - 2_000_000, sample(end - 2_000_000, 0.0), timing)
   job.fires(3, end, sample(end - 1_000_000, 1.0), timing)
+}
+
+// The tests below have a longer label, drops that take time to land, and a sensor that isn't exact.
+const in_flight = Timing { tick_length: 80, max_age: 2000, flight_time: 100 }
+
+fn trusted(time: Time, x: F64) -> Sample { sample(time, x, one_dot / 16) }
+
+fn Job.holds(edit self, reason: Hold, now: Time, latest: Sample?, timing: Timing = in_flight) {
+  expect @timed_tick(now, latest, timing) == Firing { hold: reason }
+}
+
+// A job whose clock has just been set back by 500, to 10,060.
+fn stepped_back() -> Job {
+  var job = new_job(solid(200, 1))
+  job.holds(:speed_unknown, 10_000, trusted(10_000, 32.0))
+  job.holds(:speed_unknown, 10_480, trusted(10_000, 32.0))
+  job.holds(:no_reading, 10_060, trusted(10_000, 32.0))
+  job
+}
+
+test "after the clock steps back, samples are ignored for as long as the age limit" {
+  var job = stepped_back()
+  job.holds(:no_reading, 10_500, trusted(10_500, 36.0))
+  job.holds(:no_reading, 11_400, trusted(10_500, 36.0))
+  job.holds(:no_reading, 12_060, trusted(11_500, 40.0))
+  job.holds(:speed_unknown, 12_061, trusted(11_500, 40.0))
+  job.fires(44, 12_500, trusted(12_500, 44.0), in_flight)
+  expect job.printed() == 1
+}
+
+test "a further step back replaces the wait, and plain ticks neither wait nor end it" {
+  var job = stepped_back()
+  job.holds(:no_reading, 100, none)
+  expect job.tick(at(0.5, uncertainty: one_dot / 16)) == Firing { hold: :speed_unknown }
+  expect job.tick(at(0.5, uncertainty: one_dot / 16)).mask.nozzles() == [0]
+  expect not job.unprinted().has(Dot { x: 0, y: 0 })
+  job.holds(:no_reading, 2100, trusted(2000, 8.0))
+  job.holds(:speed_unknown, 2101, trusted(2000, 8.0))
+  job.fires(12, 3000, trusted(3000, 12.0), in_flight)
+}
+
+test "a step back is noticed with no sample kept, and across plain ticks" {
+  var job = new_job()
+  _ = job.timed_tick(1000, each(none, some(trusted(1000, 4.0))), in_flight)
+  if each(false, true) { _ = job.tick(at(4.0)) }
+  job.holds(:no_reading, 999, trusted(999, 4.0))
+  job.holds(:no_reading, 2999, trusted(2999, 4.0))
+  job.holds(:speed_unknown, 3000, trusted(3000, 4.0))
+}
+
+test "a wait's length is the age limit of the tick that started it" {
+  var job = stepped_back()
+  later = Timing { ..in_flight, max_age: each(1, 1_000_000) }
+  job.holds(:no_reading, 12_060, trusted(12_060, 40.0), later)
+  job.holds(:speed_unknown, 12_061, trusted(12_061, 40.0), later)
+}
+
+test "a wait can last beyond the largest time" {
+  end = 1_000_000_000_000_000
+  var job = new_job()
+  job.holds(:speed_unknown, end, trusted(end, 0.0))
+  for now in [end - 1, end] { job.holds(:no_reading, now, trusted(now, 0.0)) }
 }
