@@ -207,6 +207,57 @@ spec fn was_handed(sample: Sample, steps: [Step]) -> Bool {
   any step in steps { step is :tick(:timed(_, latest, _)) and latest == sample }
 }
 
+// Runs a job over any steps, and returns whether the last is a timed tick that may fire.
+pub fn ends_in_timed_firing(label: Bitmap, head: Head, steps: [Step]) -> Bool {
+  // If the clock has been seen to go back, it takes two samples from after the wait. So the speed
+  // is never measured from one that was handed in before the step, or soon after it.
+  claim if succeeds and result {
+    any older: Sample {
+      any newest: Sample {
+        older.time < newest.time
+          and was_handed_since_wait(older, steps)
+          and was_handed_since_wait(newest, steps)
+      }
+    }
+  }
+
+  var job = Job.new(label, label.bounds(), head), may_fire = false
+  for step in steps {
+    may_fire = false
+    match step {
+      :tick(tick) => may_fire = make(tick, edit job).hold is none and tick is :timed(_, _, _)
+      :give_up(area) => _ = job.give_up(area) catch _ { continue }
+    }
+  }
+
+  may_fire
+}
+
+// Whether a sample has been handed in since the latest wait ended. Nothing has, during a wait.
+spec fn was_handed_since_wait(sample: Sample, steps: [Step]) -> Bool {
+  step = steps.last() else return false
+  was_before = was_handed_since_wait(sample, steps[..steps.size - 1])
+  :tick(:timed(now, latest, _)) = step else return was_before
+  now > end_of_wait(steps) and (latest == sample or was_before)
+}
+
+// The last moment of the latest wait, or -1 if the clock has never been seen to go back.
+spec fn end_of_wait(steps: [Step]) -> Int {
+  step = steps.last() else return -1
+  before = steps[..steps.size - 1]
+  if step is :tick(:timed(now, _, timing)) and now < last_time(before) {
+    now + timing.max_age
+  } else {
+    end_of_wait(before)
+  }
+}
+
+// The time of the last timed tick, or 0 if there's been none.
+spec fn last_time(steps: [Step]) -> Int {
+  step = steps.last() else return 0
+  if step is :tick(:timed(now, _, _)) { now } else { last_time(steps[..steps.size - 1]) }
+}
+
 // Where a nozzle really is, which the package is never told.
 pub data Place { x: Int, y: Int }
 

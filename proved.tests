@@ -102,3 +102,13 @@ test "two honest samples can hide as much of the move between them" {
   _ = job.timed_tick(0, first, timing)
   expect may_fire_between(edit job, 1000, second, timing, 0, from, to)
 }
+
+test "after the clock goes back, it takes two samples from after the wait to fire" {
+  head = Head { nozzles: 1, max_travel: one_dot, max_uncertainty: one_dot }
+  (label, timing) = (Bitmap.blank(1, 1), Timing { tick_length: 1, max_age: 2 })
+  times: List<Time> = [10, 11, 10, 11, 12, 13, 14]
+  ticks = times.map(now => Step.tick(:timed(now, sample_at(now, 0), timing)))
+  for at in 0..ticks.size {
+    expect ends_in_timed_firing(label, head, ticks[..=at]) == (at is 1 | 6)
+  }
+}
