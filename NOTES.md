@@ -21,6 +21,8 @@ These hold with any mix of plain ticks, timed ticks and giving up.
 9. Nothing fires when the newest sample is older than the age limit, however often it's handed in.
 10. No tick allocates.
 11. A dot that was given up never gets ink, and never counts as printed.
+12. After the clock is seen to go back, no timed tick fires until the wait is over and two samples
+    have been kept since.
 
 ## Other rules
 - Dots outside the barcode may be missing only if the caller allows it, or gives them up.
@@ -57,8 +59,11 @@ These hold with any mix of plain ticks, timed ticks and giving up.
 - Times are whole microseconds, from 0 to 10^15, and ticks needn't be evenly spaced. The tick length
   and the age limit are from 1 to 1,000,000. The flight time is from 0, its default, to 1,000,000.
 - A job keeps the newest two samples, even uncertain ones. It ignores a sample timed after the
-  present, or no later than the newest kept. A tick timed earlier than the last timed tick first
-  forgets both.
+  present, or no later than the newest kept.
+- A timed tick that's earlier than the last timed tick forgets both samples, and starts a wait, even
+  with no sample kept or with plain ticks between the two. The wait lasts up to and including that
+  tick's time plus its age limit. Every timed tick in it ignores its sample, and holds as no
+  reading. A further step back replaces the wait. Plain ticks neither wait nor end it.
 - The two kinds of tick share a job's dots, and each forgets the other's readings.
 - The gap is the time between the two samples, and the lead is the newest's age plus the flight
   time. The estimate is the newest's x, y and angle, each plus its change between the samples ×

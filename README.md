@@ -124,8 +124,11 @@ The dots still count as printed.
 - **Times** are whole microseconds from 0 to 10^15, and the settings go up to 1,000,000. Check one
   from outside with `Time.of(n)`. Ticks needn't be evenly spaced.
 - **Use one clock** for ticks and samples, and time a sample by when it was taken, not when it came.
-  One from after `now` is ignored, so fetch the sample before you read the clock. If the clock goes
-  back, the job forgets its samples, and holds until it has two again.
+  One from after `now` is ignored, so fetch the sample before you read the clock.
+- **Use a clock that's never adjusted.** A step forward, or a step back that's too small to show
+  between two ticks, can't be noticed, and puts ink out of place. If a timed tick is earlier than
+  the last one, the job forgets its samples and waits for that tick's `max_age`. Timed ticks ignore
+  their samples in the wait, and hold as no reading. After it, firing takes two samples.
 - **Leave room in `max_uncertainty`.** The estimate's uncertainty is a sample's × (1 + 2 × lead ÷
   gap), if both have the same. So to fire with a lead of twice the gap, the limit has to be five
   times the sensor's uncertainty. With less, the head holds as uncertain before each new sample.
@@ -135,7 +138,7 @@ The dots still count as printed.
 - **The speed limit** is on the move between the samples, which may be `max_travel` × gap ÷
   `tick_length`. Uncertainty doesn't count toward it.
 - **Both kinds of tick** share a job's dots, but each forgets the other's readings. So after a
-  switch, it takes two new ones to fire.
+  switch, it takes two to fire. A sample that's handed in again counts as one of the two.
 
 NOTES.md has the exact rules for the estimate and for each hold.
 
@@ -224,8 +227,10 @@ they're about.
   there's no reading, it's too uncertain, the tick before wasn't a plain one with a reading within
   `max_uncertainty`, or some nozzle has broken the speed limit between the two readings. A tick of
   either kind that holds has an empty mask, and changes no dot and no count.
-- **Timed ticks.** The samples that are kept, the estimate, and each hold and its reason are exactly
-  as NOTES.md says. Each kind of tick forgets the other's readings.
+- **Timed ticks.** The samples that are kept, the wait, the estimate, and each hold and its reason
+  are exactly as NOTES.md says. Each kind of tick forgets the other's readings.
+- **A clock that goes back.** Once a timed tick has been earlier than the last, none fires until the
+  wait is over, and two samples with different times have been handed in since.
 - **Old samples.** A timed tick only fires if the job has been handed a sample that's within
   `max_uncertainty` and no older than `max_age`. Handing in an old one again doesn't help.
 - **True speed.** Say that two readings are off by no more than their uncertainty, and the head
@@ -278,6 +283,8 @@ they're about.
 
 ## What's only tested
 - The numbers and the wording in a failure's message.
+- That the wait is long enough. tests/clock.tests sets the clock back under a steady head, and
+  checks where each drop really lands.
 - The demo's drawing, and its worker.
 - The defaults for `pitch`, `allowed_missing`, `flight_time` and `side`.
 - How long a call takes is only measured. Nothing proves that the shortcuts skip any work.

@@ -42,7 +42,7 @@ fn make(tick: Tick, edit job: Job) -> Firing {
 fn landing(tick: Tick, job: Job) -> Pose? {
   match tick {
     :plain(reading) => reading?.pose
-    :timed(_, _, settings) => if aim(job.head, settings, job.samples) is :fire_at(pose) {
+    :timed(_, _, settings) => if aim(job.head, settings, job.kept) is :fire_at(pose) {
       pose
     } else {
       none
@@ -192,7 +192,7 @@ pub fn may_fire_last(
 
   var job = Job.new(label, label.bounds(), head)
   for at, step in earlier {
-    invariant if job.samples is some(kept) { was_handed(kept.newest, earlier[..at]) }
+    invariant if job.kept.newest is some(newest) { was_handed(newest, earlier[..at]) }
 
     match step {
       :tick(tick) => _ = make(tick, edit job)
@@ -222,7 +222,13 @@ pub fn ends_in_timed_firing(label: Bitmap, head: Head, steps: [Step]) -> Bool {
   }
 
   var job = Job.new(label, label.bounds(), head), may_fire = false
-  for step in steps {
+  for at, step in steps {
+    invariant job.kept.now == last_time(steps[..at])
+    invariant job.kept.resume_time == end_of_wait(steps[..at]) + 1
+    invariant if job.kept.older is some(older) { was_handed_since_wait(older, steps[..at]) }
+    invariant if job.kept.newest is some(newest) { was_handed_since_wait(newest, steps[..at]) }
+    invariant if may_fire { job.kept.older is not none }
+
     may_fire = false
     match step {
       :tick(tick) => may_fire = make(tick, edit job).hold is none and tick is :timed(_, _, _)
@@ -299,20 +305,20 @@ pub fn may_fire_between(
   require nozzle < job.head.nozzles
 
   claim if result {
-    job.samples is some(kept)
-      and kept.older is some(older)
+    job.kept.newest is some(newest)
+      and job.kept.older is some(older)
       and if is_honest(older.reading, head, nozzle, from)
-          and is_honest(kept.newest.reading, head, nozzle, to) {
-            limit = head.max_travel * (kept.newest.time - older.time) / timing.tick_length
+          and is_honest(newest.reading, head, nozzle, to) {
+            limit = head.max_travel * (newest.time - older.time) / timing.tick_length
             is_within(to.x - from.x, to.y - from.y, limit + 2 * head.max_uncertainty)
           }
   } by {
-    if job.samples is some(kept)
-        and kept.older is some(older)
+    if job.kept.newest is some(newest)
+        and job.kept.older is some(older)
         and is_honest(older.reading, head, nozzle, from)
-        and is_honest(kept.newest.reading, head, nozzle, to) {
-      spec limit = head.max_travel * (kept.newest.time - older.time) / timing.tick_length
-      errors_add_up(head, limit, older.reading, kept.newest.reading, nozzle, from, to)
+        and is_honest(newest.reading, head, nozzle, to) {
+      spec limit = head.max_travel * (newest.time - older.time) / timing.tick_length
+      errors_add_up(head, limit, older.reading, newest.reading, nozzle, from, to)
     }
   }
 
@@ -364,18 +370,18 @@ proof fn errors_add_up(
 pub proof fn steady_head_is_found(
   head: Head,
   timing: Timing,
-  samples: Kept,
+  kept: Kept,
   older: Sample,
+  newest: Sample,
   pose: Pose,
   from: Place,
   to: Place,
   landed: Place,
 ) {
-  spec newest = samples.newest
   spec (first, second) = (older.reading, newest.reading)
-  spec (gap, lead) = (newest.time - older.time, samples.now + timing.flight_time - newest.time)
+  spec (gap, lead) = (newest.time - older.time, kept.now + timing.flight_time - newest.time)
 
-  require samples.older == older, aim(head, timing, samples) == :fire_at(pose)
+  require kept.older == older, kept.newest == newest, aim(head, timing, kept) == :fire_at(pose)
   require is_near(first.pose, from, first.uncertainty), is_near(second.pose, to, second.uncertainty)
   require (landed.x - to.x) * gap == (to.x - from.x) * lead
   require (landed.y - to.y) * gap == (to.y - from.y) * lead

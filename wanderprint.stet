@@ -16,7 +16,7 @@ import ./src/head { is_clearly_slow, is_slow_enough, keeps_to_limit, row_at, tru
 import ./src/mask
 import ./src/patches
 import ./src/progress { Progress }
-import ./src/timing { Kept, aim, first_hold, is_estimate, keep }
+import ./src/timing { Kept, aim, first_hold, is_estimate, keep, nothing_kept }
 
 pub type Side = bitmap.Side
 pub type Extent = bitmap.Extent
@@ -62,11 +62,11 @@ pub unique type Job {
   // Where the head was in the latest tick, if that was a plain one with a trusted reading.
   last_pose: Pose? = none,
 
-  // The sensor's newest samples, if the latest tick was a timed one.
-  internal readonly samples: Kept? = none,
+  // The last timed tick's time, any wait, and the newest samples since the last plain tick.
+  internal readonly kept: Kept = nothing_kept,
 }
   claim @swing == Swing.of(@head.nozzles, @head.pitch) and @progress.head == @head
-  claim @last_pose is none or @samples is none
+  claim @last_pose is none or @kept.newest is none
   // This also binds any method that is added later. A dot that came back could be fired again.
   claim every method {
     has_no_new_dots(@unprinted(), (old self).unprinted()) and @total() == (old self).total()
@@ -95,12 +95,12 @@ pub unique type Job {
         and @last_pose is some(to)
         and keeps_to_limit(@head, row_at(@head, from), row_at(@head, to), @head.max_travel)
         and every n in 0..@head.nozzles { not is_over_dot(@unprinted(), row_at(@head, to), n) })
-      or (last keep(before, _, _) returned kept
-        and before == old @samples
-        and kept == @samples
+      or (last keep(before, _, _, _) returned after
+        and before == old @kept
+        and after == @kept
         and last aim(_, settings, _) returned :fire_at(pose)
-        and first_hold(@head, settings, @samples) is none
-        and is_estimate(pose, settings, @samples)
+        and first_hold(@head, settings, @kept) is none
+        and is_estimate(pose, settings, @kept)
         and every n in 0..@head.nozzles { not is_over_dot(@unprinted(), row_at(@head, pose), n) })
   }
 
@@ -127,7 +127,7 @@ pub fn Job.new(take label: Bitmap, barcode: Area, head: Head, allowed_missing: S
       and result.head == head
       and result.allowed_missing == allowed_missing
       and result.last_pose is none
-      and result.samples is none
+      and result.kept == nothing_kept
   }
 
   claim never panics
@@ -190,7 +190,8 @@ pub fn Job.tick(edit self, reading: Reading?) -> Firing {
     }
   }
 
-  claim @samples is none
+  claim @kept.older is none and @kept.newest is none
+  claim @kept.now == old @kept.now and @kept.resume_time == old @kept.resume_time
   claim @printed() == (old self).printed() + result.mask.count()
   claim @given_up() == (old self).given_up()
   claim @total() == (old self).total() and @barcode() == (old self).barcode()
@@ -199,7 +200,7 @@ pub fn Job.tick(edit self, reading: Reading?) -> Firing {
   claim terminates
   claim never allocates
 
-  @samples = none
+  @kept = @kept.without_samples()
   previous = replace(edit @last_pose, trusted_pose(@head, reading))
   if reading is none { return Firing { hold: :no_reading } }
   pose = @last_pose else return Firing { hold: :uncertain }
@@ -215,17 +216,20 @@ pub fn Job.tick(edit self, reading: Reading?) -> Firing {
 //
 // `latest` may be a sample that was handed in before, or none. Firing goes on until the newest is
 // too old, so to stop it at once, hand in a sample that is uncertain.
+//
+// A tick that is earlier than the last timed one starts a wait of `max_age`, in which every timed
+// tick ignores its sample and holds.
 pub fn Job.timed_tick(edit self, now: Time, latest: Sample?, timing: Timing) -> Firing {
-  claim @samples == keep(old @samples, now, latest) and @last_pose is none
-  claim result.hold == first_hold(@head, timing, @samples)
+  claim @kept == keep(old @kept, timing, now, latest) and @last_pose is none
+  claim result.hold == first_hold(@head, timing, @kept)
   claim if result.hold is not none {
     result.mask == Mask {} and identical(@progress, old @progress)
   }
 
   // With no hold, it fires as a plain tick would at the estimate.
   claim if result.hold is none {
-    aim(@head, timing, @samples) is :fire_at(pose)
-      and is_estimate(pose, timing, @samples)
+    aim(@head, timing, @kept) is :fire_at(pose)
+      and is_estimate(pose, timing, @kept)
       and prints_row(
         result.mask,
         row_at(@head, pose),
@@ -244,8 +248,8 @@ pub fn Job.timed_tick(edit self, now: Time, latest: Sample?, timing: Timing) -> 
   claim never allocates
 
   @last_pose = none
-  @samples = keep(@samples, now, latest)
-  match aim(@head, timing, @samples) {
+  @kept = keep(@kept, timing, now, latest)
+  match aim(@head, timing, @kept) {
     :fire_at(pose) => Firing { mask: @progress.print_row(pose) }
     :hold(reason) => Firing { hold: reason }
   }
@@ -292,7 +296,7 @@ pub fn Job.give_up(edit self, area: Area) -> Int fails CannotGiveUp {
   claim @printed() == (old self).printed() and @remaining() == (old self).remaining()
   claim @total() == (old self).total() and @barcode() == (old self).barcode()
   claim @head == old @head and @allowed_missing == old @allowed_missing
-  claim @last_pose == old @last_pose and @samples == old @samples
+  claim @last_pose == old @last_pose and @kept == old @kept
   claim never panics
   claim terminates
 

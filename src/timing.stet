@@ -26,56 +26,75 @@ pub data Timing {
 // A reading, with the time when it was taken.
 pub data Sample { time: Time, reading: Reading }
 
-// The samples that are kept after a timed tick, and that tick's time.
-pub type Kept { pub readonly older: Sample?, pub readonly newest: Sample, pub readonly now: Time }
-  where newest.time <= now and if older is some(sample) { sample.time < newest.time }
+// What a job remembers from its timed ticks.
+pub type Kept {
+  pub readonly older: Sample? = none,
+  pub readonly newest: Sample? = none,
 
-// Returns what's kept after a tick that is handed `latest`, or none if no sample is.
-pub fn keep(before: Kept?, now: Time, latest: Sample?) -> Kept? {
-  spec held = if before is some(kept) and now < kept.now { none } else { before }
+  // The time of the last timed tick.
+  pub readonly now: Time = 0,
+
+  // The first time after the latest wait. Until then, no sample is kept.
+  pub readonly resume_time: Int = 0,
+}
+  where if newest is some(sample) { sample.time <= now and resume_time <= now },
+    if older is some(first) { newest is some(second) and first.time < second.time }
+
+pub const nothing_kept = Kept {}
+
+// The times stay, so that a plain tick neither ends a wait nor hides a step back of the clock.
+pub fn Kept.without_samples(self) -> Kept { Kept { now: @now, resume_time: @resume_time } }
+
+// Returns what's kept after a timed tick that is handed `latest`.
+pub fn keep(before: Kept, timing: Timing, now: Time, latest: Sample?) -> Kept {
+  spec is_waiting = now < result.resume_time
   spec is_taken = latest is some(sample)
     and sample.time <= now
-    and not (held is some(kept) and sample.time <= kept.newest.time)
+    and not (before.newest is some(newest) and sample.time <= newest.time)
 
-  claim result?.newest == if is_taken { latest } else { held?.newest }
-  claim result?.older == if is_taken { held?.newest } else { held?.older }
-  claim if result is some(kept) { kept.now == now }
-
-  if before is some(kept) and kept.now <= now {
-    if latest is some(sample) and kept.newest.time < sample.time <= now {
-      return Kept { older: kept.newest, newest: sample, now }
-    }
-
-    return Kept { ..kept, now }
+  claim result.now == now
+  claim result.resume_time
+    == if now < before.now { now + timing.max_age + 1 } else { before.resume_time }
+  claim if is_waiting {
+    result.older is none and result.newest is none
+  } else if is_taken {
+    result.older == before.newest and result.newest == latest
+  } else {
+    result.older == before.older and result.newest == before.newest
   }
 
-  // Either there were no samples, or the clock has gone back and their ages are unknown.
-  sample = try latest
-  if sample.time <= now { Kept { older: none, newest: sample, now } } else { none }
+  // A sample doesn't say which clock timed it. So when the clock goes back, none is taken until the
+  // sensor has had time to replace those from before the step.
+  if now < before.now { return Kept { now, resume_time: now + timing.max_age + 1 } }
+
+  unchanged = Kept { ..before, now }
+  if now < before.resume_time { return unchanged }
+  sample = latest else return unchanged
+  if sample.time > now { return unchanged }
+  if before.newest is some(newest) and sample.time <= newest.time { return unchanged }
+  Kept { ..unchanged, older: before.newest, newest: sample }
 }
 
 pub type Aim = fire_at(Pose) | hold(Hold)
 
 // Returns where the head will be when a drop that is fired now lands, or why it may not fire.
-pub fn aim(head: Head, timing: Timing, samples: Kept?) -> Aim {
+pub fn aim(head: Head, timing: Timing, kept: Kept) -> Aim {
   claim match result {
-    :fire_at(pose) =>
-      first_hold(head, timing, samples) is none and is_estimate(pose, timing, samples)
-    :hold(reason) => first_hold(head, timing, samples) == reason
+    :fire_at(pose) => first_hold(head, timing, kept) is none and is_estimate(pose, timing, kept)
+    :hold(reason) => first_hold(head, timing, kept) == reason
   }
 
-  kept = samples else return :hold(:no_reading)
-  newest = kept.newest.reading
-  age = kept.now - kept.newest.time
+  newest = kept.newest else return :hold(:no_reading)
+  age = kept.now - newest.time
   if age > timing.max_age { return :hold(:no_reading) }
-  to = trusted_pose(head, newest) else return :hold(:uncertain)
+  to = trusted_pose(head, newest.reading) else return :hold(:uncertain)
 
   older = kept.older else return :hold(:speed_unknown)
   from = trusted_pose(head, older.reading) else return :hold(:speed_unknown)
-  gap = kept.newest.time - older.time
+  gap = newest.time - older.time
   if gap > timing.max_age { return :hold(:speed_unknown) }
 
-  ahead = estimate(older.reading, newest, gap, age + timing.flight_time)
+  ahead = estimate(older.reading, newest.reading, gap, age + timing.flight_time)
   pose = trusted_pose(head, ahead) else return :hold(:uncertain)
   limit = head.max_travel * gap / timing.tick_length
   is_slow = is_slow_enough(head, row_at(head, from), row_at(head, to), limit)
@@ -113,17 +132,17 @@ fn shorter_turn(from: Angle, to: Angle) -> Int {
 // The rest says what a timed tick has to do, for the claims to use. None of it is compiled.
 
 // The first reason to hold that applies.
-pub spec fn first_hold(head: Head, timing: Timing, samples: Kept?) -> Hold? {
-  Kept { older, newest, now } = samples else return :no_reading
-  if newest.time + timing.max_age < now { return :no_reading }
+pub spec fn first_hold(head: Head, timing: Timing, kept: Kept) -> Hold? {
+  newest = kept.newest else return :no_reading
+  if newest.time + timing.max_age < kept.now { return :no_reading }
   if newest.reading.uncertainty > head.max_uncertainty { return :uncertain }
-  first = older else return :speed_unknown
+  first = kept.older else return :speed_unknown
   if first.reading.uncertainty > head.max_uncertainty or first.time + timing.max_age < newest.time {
     return :speed_unknown
   }
 
-  gap = newest.time - first.time
-  exact = exact_estimate(first.reading, newest.reading, gap, now + timing.flight_time - newest.time)
+  (gap, lead) = (newest.time - first.time, kept.now + timing.flight_time - newest.time)
+  exact = exact_estimate(first.reading, newest.reading, gap, lead)
   if exact.uncertainty > head.max_uncertainty or not exact.is_in_range() { return :uncertain }
   (from, to) = (row_at(head, first.reading.pose), row_at(head, newest.reading.pose))
   if keeps_to_limit(head, from, to, head.max_travel * gap / timing.tick_length) { return none }
@@ -131,10 +150,10 @@ pub spec fn first_hold(head: Head, timing: Timing, samples: Kept?) -> Hold? {
 }
 
 // Whether there are two samples, and a pose is where they lead by the time that a drop lands.
-pub spec fn is_estimate(pose: Pose, timing: Timing, samples: Kept?) -> Bool {
-  Kept { older, newest, now } = samples else return false
-  first = older else return false
-  (gap, lead) = (newest.time - first.time, now + timing.flight_time - newest.time)
+pub spec fn is_estimate(pose: Pose, timing: Timing, kept: Kept) -> Bool {
+  newest = kept.newest else return false
+  first = kept.older else return false
+  (gap, lead) = (newest.time - first.time, kept.now + timing.flight_time - newest.time)
   exact_estimate(first.reading, newest.reading, gap, lead).is_at(pose)
 }
 

@@ -5,30 +5,32 @@ fn sample_at(time: Time, x: Int = 0) -> Sample {
 // These were kept by a tick at 250.
 const two_samples = Kept { older: sample_at(100), newest: sample_at(200), now: 250 }
 
+fn after_tick(before: Kept, now: Time, latest: Sample?) -> Kept {
+  keep(before, Timing { tick_length: 10, max_age: 100 }, now, latest)
+}
+
 test "the newest two samples are kept" {
-  first = keep(none, 100, sample_at(100))
-  expect first == Kept { older: none, newest: sample_at(100), now: 100 }
-  expect keep(first, 250, sample_at(200)) == two_samples
-  expect keep(two_samples, 250, sample_at(201))
+  first = after_tick(nothing_kept, 100, sample_at(100))
+  expect first == Kept { newest: sample_at(100), now: 100 }
+  expect after_tick(first, 250, sample_at(200)) == two_samples
+  expect after_tick(two_samples, 250, sample_at(201))
     == Kept { older: sample_at(200), newest: sample_at(201), now: 250 }
 }
 
 test "a sample is ignored if it's from the future, or no later than the newest" {
-  expect keep(two_samples, 300, sample_at(each(50, 150, 200, 301), x: 7))
+  expect after_tick(two_samples, 300, sample_at(each(50, 150, 200, 301), x: 7))
     == Kept { ..two_samples, now: 300 }
-  expect keep(none, 300, sample_at(301)) is none
+  expect after_tick(nothing_kept, 300, sample_at(301)) == Kept { now: 300 }
 }
 
 test "a tick with no sample keeps those that there are" {
-  expect keep(two_samples, 300, none) == Kept { ..two_samples, now: 300 }
-  expect keep(none, 300, none) is none
+  expect after_tick(two_samples, 300, none) == Kept { ..two_samples, now: 300 }
+  expect after_tick(nothing_kept, 300, none) == Kept { now: 300 }
 }
 
-test "a tick that's earlier than the last forgets both samples, and then takes its own" {
-  expect keep(two_samples, 249, none) is none
-  expect keep(two_samples, 249, sample_at(250)) is none
-  expect keep(two_samples, 249, sample_at(150))
-    == Kept { older: none, newest: sample_at(150), now: 249 }
+test "a tick that's earlier than the last forgets both samples, and starts a wait" {
+  latest = each(none, some(sample_at(250)), some(sample_at(150)))
+  expect after_tick(two_samples, 249, latest) == Kept { now: 249, resume_time: 350 }
 }
 
 fn reading(x: Int, y: Int, angle: Angle = 0, uncertainty: Distance = 0) -> Reading {
@@ -61,8 +63,8 @@ const far = (1 << 31) - 1
 // Aims a head that has the loosest limits, from samples that are a microsecond apart.
 fn aim_loosely(older: Reading, newest: Reading, flight_time: Delay) -> Aim {
   head = Head { nozzles: 1, max_travel: far, max_uncertainty: far }
-  kept =
-    keep(keep(none, 0, Sample { time: 0, reading: older }), 1, Sample { time: 1, reading: newest })
+  first = after_tick(nothing_kept, 0, Sample { time: 0, reading: older })
+  kept = after_tick(first, 1, Sample { time: 1, reading: newest })
   aim(head, Timing { tick_length: 1, max_age: 1, flight_time }, kept)
 }
 
@@ -89,7 +91,7 @@ test "the travel limit is scaled to the gap, and rounded down" {
   head = Head { nozzles: 1, max_travel: 10, max_uncertainty: 0 }
   timing = Timing { tick_length: 15, max_age: 100 }
   at_limit = Kept { older: sample_at(100), newest: sample_at(200, x: 66), now: 200 }
-  expect aim(head, timing, at_limit) == :fire_at(at_limit.newest.reading.pose)
+  expect aim(head, timing, at_limit) == :fire_at(Pose { x: 66, y: 0, angle: 0 })
   expect aim(head, timing, Kept { ..at_limit, newest: sample_at(200, x: 67) }) == :hold(:too_fast)
 
   // That gap was just at the age limit too.

@@ -17,6 +17,7 @@ type Model {
   // Every sample that has been accepted since they were last forgotten, with the newest last.
   samples: List<Sample> = [],
   last_time: Int = 0,
+  wait_end: Int? = none,
 }
 
 fn Model.places(self, reading: Reading) -> List<(Int, Int)> {
@@ -62,8 +63,13 @@ fn Model.tick(edit self, reading: Reading?) -> (Hold?, List<Int>) {
 
 fn Model.timed_tick(edit self, now: Int, latest: Sample?, timing: Timing) -> (Hold?, List<Int>) {
   @last = none
-  if now < @last_time { @samples.clear() }
+  if now < @last_time {
+    @samples.clear()
+    @wait_end = now + timing.max_age
+  }
+
   @last_time = now
+  if @wait_end is some(end) and now <= end { return (:no_reading, []) }
   if latest is some(sample)
       and sample.time <= now
       and @samples.all(kept => kept.time < sample.time) {
