@@ -206,3 +206,46 @@ test "a wait can last beyond the largest time" {
   job.holds(:speed_unknown, end, trusted(end, 0.0))
   for now in [end - 1, end] { job.holds(:no_reading, now, trusted(now, 0.0)) }
 }
+
+fn stop(time: Time, x: F64) -> Sample { sample(time, x, one_dot) }
+
+// A job whose head has reached dot 4 at time 1,000.
+fn under_way() -> Job {
+  var job = new_job(solid(200, 1))
+  job.holds(:speed_unknown, 0, trusted(0, 0.0))
+  job.fires(4, 1000, trusted(1000, 4.0), in_flight)
+  job
+}
+
+test "a stop holds if it has the newest sample's time, or is timed after the present" {
+  var job = under_way()
+  job.holds(:uncertain, 1250, stop(each(1000, 1251, 9000), 4.0))
+  job.holds(:uncertain, 1500, trusted(1000, 4.0))
+  job.holds(:speed_unknown, 2000, trusted(2000, 8.0))
+  job.fires(12, 3000, trusted(3000, 12.0), in_flight)
+  expect job.printed() == 2
+}
+
+test "a stop from the future holds even if the newest sample is timed at the present" {
+  var job = under_way()
+  job.holds(:uncertain, 1000, stop(1001, 4.0))
+  job.holds(:uncertain, 1250, none)
+}
+
+test "a stop that's earlier than the newest sample is ignored" {
+  var job = under_way()
+  job.fires(5, 1250, stop(999, 4.0), in_flight)
+}
+
+test "a stop is ignored during a wait" {
+  var job = stepped_back()
+  job.holds(:no_reading, 12_060, stop(each(12_060, 20_000), 40.0))
+  job.holds(:no_reading, 12_061, none)
+}
+
+test "after a plain tick, a sample that's handed in again counts as one of the two" {
+  var job = under_way()
+  expect job.tick(at(4.0, uncertainty: one_dot)) == Firing { hold: :uncertain }
+  job.holds(:speed_unknown, 1920, trusted(1000, 4.0))
+  job.fires(8, 2000, trusted(2000, 8.0), in_flight)
+}
