@@ -264,6 +264,25 @@ spec fn last_time(steps: [Step]) -> Int {
   if step is :tick(:timed(now, _, _)) { now } else { last_time(steps[..steps.size - 1]) }
 }
 
+// Makes two timed ticks in a row, and returns whether the head may fire in either.
+pub fn may_fire_in_two(
+  edit job: Job,
+  now: Time,
+  sample: Sample,
+  timing: Timing,
+  next: (Time, Sample?, Timing),
+) -> Bool {
+  spec is_stop = sample.reading.uncertainty > (old job).head.max_uncertainty
+  spec is_outdated = (old job).kept.newest is some(newest) and sample.time < newest.time
+
+  // Whatever a stop's time, only a later sample can overrule it. No one sample can undo it, either.
+  claim if is_stop and not is_outdated { not result }
+
+  first = job.timed_tick(now, sample, timing)
+  second = job.timed_tick(next.0, next.1, next.2)
+  first.hold is none or second.hold is none
+}
+
 // Where a nozzle really is, which the package is never told.
 pub data Place { x: Int, y: Int }
 

@@ -112,3 +112,13 @@ test "after the clock goes back, it takes two samples from after the wait to fir
     expect ends_in_timed_firing(label, head, ticks[..=at]) == (at is 1 | 6)
   }
 }
+
+test "a stop holds for its own tick and the next, unless a later sample is kept" {
+  head = Head { nozzles: 1, max_travel: one_dot, max_uncertainty: one_dot }
+  (label, timing) = (Bitmap.blank(1, 1), Timing { tick_length: 1, max_age: 20 })
+  var job = Job.new(label, label.bounds(), head)
+  for now in [0, 10] { _ = job.timed_tick(now, sample_at(now, 0), timing) }
+  time = each(9..=13)
+  stop = Sample { time, reading: Reading { ..sample_at(0, 0).reading, uncertainty: one_dot + 1 } }
+  expect may_fire_in_two(edit job, 11, stop, timing, (12, sample_at(12, 0), timing)) == (time < 10)
+}
