@@ -23,6 +23,8 @@ These hold with any mix of plain ticks, timed ticks and giving up.
 11. A dot that was given up never gets ink, and never counts as printed.
 12. After the clock is seen to go back, no timed tick fires until the wait is over and two samples
     have been kept since.
+13. A timed tick never fires when it's handed a sample over the uncertainty limit, unless that's
+    earlier than the newest kept.
 
 ## Other rules
 - Dots outside the barcode may be missing only if the caller allows it, or gives them up.
@@ -58,8 +60,10 @@ These hold with any mix of plain ticks, timed ticks and giving up.
 ### Timed ticks
 - Times are whole microseconds, from 0 to 10^15, and ticks needn't be evenly spaced. The tick length
   and the age limit are from 1 to 1,000,000. The flight time is from 0, its default, to 1,000,000.
-- A job keeps the newest two samples, even uncertain ones. It ignores a sample timed after the
-  present, or no later than the newest kept.
+- A job keeps the newest two samples, even uncertain ones. It ignores a sample within the
+  uncertainty limit that's timed after the present, or no later than the newest kept.
+- A sample over that limit counts as timed at the present, if it's timed after it. If it then has
+  the time of the newest kept, it takes that one's place. If it's earlier, it's ignored.
 - A timed tick that's earlier than the last timed tick forgets both samples, and starts a wait, even
   with no sample kept or with plain ticks between the two. The wait lasts up to and including that
   tick's time plus its age limit. Every timed tick in it ignores its sample, and holds as no

@@ -124,7 +124,7 @@ The dots still count as printed.
 - **Times** are whole microseconds from 0 to 10^15, and the settings go up to 1,000,000. Check one
   from outside with `Time.of(n)`. Ticks needn't be evenly spaced.
 - **Use one clock** for ticks and samples, and time a sample by when it was taken, not when it came.
-  One from after `now` is ignored, so fetch the sample before you read the clock.
+  A trusted one from after `now` is ignored, so fetch the sample before you read the clock.
 - **Use a clock that's never adjusted.** A step forward, or a step back that's too small to show
   between two ticks, can't be noticed, and puts ink out of place. If a timed tick is earlier than
   the last one, the job forgets its samples and waits for that tick's `max_age`. Timed ticks ignore
@@ -134,7 +134,9 @@ The dots still count as printed.
   times the sensor's uncertainty. With less, the head holds as uncertain before each new sample.
 - **`none` doesn't stop a timed tick.** Like the same sample again, it only says that there's
   nothing new, and firing goes on until the age limit. To stop at once, as when the head is lifted
-  or a reading doesn't fit, hand in a new sample whose uncertainty is over the limit.
+  or a reading doesn't fit, hand in a sample whose uncertainty is over the limit. Such a *stop* is
+  only overruled by a later sample that the job has kept, so time it `now` to be sure. One from
+  after `now` counts as timed then.
 - **The speed limit** is on the move between the samples, which may be `max_travel` × gap ÷
   `tick_length`. Uncertainty doesn't count toward it.
 - **Both kinds of tick** share a job's dots, but each forgets the other's readings. So after a
@@ -230,7 +232,9 @@ they're about.
 - **Timed ticks.** The samples that are kept, the wait, the estimate, and each hold and its reason
   are exactly as NOTES.md says. Each kind of tick forgets the other's readings.
 - **A clock that goes back.** Once a timed tick has been earlier than the last, none fires until the
-  wait is over, and two samples with different times have been handed in since.
+  wait is over, and two trusted samples with different times have been handed in since.
+- **Stops.** A timed tick that's handed a sample over `max_uncertainty` doesn't fire, and nor does a
+  timed tick that follows it directly, unless the sample is earlier than the newest that's kept.
 - **Old samples.** A timed tick only fires if the job has been handed a sample that's within
   `max_uncertainty` and no older than `max_age`. Handing in an old one again doesn't help.
 - **True speed.** Say that two readings are off by no more than their uncertainty, and the head

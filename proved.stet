@@ -186,13 +186,16 @@ pub fn may_fire_last(
     any sample: Sample {
       (latest == sample or was_handed(sample, earlier))
         and now - timing.max_age <= sample.time <= now
-        and sample.reading.uncertainty <= head.max_uncertainty
+        and is_trusted(sample, head)
     }
   }
 
   var job = Job.new(label, label.bounds(), head)
   for at, step in earlier {
-    invariant if job.kept.newest is some(newest) { was_handed(newest, earlier[..at]) }
+    invariant job.head == head
+    invariant if job.kept.newest is some(newest) and is_trusted(newest, head) {
+      was_handed(newest, earlier[..at])
+    }
 
     match step {
       :tick(tick) => _ = make(tick, edit job)
@@ -201,6 +204,10 @@ pub fn may_fire_last(
   }
 
   job.timed_tick(now, latest, timing).hold is none
+}
+
+spec fn is_trusted(sample: Sample, head: Head) -> Bool {
+  sample.reading.uncertainty <= head.max_uncertainty
 }
 
 spec fn was_handed(sample: Sample, steps: [Step]) -> Bool {
@@ -215,6 +222,8 @@ pub fn ends_in_timed_firing(label: Bitmap, head: Head, steps: [Step]) -> Bool {
     any older: Sample {
       any newest: Sample {
         older.time < newest.time
+          and is_trusted(older, head)
+          and is_trusted(newest, head)
           and was_handed_since_wait(older, steps)
           and was_handed_since_wait(newest, steps)
       }
@@ -223,11 +232,22 @@ pub fn ends_in_timed_firing(label: Bitmap, head: Head, steps: [Step]) -> Bool {
 
   var job = Job.new(label, label.bounds(), head), may_fire = false
   for at, step in steps {
-    invariant job.kept.now == last_time(steps[..at])
+    invariant job.head == head and job.kept.now == last_time(steps[..at])
     invariant job.kept.resume_time == end_of_wait(steps[..at]) + 1
-    invariant if job.kept.older is some(older) { was_handed_since_wait(older, steps[..at]) }
-    invariant if job.kept.newest is some(newest) { was_handed_since_wait(newest, steps[..at]) }
-    invariant if may_fire { job.kept.older is not none }
+    invariant if job.kept.older is some(older) and is_trusted(older, head) {
+      was_handed_since_wait(older, steps[..at])
+    }
+
+    invariant if job.kept.newest is some(newest) and is_trusted(newest, head) {
+      was_handed_since_wait(newest, steps[..at])
+    }
+
+    invariant if may_fire {
+      job.kept.older is some(older)
+        and job.kept.newest is some(newest)
+        and is_trusted(older, head)
+        and is_trusted(newest, head)
+    }
 
     may_fire = false
     match step {
@@ -272,7 +292,7 @@ pub fn may_fire_in_two(
   timing: Timing,
   next: (Time, Sample?, Timing),
 ) -> Bool {
-  spec is_stop = sample.reading.uncertainty > (old job).head.max_uncertainty
+  spec is_stop = not is_trusted(sample, (old job).head)
   spec is_outdated = (old job).kept.newest is some(newest) and sample.time < newest.time
 
   // Whatever a stop's time, only a later sample can overrule it. No one sample can undo it, either.

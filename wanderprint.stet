@@ -95,7 +95,7 @@ pub unique type Job {
         and @last_pose is some(to)
         and keeps_to_limit(@head, row_at(@head, from), row_at(@head, to), @head.max_travel)
         and every n in 0..@head.nozzles { not is_over_dot(@unprinted(), row_at(@head, to), n) })
-      or (last keep(before, _, _, _) returned after
+      or (last keep(before, _, _, _, _) returned after
         and before == old @kept
         and after == @kept
         and last aim(_, settings, _) returned :fire_at(pose)
@@ -215,12 +215,13 @@ pub fn Job.tick(edit self, reading: Reading?) -> Firing {
 // will be when the drops land. Call it as often as the nozzles can fire, at any spacing.
 //
 // `latest` may be a sample that was handed in before, or none. Firing goes on until the newest is
-// too old, so to stop it at once, hand in a sample that is uncertain.
+// too old, so to stop it at once, hand in a sample that is uncertain. That's only ignored if it's
+// earlier than the newest.
 //
 // A tick that is earlier than the last timed one starts a wait of `max_age`, in which every timed
 // tick ignores its sample and holds.
 pub fn Job.timed_tick(edit self, now: Time, latest: Sample?, timing: Timing) -> Firing {
-  claim @kept == keep(old @kept, timing, now, latest) and @last_pose is none
+  claim @kept == keep(old @kept, @head, timing, now, latest) and @last_pose is none
   claim result.hold == first_hold(@head, timing, @kept)
   claim if result.hold is not none {
     result.mask == Mask {} and identical(@progress, old @progress)
@@ -248,7 +249,7 @@ pub fn Job.timed_tick(edit self, now: Time, latest: Sample?, timing: Timing) -> 
   claim never allocates
 
   @last_pose = none
-  @kept = keep(@kept, timing, now, latest)
+  @kept = keep(@kept, @head, timing, now, latest)
   match aim(@head, timing, @kept) {
     :fire_at(pose) => Firing { mask: @progress.print_row(pose) }
     :hold(reason) => Firing { hold: reason }

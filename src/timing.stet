@@ -46,22 +46,16 @@ pub const nothing_kept = Kept {}
 pub fn Kept.without_samples(self) -> Kept { Kept { now: @now, resume_time: @resume_time } }
 
 // Returns what's kept after a timed tick that is handed `latest`.
-pub fn keep(before: Kept, timing: Timing, now: Time, latest: Sample?) -> Kept {
-  spec is_waiting = now < result.resume_time
-  spec is_taken = latest is some(sample)
-    and sample.time <= now
-    and not (before.newest is some(newest) and sample.time <= newest.time)
-
+pub fn keep(before: Kept, head: Head, timing: Timing, now: Time, latest: Sample?) -> Kept {
   claim result.now == now
   claim result.resume_time
     == if now < before.now { now + timing.max_age + 1 } else { before.resume_time }
-  claim if is_waiting {
-    result.older is none and result.newest is none
-  } else if is_taken {
-    result.older == before.newest and result.newest == latest
-  } else {
-    result.older == before.older and result.newest == before.newest
-  }
+  claim (result.older, result.newest)
+    == if now < result.resume_time {
+      (none, none)
+    } else {
+      samples_after(before, head, now, latest)
+    }
 
   // A sample doesn't say which clock timed it. So when the clock goes back, none is taken until the
   // sensor has had time to replace those from before the step.
@@ -69,9 +63,17 @@ pub fn keep(before: Kept, timing: Timing, now: Time, latest: Sample?) -> Kept {
 
   unchanged = Kept { ..before, now }
   if now < before.resume_time { return unchanged }
-  sample = latest else return unchanged
+  var sample = latest else return unchanged
+
+  // A sample that's too uncertain is how a caller says stop, so only a later one may overrule it.
+  is_stop = trusted_pose(head, sample.reading) is none
+  if is_stop { sample.time = min(sample.time, now) }
   if sample.time > now { return unchanged }
-  if before.newest is some(newest) and sample.time <= newest.time { return unchanged }
+  if before.newest is some(newest) {
+    if is_stop and sample.time == newest.time { return Kept { ..unchanged, newest: sample } }
+    if sample.time <= newest.time { return unchanged }
+  }
+
   Kept { ..unchanged, older: before.newest, newest: sample }
 }
 
@@ -130,6 +132,20 @@ fn shorter_turn(from: Angle, to: Angle) -> Int {
 }
 
 // The rest says what a timed tick has to do, for the claims to use. None of it is compiled.
+
+// The older and the newest sample after a tick that's outside a wait.
+spec fn samples_after(before: Kept, head: Head, now: Time, latest: Sample?) -> (Sample?, Sample?) {
+  Sample { time, reading } = latest else return (before.older, before.newest)
+  newest_time = before.newest?.time else -1
+  if reading.uncertainty <= head.max_uncertainty {
+    if newest_time < time <= now { (before.newest, latest) } else { (before.older, before.newest) }
+  } else if time < newest_time {
+    (before.older, before.newest)
+  } else {
+    stop = Sample { time: min(time, now), reading }
+    (if stop.time == newest_time { before.older } else { before.newest }, stop)
+  }
+}
 
 // The first reason to hold that applies.
 pub spec fn first_hold(head: Head, timing: Timing, kept: Kept) -> Hold? {

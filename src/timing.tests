@@ -6,7 +6,8 @@ fn sample_at(time: Time, x: Int = 0) -> Sample {
 const two_samples = Kept { older: sample_at(100), newest: sample_at(200), now: 250 }
 
 fn after_tick(before: Kept, now: Time, latest: Sample?) -> Kept {
-  keep(before, Timing { tick_length: 10, max_age: 100 }, now, latest)
+  head = Head { nozzles: 1, max_travel: 0, max_uncertainty: 0 }
+  keep(before, head, Timing { tick_length: 10, max_age: 100 }, now, latest)
 }
 
 test "the newest two samples are kept" {
@@ -17,10 +18,22 @@ test "the newest two samples are kept" {
     == Kept { older: sample_at(200), newest: sample_at(201), now: 250 }
 }
 
-test "a sample is ignored if it's from the future, or no later than the newest" {
+test "a trusted sample is ignored if it's from the future, or no later than the newest" {
   expect after_tick(two_samples, 300, sample_at(each(50, 150, 200, 301), x: 7))
     == Kept { ..two_samples, now: 300 }
   expect after_tick(nothing_kept, 300, sample_at(301)) == Kept { now: 300 }
+}
+
+fn stop_at(time: Time) -> Sample { Sample { time, reading: reading(0, 0, uncertainty: 1) } }
+
+test "a stop is timed no later than the present, and replaces a newest sample of the same time" {
+  expect after_tick(two_samples, 250, stop_at(199)) == two_samples
+  expect after_tick(two_samples, 250, stop_at(200)) == Kept { ..two_samples, newest: stop_at(200) }
+
+  stopped = after_tick(two_samples, 250, stop_at(each(250, 251, 9000)))
+  expect stopped == Kept { older: sample_at(200), newest: stop_at(250), now: 250 }
+  expect after_tick(stopped, 250, stop_at(9000)) == stopped
+  expect after_tick(nothing_kept, 300, stop_at(301)) == Kept { newest: stop_at(300), now: 300 }
 }
 
 test "a tick with no sample keeps those that there are" {

@@ -70,10 +70,13 @@ fn Model.timed_tick(edit self, now: Int, latest: Sample?, timing: Timing) -> (Ho
 
   @last_time = now
   if @wait_end is some(end) and now <= end { return (:no_reading, []) }
-  if latest is some(sample)
-      and sample.time <= now
-      and @samples.all(kept => kept.time < sample.time) {
-    @samples.push(sample)
+  if latest is some(Sample { time, reading }) {
+    is_stop = reading.uncertainty > @head.max_uncertainty
+    sample = Sample { time: if is_stop and time > now { now } else { time }, reading }
+    if is_stop and @samples.last()?.time == sample.time { _ = @samples.pop() }
+    if sample.time <= now and @samples.all(kept => kept.time < sample.time) {
+      @samples.push(sample)
+    }
   }
 
   newest = @samples.last() else return (:no_reading, [])
