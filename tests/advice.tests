@@ -1,12 +1,96 @@
 // Checks that settings which are chosen as README.md advises do what it says. The functions named
 // advised_ are that advice, so change the two together. Times are in microseconds.
-import wanderprint { Head, Job, Period, Pose, Reading, Sample, Timing, one_dot }
+import random
+import wanderprint { Distance, Head, Job, Period, Pose, Reading, Sample, Timing, one_dot }
 import ../src/samples { solid }
 
-// The longest times between samples and between ticks, and the sensor's longest delay.
-data Rates { sample_gap: Int, tick_gap: Int, delay: Int = 0 }
+// The longest times between samples and between ticks, and the sensor's longest delay. Each one
+// can be shorter by up to `jitter` percent.
+data Rates { sample_gap: Int, tick_gap: Int, delay: Int = 0, jitter: Int = 0 }
+
+fn Rates.shortest(self, longest: Int) -> Int { longest - longest * @jitter / 100 }
 
 fn advised_max_age(rates: Rates) -> Period { rates.sample_gap + rates.delay + 25 }
+
+fn advised_max_uncertainty(rates: Rates, flight_time: Int, of_sensor: Distance) -> Distance {
+  lead = rates.sample_gap + rates.delay + flight_time
+  of_sensor + (2 * of_sensor * lead).ceil_div(rates.shortest(rates.sample_gap))
+}
+
+// A tick's time, and when the latest sample that has been reported by then was taken.
+data Tick { now: Int, taken: Int? }
+
+// Lists the ticks up to `end`. The ticks and the sensor start at unrelated moments.
+fn Rates.ticks(self, end: Int, edit rng: random.Rng) -> List<Tick> {
+  var ticks = List<Tick>(), now = rng.below(@tick_gap), taken: Int? = none
+  var next = rng.below(@sample_gap), reported = next + @delay
+  while now < end {
+    while reported <= now {
+      taken = next
+      next += rng.between(@shortest(@sample_gap), @sample_gap)
+      reported = next + rng.between(@shortest(@delay), @delay)
+    }
+
+    ticks.push(Tick { now, taken })
+    now += rng.between(@shortest(@tick_gap), @tick_gap)
+  }
+
+  ticks
+}
+
+// Makes a level stroke at the speed limit. From its second sample on, it mustn't hold or skip.
+fn expect_unbroken_stroke(rates: Rates, flight_time: Int, edit rng: random.Rng) {
+  uncertainty = one_dot / 16
+  max_uncertainty = advised_max_uncertainty(rates, flight_time, uncertainty)
+  head = Head { nozzles: 1, max_travel: one_dot, max_uncertainty }
+  timing = Timing { tick_length: rates.tick_gap, max_age: advised_max_age(rates), flight_time }
+  speed = head.max_travel / rates.tick_gap
+  end = rates.delay + 8 * (rates.sample_gap + rates.tick_gap)
+  label = solid(speed * (end + flight_time) / one_dot + 1, 1)
+
+  var job = Job.new(label, label.bounds(), head), handed = Set<Int>(), landings = List<Int>()
+  for Tick { now, taken } in rates.ticks(end, edit rng) {
+    latest = taken.map(time => {
+      pose = Pose { x: speed * time, y: one_dot / 2, angle: 0 }
+      Sample { time, reading: Reading { pose, uncertainty } }
+    })
+
+    hold = job.timed_tick(now, latest, timing).hold
+    if taken is some(time) { handed.add(time) }
+    if handed.size >= 2 {
+      expect hold is none
+      landings.push(speed * (now + flight_time) / one_dot)
+    }
+  }
+
+  expect job.printed() == landings[landings.size - 1] - landings[0] + 1
+}
+
+test "the advised limits never hold a steady head, at common rates and delays" {
+  var rng = random.new(1)
+  rates = Rates {
+    sample_gap: each(20, 125, 250, 1000),
+    tick_gap: each(32, 80, 200, 250, 1000, 1001),
+    delay: each(0, 1, 300, 2500),
+    jitter: each(0, 20),
+  }
+
+  expect_unbroken_stroke(rates, flight_time: 100, edit rng)
+}
+
+test "the advised limits never hold a steady head, at any rates and delays" (seed: u64) {
+  var rng = random.new(seed)
+  for _ in 0..10 {
+    rates = Rates {
+      sample_gap: rng.between(10, [100, 2000][rng.below(2)]),
+      tick_gap: rng.between(20, [100, 2000][rng.below(2)]),
+      delay: rng.below([1, 100, 3000][rng.below(3)]),
+      jitter: rng.below(2) * rng.below(90),
+    }
+
+    expect_unbroken_stroke(rates, flight_time: rng.below(500), edit rng)
+  }
+}
 
 // Sweeps 200 dots with a sensor that reports every 125, and returns how many print.
 fn printed_with_fast_sensor(tick_gap: Period, max_age: Period) -> Int {
