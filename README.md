@@ -97,7 +97,8 @@ fn main() {
   head = Head { nozzles: 1, max_travel: one_dot, max_uncertainty: one_dot / 2 }
   var job = Job.new(label, label.bounds(), head)
 
-  timing = Timing { tick_length: 80, max_age: 2000, flight_time: 100 }
+  // The age limit is the time between samples plus that between ticks, as this sensor has no delay.
+  timing = Timing { tick_length: 80, max_age: 1000 + 80, flight_time: 100 }
   for now in 0..7000 by 80 {
     firing = job.timed_tick(now, latest_sample(now), timing)
     if not firing.mask.is_empty() { Console.print("at {now}, fire {firing.mask.nozzles()}") }
@@ -118,7 +119,7 @@ The dots still count as printed.
 | Setting | What it is | How to choose it |
 |-|-|-|
 | `tick_length` | The time in which a nozzle may cover `max_travel`. | Use the longest time between your ticks, with a `max_travel` of at most one dot, so that a head which would skip dots holds as too fast. One dot in 80 µs is about 1 m/s at 300 dpi. |
-| `max_age` | The oldest that the newest sample may be, and the longest gap. | Use the time between samples, plus the sensor's delay in reporting one, and a little for jitter. Any less can leave stripes. Any more lets the head fire blind for longer when the sensor stops. |
+| `max_age` | The oldest that the newest sample may be, and the longest gap. | Add up the longest time between samples, the longest between ticks, and the sensor's longest delay in reporting a sample. That works whichever is faster. Any less can leave stripes, or print nothing, since a job only sees one sample in a tick. Any more lets the head fire blind for longer when the sensor stops. |
 | `flight_time` | How long a drop takes to land. It's 0 by default. | Divide the height of the nozzles by the drops' speed, and add the driver's delay. If it's wrong, leftward and rightward sweeps don't line up. |
 
 - **Times** are whole microseconds from 0 to 10^15, and the settings go up to 1,000,000. Check one
@@ -132,6 +133,8 @@ The dots still count as printed.
 - **Leave room in `max_uncertainty`.** The estimate's uncertainty is a sample's × (1 + 2 × lead ÷
   gap), if both have the same. So to fire with a lead of twice the gap, the limit has to be five
   times the sensor's uncertainty. With less, the head holds as uncertain before each new sample.
+  For the gap, take the shortest time between samples. For the lead, add up the longest, the
+  sensor's longest delay and the flight time. Round the limit up.
 - **`none` doesn't stop a timed tick.** Like the same sample again, it only says that there's
   nothing new, and firing goes on until the age limit. To stop at once, as when the head is lifted
   or a reading doesn't fit, hand in a sample whose uncertainty is over the limit. Such a *stop* is
@@ -289,6 +292,8 @@ they're about.
 - The numbers and the wording in a failure's message.
 - That the wait is long enough. tests/clock.tests sets the clock back under a steady head, and
   checks where each drop really lands.
+- That the advised settings work. tests/advice.tests checks that the age and uncertainty limits
+  never hold a steady head, over many mixes of rates, delays and jitter.
 - The demo's drawing, and its worker.
 - The defaults for `pitch`, `allowed_missing`, `flight_time` and `side`.
 - How long a call takes is only measured. Nothing proves that the shortcuts skip any work.

@@ -10,7 +10,7 @@ data Rates { sample_gap: Int, tick_gap: Int, delay: Int = 0, jitter: Int = 0 }
 
 fn Rates.shortest(self, longest: Int) -> Int { longest - longest * @jitter / 100 }
 
-fn advised_max_age(rates: Rates) -> Period { rates.sample_gap + rates.delay + 25 }
+fn advised_max_age(rates: Rates) -> Period { rates.sample_gap + rates.tick_gap + rates.delay }
 
 fn advised_max_uncertainty(rates: Rates, flight_time: Int, of_sensor: Distance) -> Distance {
   lead = rates.sample_gap + rates.delay + flight_time
@@ -45,7 +45,7 @@ fn expect_unbroken_stroke(rates: Rates, flight_time: Int, edit rng: random.Rng) 
   head = Head { nozzles: 1, max_travel: one_dot, max_uncertainty }
   timing = Timing { tick_length: rates.tick_gap, max_age: advised_max_age(rates), flight_time }
   speed = head.max_travel / rates.tick_gap
-  end = rates.delay + 8 * (rates.sample_gap + rates.tick_gap)
+  end = 2 * rates.delay + 8 * (rates.sample_gap + rates.tick_gap)
   label = solid(speed * (end + flight_time) / one_dot + 1, 1)
 
   var job = Job.new(label, label.bounds(), head), handed = Set<Int>(), landings = List<Int>()
