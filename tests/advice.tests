@@ -1,7 +1,7 @@
-// Checks that settings which are chosen as README.md advises do what it says. The functions named
-// advised_ are that advice, so change the two together. Times are in microseconds.
+// Checks that settings which are chosen as README.md advises do what it says. The names that begin
+// with advised_ are that advice, so change the two together. Times are in microseconds.
 import random
-import wanderprint { Distance, Head, Job, Period, Pose, Reading, Sample, Timing, one_dot }
+import wanderprint { Distance, Head, Hold, Job, Period, Pose, Reading, Sample, Timing, one_dot }
 import ../src/samples { solid }
 
 // The longest times between samples and between ticks, and the sensor's longest delay. Each one
@@ -9,6 +9,8 @@ import ../src/samples { solid }
 data Rates { sample_gap: Int, tick_gap: Int, delay: Int = 0, jitter: Int = 0 }
 
 fn Rates.shortest(self, longest: Int) -> Int { longest - longest * @jitter / 100 }
+
+const advised_max_travel = one_dot
 
 fn advised_max_age(rates: Rates) -> Period { rates.sample_gap + rates.tick_gap + rates.delay }
 
@@ -42,7 +44,7 @@ fn Rates.ticks(self, end: Int, edit rng: random.Rng) -> List<Tick> {
 fn expect_unbroken_stroke(rates: Rates, flight_time: Int, edit rng: random.Rng) {
   uncertainty = one_dot / 16
   max_uncertainty = advised_max_uncertainty(rates, flight_time, uncertainty)
-  head = Head { nozzles: 1, max_travel: one_dot, max_uncertainty }
+  head = Head { nozzles: 1, max_travel: advised_max_travel, max_uncertainty }
   timing = Timing { tick_length: rates.tick_gap, max_age: advised_max_age(rates), flight_time }
   speed = head.max_travel / rates.tick_gap
   end = 2 * rates.delay + 8 * (rates.sample_gap + rates.tick_gap)
@@ -115,4 +117,34 @@ test "the advised age limit prints every dot with a sensor that's faster than th
 
 test "an age limit that's shorter than the gap between the kept samples prints nothing" {
   expect printed_with_fast_sensor(250, max_age: 150) == 0
+}
+
+// Makes one diagonal stroke over 10,000 dots. Returns how many print, and the hold in each tick
+// from the second sample on.
+fn diagonal_stroke(max_travel: Distance, tick_length: Period) -> (Int, List<Hold?>) {
+  label = solid(100, 100)
+  head = Head { nozzles: 320, max_travel, max_uncertainty: one_dot / 2 }
+  var job = Job.new(label, label.bounds(), head), holds = List<Hold?>()
+  for now in 0..25_000 by tick_length {
+    time = now / 1000 * 1000
+    x = time * one_dot / 128 - 50 * one_dot
+    reading = Reading { pose: Pose { x, y: x, angle: 24_576 }, uncertainty: 0 }
+    firing = job.timed_tick(now, Sample { time, reading }, Timing { tick_length, max_age: 1100 })
+    if time > 0 { holds.push(firing.hold) }
+  }
+
+  (job.printed(), holds)
+}
+
+test "at the advised travel limit, a diagonal stroke prints every dot or holds as too fast" {
+  (printed, holds) = diagonal_stroke(advised_max_travel, tick_length: 32)
+  expect printed == 10_000 and holds.all(hold => hold is none)
+
+  (rushed, rushed_holds) = diagonal_stroke(advised_max_travel, tick_length: 80)
+  expect rushed == 0 and rushed_holds.all(hold => hold == :too_fast)
+}
+
+test "at a travel limit of one dot, a diagonal stroke leaves dots without holding" {
+  (printed, holds) = diagonal_stroke(one_dot, tick_length: 80)
+  expect printed == 10_000 - 1172 and holds.all(hold => hold is none)
 }
