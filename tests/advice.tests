@@ -1,8 +1,11 @@
 // Checks that settings which are chosen as README.md advises do what it says. The names that begin
 // with advised_ are that advice, so change the two together. Times are in microseconds.
+import math { tau }
 import random
-import wanderprint { Distance, Head, Hold, Job, Period, Pose, Reading, Sample, Timing, one_dot }
-import ../src/samples { solid }
+import wanderprint {
+  Angle, Distance, Head, Hold, Job, Period, Pose, Reading, Sample, Timing, full_turn, one_dot,
+}
+import ../src/samples { dots_of, solid }
 
 // The longest times between samples and between ticks, and the sensor's longest delay. Each one
 // can be shorter by up to `jitter` percent.
@@ -147,4 +150,88 @@ test "at the advised travel limit, a diagonal stroke prints every dot or holds a
 test "at a travel limit of one dot, a diagonal stroke leaves dots without holding" {
   (printed, holds) = diagonal_stroke(one_dot, tick_length: 80)
   expect printed == 10_000 - 1172 and holds.all(hold => hold is none)
+}
+
+// A steady, straight stroke. `course` is the way that it goes, and `angle` the way that the row
+// points. `pace` is its speed, as a percentage of the travel limit.
+data Stroke { course: Angle, angle: Angle, nozzles: Int, pace: Int = 100 }
+
+fn direction(angle: Angle) -> (F64, F64) {
+  radians = tau * F64(angle) / F64(full_turn)
+  (radians.cos(), radians.sin())
+}
+
+fn toward_zero(value: F64) -> Int { value.trunc().to_int() else panic("a speed is finite") }
+
+// Takes the row right across a solid label, with exact readings. It has to print each dot whose
+// middle it passes over. Without any rates, the ticks are plain ones.
+fn expect_no_skips(stroke: Stroke, rates: Rates?, edit rng: random.Rng) {
+  label = solid(16, 16)
+  head = Head { nozzles: stroke.nozzles, max_travel: advised_max_travel, max_uncertainty: 0 }
+  used = rates else Rates { sample_gap: 1, tick_gap: 1 }
+  timing = Timing { tick_length: used.tick_gap, max_age: advised_max_age(used) }
+
+  // The speed is one unit short, since the limit on the move between two samples is rounded down.
+  speed = head.max_travel * stroke.pace / 100 / used.tick_gap - 1
+  (cos, sin) = direction(stroke.course)
+  (across, down) = (toward_zero(cos * F64(speed)), toward_zero(sin * F64(speed)))
+
+  // Halfway through, the row's middle is somewhere in the label's middle dots.
+  (x, y) = (7 * one_dot + rng.below(2 * one_dot), 7 * one_dot + rng.below(2 * one_dot))
+  halfway = 3 * timing.max_age + (14 + stroke.nozzles / 2) * one_dot / speed
+  var job = Job.new(label, label.bounds(), head)
+  for Tick { now, taken } in used.ticks(2 * halfway, edit rng) {
+    time = taken else continue
+    since = time - halfway
+    pose = Pose { x: x + across * since, y: y + down * since, angle: stroke.angle }
+    reading = Reading { pose, uncertainty: 0 }
+    _ = if rates is none {
+      job.tick(reading)
+    } else {
+      job.timed_tick(now, Sample { time, reading }, timing)
+    }
+  }
+
+  // Both of these are distances to the side of the course, multiplied by the speed.
+  (row_x, row_y) = direction(stroke.angle)
+  reach = F64((stroke.nozzles - 1) * one_dot / 2) * (row_x * F64(down) - row_y * F64(across)).abs()
+  skipped = dots_of(job.unprinted()).filter(dot => {
+    (right, below) = (dot.x * one_dot + one_dot / 2 - x, dot.y * one_dot + one_dot / 2 - y)
+    F64((right * down - below * across).abs()) <= reach
+  })
+
+  expect skipped.is_empty() and job.printed() > 0
+}
+
+// A row that's square to its course leaves the widest gaps between its nozzles' tracks.
+test "at the advised travel limit, a stroke skips nothing in any of 256 directions" {
+  var rng = random.new(1)
+  rates = each(none, some(Rates { sample_gap: 25, tick_gap: 4 }))
+  for course in 0..full_turn by 256 {
+    stroke = Stroke { course, angle: (course + full_turn / 4) % full_turn, nozzles: 28 }
+    expect_no_skips(stroke, rates, edit rng)
+  }
+}
+
+test "within the advised travel limit, no steady, straight stroke skips a dot" (seed: u64) {
+  var rng = random.new(seed)
+  for _ in 0..10 {
+    course = [rng.below(full_turn), rng.below(8) * full_turn / 8][rng.below(2)]
+    slant = [rng.below(full_turn), full_turn / 4 + rng.between(-200, 200)][rng.below(2)]
+    stroke = Stroke {
+      course,
+      angle: (course + slant) % full_turn,
+      nozzles: rng.between(1, 40),
+      pace: [100, rng.between(30, 100)][rng.below(2)],
+    }
+
+    rates = Rates {
+      sample_gap: rng.between(1, 100),
+      tick_gap: rng.between(1, 32),
+      delay: rng.below(50),
+      jitter: rng.below(2) * rng.below(50),
+    }
+
+    expect_no_skips(stroke, if rng.below(3) == 0 { none } else { rates }, edit rng)
+  }
 }
