@@ -25,12 +25,13 @@ These hold with any mix of plain ticks, timed ticks and giving up.
     have been kept since.
 13. A timed tick never fires when it's handed a sample over the uncertainty limit, unless that's
     earlier than the newest kept.
+14. Settings chosen as README.md advises do what it says.
 
 ## Other rules
 - Dots outside the barcode may be missing only if the caller allows it, or gives them up.
 - The caller gives the limits on travel and on uncertainty. Exactly at any limit is allowed.
 - Uncertainty doesn't count toward speed.
-- A travel limit over one dot is allowed, though a sweep can then skip dots.
+- A travel limit over 2/5 of a dot is allowed, though a sweep can then skip dots without holding.
 - A jump in the readings doesn't stop the job. Reporting a slip is the sensor's task.
 - A hint aims the row's middle, since no hand aims within a dot.
 - A nozzle is over the dot whose square holds it. A square includes its top and left edges.

@@ -13,13 +13,13 @@ fn main() {
   // A label of 8 by 3 dots, packed as in a binary PBM file. Its top two rows are the barcode.
   label = Bitmap.from_rows(8, 3, [0b1011_0101, 0b1011_0101, 0b0111_1110])
   barcode = Area { left: 0, top: 0, width: 8, height: 2 }
-  head = Head { nozzles: 3, max_travel: one_dot, max_uncertainty: one_dot / 4 }
+  head = Head { nozzles: 3, max_travel: 2 * one_dot / 5, max_uncertainty: one_dot / 4 }
   var job = Job.new(label, barcode, head)
 
-  // Hold the row upright, and slide it to the right by half a dot in each tick.
+  // Hold the row upright, and slide it to the right by a third of a dot in each tick.
   var pose = Pose { x: -one_dot, y: 3 * one_dot / 2, angle: full_turn / 4 }
-  for _ in 0..12 {
-    pose.x += one_dot / 2
+  for _ in 0..20 {
+    pose.x += one_dot / 3
     firing = job.tick(Reading { pose, uncertainty: one_dot / 10 })
     if not firing.mask.is_empty() { Console.print("fire {firing.mask.nozzles()}") }
   }
@@ -63,10 +63,14 @@ go 2 right and 0 down
   Firing takes two readings in a row, so at twice the sensors' rate nothing ever prints. To tick
   faster than they report, use `timed_tick`.
 - **The speed limit** is on the readings, and each of two can be off by its uncertainty. So the head
-  above can fire at a true 1.5 dots a tick. To rule out a true speed, take twice `max_uncertainty`
-  off it, and use that as `max_travel`.
-- **Skipped dots** aren't filled in. With a `max_travel` over one dot, a sweep can leave stripes
-  without ever holding. They stay unprinted, and get hints.
+  above can fire at a true 0.9 of a dot a tick. To rule out a true speed, take twice
+  `max_uncertainty` off it, and use that as `max_travel`.
+- **Use a `max_travel` of 2/5 of a dot,** which is `2 * one_dot / 5`. With exact readings and
+  nozzles one dot apart, a steady, straight stroke within that limit skips nothing, in any
+  direction. It prints every dot whose middle the row passes over.
+- **Skipped dots** aren't filled in. A higher limit or a noisy sensor can leave dots for another
+  pass, without ever holding. At a limit of one dot, a diagonal stroke can miss one dot in six. They
+  stay unprinted, and get hints.
 - **A hint** leads the row's middle to a dot. With an even number of nozzles, the middle is between
   two of them, so the hint can be 0 right and 0 down while nothing fires. Tell the worker to rub.
 - **Patches** with a small `side` are costly on a large label. Each square with ink takes 56 bytes,
@@ -94,10 +98,10 @@ fn latest_sample(now: Int) -> Sample {
 
 fn main() {
   label = Bitmap.from_rows(16, 1, [0xff, 0xff])
-  head = Head { nozzles: 1, max_travel: one_dot, max_uncertainty: one_dot / 2 }
+  head = Head { nozzles: 1, max_travel: 2 * one_dot / 5, max_uncertainty: one_dot / 2 }
   var job = Job.new(label, label.bounds(), head)
 
-  // The age limit is the time between samples plus that between ticks, as this sensor has no delay.
+  // The age limit is the time between samples, plus that between ticks. This sensor has no delay.
   timing = Timing { tick_length: 80, max_age: 1000 + 80, flight_time: 100 }
   for now in 0..7000 by 80 {
     firing = job.timed_tick(now, latest_sample(now), timing)
@@ -118,7 +122,7 @@ The dots still count as printed.
 
 | Setting | What it is | How to choose it |
 |-|-|-|
-| `tick_length` | The time in which a nozzle may cover `max_travel`. | Use the longest time between your ticks, with a `max_travel` of at most one dot, so that a head which would skip dots holds as too fast. One dot in 80 µs is about 1 m/s at 300 dpi. |
+| `tick_length` | The time in which a nozzle may cover `max_travel`. | Use the longest time between your ticks, with the `max_travel` that's advised above. At 300 dpi, 2/5 of a dot in 80 µs is about 0.4 m/s. |
 | `max_age` | The oldest that the newest sample may be, and the longest gap. | Add up the longest time between samples, the longest between ticks, and the sensor's longest delay in reporting a sample. That works whichever is faster. Any less can leave stripes, or print nothing, since a job only sees one sample in a tick. Any more lets the head fire blind for longer when the sensor stops. |
 | `flight_time` | How long a drop takes to land. It's 0 by default. | Divide the height of the nozzles by the drops' speed, and add the driver's delay. If it's wrong, leftward and rightward sweeps don't line up. |
 
@@ -265,8 +269,8 @@ they're about.
 - **Labels and masks.** Packed rows are refused exactly when their size is wrong, and otherwise the
   label has exactly their dots. `add` and `remove` change just the one dot. `Mask.nozzles` lists
   exactly the nozzles whose bits are set, in order, and `count` and `is_empty` agree with it.
-- **The row's position.** Along each axis, every nozzle is within 1/32 of a dot of its true place for
-  the pose, and it's over the dot whose square holds it.
+- **The row's position.** Along each axis, every nozzle is within 1/32 of a dot of its true place
+  for the pose, and it's over the dot whose square holds it.
 - **No call panics** if its numbers are in their types' ranges, and you keep the dot for
   `Bitmap.add` and the area for `count_in` on the bitmap. Every call ends, and a tick never
   allocates. A program that adds the package can say `must not panic` and `must terminate`, as
@@ -278,8 +282,7 @@ they're about.
   evenly spaced, or what the head has done between two readings or since the newest.
 - A nozzle's measured travel can differ from its true one by the rounding of both of its places.
 - Nothing proves that a sweep within the speed limit prints every dot that it crosses. A dot only
-  fires if a nozzle is over it at a tick. Even with a `max_travel` of one dot, a diagonal stroke can
-  miss one dot in six without holding. Those stay unprinted, and get hints.
+  fires if a nozzle is over it at a tick.
 - A nozzle's true place is worked out from floating point's sine and cosine, which are taken as
   right. The build compares the fixed-point ones with them at every angle, and the proof rests on
   its verdict.
@@ -293,7 +296,8 @@ they're about.
 - That the wait is long enough. tests/clock.tests sets the clock back under a steady head, and
   checks where each drop really lands.
 - That the advised settings work. tests/advice.tests checks that the age and uncertainty limits
-  never hold a steady head, over many mixes of rates, delays and jitter.
+  never hold a steady head, over many mixes of rates, delays and jitter. It also checks that the
+  travel limit skips nothing, on strokes of many directions, slants and speeds.
 - The demo's drawing, and its worker.
 - The defaults for `pitch`, `allowed_missing`, `flight_time` and `side`.
 - How long a call takes is only measured. Nothing proves that the shortcuts skip any work.

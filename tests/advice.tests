@@ -13,7 +13,9 @@ data Rates { sample_gap: Int, tick_gap: Int, delay: Int = 0, jitter: Int = 0 }
 
 fn Rates.shortest(self, longest: Int) -> Int { longest - longest * @jitter / 100 }
 
-const advised_max_travel = one_dot
+// The worst course is diagonal. Two nozzles' tracks can then pass either side of a dot's middle,
+// and each is inside the dot for only the square root of 2, less 1, which is 0.414 of a dot.
+const advised_max_travel = 2 * one_dot / 5
 
 fn advised_max_age(rates: Rates) -> Period { rates.sample_gap + rates.tick_gap + rates.delay }
 
