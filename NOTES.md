@@ -1,11 +1,5 @@
 # Notes
 
-## Open questions
-- What should happen when the damage is in the barcode? Giving up a barcode dot would either
-  complete a label without it (rule 5), or leave an unfinished one with no hint (rule 7). So a
-  rectangle with a barcode dot that still needs ink is refused whole, and the caller can ask again
-  for the part outside the barcode. A carton that's torn there needs a new label somewhere else.
-
 ## Rules that must always hold
 These hold with any mix of plain ticks, timed ticks and giving up.
 
@@ -47,8 +41,8 @@ These hold with any mix of plain ticks, timed ticks and giving up.
   hints, or are in the patches and the bitmap. Only those are given up and counted by the call.
 - Given-up dots stay in the total and the remaining count, but don't use up the allowance.
 - A rectangle that runs off the label is refused, even an empty one, as a barcode area would be.
-- A rectangle may overlap the barcode area, unless a dot that they share still needs ink. If it also
-  runs off the label, that's the reason given.
+- A rectangle with a barcode dot that needs ink is refused whole. If it also runs off the label,
+  that's the reason given. One over printed or blank barcode dots is accepted.
 - A refusal changes nothing. There's no undo, and the readings and samples are left alone.
 - A complete label's leftover dots can still be given up.
 

@@ -188,6 +188,8 @@ refused: the area has barcode dots that still need ink
 - **A refusal** is a `CannotGiveUp`, and changes nothing. It's `:off_label` if the area runs off the
   label, and `:in_barcode` if it has a barcode dot that still needs ink, since a label is never
   complete without those. You can then ask for just the part outside the barcode.
+- **A complete barcode** was fully inked, and may still be too torn to scan. An area over its
+  printed or blank dots is accepted, so check a tear against `barcode()` yourself.
 - **Given-up dots** stay in `total()` and `remaining()`, and don't use up `allowed_missing`. So a
   complete label can lack everything but its barcode. Record `given_up()` along with it.
 - **A display** can't take a dot for printed just because it has left `unprinted()`. The job only

@@ -135,6 +135,12 @@ test "an area may overlap the barcode where that is printed or blank" {
   expect job.barcode_remaining() == 2 and job.counts() == (4, 26, 12)
 }
 
+test "a barcode that's torn after it's printed still counts as complete" {
+  var job = new_job()
+  _ = job.sweep_to(1)
+  expect job.give_up(area(0, 0, 8, 4)) == 24 and job.is_complete()
+}
+
 test "with all the rest given up, the barcode still has to be printed" {
   var job = new_job()
   expect job.give_up(area(2, 0, 6, 4)) == 24 and not job.is_complete()
