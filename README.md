@@ -67,7 +67,7 @@ go 2 right and 0 down
   `max_uncertainty` off it, and use that as `max_travel`.
 - **Use a `max_travel` of 2/5 of a dot,** which is `2 * one_dot / 5`. With exact readings and
   nozzles one dot apart, a steady, straight stroke within that limit skips nothing, in any
-  direction. It prints every dot whose middle the row passes over.
+  direction. From its second reading on, it prints every dot whose middle the row passes over.
 - **Skipped dots** aren't filled in. A higher limit or a noisy sensor can leave dots for another
   pass, without ever holding. At a limit of one dot, a diagonal stroke can miss one dot in six. They
   stay unprinted, and get hints.
