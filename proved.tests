@@ -1,6 +1,6 @@
 import random
 import ./wanderprint { full_turn, one_dot }
-import ./src/samples { random_area, speckled }
+import ./src/labels { random_area, speckled }
 
 // Generated readings would almost never be slow enough to fire, so these ones rub a small label.
 test "rubbing to and fro gives each dot that needs ink one drop" (seed: u64) {

@@ -1,4 +1,4 @@
-import ./src/samples { dots_of, drawn, random_area, solid, speckled }
+import ./src/labels { dots_of, drawn, random_area, solid, speckled }
 
 const no_barcode = Area { left: 0, top: 0, width: 0, height: 0 }
 

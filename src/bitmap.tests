@@ -1,5 +1,5 @@
 import random
-import ./samples { MediumSide, SmallSide, dots_of, drawn, is_inside, random_area, solid, speckled }
+import ./labels { MediumSide, SmallSide, dots_of, drawn, is_inside, random_area, solid, speckled }
 
 test "packed rows have their leftmost dot in the highest bit, and ignore their spare bits" {
   label = Bitmap.from_rows(10, 2, [0b1000_0001, 0b0111_1111, 0b0100_0000, 0b1011_1111])

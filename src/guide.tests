@@ -1,6 +1,6 @@
 import random
 import ./bitmap { max_side }
-import ./samples { SmallSide, blotchy, dots_of, drawn, is_inside, random_area, speckled }
+import ./labels { SmallSide, blotchy, dots_of, drawn, is_inside, random_area, speckled }
 
 fn plain_nearest(dots: [Dot], from: Dot) -> Dot? {
   dots.min_by(dot => ((dot.x - from.x).pow(2) + (dot.y - from.y).pow(2), dot.y, dot.x))

@@ -1,7 +1,7 @@
 import random
 import ./bitmap { Bitmap, Dot }
 import ./geometry { full_turn, max_pitch }
-import ./samples { MediumSide, blotchy }
+import ./labels { MediumSide, blotchy }
 
 fn blocks_over_dots(label: Bitmap, row: Row, nozzles: NozzleCount) -> u32 {
   var blocks: u32 = 0

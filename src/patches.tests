@@ -1,5 +1,5 @@
 import ./bitmap { max_side }
-import ./samples { SmallSide, dots_of, is_inside, random_area, speckled }
+import ./labels { SmallSide, dots_of, is_inside, random_area, speckled }
 
 test "every dot is in one patch" (width: SmallSide, height: SmallSide, side: SmallSide, seed: u64) {
   label = speckled(width, height, 30, seed)

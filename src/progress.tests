@@ -1,6 +1,6 @@
 import random
 import ./geometry { Pitch, full_turn, one_dot }
-import ./samples { random_area, speckled }
+import ./labels { random_area, speckled }
 
 type Small = Int where 1 <= it <= 40
 

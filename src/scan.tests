@@ -1,7 +1,7 @@
 import random
 import ./geometry { Pitch, Pose, full_turn, max_nozzles, max_pitch }
 import ./bitmap { max_side }
-import ./samples { SmallSide, random_area, solid, speckled }
+import ./labels { SmallSide, random_area, solid, speckled }
 
 // The plain version takes one nozzle at a time.
 fn plain_remove_under(edit label: Bitmap, row: Row, nozzles: NozzleCount) -> Mask {

@@ -1,5 +1,5 @@
 import ./bitmap { Dot }
-import ./samples { MediumSide, SmallSide, blotchy, dots_of, is_inside, random_area, speckled }
+import ./labels { MediumSide, SmallSide, blotchy, dots_of, is_inside, random_area, speckled }
 
 test "a tile's count is of the dots inside it" (width: MediumSide, height: SmallSide, seed: u64) {
   tiled = Tiled.of(speckled(width, height, 2, seed))

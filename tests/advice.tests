@@ -5,7 +5,7 @@ import random
 import wanderprint {
   Angle, Distance, Head, Hold, Job, Period, Pose, Reading, Sample, Timing, full_turn, one_dot,
 }
-import ../src/samples { dots_of, solid }
+import ../src/labels { dots_of, solid }
 
 // The longest times between samples and between ticks, and the sensor's longest delay. Each one
 // can be shorter by up to `jitter` percent.

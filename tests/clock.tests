@@ -2,7 +2,7 @@
 // Times are real ones, apart from those that are read from that clock.
 import random
 import wanderprint { Dot, Head, Job, Pose, Reading, Sample, Timing, one_dot }
-import ../src/samples { solid }
+import ../src/labels { solid }
 
 const tick_gap = 80
 

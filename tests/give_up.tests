@@ -3,7 +3,7 @@ import wanderprint {
   Area, Bitmap, CannotGiveUp, Dot, Firing, Head, Job, Patch, Pose, Reading, Sample, Timing,
   full_turn, max_side, one_dot,
 }
-import ../src/samples { drawn, solid }
+import ../src/labels { drawn, solid }
 
 const tear = area(5, 2, 3, 2)
 const all_four: List<Int> = [0, 1, 2, 3]

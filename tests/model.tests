@@ -6,7 +6,7 @@ import wanderprint {
   Timing, full_turn, one_dot,
 }
 import ../src/geometry { Row }
-import ../src/samples { MediumSide, SmallSide, blotchy, dots_of, is_inside, random_area, speckled }
+import ../src/labels { MediumSide, SmallSide, blotchy, dots_of, is_inside, random_area, speckled }
 
 type Model {
   head: Head,

@@ -3,7 +3,7 @@ import wanderprint {
   Angle, Bitmap, Distance, Dot, Firing, Head, Hold, Job, Pose, Reading, Sample, Time, Timing,
   one_dot,
 }
-import ../src/samples { drawn, solid }
+import ../src/labels { drawn, solid }
 
 const head = Head { nozzles: 1, max_travel: one_dot, max_uncertainty: one_dot / 2 }
 const usual = Timing { tick_length: 250, max_age: 2000 }
