@@ -1,6 +1,7 @@
 import random
 import ./wanderprint { full_turn, one_dot }
 import ./src/labels { random_area, speckled }
+import ./src/readings { reading_at, sample_at }
 
 // Generated readings would almost never be slow enough to fire, so these ones rub a small label.
 test "rubbing to and fro gives each dot that needs ink one drop" (seed: u64) {
@@ -15,7 +16,7 @@ test "rubbing to and fro gives each dot that needs ink one drop" (seed: u64) {
   is_timed = [rng.below(2) == 0, rng.below(2) == 0]
   ticks = List.filled_by(32, tick => {
     x = ((tick - 16).abs() - 4) * one_dot / 2
-    reading = Reading { pose: Pose { x, y: 2 * one_dot, angle }, uncertainty: 0 }
+    reading = reading_at(x, 2 * one_dot, angle)
     if not is_timed[tick / 16] { return Tick.plain(reading) }
     Tick.timed(tick, if tick % 2 == 0 { Sample { time: tick, reading } } else { none }, timing)
   })
@@ -40,8 +41,7 @@ test "rubbing to and fro gives each dot that needs ink one drop" (seed: u64) {
 test "the drops of one pass over a label are its printed dots" {
   label = Bitmap.from_rows(3, 2, [0b1010_0000, 0b0110_0000])
   head = Head { nozzles: 3, max_travel: one_dot, max_uncertainty: 0 }
-  at_rest =
-    Step.tick(:plain(Reading { pose: Pose { x: 3 * one_dot / 2, y: 0, angle: 0 }, uncertainty: 0 }))
+  at_rest = Step.tick(:plain(reading_at(3 * one_dot / 2, 0)))
   top_row = Area { left: 0, top: 0, width: 3, height: 1 }
   expect tally(label, top_row, head, 2, [at_rest, at_rest, at_rest]) == Tally {
     drops: 2,
@@ -66,12 +66,15 @@ test "the drops of one pass over a label are its printed dots" {
   }
 }
 
+// The uncertainty of the sensor in the tests below.
+const noise = one_dot / 4
+
 test "two honest readings can each hide their uncertainty's worth of speed" {
   head = Head { nozzles: 1, max_travel: one_dot, max_uncertainty: one_dot / 4 }
   label = Bitmap.blank(3, 1)
   var job = Job.new(label, label.bounds(), head)
-  first = Reading { pose: Pose { x: one_dot / 4, y: 0, angle: 0 }, uncertainty: one_dot / 4 }
-  second = Reading { ..first, pose: Pose { ..first.pose, x: 5 * one_dot / 4 } }
+  first = reading_at(one_dot / 4, 0, uncertainty: noise)
+  second = reading_at(5 * one_dot / 4, 0, uncertainty: noise)
   (from, to) = (Place { x: 0, y: 0 }, Place { x: 3 * one_dot / 2, y: 0 })
   expect may_fire_after(edit job, first, second, 0, from, to)
 
@@ -81,23 +84,20 @@ test "two honest readings can each hide their uncertainty's worth of speed" {
   expect not may_fire_after(edit strict_job, first, second, 0, from, to)
 }
 
-fn sample_at(time: Time, x: Int) -> Sample {
-  Sample { time, reading: Reading { pose: Pose { x, y: 0, angle: 0 }, uncertainty: one_dot / 4 } }
-}
-
 test "a sample that's handed in at every tick lasts just until the age limit" {
   head = Head { nozzles: 1, max_travel: one_dot, max_uncertainty: 100 * one_dot }
   (label, timing) = (Bitmap.blank(1, 1), Timing { tick_length: 1, max_age: 20 })
-  ticks = List.filled_by(21, now => Step.tick(:timed(now, sample_at(min(now, 1), 0), timing)))
-  expect may_fire_last(label, head, ticks, 21, sample_at(1, 0), timing)
-  expect not may_fire_last(label, head, ticks, 22, sample_at(1, 0), timing)
+  ticks =
+    List.filled_by(21, now => Step.tick(:timed(now, sample_at(min(now, 1), 0, noise), timing)))
+  expect may_fire_last(label, head, ticks, 21, sample_at(1, 0, noise), timing)
+  expect not may_fire_last(label, head, ticks, 22, sample_at(1, 0, noise), timing)
 }
 
 test "two honest samples can hide as much of the move between them" {
   head = Head { nozzles: 1, max_travel: one_dot, max_uncertainty: one_dot / 4 }
   (label, timing) = (Bitmap.blank(1, 1), Timing { tick_length: 250, max_age: 2000 })
-  (first, second) = (sample_at(0, one_dot / 4), sample_at(1000, 17 * one_dot / 4))
-  (from, to) = (Place { x: 0, y: 0 }, Place { x: 9 * one_dot / 2, y: 0 })
+  (first, second) = (sample_at(0, one_dot / 4, noise), sample_at(1000, 17 * one_dot / 4, noise))
+  (from, to) = (Place { x: 0, y: one_dot / 2 }, Place { x: 9 * one_dot / 2, y: one_dot / 2 })
   var job = Job.new(label, label.bounds(), head)
   _ = job.timed_tick(0, first, timing)
   expect may_fire_between(edit job, 1000, second, timing, 0, from, to)
@@ -107,7 +107,7 @@ test "after the clock goes back, it takes two samples from after the wait to fir
   head = Head { nozzles: 1, max_travel: one_dot, max_uncertainty: one_dot }
   (label, timing) = (Bitmap.blank(1, 1), Timing { tick_length: 1, max_age: 2 })
   times: List<Time> = [10, 11, 10, 11, 12, 13, 14]
-  ticks = times.map(now => Step.tick(:timed(now, sample_at(now, 0), timing)))
+  ticks = times.map(now => Step.tick(:timed(now, sample_at(now, 0, noise), timing)))
   for at in 0..ticks.size {
     expect ends_in_timed_firing(label, head, ticks[..=at]) == (at is 1 | 6)
   }
@@ -117,8 +117,9 @@ test "a stop holds for its own tick and the next, unless a later sample is kept"
   head = Head { nozzles: 1, max_travel: one_dot, max_uncertainty: one_dot }
   (label, timing) = (Bitmap.blank(1, 1), Timing { tick_length: 1, max_age: 20 })
   var job = Job.new(label, label.bounds(), head)
-  for now in [0, 10] { _ = job.timed_tick(now, sample_at(now, 0), timing) }
+  for now in [0, 10] { _ = job.timed_tick(now, sample_at(now, 0, noise), timing) }
   time = each(9..=13)
-  stop = Sample { time, reading: Reading { ..sample_at(0, 0).reading, uncertainty: one_dot + 1 } }
-  expect may_fire_in_two(edit job, 11, stop, timing, (12, sample_at(12, 0), timing)) == (time < 10)
+  stop = sample_at(time, 0, uncertainty: one_dot + 1)
+  expect may_fire_in_two(edit job, 11, stop, timing, (12, sample_at(12, 0, noise), timing))
+    == (time < 10)
 }

@@ -1,15 +1,10 @@
 import ./src/labels { dots_of, drawn, random_area, solid, speckled }
+import ./src/readings { over, reading_at }
 
 const no_barcode = Area { left: 0, top: 0, width: 0, height: 0 }
 
 fn head_of(nozzles: NozzleCount) -> Head {
   Head { nozzles, max_travel: 5 * one_dot, max_uncertainty: one_dot / 2 }
-}
-
-// An exact reading, with the middle of the row over the middle of a dot.
-fn over(x: Int, y: Int, angle: Angle = 0) -> Reading {
-  pose = Pose { x: x * one_dot + one_dot / 2, y: y * one_dot + one_dot / 2, angle }
-  Reading { pose, uncertainty: 0 }
 }
 
 // Lifts the head, sets it down at rest, and returns what fires there.
@@ -113,8 +108,8 @@ test "a jump between the furthest corners is too fast for any head" {
   far = (1 << 31) - 1
   widest = Head { nozzles: max_nozzles, pitch: max_pitch, max_travel: far, max_uncertainty: far }
   var job = Job.new(solid(9, 9), no_barcode, widest)
-  _ = job.tick(Reading { pose: Pose { x: -far - 1, y: -far - 1, angle: 0 }, uncertainty: far })
-  jump = Reading { pose: Pose { x: far, y: far, angle: full_turn / 2 }, uncertainty: far }
+  _ = job.tick(reading_at(-far - 1, -far - 1, uncertainty: far))
+  jump = reading_at(far, far, full_turn / 2, uncertainty: far)
   expect job.tick(jump) == Firing { hold: :too_fast }
   expect job.tick(jump) == Firing {}
 }

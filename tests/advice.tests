@@ -2,10 +2,9 @@
 // with advised_ are that advice, so change the two together. Times are in microseconds.
 import math { tau }
 import random
-import wanderprint {
-  Angle, Distance, Head, Hold, Job, Period, Pose, Reading, Sample, Timing, full_turn, one_dot,
-}
+import wanderprint { Angle, Distance, Head, Hold, Job, Period, Sample, Timing, full_turn, one_dot }
 import ../src/labels { dots_of, solid }
+import ../src/readings { reading_at, sample_at }
 
 // The longest times between samples and between ticks, and the sensor's longest delay. Each one
 // can be shorter by up to `jitter` percent.
@@ -57,11 +56,7 @@ fn expect_unbroken_stroke(rates: Rates, flight_time: Int, edit rng: random.Rng) 
 
   var job = Job.new(label, label.bounds(), head), handed = Set<Int>(), landings = List<Int>()
   for Tick { now, taken } in rates.ticks(end, edit rng) {
-    latest = taken.map(time => {
-      pose = Pose { x: speed * time, y: one_dot / 2, angle: 0 }
-      Sample { time, reading: Reading { pose, uncertainty } }
-    })
-
+    latest = taken.map(time => sample_at(time, speed * time, uncertainty))
     hold = job.timed_tick(now, latest, timing).hold
     if taken is some(time) { handed.add(time) }
     if handed.size >= 2 {
@@ -106,8 +101,7 @@ fn printed_with_fast_sensor(tick_gap: Period, max_age: Period) -> Int {
   var job = Job.new(label, label.bounds(), head)
   for now in 0..54_000 by tick_gap {
     time = now / 125 * 125
-    pose = Pose { x: time * one_dot / 250 - 8 * one_dot, y: one_dot / 2, angle: 0 }
-    latest = Sample { time, reading: Reading { pose, uncertainty: one_dot / 16 } }
+    latest = sample_at(time, time * one_dot / 250 - 8 * one_dot, uncertainty: one_dot / 16)
     _ = job.timed_tick(now, latest, Timing { tick_length: tick_gap, max_age })
   }
 
@@ -133,7 +127,7 @@ fn diagonal_stroke(max_travel: Distance, tick_length: Period) -> (Int, List<Hold
   for now in 0..25_000 by tick_length {
     time = now / 1000 * 1000
     x = time * one_dot / 128 - 50 * one_dot
-    reading = Reading { pose: Pose { x, y: x, angle: 24_576 }, uncertainty: 0 }
+    reading = reading_at(x, x, angle: 24_576)
     firing = job.timed_tick(now, Sample { time, reading }, Timing { tick_length, max_age: 1100 })
     if time > 0 { holds.push(firing.hold) }
   }
@@ -185,8 +179,7 @@ fn expect_no_skips(stroke: Stroke, rates: Rates?, edit rng: random.Rng) {
   for Tick { now, taken } in used.ticks(2 * halfway, edit rng) {
     time = taken else continue
     since = time - halfway
-    pose = Pose { x: x + across * since, y: y + down * since, angle: stroke.angle }
-    reading = Reading { pose, uncertainty: 0 }
+    reading = reading_at(x + across * since, y + down * since, stroke.angle)
     _ = if rates is none {
       job.tick(reading)
     } else {

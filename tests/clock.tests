@@ -1,8 +1,9 @@
 // Compares the ink with where a steady head really is, while the printer's clock is being set back.
 // Times are real ones, apart from those that are read from that clock.
 import random
-import wanderprint { Dot, Head, Job, Pose, Reading, Sample, Timing, one_dot }
+import wanderprint { Dot, Head, Job, Timing, one_dot }
 import ../src/labels { solid }
+import ../src/readings { sample_at }
 
 const tick_gap = 80
 
@@ -10,10 +11,6 @@ data Setback { time: Int, size: Int }
 
 fn clock_at(time: Int, setbacks: [Setback]) -> Int {
   1_000_000 + time - setbacks.sum(setback => if setback.time <= time { setback.size } else { 0 })
-}
-
-fn reading_at(time: Int, speed: Int) -> Reading {
-  Reading { pose: Pose { x: speed * time, y: one_dot / 2, angle: 0 }, uncertainty: 0 }
 }
 
 test "every drop lands on its own dot, whenever the clock is seen to go back" (seed: u64) {
@@ -47,7 +44,7 @@ test "every drop lands on its own dot, whenever the clock is seen to go back" (s
 
     last_timed = time
     taken = (time - delay) / sample_gap * sample_gap
-    latest = Sample { time: clock_at(taken, setbacks), reading: reading_at(taken, speed) }
+    latest = sample_at(clock_at(taken, setbacks), speed * taken)
     landing = Dot { x: speed * (time + timing.flight_time) / one_dot, y: 0 }
     was_needed = job.unprinted().has(landing)
     firing = job.timed_tick(clock_at(time, setbacks), latest, timing)

@@ -4,6 +4,7 @@ import wanderprint {
   full_turn, max_side, one_dot,
 }
 import ../src/labels { drawn, solid }
+import ../src/readings { middle_of, reading_at }
 
 const tear = area(5, 2, 3, 2)
 const all_four: List<Int> = [0, 1, 2, 3]
@@ -17,10 +18,7 @@ fn new_job(label: Bitmap = solid(8, 4), allowed_missing: Size = 0) -> Job {
 }
 
 // An exact reading that puts nozzle n over row n of a column.
-fn over(column: Int) -> Reading {
-  pose = Pose { x: column * one_dot + one_dot / 2, y: 2 * one_dot, angle: full_turn / 4 }
-  Reading { pose, uncertainty: 0 }
-}
+fn upright(column: Int) -> Reading { reading_at(middle_of(column), 2 * one_dot, full_turn / 4) }
 
 fn fired(firing: Firing) -> List<Int> {
   expect firing.hold is none
@@ -29,9 +27,9 @@ fn fired(firing: Firing) -> List<Int> {
 
 // Sweeps in from the left, and returns the nozzles that fire in each column.
 fn Job.sweep_to(edit self, last: Int) -> List<List<Int>> {
-  _ = @tick(over(-1))
+  _ = @tick(upright(-1))
   var columns = List<List<Int>>()
-  for column in 0..=last { columns.push(fired(@tick(over(column)))) }
+  for column in 0..=last { columns.push(fired(@tick(upright(column)))) }
   columns
 }
 
@@ -46,7 +44,7 @@ test "a sweep prints around a tear, and completes the label" {
   }
 
   expect job.total() == 32 and job.counts() == (26, 6, 6)
-  expect job.is_complete() and job.hint(over(7).pose) is none and job.missed_patches().is_empty()
+  expect job.is_complete() and job.hint(upright(7).pose) is none and job.missed_patches().is_empty()
 }
 
 test "a stroke carries on, and dots that are printed or given up aren't counted again" {
@@ -56,14 +54,14 @@ test "a stroke carries on, and dots that are printed or given up aren't counted 
   expect job.give_up(tear) == 0
   expect job.give_up(area(6, 1, 2, 2)) == 2
   expect job.counts() == (24, 8, 6) and not job.is_complete()
-  for column in [6, 7] { expect fired(job.tick(over(column))) == [0] }
+  for column in [6, 7] { expect fired(job.tick(upright(column))) == [0] }
   expect job.is_complete()
 }
 
 test "hints, patches and the bitmap leave out what was given up" {
   var job = new_job()
   _ = job.sweep_to(4)
-  corner = Pose { ..over(7).pose, y: 7 * one_dot / 2 }
+  corner = Pose { ..upright(7).pose, y: 7 * one_dot / 2 }
   expect job.hint(corner)?.target == Dot { x: 7, y: 3 }
   expect job.missed_patches(4) == [Patch { area: area(4, 0, 4, 4), dots: 12, barcode_dots: 0 }]
   expect job.give_up(tear) == 6
@@ -110,9 +108,9 @@ test "blank dots aren't counted" {
 test "timed ticks keep their samples, whether an area is given up or refused" {
   var job = new_job()
   timing = Timing { tick_length: 250, max_age: 2000 }
-  expect job.timed_tick(0, Sample { time: 0, reading: over(0) }, timing)
+  expect job.timed_tick(0, Sample { time: 0, reading: upright(0) }, timing)
     == Firing { hold: :speed_unknown }
-  expect fired(job.timed_tick(1000, Sample { time: 1000, reading: over(4) }, timing)) == all_four
+  expect fired(job.timed_tick(1000, Sample { time: 1000, reading: upright(4) }, timing)) == all_four
   expect job.give_up(tear) == 6
   expect fired(job.timed_tick(1250, none, timing)) == [0, 1]
   expect job.give_up(area(0, 0, 8, 4)) fails :in_barcode
@@ -124,7 +122,7 @@ test "an area with a barcode dot that needs ink is refused whole, whatever is al
   _ = job.sweep_to(0)
   expect job.give_up(each(area(1, 3, 1, 1), area(1, 0, 7, 1), area(0, 0, 8, 4))) fails :in_barcode
   expect job.counts() == (4, 28, 0) and not job.is_complete()
-  for column in 1..8 { expect fired(job.tick(over(column))) == all_four }
+  for column in 1..8 { expect fired(job.tick(upright(column))) == all_four }
   expect "{CannotGiveUp.in_barcode}" == "the area has barcode dots that still need ink"
 }
 
@@ -144,7 +142,7 @@ test "a barcode that's torn after it's printed still counts as complete" {
 test "with all the rest given up, the barcode still has to be printed" {
   var job = new_job()
   expect job.give_up(area(2, 0, 6, 4)) == 24 and not job.is_complete()
-  expect job.hint(over(7).pose)?.target == Dot { x: 1, y: 2 }
+  expect job.hint(upright(7).pose)?.target == Dot { x: 1, y: 2 }
   _ = job.sweep_to(7)
   expect job.is_complete() and job.counts() == (8, 24, 24)
 }
