@@ -4,7 +4,11 @@ import ../src/labels { drawn, solid }
 import ../src/readings { dots, over, reading_at, sample_at }
 
 const head = Head { nozzles: 1, max_travel: one_dot, max_uncertainty: one_dot / 2 }
-const usual = Timing { tick_length: 250, max_age: 2000 }
+
+// Most strokes here cover 4 dots in 1,000. That's exactly the speed limit with the first of these
+// timings, and well within it with the second.
+const no_flight = Timing { tick_length: 250, max_age: 2000 }
+const in_flight = Timing { tick_length: 80, max_age: 2000, flight_time: 100 }
 
 // Uncertainties for a sample. The head trusts the first, and the second makes the sample a stop.
 const slight = one_dot / 16
@@ -15,122 +19,138 @@ fn new_job(label: Bitmap = solid(16, 1), nozzles: Int = 1, pitch: Int = one_dot)
 }
 
 // Makes a timed tick, which has to fire just the given dot of the top row.
-fn Job.fires(edit self, dot: Int, now: Time, latest: Sample? = none, timing: Timing = usual) {
+fn Job.fires(edit self, dot: Int, now: Time, latest: Sample?, timing: Timing) {
   expect @unprinted().has(Dot { x: dot, y: 0 })
   firing = @timed_tick(now, latest, timing)
   expect firing.hold is none and firing.mask.nozzles() == [0]
   expect not @unprinted().has(Dot { x: dot, y: 0 })
 }
 
+// Makes a timed tick, which has to hold.
+fn Job.holds(edit self, reason: Hold, now: Time, latest: Sample?, timing: Timing) {
+  expect @timed_tick(now, latest, timing) == Firing { hold: reason }
+}
+
 // A job whose head has reached dot 0 at time 1,000, at exactly the speed limit.
-fn started(uncertainty: Distance = 0) -> Job {
+fn at_speed_limit(uncertainty: Distance = 0) -> Job {
   var job = new_job()
-  expect job.timed_tick(0, sample_at(0, dots(-3.5), uncertainty), usual)
-    == Firing { hold: :speed_unknown }
-  job.fires(0, 1000, sample_at(1000, dots(0.5), uncertainty))
+  job.holds(:speed_unknown, 0, sample_at(0, dots(-3.5), uncertainty), no_flight)
+  job.fires(0, 1000, sample_at(1000, dots(0.5), uncertainty), no_flight)
+  job
+}
+
+// A job whose head has reached dot 4 at time 1,000, with a sensor that isn't exact.
+fn under_way() -> Job {
+  var job = new_job(solid(200, 1))
+  job.holds(:speed_unknown, 0, sample_at(0, dots(0.0), slight), in_flight)
+  job.fires(4, 1000, sample_at(1000, dots(4.0), slight), in_flight)
+  job
+}
+
+// A job whose clock has just been set back by 500, to 10,060.
+fn stepped_back() -> Job {
+  var job = new_job(solid(200, 1))
+  job.holds(:speed_unknown, 10_000, sample_at(10_000, dots(32.0), slight), in_flight)
+  job.holds(:speed_unknown, 10_480, sample_at(10_000, dots(32.0), slight), in_flight)
+  job.holds(:no_reading, 10_060, sample_at(10_000, dots(32.0), slight), in_flight)
   job
 }
 
 test "ticks fire between samples, whether or not they're handed the last one again" {
-  var job = started()
+  var job = at_speed_limit()
   latest: Sample? = each(none, some(sample_at(1000, dots(0.5))))
-  for dot in 1..=8 { job.fires(dot, 1000 + 250 * dot, latest) }
+  for dot in 1..=8 { job.fires(dot, 1000 + 250 * dot, latest, no_flight) }
   expect (job.printed(), job.remaining()) == (9, 7)
 }
 
 test "a sample that's too old doesn't fire, and firing then takes two new ones" {
-  var job = started()
-  for dot in 1..=8 { job.fires(dot, 1000 + 250 * dot) }
-  expect job.timed_tick(3001, sample_at(1000, dots(0.5)), usual) == Firing { hold: :no_reading }
-  expect job.timed_tick(3002, sample_at(3002, dots(9.5)), usual) == Firing { hold: :speed_unknown }
-  job.fires(10, 3252, sample_at(3252, dots(10.5)))
+  var job = at_speed_limit()
+  for dot in 1..=8 { job.fires(dot, 1000 + 250 * dot, none, no_flight) }
+  job.holds(:no_reading, 3001, sample_at(1000, dots(0.5)), no_flight)
+  job.holds(:speed_unknown, 3002, sample_at(3002, dots(9.5)), no_flight)
+  job.fires(10, 3252, sample_at(3252, dots(10.5)), no_flight)
 }
 
 test "a sample that's too fast stays so when it's handed in again" {
   var job = new_job()
-  expect job.timed_tick(0, sample_at(0, dots(-3.5)), usual) == Firing { hold: :speed_unknown }
+  job.holds(:speed_unknown, 0, sample_at(0, dots(-3.5)), no_flight)
   for now in [1000, 1250, 3000] {
-    expect job.timed_tick(now, sample_at(1000, dots(0.5) + 1), usual) == Firing { hold: :too_fast }
+    job.holds(:too_fast, now, sample_at(1000, dots(0.5) + 1), no_flight)
   }
 
   expect job.printed() == 0
 }
 
 test "a drop is fired ahead by its flight time, in either direction" {
-  timing = Timing { ..usual, flight_time: 250 }
+  timing = Timing { ..no_flight, flight_time: 250 }
   var job = new_job()
-  expect job.timed_tick(0, sample_at(0, dots(-3.5)), timing) == Firing { hold: :speed_unknown }
+  job.holds(:speed_unknown, 0, sample_at(0, dots(-3.5)), timing)
   job.fires(1, 1000, sample_at(1000, dots(0.5)), timing)
   job.fires(9, 3000, none, timing)
   expect job.unprinted() == drawn(["#.#######.######"])
 
   var leftward = new_job()
-  expect leftward.timed_tick(0, sample_at(0, dots(11.5)), timing) == Firing { hold: :speed_unknown }
+  leftward.holds(:speed_unknown, 0, sample_at(0, dots(11.5)), timing)
   leftward.fires(6, 1000, sample_at(1000, dots(7.5)), timing)
 }
 
 test "uncertainty grows with the lead" {
-  var job = started(uncertainty: one_dot / 8)
-  job.fires(6, 2500)
-  expect job.timed_tick(2501, none, usual) == Firing { hold: :uncertain }
+  var job = at_speed_limit(uncertainty: one_dot / 8)
+  job.fires(6, 2500, none, no_flight)
+  job.holds(:uncertain, 2501, none, no_flight)
 }
 
 test "an uncertain sample is kept, but isn't used to measure the speed" {
   var job = new_job()
-  expect job.timed_tick(0, sample_at(0, dots(-3.5), too_much), usual) == Firing { hold: :uncertain }
-  expect job.timed_tick(1000, sample_at(1000, dots(0.5)), usual) == Firing { hold: :speed_unknown }
+  job.holds(:uncertain, 0, sample_at(0, dots(-3.5), too_much), no_flight)
+  job.holds(:speed_unknown, 1000, sample_at(1000, dots(0.5)), no_flight)
 }
 
 test "an uncertain sample stops the firing at once, and later counts as no reading" {
-  var job = started()
-  expect job.timed_tick(1250, sample_at(1250, dots(1.5), too_much), usual)
-    == Firing { hold: :uncertain }
-  expect job.timed_tick(3250, none, usual) == Firing { hold: :uncertain }
-  expect job.timed_tick(3251, none, usual) == Firing { hold: :no_reading }
+  var job = at_speed_limit()
+  job.holds(:uncertain, 1250, sample_at(1250, dots(1.5), too_much), no_flight)
+  job.holds(:uncertain, 3250, none, no_flight)
+  job.holds(:no_reading, 3251, none, no_flight)
 }
 
 test "samples that are out of order are ignored, and a clock that goes back forgets the rest" {
-  var job = started()
-  job.fires(1, 1250, sample_at(1000, dots(12.5)))
-  job.fires(2, 1500, sample_at(900, dots(12.5)))
-  job.fires(3, 1750, sample_at(1751, dots(12.5)))
-  expect job.timed_tick(1749, none, usual) == Firing { hold: :no_reading }
+  var job = at_speed_limit()
+  job.fires(1, 1250, sample_at(1000, dots(12.5)), no_flight)
+  job.fires(2, 1500, sample_at(900, dots(12.5)), no_flight)
+  job.fires(3, 1750, sample_at(1751, dots(12.5)), no_flight)
+  job.holds(:no_reading, 1749, none, no_flight)
 }
 
 test "the estimate keeps turning through angle 0" {
   var job = new_job(solid(17, 3), nozzles: 3, pitch: 8 * one_dot)
-  expect job.timed_tick(0, Sample { time: 0, reading: over(8, 1, angle: 65_036) }, usual)
-    == Firing { hold: :speed_unknown }
-  expect job.timed_tick(1000, Sample { time: 1000, reading: over(8, 1, angle: 500) }, usual).mask
-      .nozzles()
-    == [0, 1, 2]
+  job.holds(:speed_unknown, 0, Sample { time: 0, reading: over(8, 1, angle: 65_036) }, no_flight)
+  turned = Sample { time: 1000, reading: over(8, 1, angle: 500) }
+  expect job.timed_tick(1000, turned, no_flight).mask.nozzles() == [0, 1, 2]
   expect job.unprinted() == drawn(["#################", ".#######.#######.", "#################"])
-  expect job.timed_tick(1900, none, usual).mask.nozzles() == [0, 2]
+  expect job.timed_tick(1900, none, no_flight).mask.nozzles() == [0, 2]
   expect job.unprinted() == drawn([".################", ".#######.#######.", "################."])
 }
 
 test "a twist between two samples is too fast if the row's ends are" {
   var job = new_job(solid(17, 3), nozzles: 3, pitch: 8 * one_dot)
-  expect job.timed_tick(0, Sample { time: 0, reading: over(8, 1, angle: 0) }, usual)
-    == Firing { hold: :speed_unknown }
-  expect job.timed_tick(1000, Sample { time: 1000, reading: over(8, 1, angle: 8192) }, usual)
-    == Firing { hold: :too_fast }
+  job.holds(:speed_unknown, 0, Sample { time: 0, reading: over(8, 1, angle: 0) }, no_flight)
+  job.holds(:too_fast, 1000, Sample { time: 1000, reading: over(8, 1, angle: 8192) }, no_flight)
 }
 
 test "the two kinds of tick share the dots, and forget each other's readings" {
-  var job = started()
+  var job = at_speed_limit()
   expect job.tick(reading_at(dots(0.5))) == Firing { hold: :speed_unknown }
   expect job.tick(reading_at(dots(0.5))) == Firing {}
   expect job.tick(reading_at(dots(1.5))).mask.nozzles() == [0]
   expect job.unprinted() == drawn(["..##############"])
-  expect job.timed_tick(1500, none, usual) == Firing { hold: :no_reading }
+  job.holds(:no_reading, 1500, none, no_flight)
   expect job.tick(reading_at(dots(2.5))) == Firing { hold: :speed_unknown }
 }
 
 test "even a plain tick with no reading forgets the samples" {
-  var job = started()
+  var job = at_speed_limit()
   expect job.tick(none) == Firing { hold: :no_reading }
-  expect job.timed_tick(1250, sample_at(1000, dots(0.5)), usual) == Firing { hold: :speed_unknown }
+  job.holds(:speed_unknown, 1250, sample_at(1000, dots(0.5)), no_flight)
 }
 
 test "the largest times and settings are exact" {
@@ -141,40 +161,24 @@ test "the largest times and settings are exact" {
   job.fires(3, end, sample_at(end - 1_000_000, dots(1.0)), timing)
 }
 
-// The tests below have a longer label, drops that take time to land, and a sensor that isn't exact.
-const in_flight = Timing { tick_length: 80, max_age: 2000, flight_time: 100 }
-
-fn Job.holds(edit self, reason: Hold, now: Time, latest: Sample?, timing: Timing = in_flight) {
-  expect @timed_tick(now, latest, timing) == Firing { hold: reason }
-}
-
-// A job whose clock has just been set back by 500, to 10,060.
-fn stepped_back() -> Job {
-  var job = new_job(solid(200, 1))
-  job.holds(:speed_unknown, 10_000, sample_at(10_000, dots(32.0), slight))
-  job.holds(:speed_unknown, 10_480, sample_at(10_000, dots(32.0), slight))
-  job.holds(:no_reading, 10_060, sample_at(10_000, dots(32.0), slight))
-  job
-}
-
 test "after the clock steps back, samples are ignored for as long as the age limit" {
   var job = stepped_back()
-  job.holds(:no_reading, 10_500, sample_at(10_500, dots(36.0), slight))
-  job.holds(:no_reading, 11_400, sample_at(10_500, dots(36.0), slight))
-  job.holds(:no_reading, 12_060, sample_at(11_500, dots(40.0), slight))
-  job.holds(:speed_unknown, 12_061, sample_at(11_500, dots(40.0), slight))
+  job.holds(:no_reading, 10_500, sample_at(10_500, dots(36.0), slight), in_flight)
+  job.holds(:no_reading, 11_400, sample_at(10_500, dots(36.0), slight), in_flight)
+  job.holds(:no_reading, 12_060, sample_at(11_500, dots(40.0), slight), in_flight)
+  job.holds(:speed_unknown, 12_061, sample_at(11_500, dots(40.0), slight), in_flight)
   job.fires(44, 12_500, sample_at(12_500, dots(44.0), slight), in_flight)
   expect job.printed() == 1
 }
 
 test "a further step back replaces the wait, and plain ticks neither wait nor end it" {
   var job = stepped_back()
-  job.holds(:no_reading, 100, none)
+  job.holds(:no_reading, 100, none, in_flight)
   expect job.tick(reading_at(dots(0.5), uncertainty: slight)) == Firing { hold: :speed_unknown }
   expect job.tick(reading_at(dots(0.5), uncertainty: slight)).mask.nozzles() == [0]
   expect not job.unprinted().has(Dot { x: 0, y: 0 })
-  job.holds(:no_reading, 2100, sample_at(2000, dots(8.0), slight))
-  job.holds(:speed_unknown, 2101, sample_at(2000, dots(8.0), slight))
+  job.holds(:no_reading, 2100, sample_at(2000, dots(8.0), slight), in_flight)
+  job.holds(:speed_unknown, 2101, sample_at(2000, dots(8.0), slight), in_flight)
   job.fires(12, 3000, sample_at(3000, dots(12.0), slight), in_flight)
 }
 
@@ -182,9 +186,9 @@ test "a step back is noticed with no sample kept, and across plain ticks" {
   var job = new_job()
   _ = job.timed_tick(1000, each(none, some(sample_at(1000, dots(4.0), slight))), in_flight)
   if each(false, true) { _ = job.tick(reading_at(dots(4.0))) }
-  job.holds(:no_reading, 999, sample_at(999, dots(4.0), slight))
-  job.holds(:no_reading, 2999, sample_at(2999, dots(4.0), slight))
-  job.holds(:speed_unknown, 3000, sample_at(3000, dots(4.0), slight))
+  job.holds(:no_reading, 999, sample_at(999, dots(4.0), slight), in_flight)
+  job.holds(:no_reading, 2999, sample_at(2999, dots(4.0), slight), in_flight)
+  job.holds(:speed_unknown, 3000, sample_at(3000, dots(4.0), slight), in_flight)
 }
 
 test "a wait's length is the age limit of the tick that started it" {
@@ -197,33 +201,25 @@ test "a wait's length is the age limit of the tick that started it" {
 test "a wait can last beyond the largest time" {
   end = 1_000_000_000_000_000
   var job = new_job()
-  job.holds(:speed_unknown, end, sample_at(end, dots(0.0), slight))
+  job.holds(:speed_unknown, end, sample_at(end, dots(0.0), slight), in_flight)
   for now in [end - 1, end] {
-    job.holds(:no_reading, now, sample_at(now, dots(0.0), slight))
+    job.holds(:no_reading, now, sample_at(now, dots(0.0), slight), in_flight)
   }
-}
-
-// A job whose head has reached dot 4 at time 1,000.
-fn under_way() -> Job {
-  var job = new_job(solid(200, 1))
-  job.holds(:speed_unknown, 0, sample_at(0, dots(0.0), slight))
-  job.fires(4, 1000, sample_at(1000, dots(4.0), slight), in_flight)
-  job
 }
 
 test "a stop holds if it has the newest sample's time, or is timed after the present" {
   var job = under_way()
-  job.holds(:uncertain, 1250, sample_at(each(1000, 1251, 9000), dots(4.0), too_much))
-  job.holds(:uncertain, 1500, sample_at(1000, dots(4.0), slight))
-  job.holds(:speed_unknown, 2000, sample_at(2000, dots(8.0), slight))
+  job.holds(:uncertain, 1250, sample_at(each(1000, 1251, 9000), dots(4.0), too_much), in_flight)
+  job.holds(:uncertain, 1500, sample_at(1000, dots(4.0), slight), in_flight)
+  job.holds(:speed_unknown, 2000, sample_at(2000, dots(8.0), slight), in_flight)
   job.fires(12, 3000, sample_at(3000, dots(12.0), slight), in_flight)
   expect job.printed() == 2
 }
 
 test "a stop from the future holds even if the newest sample is timed at the present" {
   var job = under_way()
-  job.holds(:uncertain, 1000, sample_at(1001, dots(4.0), too_much))
-  job.holds(:uncertain, 1250, none)
+  job.holds(:uncertain, 1000, sample_at(1001, dots(4.0), too_much), in_flight)
+  job.holds(:uncertain, 1250, none, in_flight)
 }
 
 test "a stop that's earlier than the newest sample is ignored" {
@@ -233,13 +229,13 @@ test "a stop that's earlier than the newest sample is ignored" {
 
 test "a stop is ignored during a wait" {
   var job = stepped_back()
-  job.holds(:no_reading, 12_060, sample_at(each(12_060, 20_000), dots(40.0), too_much))
-  job.holds(:no_reading, 12_061, none)
+  job.holds(:no_reading, 12_060, sample_at(each(12_060, 20_000), dots(40.0), too_much), in_flight)
+  job.holds(:no_reading, 12_061, none, in_flight)
 }
 
 test "after a plain tick, a sample that's handed in again counts as one of the two" {
   var job = under_way()
   expect job.tick(reading_at(dots(4.0), uncertainty: too_much)) == Firing { hold: :uncertain }
-  job.holds(:speed_unknown, 1920, sample_at(1000, dots(4.0), slight))
+  job.holds(:speed_unknown, 1920, sample_at(1000, dots(4.0), slight), in_flight)
   job.fires(8, 2000, sample_at(2000, dots(8.0), slight), in_flight)
 }
