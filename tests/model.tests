@@ -2,8 +2,8 @@
 // nozzle's speed. The two share only Row.at, which geometry.tests compares with floating point.
 import random
 import wanderprint {
-  Area, CannotGiveUp, Delay, Dot, Firing, Head, Hold, Job, Patch, Period, Pose, Reading, Sample,
-  Timing, full_turn, one_dot,
+  Area, Bitmap, CannotGiveUp, Delay, Dot, Firing, Head, Hold, Job, Patch, Period, Pose, Reading,
+  Sample, Timing, full_turn, one_dot,
 }
 import ../src/geometry { Row }
 import ../src/labels { MediumSide, SmallSide, blotchy, dots_of, is_inside, random_area, speckled }
@@ -144,14 +144,52 @@ fn Model.patches(self, bounds: Area, barcode: Area, side: Int) -> List<Patch> {
   })
 }
 
-// Asks both to give up an area, which may be empty, in the barcode or a dot off the label.
-fn give_up_alike(edit job: Job, edit model: Model, edit rng: random.Rng) {
-  (bounds, barcode) = (job.unprinted().bounds(), job.barcode())
-  (left, top) = (rng.below(bounds.width + 1), rng.below(bounds.height + 1))
-  (width, height) = (rng.below(bounds.width - left + 2), rng.below(bounds.height - top + 2))
+// A job and its model, which get the same calls and have to give the same answers.
+type Pair {
+  job: Job,
+  model: Model,
+  bounds: Area,
+  barcode: Area,
+  allowed_missing: Size,
+  total: Int,
+  drops: Int = 0,
+}
+
+fn Pair.new(label: Bitmap, barcode: Area, head: Head, allowed_missing: Size = 0) -> Pair {
+  dots = dots_of(label)
+  Pair {
+    job: Job.new(label, barcode, head, allowed_missing),
+    model: Model { head, needed: Set.of(dots) },
+    bounds: label.bounds(),
+    barcode,
+    allowed_missing,
+    total: dots.size,
+  }
+}
+
+fn Pair.tick(edit self, reading: Reading?) {
+  firing = @job.tick(reading)
+  expect outcome_of(firing) == @model.tick(reading)
+  @drops += firing.mask.count()
+}
+
+fn Pair.timed_tick(edit self, now: Int, latest: Sample?, timing: Timing) {
+  firing = @job.timed_tick(now, latest, timing)
+  expect outcome_of(firing) == @model.timed_tick(now, latest, timing)
+  @drops += firing.mask.count()
+}
+
+fn outcome_of(firing: Firing) -> (Hold?, List<Int>) {
+  (firing.hold, firing.mask.nozzles().map(nozzle => Int(nozzle)))
+}
+
+// The area may be empty, in the barcode or a dot off the label.
+fn Pair.give_up_any_area(edit self, edit rng: random.Rng) {
+  (left, top) = (rng.below(@bounds.width + 1), rng.below(@bounds.height + 1))
+  (width, height) = (rng.below(@bounds.width - left + 2), rng.below(@bounds.height - top + 2))
   area = Area { left, top, width, height }
-  expected = model.give_up(area, bounds, barcode) catch reason {
-    found = job.give_up(area) catch refusal {
+  expected = @model.give_up(area, @bounds, @barcode) catch reason {
+    found = @job.give_up(area) catch refusal {
       expect refusal == reason
       return
     }
@@ -159,7 +197,27 @@ fn give_up_alike(edit job: Job, edit model: Model, edit rng: random.Rng) {
     panic("gave up {found} dots, though {reason}")
   }
 
-  expect job.give_up(area) == expected
+  expect @job.give_up(area) == expected
+}
+
+fn Pair.compare_counts(self) {
+  (needed, given_up) = (@model.needed.size, @model.given_up.size)
+  in_barcode = @model.needed.count(dot => is_inside(dot, @barcode))
+  expect (@job.total(), @job.printed(), @job.remaining()) == (@total, @drops, @total - @drops)
+  expect (@job.remaining(), @job.given_up()) == (needed + given_up, given_up)
+  expect @job.barcode_remaining() == in_barcode
+  expect @job.is_complete() == (in_barcode == 0 and needed <= @allowed_missing)
+}
+
+fn Pair.compare_dots(self) { expect Set.of(dots_of(@job.unprinted())) == @model.needed }
+
+// Compares the hint from a pose, and the patches of the default side and of one other.
+fn Pair.compare_guidance(self, pose: Pose, other_side: Int) {
+  expect @job.hint(pose)?.target
+    == if @job.is_complete() { none } else { @model.hint_target(@barcode, pose) }
+  for side in [32, other_side] {
+    expect @job.missed_patches(side) == @model.patches(@bounds, @barcode, side)
+  }
 }
 
 // Moves the head on by a tick. Most moves are near the speed limit, and some jump or twist.
@@ -182,8 +240,7 @@ test "a job agrees with the plain rules" (width: SmallSide, height: SmallSide, s
   var rng = random.new(seed)
   label = speckled(width, height, 1 + rng.below(3), seed)
   barcode = random_area(label, seed)
-  total = dots_of(label).size
-  allowed_missing = rng.below(total + 1)
+  allowed_missing = rng.below(dots_of(label).size + 1)
   head = Head {
     nozzles: [1, 31, 32, 33, 1 + rng.below(100), 1024][rng.below(6)],
     pitch: [one_dot, 1 + rng.below(one_dot), 1 + rng.below(8 * one_dot)][rng.below(3)],
@@ -191,10 +248,8 @@ test "a job agrees with the plain rules" (width: SmallSide, height: SmallSide, s
     max_uncertainty: 17,
   }
 
-  var job = Job.new(label, barcode, head, allowed_missing)
-  var model = Model { head, needed: Set.of(dots_of(label)) }
+  var pair = Pair.new(label, barcode, head, allowed_missing)
   var pose = Pose { x: width * one_dot / 2, y: height * one_dot / 2, angle: rng.below(full_turn) }
-  var drops = 0
   for _ in 0..60 {
     pose = wander(pose, label.bounds(), edit rng)
     reading = if rng.below(20) == 0 {
@@ -203,19 +258,11 @@ test "a job agrees with the plain rules" (width: SmallSide, height: SmallSide, s
       some(Reading { pose, uncertainty: rng.below(20) })
     }
 
-    Firing { mask, hold } = job.tick(reading)
-    (expected_hold, expected_nozzles) = model.tick(reading)
-    expect hold == expected_hold
-    expect mask.nozzles().map(nozzle => Int(nozzle)) == expected_nozzles
-
-    drops += mask.count()
-    in_barcode = model.needed.count(dot => is_inside(dot, barcode))
-    expect (job.total(), job.printed(), job.remaining()) == (total, drops, model.needed.size)
-    expect job.barcode_remaining() == in_barcode
-    expect job.is_complete() == (in_barcode == 0 and model.needed.size <= allowed_missing)
+    pair.tick(reading)
+    pair.compare_counts()
   }
 
-  expect Set.of(dots_of(job.unprinted())) == model.needed
+  pair.compare_dots()
 }
 
 // These strokes are long and smooth, and go between the ink and the blank parts of a larger label.
@@ -231,7 +278,7 @@ test "long strokes agree with the plain rules" (width: MediumSide, height: Mediu
     max_uncertainty: 0,
   }
 
-  var job = Job.new(label, barcode, head), model = Model { head, needed: Set.of(dots_of(label)) }
+  var pair = Pair.new(label, barcode, head)
   for _ in 0..3 {
     var pose = Pose {
       x: rng.between(-20, width + 20) * one_dot,
@@ -247,20 +294,14 @@ test "long strokes agree with the plain rules" (width: MediumSide, height: Mediu
       pose.x += across + rng.between(-4000, 4000)
       pose.y += down + rng.between(-4000, 4000)
       pose.angle = (pose.angle + turn).floor_mod(full_turn)
-      reading = Reading { pose, uncertainty: Int(rng.below(40) == 0) }
-      Firing { mask, hold } = job.tick(reading)
-      expect (hold, mask.nozzles().map(nozzle => Int(nozzle))) == model.tick(reading)
+      pair.tick(Reading { pose, uncertainty: Int(rng.below(40) == 0) })
     }
 
-    expect job.remaining() == model.needed.size
-    expect job.barcode_remaining() == model.needed.count(dot => is_inside(dot, barcode))
-    expect job.hint(pose)?.target == model.hint_target(barcode, pose)
-    for side in [32, [64, 1 + rng.below(100)][rng.below(2)]] {
-      expect job.missed_patches(side) == model.patches(label.bounds(), barcode, side)
-    }
+    pair.compare_counts()
+    pair.compare_guidance(pose, other_side: [64, 1 + rng.below(100)][rng.below(2)])
   }
 
-  expect Set.of(dots_of(job.unprinted())) == model.needed
+  pair.compare_dots()
 }
 
 // Times are a few microseconds apart, so that ties and limits are often met exactly.
@@ -281,9 +322,9 @@ test "a mix of ticks agrees with the plain rules" (width: SmallSide, height: Sma
     flight_time: rng.below(4),
   }
 
-  var job = Job.new(label, barcode, head), model = Model { head, needed: Set.of(dots_of(label)) }
+  var pair = Pair.new(label, barcode, head)
   var pose = Pose { x: width * one_dot / 2, y: height * one_dot / 2, angle: rng.below(full_turn) }
-  var now = 1000, latest: Sample? = none, plain_ticks = 0, drops = 0
+  var now = 1000, latest: Sample? = none, plain_ticks = 0
   for _ in 0..100 {
     now += if rng.below(30) == 0 { rng.between(-4, 12) } else { rng.below(3) }
     if rng.below(30) == 0 { plain_ticks = 1 + rng.below(3) }
@@ -297,21 +338,17 @@ test "a mix of ticks agrees with the plain rules" (width: SmallSide, height: Sma
       }
     }
 
-    (Firing { mask, hold }, expected) = if plain_ticks > 0 {
+    if plain_ticks > 0 {
       plain_ticks -= 1
-      (job.tick(latest?.reading), model.tick(latest?.reading))
+      pair.tick(latest?.reading)
     } else {
-      (job.timed_tick(now, latest, timing), model.timed_tick(now, latest, timing))
+      pair.timed_tick(now, latest, timing)
     }
 
-    expect (hold, mask.nozzles().map(nozzle => Int(nozzle))) == expected
-    drops += mask.count()
-    expect (job.printed(), job.remaining()) == (drops, model.needed.size)
-    expect job.is_complete() == model.needed.is_empty()
+    pair.compare_counts()
   }
 
-  expect job.barcode_remaining() == model.needed.count(dot => is_inside(dot, barcode))
-  expect Set.of(dots_of(job.unprinted())) == model.needed
+  pair.compare_dots()
 }
 
 // The head keeps near the ink, so that areas are often given up from under it in mid-stroke.
@@ -329,41 +366,25 @@ test "giving up between ticks agrees with the plain rules" (
   }
 
   barcode = random_area(label, seed)
-  total = dots_of(label).size
-  allowed_missing = rng.below(total + 1)
+  allowed_missing = rng.below(dots_of(label).size + 1)
   head = Head { nozzles: 1 + rng.below(100), max_travel: 2 * one_dot, max_uncertainty: 0 }
   timing = Timing { tick_length: 1, max_age: 3 }
 
-  var job = Job.new(label, barcode, head, allowed_missing)
-  var model = Model { head, needed: Set.of(dots_of(label)) }
+  var pair = Pair.new(label, barcode, head, allowed_missing)
   var pose = Pose { x: width * one_dot / 2, y: height * one_dot / 2, angle: rng.below(full_turn) }
-  var is_timed = rng.below(2) == 0, drops = 0
+  var is_timed = rng.below(2) == 0
   for now in 0..60 {
-    if rng.below(5) == 0 { give_up_alike(edit job, edit model, edit rng) }
+    if rng.below(5) == 0 { pair.give_up_any_area(edit rng) }
     if rng.below(15) == 0 { is_timed = not is_timed }
     pose = wander(pose, label.bounds(), edit rng)
     reading = Reading { pose, uncertainty: 0 }
     latest: Sample? = if rng.below(3) == 0 { none } else { Sample { time: now, reading } }
-    (Firing { mask, hold }, expected) = if is_timed {
-      (job.timed_tick(now, latest, timing), model.timed_tick(now, latest, timing))
-    } else {
-      (job.tick(reading), model.tick(reading))
-    }
-
-    expect (hold, mask.nozzles().map(nozzle => Int(nozzle))) == expected
-    drops += mask.count()
-    in_barcode = model.needed.count(dot => is_inside(dot, barcode))
-    expect (job.total(), job.printed(), job.remaining()) == (total, drops, total - drops)
-    expect (job.given_up(), job.barcode_remaining()) == (model.given_up.size, in_barcode)
-    expect job.is_complete() == (in_barcode == 0 and model.needed.size <= allowed_missing)
+    if is_timed { pair.timed_tick(now, latest, timing) } else { pair.tick(reading) }
+    pair.compare_counts()
   }
 
-  expect Set.of(dots_of(job.unprinted())) == model.needed
-  expect job.hint(pose)?.target
-    == if job.is_complete() { none } else { model.hint_target(barcode, pose) }
-  for side in [32, 1 + rng.below(100)] {
-    expect job.missed_patches(side) == model.patches(label.bounds(), barcode, side)
-  }
+  pair.compare_dots()
+  pair.compare_guidance(pose, other_side: 1 + rng.below(100))
 }
 
 test "timed ticks agree with the plain rules at any size" (
@@ -375,15 +396,9 @@ test "timed ticks agree with the plain rules at any size" (
   age: Delay,
 ) {
   label = speckled(9, 9, 1, 0)
-  var job = Job.new(label, label.bounds(), head)
-  var model = Model { head, needed: Set.of(dots_of(label)) }
-  for (now, sample) in [
-    (0, Sample { time: 0, reading: older }),
-    (gap, Sample { time: gap, reading: newest }),
-    (gap + age, Sample { time: gap, reading: newest }),
-  ] {
-    Firing { mask, hold } = job.timed_tick(now, sample, timing)
-    expect (hold, mask.nozzles().map(nozzle => Int(nozzle)))
-      == model.timed_tick(now, sample, timing)
+  var pair = Pair.new(label, label.bounds(), head)
+  pair.timed_tick(0, Sample { time: 0, reading: older }, timing)
+  for now in [gap, gap + age] {
+    pair.timed_tick(now, Sample { time: gap, reading: newest }, timing)
   }
 }
