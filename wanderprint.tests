@@ -1,7 +1,5 @@
-import ./src/labels { dots_of, drawn, random_area, solid, speckled }
+import ./src/labels { dots_of, drawn, no_barcode, random_area, solid, speckled }
 import ./src/readings { over, reading_at }
-
-const no_barcode = Area { left: 0, top: 0, width: 0, height: 0 }
 
 fn head_of(nozzles: NozzleCount) -> Head {
   Head { nozzles, max_travel: 5 * one_dot, max_uncertainty: one_dot / 2 }
@@ -208,4 +206,28 @@ test "missed patches are listed with the barcode's first, and then the fullest" 
     Patch { area: Area { left: 2, top: 0, width: 2, height: 2 }, dots: 3, barcode_dots: 0 },
     Patch { area: Area { left: 0, top: 0, width: 2, height: 2 }, dots: 1, barcode_dots: 0 },
   ]
+}
+
+test "a complete label's leftovers are still in its patches" {
+  barcode = Area { left: 32, top: 32, width: 1, height: 1 }
+  head = Head { ..head_of(1), max_travel: one_dot }
+  var job = Job.new(solid(33, 33), barcode, head, allowed_missing: 1088)
+  outside = Pose { x: -one_dot / 4, y: -one_dot / 4, angle: 0 }
+  expect job.hint(outside)
+    == Hint { target: Dot { x: 32, y: 32 }, right: 33, down: 33, is_barcode: true }
+
+  leftovers = [
+    Patch { area: Area { left: 0, top: 0, width: 32, height: 32 }, dots: 1024, barcode_dots: 0 },
+    Patch { area: Area { left: 32, top: 0, width: 1, height: 32 }, dots: 32, barcode_dots: 0 },
+    Patch { area: Area { left: 0, top: 32, width: 32, height: 1 }, dots: 32, barcode_dots: 0 },
+  ]
+
+  expect job.missed_patches()[0] == Patch { area: barcode, dots: 1, barcode_dots: 1 }
+  expect job.missed_patches()[1..] == leftovers
+  for _ in 0..2 {
+    _ = job.tick(Reading { ..over(32, 32), uncertainty: one_dot / 16 })
+  }
+
+  expect job.is_complete() and job.hint(outside) is none
+  expect job.missed_patches() == leftovers
 }

@@ -8,6 +8,8 @@ pub type SmallSide = Int where 1 <= it <= 70
 // Large enough to have blank stretches that are longer than a block of nozzles.
 pub type MediumSide = Int where 1 <= it <= 260
 
+pub const no_barcode = Area { left: 0, top: 0, width: 0, height: 0 }
+
 // Draws a bitmap from rows of text, in which # is ink.
 pub fn drawn(rows: [Str]) -> Bitmap {
   var label = Bitmap.blank(rows[0].size, rows.size)

@@ -3,7 +3,7 @@
 import math { tau }
 import random
 import wanderprint { Angle, Distance, Head, Hold, Job, Period, Sample, Timing, full_turn, one_dot }
-import ../src/labels { dots_of, solid }
+import ../src/labels { dots_of, no_barcode, solid }
 import ../src/readings { reading_at, sample_at }
 
 // The longest times between samples and between ticks, and the sensor's longest delay. Each one
@@ -92,6 +92,43 @@ test "the advised limits never hold a steady head, at any rates and delays" (see
 
     expect_unbroken_stroke(rates, flight_time: rng.below(500), edit rng)
   }
+}
+
+// These are the numbers that README.md works through.
+const worked = Rates { sample_gap: 1000, tick_gap: 80, delay: 300 }
+const worked_flight_time = 150
+
+// Sweeps 200 dots at those rates. Returns how many print, and the hold in each tick.
+fn worked_stroke(max_uncertainty: Distance) -> (Int, List<Hold?>) {
+  head = Head { nozzles: 1, max_travel: advised_max_travel, max_uncertainty }
+  timing = Timing {
+    tick_length: worked.tick_gap,
+    max_age: advised_max_age(worked),
+    flight_time: worked_flight_time,
+  }
+
+  var job = Job.new(solid(200, 1), no_barcode, head), holds = List<Hold?>()
+  for now in 320..54_000 by worked.tick_gap {
+    time = (now - worked.delay) / worked.sample_gap * worked.sample_gap
+    latest = sample_at(time, time * one_dot / 250 - 8 * one_dot, uncertainty: one_dot / 16)
+    holds.push(job.timed_tick(now, latest, timing).hold)
+  }
+
+  (job.printed(), holds)
+}
+
+test "the worked settings print every dot, and only hold until the second sample" {
+  max_uncertainty = advised_max_uncertainty(worked, worked_flight_time, of_sensor: one_dot / 16)
+  expect (advised_max_travel, advised_max_age(worked), max_uncertainty) == (26_214, 1380, 15_975)
+
+  (printed, holds) = worked_stroke(max_uncertainty)
+  expect printed == 200
+  expect holds[..13].all(hold => hold == :speed_unknown) and holds[13..].all(hold => hold is none)
+}
+
+test "an uncertainty limit that's under the advised one holds a steady head" {
+  (_, holds) = worked_stroke(max_uncertainty: 15_000)
+  expect holds[13..].count(hold => hold == :uncertain) == 78
 }
 
 // Sweeps 200 dots with a sensor that reports every 125, and returns how many print.

@@ -1,6 +1,8 @@
 // Timed ticks, as a caller sees them. Times are in microseconds.
-import wanderprint { Bitmap, Distance, Dot, Firing, Head, Hold, Job, Sample, Time, Timing, one_dot }
-import ../src/labels { drawn, solid }
+import wanderprint {
+  Area, Bitmap, Distance, Dot, Firing, Head, Hold, Job, Sample, Time, Timing, one_dot,
+}
+import ../src/labels { drawn, no_barcode, solid }
 import ../src/readings { dots, over, reading_at, sample_at }
 
 const head = Head { nozzles: 1, max_travel: one_dot, max_uncertainty: one_dot / 2 }
@@ -15,7 +17,7 @@ const slight = one_dot / 16
 const too_much = one_dot
 
 fn new_job(label: Bitmap = solid(16, 1), nozzles: Int = 1, pitch: Int = one_dot) -> Job {
-  Job.new(label, label.bounds(), Head { ..head, nozzles, pitch })
+  Job.new(label, no_barcode, Head { ..head, nozzles, pitch })
 }
 
 // Makes a timed tick, which has to fire just the given dot of the top row.
@@ -153,12 +155,36 @@ test "even a plain tick with no reading forgets the samples" {
   job.holds(:speed_unknown, 1250, sample_at(1000, dots(0.5)), no_flight)
 }
 
+test "each tick goes by its own settings" {
+  var job = under_way()
+  job.holds(:too_fast, 1250, none, Timing { ..in_flight, tick_length: 251 })
+  job.holds(:speed_unknown, 1250, none, Timing { ..in_flight, max_age: 999 })
+  job.fires(7, 1250, none, Timing { tick_length: 250, max_age: 1000, flight_time: 600 })
+}
+
+test "of several nozzles over one dot at the estimate, only the first fires" {
+  var job = new_job(solid(200, 1), nozzles: 4, pitch: one_dot / 2)
+  job.holds(:speed_unknown, 0, sample_at(0, dots(0.0), slight), in_flight)
+  expect job.timed_tick(1000, sample_at(1000, dots(4.0), slight), in_flight).mask.nozzles()
+    == [0, 1, 3]
+  expect job.unprinted() == drawn(["###..." + "#".repeat(194)])
+  expect job.timed_tick(1250, none, in_flight).mask.nozzles() == [3]
+  expect job.unprinted() == drawn(["###...." + "#".repeat(193)])
+}
+
 test "the largest times and settings are exact" {
   timing = Timing { tick_length: 1_000_000, max_age: 1_000_000, flight_time: 1_000_000 }
   end = 1_000_000_000_000_000
   var job = new_job()
   _ = job.timed_tick(end - 2_000_000, sample_at(end - 2_000_000, dots(0.0)), timing)
   job.fires(3, end, sample_at(end - 1_000_000, dots(1.0)), timing)
+}
+
+test "two ticks at one time aren't a step back" {
+  var job = new_job(solid(200, 1))
+  job.holds(:speed_unknown, 0, sample_at(0, dots(0.0), slight), in_flight)
+  job.fires(4, 1000, sample_at(500, dots(2.0), slight), in_flight)
+  job.fires(5, 1000, sample_at(1000, dots(5.0), slight), in_flight)
 }
 
 test "after the clock steps back, samples are ignored for as long as the age limit" {
@@ -198,6 +224,18 @@ test "a wait's length is the age limit of the tick that started it" {
   job.holds(:speed_unknown, 12_061, sample_at(12_061, dots(40.0), slight), later)
 }
 
+test "giving up during a wait neither ends it nor lengthens it" {
+  var job = under_way()
+  job.holds(:no_reading, 900, none, in_flight)
+  expect job.give_up(Area { left: 12, top: 0, width: 2, height: 1 }) == 2
+  expect job.hint(over(12, 0).pose)?.target == Dot { x: 11, y: 0 }
+  job.holds(:no_reading, 2900, sample_at(2900, dots(10.0), slight), in_flight)
+  job.holds(:speed_unknown, 2901, sample_at(2900, dots(10.0), slight), in_flight)
+  expect job.timed_tick(3400, sample_at(3400, dots(12.0), slight), in_flight) == Firing {}
+  job.fires(14, 3900, none, in_flight)
+  expect (job.printed(), job.remaining(), job.given_up()) == (2, 198, 2)
+}
+
 test "a wait can last beyond the largest time" {
   end = 1_000_000_000_000_000
   var job = new_job()
@@ -231,6 +269,14 @@ test "a stop is ignored during a wait" {
   var job = stepped_back()
   job.holds(:no_reading, 12_060, sample_at(each(12_060, 20_000), dots(40.0), too_much), in_flight)
   job.holds(:no_reading, 12_061, none, in_flight)
+}
+
+test "a plain tick forgets a stop" {
+  var job = under_way()
+  job.holds(:uncertain, 1250, sample_at(1000, dots(4.0), too_much), in_flight)
+  expect job.tick(reading_at(dots(4.0), uncertainty: slight)) == Firing { hold: :speed_unknown }
+  job.holds(:speed_unknown, 1500, sample_at(1000, dots(4.0), slight), in_flight)
+  job.fires(8, 2000, sample_at(2000, dots(8.0), slight), in_flight)
 }
 
 test "after a plain tick, a sample that's handed in again counts as one of the two" {
