@@ -57,6 +57,8 @@ pub unique type Job {
   pub readonly head: Head,
   pub readonly allowed_missing: Size,
   progress: Progress,
+
+  // This is worked out from the head once, since each tick needs it.
   swing: Swing,
 
   // Where the head was in the latest tick, if that was a plain one with a trusted reading.
@@ -65,7 +67,7 @@ pub unique type Job {
   // The last timed tick's time, any wait, and the newest samples since the last plain tick.
   internal readonly kept: Kept = nothing_kept,
 }
-  claim @swing == Swing.of(@head.nozzles, @head.pitch) and @progress.head == @head
+  claim @swing == Swing.of(@head.nozzles, @head.pitch) and @progress.suits(@head)
   claim @last_pose is none or @kept.newest is none
   // This also binds any method that is added later. A dot that came back could be fired again.
   claim every method {
@@ -208,7 +210,7 @@ pub fn Job.tick(edit self, reading: Reading?) -> Firing {
   is_slow = is_clearly_slow(@head, @swing, before, pose)
     or is_slow_enough(@head, row_at(@head, before), row_at(@head, pose), @head.max_travel)
   if not is_slow { return Firing { hold: :too_fast } }
-  Firing { mask: @progress.print_row(pose) }
+  Firing { mask: @progress.print_row(@head, @swing, pose) }
 }
 
 // Like `tick`, but fires between the sensor's samples, at where the newest two say that the head
@@ -251,7 +253,7 @@ pub fn Job.timed_tick(edit self, now: Time, latest: Sample?, timing: Timing) -> 
   @last_pose = none
   @kept = keep(@kept, @head, timing, now, latest)
   match aim(@head, timing, @kept) {
-    :fire_at(pose) => Firing { mask: @progress.print_row(pose) }
+    :fire_at(pose) => Firing { mask: @progress.print_row(@head, @swing, pose) }
     :hold(reason) => Firing { hold: reason }
   }
 }

@@ -5,7 +5,8 @@ part proofs/lookout
 
 import ./bitmap { Bitmap, max_side }
 import ./firing { has_no_new_dots, is_over_dot }
-import ./geometry { Nozzle, NozzleCount, Pitch, Pose, Row, Step, Swing, one_dot, swing_is_enough }
+import ./geometry { Nozzle, NozzleCount, Pose, Row, Step, Swing, one_dot, swing_is_enough }
+import ./head { Head, row_at }
 import ./proofs/lengths { within_each_axis }
 import ./tiles { Tiled, all_blocks, are_blocks_over_dots, is_blank_tile, tile_side }
 
@@ -21,64 +22,64 @@ const group_span = tile_side * one_dot - 2 * margin
 
 // At first `blocks` has all of the head's.
 pub type Lookout {
-  pub readonly nozzles: NozzleCount,
-  pub readonly pitch: Pitch,
-  swing: Swing,
   blocks: u32,
   from: Pose = Pose { x: 0, y: 0, angle: 0 },
   lead_x: Lead = 0,
   lead_y: Lead = 0,
 }
-  claim @swing == Swing.of(@nozzles, @pitch)
-  claim every number in 0..32 {
-    if has_bit32(@blocks, number) { number * 32 < @nozzles }
-  }
 
-// A block that isn't in `blocks` has no dot within the margin of where its nozzles would be, if the
-// head were at `from` and then moved on by the lead.
-pub spec fn Lookout.is_right_for(self, bitmap: Bitmap) -> Bool {
+// Each of `blocks` is one of the head's. A block that's left out has no dot within the margin of
+// where its nozzles would be, if the head were at `from` and then moved on by the lead.
+pub spec fn Lookout.is_right_for(self, head: Head, bitmap: Bitmap) -> Bool {
   opaque
 
-  row = Row.at(@from, @nozzles, @pitch)
-  every n in 0..@nozzles {
-    has_bit32(@blocks, n / 32)
-      or is_blank_near(bitmap, row.x_of(n) + @lead_x, row.y_of(n) + @lead_y)
-  }
+  row = row_at(head, @from)
+  (every number in 0..32 {
+    if has_bit32(@blocks, number) { number * 32 < head.nozzles }
+  })
+    and every n in 0..head.nozzles {
+      has_bit32(@blocks, n / 32)
+        or is_blank_near(bitmap, row.x_of(n) + @lead_x, row.y_of(n) + @lead_y)
+    }
 }
 
 type Lead = Int where -max_lead <= it <= max_lead
 
-pub fn Lookout.new(nozzles: NozzleCount, pitch: Pitch) -> Lookout {
-  claim result.nozzles == nozzles and result.pitch == pitch
-  claim every bitmap: Bitmap { result.is_right_for(bitmap) }
+pub fn Lookout.new(head: Head) -> Lookout {
+  claim every bitmap: Bitmap { result.is_right_for(head, bitmap) }
 
-  Lookout { nozzles, pitch, swing: Swing.of(nozzles, pitch), blocks: all_blocks(nozzles) }
+  Lookout { blocks: all_blocks(head.nozzles) }
 }
 
 // Returns a bit for each block, which is set if any of its nozzles may be over a dot.
-pub inline fn Lookout.blocks_near_ink(edit self, tiled: Tiled, pose: Pose) -> u32 {
-  proved require @is_right_for(tiled.bitmap)
-  claim @is_right_for(tiled.bitmap) and @nozzles == old @nozzles and @pitch == old @pitch
-  claim are_blocks_over_dots(result, tiled.bitmap, Row.at(pose, @nozzles, @pitch), @nozzles)
+pub inline fn Lookout.blocks_near_ink(
+  edit self,
+  head: Head,
+  swing: Swing,
+  tiled: Tiled,
+  pose: Pose,
+) -> u32 {
+  proved require @is_right_for(head, tiled.bitmap), swing == Swing.of(head.nozzles, head.pitch)
+  claim @is_right_for(head, tiled.bitmap)
+  claim are_blocks_over_dots(result, tiled.bitmap, row_at(head, pose), head.nozzles)
 
   slid = max((pose.x - @from.x - @lead_x).abs(), (pose.y - @from.y - @lead_y).abs())
-  if slid + @swing.between(@from.angle, pose.angle) > margin { @look(tiled, pose) }
-  proof look_holds(self, tiled.bitmap, pose)
+  if slid + swing.between(@from.angle, pose.angle) > margin { @look(head, tiled, pose) }
+  proof look_holds(self, head, tiled.bitmap, pose)
   @blocks
 }
 
-simd fn Lookout.look(edit self, tiled: Tiled, pose: Pose) {
-  claim @is_right_for(tiled.bitmap) and @from == pose
-  claim @nozzles == old @nozzles and @pitch == old @pitch
+simd fn Lookout.look(edit self, head: Head, tiled: Tiled, pose: Pose) {
+  claim @is_right_for(head, tiled.bitmap) and @from == pose
 
   // The head is expected to go as far again as it has since the last look.
   @lead_x = ((pose.x - @from.x) / 2).clamp(-max_lead, max_lead)
   @lead_y = ((pose.y - @from.y) / 2).clamp(-max_lead, max_lead)
   @from = pose
-  row = Row.at(pose, @nozzles, @pitch)
+  row = row_at(head, pose)
   ahead = Row { ..row, x: row.x + @lead_x, y: row.y + @lead_y }
-  @blocks = blocks_within_margin(tiled, ahead, @nozzles)
-  prove every n in 0..@nozzles {
+  @blocks = blocks_within_margin(tiled, ahead, head.nozzles)
+  prove every n in 0..head.nozzles {
     has_bit32(@blocks, n / 32)
       or is_blank_near(tiled.bitmap, row.x_of(n) + @lead_x, row.y_of(n) + @lead_y)
   } by {

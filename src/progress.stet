@@ -1,7 +1,7 @@
 // Keeps track of which dots still need ink.
 import ./bitmap { Area, Bitmap, Dot, is_without_area, max_dots, shared_dots_go, zero_means_blank }
 import ./firing { prints_row }
-import ./geometry { Pose }
+import ./geometry { Pose, Swing }
 import ./head { Head, row_at }
 import ./lookout { Lookout, look_outlasts_printing }
 import ./mask { Mask }
@@ -17,7 +17,6 @@ pub type Progress {
   // These dots are among the remaining ones, but aren't in the bitmap.
   pub readonly given_up: Int,
   pub readonly barcode_remaining: Int,
-  pub readonly head: Head,
   lookout: Lookout,
 
   // A tick would have to zero a local array, and mustn't allocate, so its list of dots is kept
@@ -25,17 +24,20 @@ pub type Progress {
   scratch: List<u32>,
 } where unprinted.bitmap.covers(barcode)
   claim @printed + @remaining == @total
-  claim @lookout.nozzles == @head.nozzles and @lookout.pitch == @head.pitch
-  claim @lookout.is_right_for(@unprinted.bitmap) and @scratch.size == scratch_size(@head.nozzles)
   claim 0 <= @printed and 0 <= @given_up and @total <= max_dots
   claim @remaining == @unprinted.bitmap.dots_in(@unprinted.bitmap.bounds()) + @given_up
   claim @barcode_remaining == @unprinted.bitmap.dots_in(@barcode) and @barcode_remaining <= max_dots
+
+// Whether the lookout and the scratch list are right for printing with a head.
+pub spec fn Progress.suits(self, head: Head) -> Bool {
+  @lookout.is_right_for(head, @unprinted.bitmap) and @scratch.size == scratch_size(head.nozzles)
+}
 
 pub fn Progress.new(take label: Bitmap, barcode: Area, head: Head) -> Progress {
   require label.covers(barcode)
   claim identical(result.unprinted.bitmap, old label)
     and result.barcode == barcode
-    and result.head == head
+    and result.suits(head)
     and result.printed == 0
     and result.given_up == 0
 
@@ -50,38 +52,37 @@ pub fn Progress.new(take label: Bitmap, barcode: Area, head: Head) -> Progress {
     remaining: total,
     given_up: 0,
     barcode_remaining,
-    head,
-    lookout: Lookout.new(head.nozzles, head.pitch),
+    lookout: Lookout.new(head),
     scratch: List.filled(scratch_size(head.nozzles), u32(0)),
   }
 }
 
 // Marks the unprinted dots under a row as printed, and returns the nozzles that have to print them.
 // Where several nozzles are over one dot, the first of them gets it.
-pub fn Progress.print_row(edit self, pose: Pose) -> Mask {
-  spec nozzles = old @head.nozzles
-  spec row = row_at(old @head, pose)
-
-  claim prints_row(result, row, nozzles, old @unprinted.bitmap, @unprinted.bitmap)
+pub fn Progress.print_row(edit self, head: Head, swing: Swing, pose: Pose) -> Mask {
+  spec before = old @unprinted.bitmap
+  proved require @suits(head), swing == Swing.of(head.nozzles, head.pitch)
+  claim prints_row(result, row_at(head, pose), head.nozzles, before, @unprinted.bitmap)
   claim @printed == old @printed + result.count() and @given_up == old @given_up
-  claim @total == old @total and @barcode == old @barcode and @head == old @head
+  claim @total == old @total and @barcode == old @barcode and @suits(head)
 
-  blocks = @lookout.blocks_near_ink(@unprinted, pose)
-  if blocks != 0 { return @print_blocks(pose, blocks) }
+  blocks = @lookout.blocks_near_ink(head, swing, @unprinted, pose)
+  if blocks != 0 { return @print_blocks(head, pose, blocks) }
   Mask {}
 }
 
-simd fn Progress.print_blocks(edit self, pose: Pose, blocks: u32) -> Mask {
+simd fn Progress.print_blocks(edit self, head: Head, pose: Pose, blocks: u32) -> Mask {
   spec before = old @unprinted.bitmap
-  proved require are_blocks_over_dots(blocks, @unprinted.bitmap, row_at(@head, pose), @head.nozzles)
-  claim prints_row(result, row_at(@head, pose), @head.nozzles, before, @unprinted.bitmap)
+  proved require @suits(head)
+  proved require are_blocks_over_dots(blocks, @unprinted.bitmap, row_at(head, pose), head.nozzles)
+  claim prints_row(result, row_at(head, pose), head.nozzles, before, @unprinted.bitmap)
   claim @printed == old @printed + result.count() and @given_up == old @given_up
-  claim @total == old @total and @barcode == old @barcode and @head == old @head
+  claim @total == old @total and @barcode == old @barcode and @suits(head)
 
-  row = row_at(@head, pose)
+  row = row_at(head, pose)
   var mask = Mask {}
-  removed = @unprinted.remove_under(row, @head.nozzles, blocks, @barcode, edit mask, edit @scratch)
-  proof look_outlasts_printing(@lookout, before, @unprinted.bitmap)
+  removed = @unprinted.remove_under(row, head.nozzles, blocks, @barcode, edit mask, edit @scratch)
+  proof look_outlasts_printing(@lookout, head, before, @unprinted.bitmap)
 
   // Progress's claims show that these never wrap, and this form needs no guard to say so.
   @printed = @printed +% removed.dots
@@ -111,7 +112,10 @@ pub fn Progress.give_up(edit self, area: Area) -> Int {
   claim is_without_area(@unprinted.bitmap, before, area)
   claim result == before.dots_in(area) and @given_up == old @given_up + result
   claim @printed == old @printed and @barcode_remaining == old @barcode_remaining
-  claim @total == old @total and @barcode == old @barcode and @head == old @head
+  claim @total == old @total and @barcode == old @barcode
+  claim every head: Head {
+    if (old self).suits(head) { @suits(head) }
+  }
 
   dots = @unprinted.count_in(area)
   @unprinted.clear_area(area)
@@ -128,7 +132,6 @@ pub fn Progress.give_up(edit self, area: Area) -> Int {
       @barcode.left,
       @barcode.right(),
     )
-    look_outlasts_printing(@lookout, before, @unprinted.bitmap)
   }
 
   // As above, this never wraps.

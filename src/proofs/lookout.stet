@@ -72,14 +72,14 @@ proof fn group_is_blank(bitmap: Bitmap, row: Row, first: Int, group: Int, member
 }
 
 // While every nozzle is within the margin of where the look put it, the look still holds.
-proof fn look_holds(lookout: Lookout, bitmap: Bitmap, pose: Pose) {
-  spec (from, nozzles, pitch) = (lookout.from, lookout.nozzles, lookout.pitch)
+proof fn look_holds(lookout: Lookout, head: Head, bitmap: Bitmap, pose: Pose) {
+  spec (from, nozzles, pitch) = (lookout.from, head.nozzles, head.pitch)
   spec row = Row.at(pose, nozzles, pitch)
-  spec swing = lookout.swing.between(from.angle, pose.angle)
+  spec swing = Swing.of(nozzles, pitch).between(from.angle, pose.angle)
   spec slid =
     max((pose.x - from.x - lookout.lead_x).abs(), (pose.y - from.y - lookout.lead_y).abs())
 
-  require lookout.is_right_for(bitmap), pose == from or slid + swing <= margin
+  require lookout.is_right_for(head, bitmap), pose == from or slid + swing <= margin
 
   claim are_blocks_over_dots(lookout.blocks, bitmap, row, nozzles)
 
@@ -110,7 +110,7 @@ proof fn blank_near_covers(bitmap: Bitmap, x: Int, y: Int, near_x: Int, near_y: 
 }
 
 // Dots never come back, so printing can't spoil a look.
-pub proof fn look_outlasts_printing(lookout: Lookout, before: Bitmap, after: Bitmap) {
-  require lookout.is_right_for(before), has_no_new_dots(after, before)
-  claim lookout.is_right_for(after)
+pub proof fn look_outlasts_printing(lookout: Lookout, head: Head, before: Bitmap, after: Bitmap) {
+  require lookout.is_right_for(head, before), has_no_new_dots(after, before)
+  claim lookout.is_right_for(head, after)
 }
