@@ -10,7 +10,7 @@ import ./src/firing { fires_once_each }
 import ./src/geometry { Row }
 import ./src/head { keeps_to_limit, nozzle_keeps_to_limit }
 import ./src/proofs/lengths { is_within, moves_add }
-import ./src/timing { Kept, aim }
+import ./src/timing { Kept, timed_aim }
 
 pub type Tick = plain(Reading?) | timed(Time, Sample?, Timing)
 pub type Step = tick(Tick) | give_up(Area)
@@ -42,7 +42,7 @@ fn make(tick: Tick, edit job: Job) -> Firing {
 fn landing(tick: Tick, job: Job) -> Pose? {
   match tick {
     :plain(reading) => reading?.pose
-    :timed(_, _, settings) => if aim(job.head, settings, job.kept) is :fire_at(pose) {
+    :timed(_, _, settings) => if timed_aim(job.head, settings, job.kept) is :fire_at(pose) {
       pose
     } else {
       none
@@ -420,7 +420,9 @@ pub proof fn steady_head_is_found(
   spec (first, second) = (older.reading, newest.reading)
   spec (gap, lead) = (newest.time - older.time, kept.now + timing.flight_time - newest.time)
 
-  require kept.older == older, kept.newest == newest, aim(head, timing, kept) == :fire_at(pose)
+  require kept.older == older,
+    kept.newest == newest,
+    timed_aim(head, timing, kept) == :fire_at(pose)
   require is_near(first.pose, from, first.uncertainty), is_near(second.pose, to, second.uncertainty)
   require (landed.x - to.x) * gap == (to.x - from.x) * lead
   require (landed.y - to.y) * gap == (to.y - from.y) * lead

@@ -9,14 +9,14 @@ pub module
 must not panic
 
 import ./src/bitmap { is_without_area, zero_means_blank }
-import ./src/firing { fires_once_each, has_no_new_dots, is_first_over_dot, is_over_dot, prints_row }
+import ./src/firing { has_no_new_dots, is_over_dot, prints_row }
 import ./src/geometry { Swing, dot_at }
 import ./src/guide
-import ./src/head { is_clearly_slow, is_slow_enough, keeps_to_limit, row_at, trusted_pose }
+import ./src/head { first_plain_hold, keeps_to_limit, plain_aim, row_at, trusted_pose }
 import ./src/mask
 import ./src/patches
 import ./src/progress { Progress }
-import ./src/timing { Kept, aim, first_hold, is_estimate, keep, nothing_kept }
+import ./src/timing { Kept, first_timed_hold, is_estimate, keep, nothing_kept, timed_aim }
 
 pub type Side = bitmap.Side
 pub type Extent = bitmap.Extent
@@ -100,8 +100,8 @@ pub unique type Job {
       or (last keep(before, _, _, _, _) returned after
         and before == old @kept
         and after == @kept
-        and last aim(_, settings, _) returned :fire_at(pose)
-        and first_hold(@head, settings, @kept) is none
+        and last timed_aim(_, settings, _) returned :fire_at(pose)
+        and first_timed_hold(@head, settings, @kept) is none
         and is_estimate(pose, settings, @kept)
         and every n in 0..@head.nozzles { not is_over_dot(@unprinted(), row_at(@head, pose), n) })
   }
@@ -146,7 +146,6 @@ pub fn Job.new(take label: Bitmap, barcode: Area, head: Head, allowed_missing: S
 // nothing new, pass none, since an old reading would look like a head at rest. Firing takes two
 // readings in a row, so don't call it faster than they report. `timed_tick` has no such limits.
 pub fn Job.tick(edit self, reading: Reading?) -> Firing {
-  // It fires exactly when this reading and the last are trusted, and no nozzle is too fast.
   claim @last_pose
     == if reading is some(now) and now.uncertainty <= @head.max_uncertainty {
       some(now.pose)
@@ -154,42 +153,21 @@ pub fn Job.tick(edit self, reading: Reading?) -> Firing {
       none
     }
 
-  claim (result.hold is none)
-    == (old @last_pose is some(from)
-      and @last_pose is some(to)
-      and keeps_to_limit(@head, row_at(@head, from), row_at(@head, to), @head.max_travel))
-
-  // A hold gives the first of these reasons that applies.
-  claim if result.hold is some(reason) {
-    match reason {
-      :no_reading => reading is none
-      :uncertain => reading is some(now) and now.uncertainty > @head.max_uncertainty
-      :speed_unknown => @last_pose is not none and old @last_pose is none
-      :too_fast => @last_pose is not none and old @last_pose is not none
-    }
-  }
-
+  claim result.hold == first_plain_hold(@head, old @last_pose, reading)
   claim if result.hold is not none {
     result.mask == Mask {} and identical(@progress, old @progress)
   }
 
-  // Then each unprinted dot under the row gets one drop, and no other dot gets any.
-  claim if result.hold is none and @last_pose is some(to) {
-    fires_once_each(
-      result.mask,
-      row_at(@head, to),
-      @head.nozzles,
-      (old self).unprinted(),
-      @unprinted(),
-    ) and every n in 0..@head.nozzles { not is_over_dot(@unprinted(), row_at(@head, to), n) }
-  }
-
-  // Of several nozzles over one dot, it's the lowest that fires.
-  claim if result.hold is none and @last_pose is some(to) {
-    every n in 0..max_nozzles {
-      result.mask.has(n)
-        == (n < @head.nozzles and is_first_over_dot((old self).unprinted(), row_at(@head, to), n))
-    }
+  // With no hold, each dot under the row that needs ink gets one drop, and no other gets any.
+  claim if result.hold is none {
+    reading is some(now)
+      and prints_row(
+        result.mask,
+        row_at(@head, now.pose),
+        @head.nozzles,
+        (old self).unprinted(),
+        @unprinted(),
+      )
   }
 
   claim @kept.older is none and @kept.newest is none
@@ -204,13 +182,10 @@ pub fn Job.tick(edit self, reading: Reading?) -> Firing {
 
   @kept = @kept.without_samples()
   previous = replace(edit @last_pose, trusted_pose(@head, reading))
-  if reading is none { return Firing { hold: :no_reading } }
-  pose = @last_pose else return Firing { hold: :uncertain }
-  before = previous else return Firing { hold: :speed_unknown }
-  is_slow = is_clearly_slow(@head, @swing, before, pose)
-    or is_slow_enough(@head, row_at(@head, before), row_at(@head, pose), @head.max_travel)
-  if not is_slow { return Firing { hold: :too_fast } }
-  Firing { mask: @progress.print_row(@head, @swing, pose) }
+  match plain_aim(@head, @swing, previous, reading) {
+    :fire_at(pose) => Firing { mask: @progress.print_row(@head, @swing, pose) }
+    :hold(reason) => Firing { hold: reason }
+  }
 }
 
 // Like `tick`, but fires between the sensor's samples, at where the newest two say that the head
@@ -224,14 +199,14 @@ pub fn Job.tick(edit self, reading: Reading?) -> Firing {
 // tick ignores its sample and holds.
 pub fn Job.timed_tick(edit self, now: Time, latest: Sample?, timing: Timing) -> Firing {
   claim @kept == keep(old @kept, @head, timing, now, latest) and @last_pose is none
-  claim result.hold == first_hold(@head, timing, @kept)
+  claim result.hold == first_timed_hold(@head, timing, @kept)
   claim if result.hold is not none {
     result.mask == Mask {} and identical(@progress, old @progress)
   }
 
   // With no hold, it fires as a plain tick would at the estimate.
   claim if result.hold is none {
-    aim(@head, timing, @kept) is :fire_at(pose)
+    timed_aim(@head, timing, @kept) is :fire_at(pose)
       and is_estimate(pose, timing, @kept)
       and prints_row(
         result.mask,
@@ -252,7 +227,7 @@ pub fn Job.timed_tick(edit self, now: Time, latest: Sample?, timing: Timing) -> 
 
   @last_pose = none
   @kept = keep(@kept, @head, timing, now, latest)
-  match aim(@head, timing, @kept) {
+  match timed_aim(@head, timing, @kept) {
     :fire_at(pose) => Firing { mask: @progress.print_row(@head, @swing, pose) }
     :hold(reason) => Firing { hold: reason }
   }

@@ -51,7 +51,8 @@ pub spec fn fires_once_each(
     })
 }
 
-// All that has to be true of a row that is printed.
+// All that has to be true of a row that is printed. It leaves no dot under a nozzle, and of several
+// nozzles over one dot, it's the lowest that fires.
 pub spec fn prints_row(
   mask: Mask,
   row: Row,

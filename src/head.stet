@@ -29,6 +29,9 @@ pub type Hold =
   | speed_unknown  // There's no trusted reading from just before this one to measure from.
   | too_fast       // Part of the row has moved too far, by sliding or by twisting.
 
+// What either kind of tick decides to do.
+pub type Aim = fire_at(Pose) | hold(Hold)
+
 // Returns the pose, if there's a reading that can be trusted.
 pub fn trusted_pose(head: Head, reading: Reading?) -> Pose? {
   Reading { pose, uncertainty } = try reading
@@ -37,9 +40,26 @@ pub fn trusted_pose(head: Head, reading: Reading?) -> Pose? {
 
 pub fn row_at(head: Head, pose: Pose) -> Row { Row.at(pose, head.nozzles, head.pitch) }
 
+// Returns where a plain tick fires, or why it may not. `previous` is where the head was in the tick
+// before, if that was a plain one with a trusted reading.
+pub inline fn plain_aim(head: Head, swing: Swing, previous: Pose?, reading: Reading?) -> Aim {
+  proved require swing == Swing.of(head.nozzles, head.pitch)
+  claim match result {
+    :fire_at(pose) => first_plain_hold(head, previous, reading) is none and pose == reading?.pose
+    :hold(reason) => first_plain_hold(head, previous, reading) == reason
+  }
+
+  if reading is none { return :hold(:no_reading) }
+  to = trusted_pose(head, reading) else return :hold(:uncertain)
+  from = previous else return :hold(:speed_unknown)
+  is_slow = is_clearly_slow(head, swing, from, to)
+    or is_slow_enough(head, row_at(head, from), row_at(head, to), head.max_travel)
+  if is_slow { :fire_at(to) } else { :hold(:too_fast) }
+}
+
 // Whether the middle of the row has moved so little that there's room to spare for its turn. That
 // settles most ticks without working out where the nozzles are.
-pub inline fn is_clearly_slow(head: Head, swing: Swing, before: Pose, now: Pose) -> Bool {
+inline fn is_clearly_slow(head: Head, swing: Swing, before: Pose, now: Pose) -> Bool {
   claim if result and swing == Swing.of(head.nozzles, head.pitch) {
     keeps_to_limit(head, row_at(head, before), row_at(head, now), head.max_travel)
   } by {
@@ -70,6 +90,15 @@ fn stays_within(before: Row, now: Row, nozzle: Nozzle, limit: Size) -> Bool {
   across <= limit
     and down <= limit
     and i128(across) * across + i128(down) * down <= i128(limit) * limit
+}
+
+// The first reason for a plain tick to hold that applies.
+pub spec fn first_plain_hold(head: Head, previous: Pose?, reading: Reading?) -> Hold? {
+  now = reading else return :no_reading
+  if now.uncertainty > head.max_uncertainty { return :uncertain }
+  before = previous else return :speed_unknown
+  (from, to) = (row_at(head, before), row_at(head, now.pose))
+  if keeps_to_limit(head, from, to, head.max_travel) { none } else { :too_fast }
 }
 
 // Whether every nozzle has moved no further than the limit, in a straight line.

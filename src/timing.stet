@@ -1,7 +1,7 @@
 // Keeps the sensor's newest samples, and works out from them where the head is between samples.
 import ./geometry { Angle, Coordinate, Pose, full_turn }
 import ./head {
-  Distance, Head, Hold, Reading, is_slow_enough, keeps_to_limit, row_at, trusted_pose,
+  Aim, Distance, Head, Hold, Reading, is_slow_enough, keeps_to_limit, row_at, trusted_pose,
 }
 
 // In microseconds, on any clock that the ticks and the samples share.
@@ -77,13 +77,12 @@ pub fn keep(before: Kept, head: Head, timing: Timing, now: Time, latest: Sample?
   Kept { ..unchanged, older: before.newest, newest: sample }
 }
 
-pub type Aim = fire_at(Pose) | hold(Hold)
-
 // Returns where the head will be when a drop that is fired now lands, or why it may not fire.
-pub fn aim(head: Head, timing: Timing, kept: Kept) -> Aim {
+pub fn timed_aim(head: Head, timing: Timing, kept: Kept) -> Aim {
   claim match result {
-    :fire_at(pose) => first_hold(head, timing, kept) is none and is_estimate(pose, timing, kept)
-    :hold(reason) => first_hold(head, timing, kept) == reason
+    :fire_at(pose) =>
+      first_timed_hold(head, timing, kept) is none and is_estimate(pose, timing, kept)
+    :hold(reason) => first_timed_hold(head, timing, kept) == reason
   }
 
   newest = kept.newest else return :hold(:no_reading)
@@ -147,8 +146,8 @@ spec fn samples_after(before: Kept, head: Head, now: Time, latest: Sample?) -> (
   }
 }
 
-// The first reason to hold that applies.
-pub spec fn first_hold(head: Head, timing: Timing, kept: Kept) -> Hold? {
+// The first reason for a timed tick to hold that applies.
+pub spec fn first_timed_hold(head: Head, timing: Timing, kept: Kept) -> Hold? {
   newest = kept.newest else return :no_reading
   if newest.time + timing.max_age < kept.now { return :no_reading }
   if newest.reading.uncertainty > head.max_uncertainty { return :uncertain }

@@ -73,7 +73,7 @@ fn aim_loosely(older: Reading, newest: Reading, flight_time: Delay) -> Aim {
   head = Head { nozzles: 1, max_travel: far, max_uncertainty: far }
   first = after_tick(nothing_kept, 0, Sample { time: 0, reading: older })
   kept = after_tick(first, 1, Sample { time: 1, reading: newest })
-  aim(head, Timing { tick_length: 1, max_age: 1, flight_time }, kept)
+  timed_aim(head, Timing { tick_length: 1, max_age: 1, flight_time }, kept)
 }
 
 test "an estimate may reach the edge of a pose's range, and is uncertain beyond it" {
@@ -99,9 +99,10 @@ test "the travel limit is scaled to the gap, and rounded down" {
   head = Head { nozzles: 1, max_travel: 10, max_uncertainty: 0 }
   timing = Timing { tick_length: 15, max_age: 100 }
   at_limit = Kept { older: sample_at(100), newest: sample_at(200, x: 66), now: 200 }
-  expect aim(head, timing, at_limit) == :fire_at(reading_at(66).pose)
-  expect aim(head, timing, Kept { ..at_limit, newest: sample_at(200, x: 67) }) == :hold(:too_fast)
+  expect timed_aim(head, timing, at_limit) == :fire_at(reading_at(66).pose)
+  expect timed_aim(head, timing, Kept { ..at_limit, newest: sample_at(200, x: 67) })
+    == :hold(:too_fast)
 
   // That gap was just at the age limit too.
-  expect aim(head, Timing { ..timing, max_age: 99 }, at_limit) == :hold(:speed_unknown)
+  expect timed_aim(head, Timing { ..timing, max_age: 99 }, at_limit) == :hold(:speed_unknown)
 }
