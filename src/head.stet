@@ -22,9 +22,10 @@ pub data Head {
 // where the pose puts it, so it has to allow for an error in the angle too.
 pub data Reading { pose: Pose, uncertainty: Distance }
 
-// Why the head may not fire in a tick.
+// Why the head may not fire in a tick. A wait is the time after the clock steps back, in which
+// timed ticks ignore their samples.
 pub type Hold =
-  | no_reading     // There's no reading, or the newest sample is too old.
+  | no_reading     // There's no reading, the newest sample is too old, or the job is in a wait.
   | uncertain      // The reading or the estimate is too uncertain, or is out of a pose's range.
   | speed_unknown  // There's no trusted reading from just before this one to measure from.
   | too_fast       // Part of the row has moved too far, by sliding or by twisting.
@@ -32,10 +33,14 @@ pub type Hold =
 // What either kind of tick decides to do.
 pub type Aim = fire_at(Pose) | hold(Hold)
 
+pub fn is_too_uncertain(head: Head, reading: Reading) -> Bool {
+  reading.uncertainty > head.max_uncertainty
+}
+
 // Returns the pose, if there's a reading that can be trusted.
 pub fn trusted_pose(head: Head, reading: Reading?) -> Pose? {
-  Reading { pose, uncertainty } = try reading
-  if uncertainty <= head.max_uncertainty { pose } else { none }
+  given = try reading
+  if is_too_uncertain(head, given) { none } else { given.pose }
 }
 
 pub fn row_at(head: Head, pose: Pose) -> Row { Row.at(pose, head.nozzles, head.pitch) }

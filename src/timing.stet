@@ -1,7 +1,11 @@
 // Keeps the sensor's newest samples, and works out from them where the head is between samples.
+//
+// When the clock steps back, the samples are forgotten and a *wait* begins, in which none is kept.
+// A sample that's too uncertain is a *stop*, which is how a caller ends the firing at once.
 import ./geometry { Angle, Coordinate, Pose, full_turn }
 import ./head {
-  Aim, Distance, Head, Hold, Reading, is_slow_enough, keeps_to_limit, row_at, trusted_pose,
+  Aim, Distance, Head, Hold, Reading, is_slow_enough, is_too_uncertain, keeps_to_limit, row_at,
+  trusted_pose,
 }
 
 // In microseconds, on any clock that the ticks and the samples share.
@@ -57,24 +61,42 @@ pub fn keep(before: Kept, head: Head, timing: Timing, now: Time, latest: Sample?
       samples_after(before, head, now, latest)
     }
 
-  // A sample doesn't say which clock timed it. So when the clock goes back, none is taken until the
-  // sensor has had time to replace those from before the step.
-  if now < before.now { return Kept { now, resume_time: now + timing.max_age + 1 } }
+  kept = before.at_tick(now, timing)
+  if kept.is_waiting() { return kept }
+  sample = latest else return kept
+  if is_stop(head, sample) { kept.with_stop(sample) } else { kept.with_sample(sample) }
+}
 
-  unchanged = Kept { ..before, now }
-  if now < before.resume_time { return unchanged }
-  var sample = latest else return unchanged
-
-  // A sample that's too uncertain is how a caller says stop, so only a later one may overrule it.
-  is_stop = trusted_pose(head, sample.reading) is none
-  if is_stop { sample.time = min(sample.time, now) }
-  if sample.time > now { return unchanged }
-  if before.newest is some(newest) {
-    if is_stop and sample.time == newest.time { return Kept { ..unchanged, newest: sample } }
-    if sample.time <= newest.time { return unchanged }
+// A sample doesn't say which clock timed it. So when the clock goes back, the job waits until the
+// sensor has had time to replace those from before the step.
+fn Kept.at_tick(self, now: Time, timing: Timing) -> Kept {
+  if now < @now {
+    Kept { now, resume_time: now + timing.max_age + 1 }
+  } else {
+    Kept { ..self, now }
   }
+}
 
-  Kept { ..unchanged, older: before.newest, newest: sample }
+fn Kept.is_waiting(self) -> Bool { @now < @resume_time }
+
+fn is_stop(head: Head, sample: Sample) -> Bool { is_too_uncertain(head, sample.reading) }
+
+// A sample is only kept if it's later than the newest, and no later than the present.
+fn Kept.with_sample(self, sample: Sample) -> Kept {
+  require not @is_waiting()
+
+  if sample.time > @now { return self }
+  if @newest is some(newest) and sample.time <= newest.time { return self }
+  Kept { ..self, older: @newest, newest: sample }
+}
+
+// Only a later sample may overrule a stop. So one from the future is timed at the present, and one
+// that ties with the newest takes its place.
+fn Kept.with_stop(self, given: Sample) -> Kept {
+  require not @is_waiting()
+
+  stop = Sample { ..given, time: min(given.time, @now) }
+  if @newest?.time == stop.time { Kept { ..self, newest: stop } } else { @with_sample(stop) }
 }
 
 // Returns where the head will be when a drop that is fired now lands, or why it may not fire.
