@@ -15,7 +15,9 @@ import ./tiles { Tiled, all_blocks, are_blocks_over_dots, is_blank_tile, tile_si
 const margin = 6 * one_dot
 
 // The look is taken ahead of the head, so that it lasts for nearly twice the margin.
-const max_lead = margin - one_dot
+const max_offset = margin - one_dot
+
+type Offset = Int where -max_offset <= it <= max_offset
 
 // Nozzles that are no further apart than this, with their margins, touch at most 2 by 2 tiles.
 const group_span = tile_side * one_dot - 2 * margin
@@ -24,12 +26,12 @@ const group_span = tile_side * one_dot - 2 * margin
 pub type Lookout {
   blocks: u32,
   from: Pose = Pose { x: 0, y: 0, angle: 0 },
-  lead_x: Lead = 0,
-  lead_y: Lead = 0,
+  offset_x: Offset = 0,
+  offset_y: Offset = 0,
 }
 
 // Each of `blocks` is one of the head's. A block that's left out has no dot within the margin of
-// where its nozzles would be, if the head were at `from` and then moved on by the lead.
+// where its nozzles would be, if the head were at `from` and then moved on by the offset.
 pub spec fn Lookout.is_right_for(self, head: Head, bitmap: Bitmap) -> Bool {
   opaque
 
@@ -39,11 +41,9 @@ pub spec fn Lookout.is_right_for(self, head: Head, bitmap: Bitmap) -> Bool {
   })
     and every n in 0..head.nozzles {
       has_bit32(@blocks, n / 32)
-        or is_blank_near(bitmap, row.x_of(n) + @lead_x, row.y_of(n) + @lead_y)
+        or is_blank_near(bitmap, row.x_of(n) + @offset_x, row.y_of(n) + @offset_y)
     }
 }
-
-type Lead = Int where -max_lead <= it <= max_lead
 
 pub fn Lookout.new(head: Head) -> Lookout {
   claim every bitmap: Bitmap { result.is_right_for(head, bitmap) }
@@ -63,7 +63,7 @@ pub inline fn Lookout.blocks_near_ink(
   claim @is_right_for(head, tiled.bitmap)
   claim are_blocks_over_dots(result, tiled.bitmap, row_at(head, pose), head.nozzles)
 
-  slid = max((pose.x - @from.x - @lead_x).abs(), (pose.y - @from.y - @lead_y).abs())
+  slid = max((pose.x - @from.x - @offset_x).abs(), (pose.y - @from.y - @offset_y).abs())
   if slid + swing.between(@from.angle, pose.angle) > margin { @look(head, tiled, pose) }
   proof look_holds(self, head, tiled.bitmap, pose)
   @blocks
@@ -73,15 +73,15 @@ simd fn Lookout.look(edit self, head: Head, tiled: Tiled, pose: Pose) {
   claim @is_right_for(head, tiled.bitmap) and @from == pose
 
   // The head is expected to go as far again as it has since the last look.
-  @lead_x = ((pose.x - @from.x) / 2).clamp(-max_lead, max_lead)
-  @lead_y = ((pose.y - @from.y) / 2).clamp(-max_lead, max_lead)
+  @offset_x = ((pose.x - @from.x) / 2).clamp(-max_offset, max_offset)
+  @offset_y = ((pose.y - @from.y) / 2).clamp(-max_offset, max_offset)
   @from = pose
   row = row_at(head, pose)
-  ahead = Row { ..row, x: row.x + @lead_x, y: row.y + @lead_y }
+  ahead = Row { ..row, x: row.x + @offset_x, y: row.y + @offset_y }
   @blocks = blocks_within_margin(tiled, ahead, head.nozzles)
   prove every n in 0..head.nozzles {
     has_bit32(@blocks, n / 32)
-      or is_blank_near(tiled.bitmap, row.x_of(n) + @lead_x, row.y_of(n) + @lead_y)
+      or is_blank_near(tiled.bitmap, row.x_of(n) + @offset_x, row.y_of(n) + @offset_y)
   } by {
     unfold is_blank_around(tiled.bitmap, ahead, n)
   }

@@ -54,7 +54,7 @@ test "a lone dot is seen from any side, wherever the last look was taken" {
       for inside in [0, one_dot - 1] {
         x = dot.x * one_dot + inside - about_origin.x_of(nozzle)
         y = dot.y * one_dot + inside - about_origin.y_of(nozzle)
-        for away in [0, margin - 40, margin, margin + 1, margin + max_lead - 40, 2 * margin] {
+        for away in [0, margin - 40, margin, margin + 1, margin + max_offset - 40, 2 * margin] {
           for (away_x, away_y) in [(away, 0), (-away, 0), (0, away), (0, -away)] {
             var lookout = Lookout.new(head)
             lookout.look(head, tiled, Pose { x: x + away_x, y: y + away_y, angle })

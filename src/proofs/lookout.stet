@@ -77,7 +77,7 @@ proof fn look_holds(lookout: Lookout, head: Head, bitmap: Bitmap, pose: Pose) {
   spec row = Row.at(pose, nozzles, pitch)
   spec swing = Swing.of(nozzles, pitch).between(from.angle, pose.angle)
   spec slid =
-    max((pose.x - from.x - lookout.lead_x).abs(), (pose.y - from.y - lookout.lead_y).abs())
+    max((pose.x - from.x - lookout.offset_x).abs(), (pose.y - from.y - lookout.offset_y).abs())
 
   require lookout.is_right_for(head, bitmap), pose == from or slid + swing <= margin
 
@@ -96,8 +96,8 @@ proof fn look_holds(lookout: Lookout, head: Head, bitmap: Bitmap, pose: Pose) {
 
     blank_near_covers(
       bitmap,
-      looked.x_of(n) + lookout.lead_x,
-      looked.y_of(n) + lookout.lead_y,
+      looked.x_of(n) + lookout.offset_x,
+      looked.y_of(n) + lookout.offset_y,
       row.x_of(n),
       row.y_of(n),
     )
