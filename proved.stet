@@ -15,7 +15,7 @@ import ./src/timing { Kept, timed_aim }
 pub type Tick = plain(Reading?) | timed(Time, Sample?, Timing)
 pub type Step = tick(Tick) | give_up(Area)
 
-fn make(tick: Tick, edit job: Job) -> Firing {
+fn run_tick(tick: Tick, edit job: Job) -> Firing {
   spec before = (old job).unprinted()
   claim job.printed() == (old job).printed() + result.mask.count()
   claim job.given_up() == (old job).given_up()
@@ -97,7 +97,7 @@ pub fn drops_on(
     }
 
     spec was_needed = job.unprinted().has(dot)
-    firing = make(tick, edit job)
+    firing = run_tick(tick, edit job)
     prove firing.hold is not none or landing(tick, job) is not none
     if landing(tick, job) is some(pose) {
       new_drops = drops_from(firing.mask, Row.at(pose, head.nozzles, head.pitch), dot)
@@ -155,7 +155,7 @@ pub fn tally(
     invariant drops == job.printed() and returned == job.given_up()
 
     match step {
-      :tick(tick) => drops += make(tick, edit job).mask.count()
+      :tick(tick) => drops += run_tick(tick, edit job).mask.count()
       :give_up(area) => returned += job.give_up(area) catch _ { continue }
     }
   }
@@ -172,7 +172,7 @@ pub fn tally(
 }
 
 // Runs a job over any steps, and returns whether the head may fire in one more timed tick.
-pub fn may_fire_last(
+pub fn may_fire_within_age_limit(
   label: Bitmap,
   head: Head,
   earlier: [Step],
@@ -198,7 +198,7 @@ pub fn may_fire_last(
     }
 
     match step {
-      :tick(tick) => _ = make(tick, edit job)
+      :tick(tick) => _ = run_tick(tick, edit job)
       :give_up(area) => _ = job.give_up(area) catch _ { continue }
     }
   }
@@ -215,7 +215,7 @@ spec fn was_handed(sample: Sample, steps: [Step]) -> Bool {
 }
 
 // Runs a job over any steps, and returns whether the last is a timed tick that may fire.
-pub fn ends_in_timed_firing(label: Bitmap, head: Head, steps: [Step]) -> Bool {
+pub fn may_fire_after_clock_wait(label: Bitmap, head: Head, steps: [Step]) -> Bool {
   // If the clock has been seen to go back, it takes two samples from after the wait. So the speed
   // is never measured from one that was handed in before the step, or soon after it.
   claim if succeeds and result {
@@ -251,7 +251,7 @@ pub fn ends_in_timed_firing(label: Bitmap, head: Head, steps: [Step]) -> Bool {
 
     may_fire = false
     match step {
-      :tick(tick) => may_fire = make(tick, edit job).hold is none and tick is :timed(_, _, _)
+      :tick(tick) => may_fire = run_tick(tick, edit job).hold is none and tick is :timed(_, _, _)
       :give_up(area) => _ = job.give_up(area) catch _ { continue }
     }
   }
@@ -285,7 +285,7 @@ spec fn last_time(steps: [Step]) -> Int {
 }
 
 // Makes two timed ticks in a row, and returns whether the head may fire in either.
-pub fn may_fire_in_two(
+pub fn may_fire_despite_stop(
   edit job: Job,
   now: Time,
   sample: Sample,
@@ -308,7 +308,7 @@ pub data Place { x: Int, y: Int }
 
 // Gives a job two readings, as one of its nozzles really moves from one place to another. Returns
 // whether the head may fire after that.
-pub fn may_fire_after(
+pub fn plain_tick_allows_true_speed(
   edit job: Job,
   first: Reading,
   second: Reading,
@@ -331,7 +331,7 @@ pub fn may_fire_after(
 }
 
 // The same for a timed tick, where the nozzle's move is between the two samples that are kept.
-pub fn may_fire_between(
+pub fn timed_tick_allows_true_speed(
   edit job: Job,
   now: Time,
   latest: Sample?,

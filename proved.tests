@@ -76,12 +76,12 @@ test "two honest readings can each hide their uncertainty's worth of speed" {
   first = reading_at(one_dot / 4, 0, uncertainty: noise)
   second = reading_at(5 * one_dot / 4, 0, uncertainty: noise)
   (from, to) = (Place { x: 0, y: 0 }, Place { x: 3 * one_dot / 2, y: 0 })
-  expect may_fire_after(edit job, first, second, 0, from, to)
+  expect plain_tick_allows_true_speed(edit job, first, second, 0, from, to)
 
   // To be sure that no nozzle is really over a limit, a caller takes that much off `max_travel`.
   strict = Head { ..head, max_travel: one_dot - 2 * head.max_uncertainty }
   var strict_job = Job.new(label, label.bounds(), strict)
-  expect not may_fire_after(edit strict_job, first, second, 0, from, to)
+  expect not plain_tick_allows_true_speed(edit strict_job, first, second, 0, from, to)
 }
 
 test "a sample that's handed in at every tick lasts just until the age limit" {
@@ -89,8 +89,8 @@ test "a sample that's handed in at every tick lasts just until the age limit" {
   (label, timing) = (Bitmap.blank(1, 1), Timing { tick_length: 1, max_age: 20 })
   ticks =
     List.filled_by(21, now => Step.tick(:timed(now, sample_at(min(now, 1), 0, noise), timing)))
-  expect may_fire_last(label, head, ticks, 21, sample_at(1, 0, noise), timing)
-  expect not may_fire_last(label, head, ticks, 22, sample_at(1, 0, noise), timing)
+  expect may_fire_within_age_limit(label, head, ticks, 21, sample_at(1, 0, noise), timing)
+  expect not may_fire_within_age_limit(label, head, ticks, 22, sample_at(1, 0, noise), timing)
 }
 
 test "two honest samples can hide as much of the move between them" {
@@ -100,7 +100,7 @@ test "two honest samples can hide as much of the move between them" {
   (from, to) = (Place { x: 0, y: one_dot / 2 }, Place { x: 9 * one_dot / 2, y: one_dot / 2 })
   var job = Job.new(label, label.bounds(), head)
   _ = job.timed_tick(0, first, timing)
-  expect may_fire_between(edit job, 1000, second, timing, 0, from, to)
+  expect timed_tick_allows_true_speed(edit job, 1000, second, timing, 0, from, to)
 }
 
 test "after the clock goes back, it takes two samples from after the wait to fire" {
@@ -109,7 +109,7 @@ test "after the clock goes back, it takes two samples from after the wait to fir
   times: List<Time> = [10, 11, 10, 11, 12, 13, 14]
   ticks = times.map(now => Step.tick(:timed(now, sample_at(now, 0, noise), timing)))
   for at in 0..ticks.size {
-    expect ends_in_timed_firing(label, head, ticks[..=at]) == (at is 1 | 6)
+    expect may_fire_after_clock_wait(label, head, ticks[..=at]) == (at is 1 | 6)
   }
 }
 
@@ -120,6 +120,6 @@ test "a stop holds for its own tick and the next, unless a later sample is kept"
   for now in [0, 10] { _ = job.timed_tick(now, sample_at(now, 0, noise), timing) }
   time = each(9..=13)
   stop = sample_at(time, 0, uncertainty: one_dot + 1)
-  expect may_fire_in_two(edit job, 11, stop, timing, (12, sample_at(12, 0, noise), timing))
+  expect may_fire_despite_stop(edit job, 11, stop, timing, (12, sample_at(12, 0, noise), timing))
     == (time < 10)
 }
