@@ -2,6 +2,8 @@
 
 part proofs/bitmap, proofs/rows
 
+import ./bitwise { bit, low_bits, one_more_low_bit }
+
 // A position in 16.16 fixed point stops short of 32,768 dots, and the head needs room to overhang.
 pub const max_side = 32_000
 pub const max_dots = max_side * max_side
@@ -347,19 +349,7 @@ fn bits_at(words: [u32], at: Size, size: Size) -> u32 {
   (words[at / 32] >> (at % 32)) & low_bits(size)
 }
 
-// Returns a word with its lowest `count` bits set.
-pub fn low_bits(count: Int) -> u32 {
-  require 0 <= count <= 32
-  claim every k in 0..32 { has_bit32(result, k) == (k < count) }
-
-  u32((u64(1) << count) - 1)
-}
-
 // The claims here and in the other modules are written in these terms, which are never compiled.
-
-internal spec fn bit(words: [u32], at: Int) -> Bool {
-  0 <= at < words.size * 32 and has_bit32(words[at / 32], at % 32)
-}
 
 // Whether `after` has exactly the bits of `before`, apart from some that it doesn't have.
 pub spec fn is_cleared(after: [u32], before: [u32], bits: [u32]) -> Bool {

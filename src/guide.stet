@@ -2,7 +2,8 @@
 
 part proofs/guide
 
-import ./bitmap { Area, Bitmap, Dot, Extent, highest_bit_is_last, low_bits, max_side }
+import ./bitmap { Area, Bitmap, Dot, Extent, max_side }
+import ./bitwise { highest_bit_is_last, low_bits }
 import ./proofs/lengths { products_grow }
 import ./tiles { Tiled, are_blank_tiles, blank_tile_has_no_dot, tile_side, tiles_in }
 

@@ -3,7 +3,7 @@
 part proofs/mask
 
 import masks
-import ./bitmap { low_bits, lowest_bit_goes, one_more_low_bit }
+import ./bitwise { low_bits, lowest_bit_goes, one_more_low_bit }
 import ./geometry { Nozzle, max_nozzles }
 
 pub const mask_words = max_nozzles / 32

@@ -3,9 +3,8 @@
 part proofs/patches
 
 import sorted/numbers
-import ./bitmap {
-  Area, Bitmap, Dot, Side, count_fits, low_bits, lowest_bit_goes, max_side, zero_means_blank,
-}
+import ./bitmap { Area, Bitmap, Dot, Side, count_fits, max_side, zero_means_blank }
+import ./bitwise { low_bits, lowest_bit_goes }
 import ./proofs/lengths { products_grow }
 import ./tiles { Tiled, is_blank_tile, tile_side }
 

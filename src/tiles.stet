@@ -8,10 +8,10 @@ import cpu/filters
 import cpu/simd
 import cpu/simd512
 import ./bitmap {
-  Area, Bitmap, Extent, Side, bit, blank_rows, highest_bit_is_last, is_cleared, is_without_area,
-  low_bits, lowest_bit_goes, max_dots, max_side, one_more_low_bit, part_has_fewer, shared_dots_go,
-  split_across, word_is_counted, zero_means_blank,
+  Area, Bitmap, Extent, Side, blank_rows, is_cleared, is_without_area, max_dots, max_side,
+  part_has_fewer, shared_dots_go, split_across, word_is_counted, zero_means_blank,
 }
+import ./bitwise { bit, highest_bit_is_last, low_bits, lowest_bit_goes, one_more_low_bit }
 import ./firing { fires_once_each, is_first_over_dot, is_over_dot, prints_row }
 import ./geometry { Nozzle, NozzleCount, Row, Step, max_nozzles, one_dot }
 import ./mask { Mask }

@@ -1,13 +1,6 @@
 // Lemmas that tie a bitmap's words to its dots.
 part of bitmap
 
-proof fn one_more_bit(word: u32, shift: Int, size: Int) {
-  require 0 <= shift < 32, 1 <= size <= 32, shift + size <= 32
-  claim ((word >> shift) & low_bits(size)).count_ones()
-    == ((word >> shift) & low_bits(size - 1)).count_ones()
-      + Int(has_bit32(word, shift + size - 1)) by bits
-}
-
 // Counting the ones in part of a word is the same as counting its bits one at a time.
 proof fn run_is_counted(words: [u32], from: Int, at: Size, size: Size) {
   require from <= at < words.size * 32, at % 32 + size <= 32
@@ -17,7 +10,7 @@ proof fn run_is_counted(words: [u32], from: Int, at: Size, size: Size) {
 
   if size > 0 {
     run_is_counted(words, from, at, size - 1)
-    one_more_bit(words[at / 32], at % 32, size)
+    one_more_low_bit(words[at / 32] >> (at % 32), size)
   }
 }
 
@@ -37,34 +30,6 @@ pub proof fn blank_rows(bitmap: Bitmap, top: Int, bottom: Int, left: Int, right:
   }
 
   if top < bottom { blank_rows(bitmap, top, bottom - 1, left, right) }
-}
-
-// The step of a loop that visits a word's bits in order.
-pub proof fn lowest_bit_goes(word: u32) {
-  spec lowest = word.trailing_zeros()
-
-  require word != 0
-
-  claim lowest < 32 and has_bit32(word, lowest) and every k in 0..lowest { not has_bit32(word, k) }
-  claim every k in 0..32 {
-    has_bit32(word & (word - 1), k) == (has_bit32(word, k) and k != lowest)
-  }
-}
-
-pub proof fn highest_bit_is_last(word: u32) {
-  spec highest = 31 - word.leading_zeros()
-
-  require word != 0
-
-  claim 0 <= highest
-    and has_bit32(word, highest)
-    and every k in highest + 1..32 { not has_bit32(word, k) }
-}
-
-pub proof fn one_more_low_bit(word: u32, size: Int) {
-  require 1 <= size <= 32
-  claim (word & low_bits(size)).count_ones()
-    == (word & low_bits(size - 1)).count_ones() + Int(has_bit32(word, size - 1)) by bits
 }
 
 // If a word has a bit for each of some dots in a row, its ones are their count.
