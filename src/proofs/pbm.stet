@@ -1,5 +1,5 @@
 // Lemmas that packed rows are loaded dot for dot.
-part of bitmap
+part of pbm
 
 spec fn is_clear_from(words: [u32], start: Int) -> Bool {
   every i in start..words.size * 32 { not bit(words, i) }
@@ -21,15 +21,6 @@ spec fn is_unpacked_word(after: u32, before: u32, row: [u8], size: Int, offset: 
       } else {
         offset + k < size and packed_bit(row, offset + k)
       }
-  }
-}
-
-// Whether the words have the dots of the first rows.
-spec fn has_rows(words: [u32], rows: [u8], width: Int, height: Int) -> Bool {
-  every y in 0..height {
-    every x in 0..width {
-      bit(words, y * width + x) == is_packed_dot(rows, width, x, y)
-    }
   }
 }
 
