@@ -6,8 +6,9 @@ import math { tau }
 import ./bitmap { Dot }
 import ./proofs/lengths { is_within, limit_grows, move_scales, moves_add, within_a_square }
 
-// Lengths are in 16.16 fixed point, so this is the width of one of the label's dots.
-pub const one_dot = 1 << 16
+// Lengths are in 16.16 fixed point, and `one_dot` is the width of one of the label's dots.
+pub const dot_shift = 16
+pub const one_dot = 1 << dot_shift
 
 pub const full_turn = 1 << 16
 pub const max_nozzles = 1024
@@ -49,7 +50,7 @@ pub fn Row.y_of(self, nozzle: Nozzle) -> Int { @y + nozzle * @step_y }
 pub fn Row.dot_under(self, nozzle: Nozzle) -> Dot { dot_at(@x_of(nozzle), @y_of(nozzle)) }
 
 // The shifts round down, so a point just left of the label isn't taken for one in its first column.
-pub fn dot_at(x: Int, y: Int) -> Dot { Dot { x: x >> 16, y: y >> 16 } }
+pub fn dot_at(x: Int, y: Int) -> Dot { Dot { x: x >> dot_shift, y: y >> dot_shift } }
 
 // A nozzle is over the dot whose square holds it. A square includes its top and left edges.
 pub proof fn square_holds_the_nozzle(row: Row, nozzle: Nozzle) {

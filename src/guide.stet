@@ -5,7 +5,7 @@ part proofs/guide
 import ./bitmap { Area, Bitmap, Dot, Extent, max_side }
 import ./bitwise { highest_bit_is_last, low_bits }
 import ./proofs/lengths { products_grow }
-import ./tiles { Tiled, are_blank_tiles, blank_tile_has_no_dot, tile_side, tiles_in }
+import ./tiles { Tiled, are_blank_tiles, blank_tile_has_no_dot, tile_shift, tile_side, tiles_in }
 
 // Where to move the head next. `right` and `down` are in whole dots along the label's axes, and
 // are negative for left and up.
@@ -32,7 +32,7 @@ pub simd fn nearest_dot(tiled: Tiled, area: Area, from: Dot) -> Dot? {
   // The rows of tiles are searched outward, until they are further away than the best dot so far.
   spec search = Search { bitmap: tiled.bitmap, area, from }
   (top, bottom) = (area.top / tile_side, tiles_in(area.bottom()))
-  middle = (from.y >> 5).clamp(top, bottom)
+  middle = (from.y >> tile_shift).clamp(top, bottom)
   var best = no_dot
   for step in 0..max(bottom - middle, middle - top) {
     invariant search.is_best_in(
@@ -100,7 +100,7 @@ inline fn search_row(tiled: Tiled, area: Area, from: Dot, row: Int, best_so_far:
   claim search.is_best_in(result, top, bottom, 0, max_side)
 
   (left, right) = (area.left / tile_side, tiles_in(area.right()))
-  middle = (from.x >> 5).clamp(left, right)
+  middle = (from.x >> tile_shift).clamp(left, right)
   down = gap_to(row, from.y)
   var best = best_so_far, start = middle, end = middle
   while tiled.first_inked(row, start, right) is some(column) {

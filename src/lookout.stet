@@ -8,7 +8,9 @@ import ./firing { has_no_new_dots, is_over_dot }
 import ./geometry { Nozzle, NozzleCount, Pose, Row, Step, Swing, one_dot, swing_is_enough }
 import ./head { Head, row_at }
 import ./proofs/lengths { within_each_axis }
-import ./tiles { Tiled, all_blocks, are_blocks_over_dots, is_blank_tile, tile_side }
+import ./tiles {
+  Tiled, all_blocks, are_blocks_over_dots, fixed_tile_shift, is_blank_tile, tile_side,
+}
 
 // How far each nozzle may stray along either axis before the tiles are looked at again. A wider
 // margin makes for fewer looks, but more blocks to scan in each tick.
@@ -153,7 +155,7 @@ inline fn tiles_along(start: Int, step: Step) -> [u32; 16] {
 
   var tiles = [u32(0); 16]
   for lane in 0..16 {
-    tiles[lane] = (u32.wrap(start) +% u32(lane) *% u32.wrap(32 * step)) >> 21
+    tiles[lane] = (u32.wrap(start) +% u32(lane) *% u32.wrap(32 * step)) >> fixed_tile_shift
   }
 
   tiles

@@ -6,7 +6,7 @@ import sorted/numbers
 import ./bitmap { Area, Bitmap, Dot, Side, count_fits, max_side, zero_means_blank }
 import ./bitwise { low_bits, lowest_bit_goes }
 import ./proofs/lengths { products_grow }
-import ./tiles { Tiled, is_blank_tile, tile_side }
+import ./tiles { Tiled, is_blank_tile, max_tiles, tile_side }
 
 // A square of the label that still needs ink. `dots` includes the `barcode_dots`.
 pub data Patch { area: Area, dots: Int, barcode_dots: Int }
@@ -41,12 +41,13 @@ inline fn tile_keys(tiled: Tiled, barcode: Area, grid: Grid) -> List<u64> {
   proof unfold sheet.are_keys_before(keys, 0, 0)
   prove grid.columns() == tiled.columns() and grid.rows() == tiled.rows()
   for row in 0..tiled.rows() {
-    invariant sheet.are_keys_before(keys, 0, row) and keys.size <= row * 1000
+    // Each tile adds at most one key, so there are no more keys than tiles that have been passed.
+    invariant sheet.are_keys_before(keys, 0, row) and keys.size <= row * max_tiles
 
     has_barcode = row * tile_side < barcode.bottom() and (row + 1) * tile_side > barcode.top
     for first in 0..tiled.columns() by 32 {
       invariant sheet.are_keys_before(keys, min(first, tiled.columns()), row)
-      invariant keys.size <= row * 1000 + min(first, tiled.columns())
+      invariant keys.size <= row * max_tiles + min(first, tiled.columns())
 
       size = min(tiled.columns() - first, 32)
       var inked = tiled.inked(first, row, size)
@@ -59,7 +60,7 @@ inline fn tile_keys(tiled: Tiled, barcode: Area, grid: Grid) -> List<u64> {
       spec var next = first
       while inked != 0 {
         invariant first <= next <= first + size and sheet.are_keys_before(keys, next, row)
-        invariant keys.size <= row * 1000 + next
+        invariant keys.size <= row * max_tiles + next
         invariant inked <= low_bits(size)
         invariant every k in 0..32 {
           has_bit32(inked, k)

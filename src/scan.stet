@@ -62,6 +62,9 @@ pub fn scratch_size(nozzles: NozzleCount) -> Size { nozzles + 16 }
 // A bit for each block of 32 nozzles that a head has.
 pub fn all_blocks(nozzles: NozzleCount) -> u32 { low_bits((nozzles + 31) / 32) }
 
+// How far a head's nozzles fall short of a whole number of blocks.
+inline fn spare_lanes(nozzles: NozzleCount) -> Lane32 { (-nozzles).floor_mod(32) }
+
 // Puts each nozzle that is over a dot in the mask, along with some that are off the label. Returns
 // the blocks that may have any.
 inline fn propose(
@@ -103,8 +106,9 @@ inline fn propose(
     found |= u32(over_dots != 0) << number
   }
 
+  // The last block may have lanes past the head's last nozzle, which mustn't fire.
   spec probed = mask
-  mask.words[(nozzles - 1) / 32] &= u32.max_value() >> (-nozzles & 31)
+  mask.words[(nozzles - 1) / 32] &= u32.max_value() >> spare_lanes(nozzles)
   proof first_pass_is_right(scan, blocks, found, probed, mask)
   found
 }
@@ -330,7 +334,7 @@ inline fn Block.moved_on(self, row: Row, blocks: Lane32) -> Block {
 
 // Which of a bitmap's bits is under a nozzle, if it's on the bitmap.
 inline fn Block.bit_of(self, lane: Lane32, width: Side) -> u32 {
-  (@ys[lane] >> 16) * u32(width) + (@xs[lane] >> 16)
+  (@ys[lane] >> dot_shift) * u32(width) + (@xs[lane] >> dot_shift)
 }
 
 // Returns the nozzles that are over a dot. One that is off the label may load any word.
@@ -358,7 +362,7 @@ inline fn bit_as_sign(words: [u32], last_word: u32, at: u32) -> i32 {
 
 // Which tile is under a nozzle, if it's on a bitmap that has so many columns of them.
 inline fn Block.tile_of(self, lane: Lane32, columns: Extent) -> u32 {
-  (@ys[lane] >> 21) * u32(columns) + (@xs[lane] >> 21)
+  (@ys[lane] >> fixed_tile_shift) * u32(columns) + (@xs[lane] >> fixed_tile_shift)
 }
 
 inline fn Block.tiles(self, columns: Extent) -> [u32; 32] {
@@ -371,8 +375,8 @@ inline fn Block.tiles(self, columns: Extent) -> [u32; 32] {
 
 inline fn Block.inside(self, area: Area) -> u32 {
   masks.bitmask_x32(lane => {
-    ((@xs[lane] >> 16) -% u32(area.left) < u32(area.width))
-      & ((@ys[lane] >> 16) -% u32(area.top) < u32(area.height))
+    ((@xs[lane] >> dot_shift) -% u32(area.left) < u32(area.width))
+      & ((@ys[lane] >> dot_shift) -% u32(area.top) < u32(area.height))
   })
 }
 

@@ -13,10 +13,18 @@ import ./bitmap {
 }
 import ./bitwise { bit, highest_bit_is_last, low_bits, lowest_bit_goes, one_more_low_bit }
 import ./firing { fires_once_each, is_first_over_dot, is_over_dot, prints_row }
-import ./geometry { Nozzle, NozzleCount, Row, Step, max_nozzles, one_dot }
+import ./geometry { Nozzle, NozzleCount, Row, Step, dot_shift, max_nozzles, one_dot }
 import ./mask { Mask }
 
-pub const tile_side = 32
+// A line of a tile is read as one word, so a tile can be no wider than this.
+pub const tile_side = 1 << tile_shift
+
+// These shifts give the column or row of tiles that a dot is in, or a position in fixed point.
+pub const tile_shift = 5
+pub const fixed_tile_shift = dot_shift + tile_shift
+
+// The most tiles that a row or a column can have.
+pub const max_tiles = (max_side + tile_side - 1) / tile_side
 
 // The counts are in reading order, and end with 31 spare ones, so that any 32 can be read at once.
 // They would fit in 16 bits, but vectors can't gather those.
@@ -189,13 +197,14 @@ pub fn Tiled.count_in(self, area: Area) -> Int {
   claim result <= max_dots
 
   var count = 0
-  for row in area.top >> 5..tiles_in(area.bottom()) {
+  for row in area.top >> tile_shift..tiles_in(area.bottom()) {
     invariant count == @bitmap.dots_in_rows(area.top, cut_down(area, row), area.left, area.right())
 
     spec (above, top, bottom) = (count, cut_down(area, row), cut_down(area, row + 1))
-    for column in area.left >> 5..tiles_in(area.right()) {
-      // A caller's `must not panic` needs this short form, to see that the sum fits.
-      invariant 0 <= count <= (row << 42) + (column << 32)
+    for column in area.left >> tile_shift..tiles_in(area.right()) {
+      // A caller's `must not panic` needs this short form, to see that the sum fits. Each tile
+      // before this one has added at most a u32.
+      invariant 0 <= count <= (row * max_tiles + column) * u32.max_value()
       invariant count
         == above + @bitmap.dots_in_rows(top, bottom, area.left, cut_across(area, column))
 
@@ -253,14 +262,14 @@ pub fn Tiled.clear_area(edit self, area: Area) {
   require @bitmap.covers(area)
   claim is_without_area(@bitmap, old @bitmap, area)
 
-  for row in area.top >> 5..tiles_in(area.bottom()) {
+  for row in area.top >> tile_shift..tiles_in(area.bottom()) {
     invariant is_without_area(@bitmap, old @bitmap, Area {
       ..area,
       height: cut_down(area, row) - area.top,
     })
 
     spec (before, top, bottom) = (@bitmap, cut_down(area, row), cut_down(area, row + 1))
-    for column in area.left >> 5..tiles_in(area.right()) {
+    for column in area.left >> tile_shift..tiles_in(area.right()) {
       invariant is_without_area(@bitmap, before, Area {
         left: area.left,
         top,

@@ -18,7 +18,7 @@ spec fn is_blank_around(bitmap: Bitmap, row: Row, n: Int) -> Bool {
 }
 
 // The column or row of tiles that `tiles_along` gives for a position.
-spec fn wrapped_tile(position: Int) -> Int { position.floor_mod(1 << 32) >> 21 }
+spec fn wrapped_tile(position: Int) -> Int { position.floor_mod(1 << 32) / (tile_side * one_dot) }
 
 spec fn has_blank_corners(bitmap: Bitmap, left: Int, right: Int, top: Int, bottom: Int) -> Bool {
   is_blank_tile(bitmap, wrapped_tile(left), wrapped_tile(top))

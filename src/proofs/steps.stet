@@ -34,7 +34,7 @@ proof fn first_pass_is_right(scan: Scan, blocks: u32, found: u32, probed: Mask, 
   require every number in 0..32 {
     mask.words[number]
       == if number == last {
-        probed.words[last] & (u32.max_value() >> (-scan.nozzles & 31))
+        probed.words[last] & (u32.max_value() >> spare_lanes(scan.nozzles))
       } else {
         probed.words[number]
       }
