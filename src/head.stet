@@ -47,16 +47,17 @@ pub fn row_at(head: Head, pose: Pose) -> Row { Row.at(pose, head.nozzles, head.p
 
 // Returns where a plain tick fires, or why it may not. `previous` is where the head was in the tick
 // before, if that was a plain one with a trusted reading.
-pub inline fn plain_aim(head: Head, swing: Swing, previous: Pose?, reading: Reading?) -> Aim {
+pub fn plain_aim(head: Head, swing: Swing, previous: Pose?, reading: Reading?) -> Aim {
   proved require swing == Swing.of(head.nozzles, head.pitch)
   claim match result {
     :fire_at(pose) => first_plain_hold(head, previous, reading) is none and pose == reading?.pose
     :hold(reason) => first_plain_hold(head, previous, reading) == reason
   }
 
-  if reading is none { return :hold(:no_reading) }
-  to = trusted_pose(head, reading) else return :hold(:uncertain)
+  now = reading else return :hold(:no_reading)
+  if is_too_uncertain(head, now) { return :hold(:uncertain) }
   from = previous else return :hold(:speed_unknown)
+  to = now.pose
   is_slow = is_clearly_slow(head, swing, from, to)
     or is_slow_enough(head, row_at(head, from), row_at(head, to), head.max_travel)
   if is_slow { :fire_at(to) } else { :hold(:too_fast) }
