@@ -22,7 +22,6 @@ pub fn may_fire_within_age_limit(
 
   var job = Job.new(label, label.bounds(), head)
   for at, step in earlier {
-    invariant job.head == head
     invariant if job.kept.newest is some(newest) and is_trusted(newest, head) {
       was_handed(newest, earlier[..at])
     }

@@ -38,7 +38,6 @@ inline fn tile_keys(tiled: Tiled, barcode: Area, grid: Grid) -> List<u64> {
   claim sheet.are_keys_before(result, 0, grid.rows())
 
   var keys = List<u64>()
-  proof unfold sheet.are_keys_before(keys, 0, 0)
   prove grid.columns() == tiled.columns() and grid.rows() == tiled.rows()
   for row in 0..tiled.rows() {
     // Each tile adds at most one key, so there are no more keys than tiles that have been passed.

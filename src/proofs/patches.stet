@@ -78,7 +78,6 @@ proof fn counts_fit(sheet: Sheet, column: Int, row: Int) {
   claim sheet.barcode_dots(column, row) == dots_in_both(sheet.bitmap, area, sheet.barcode)
   claim 0 <= sheet.barcode_dots(column, row) <= sheet.dots(column, row) < 1 << sheet.grid.count_bits
 
-  unfold sheet.barcode_dots(column, row)
   products_grow(area.height, sheet.grid.side, area.width, sheet.grid.side)
 }
 
